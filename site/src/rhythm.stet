@@ -1,0 +1,128 @@
+// How a team falls into step. No cook watches or listens to another. Each pushes and pulls at a
+// pace of their own, and feels only the rice, which all four paddles swing to and fro as one mass.
+// A blade that turns early meets rice that's still coming the other way, and is held back. One that
+// turns late is swept along, and catches up.
+//
+// Everything here is a whole number, so that the rules can be proved.
+import random
+
+pub const paddle_count = 4
+pub const ticks_per_second = 250
+
+// A stroke is divided into this many parts. Its first half is a push, and its second a pull.
+pub const stroke = 1_000_000
+const half_stroke = stroke / 2
+
+pub const top_speed = 8000
+pub const stiffest = 1000
+
+// A cook's strength, on the same scale as the rice's grip on a blade.
+const strength = 250
+
+// The larger these are, the slower the rice is to start turning, and to stop again.
+const rice_mass = 180
+const coasting_ticks = 200
+
+pub type Seat = Int where 0 <= it < paddle_count
+pub type Phase = Int where 0 <= it < stroke
+pub type Stiffness = Int where 0 <= it <= stiffest
+
+// A speed around the pan, in parts of a stroke for each tick. A push is positive.
+pub type Speed = Int where -top_speed <= it <= top_speed
+
+pub data Rice { stiffness: Stiffness = 0, speed: Speed = 0 }
+
+// `pace` is how fast the cook would go if nothing dragged. While a visitor holds the paddle, the
+// cook's stroke waits, and `hand` is how fast the visitor is stirring.
+pub data Paddle { phase: Phase, pace: Speed, hand: Speed? = none }
+
+fn Paddle.is_pushing(self) -> Bool { @phase < half_stroke }
+
+// The speed that the blade would have in an empty pan.
+fn Paddle.effort(self) -> Speed {
+  @hand else (if @is_pushing() { @pace } else { -@pace })
+}
+
+// A cook digs deep on the push, skims on the pull, and lifts the blade to turn it at each end.
+fn Paddle.grip(self, stiffness: Stiffness) -> Stiffness {
+  if @hand is not none { return stiffness }
+  along = @phase % half_stroke
+  depth_percent = min(min(along, half_stroke - along) / 1000, 100)
+  stiffness * depth_percent / (if @is_pushing() { 100 } else { 250 })
+}
+
+// How much speed the rice takes from this blade.
+fn Paddle.drag(self, rice: Rice) -> Int {
+  claim if rice.stiffness == 0 { result == 0 }
+
+  // Drag only brings a blade nearer to the rice's own speed, and never flings it past.
+  claim min(@effort(), rice.speed) <= @effort() - result <= max(@effort(), rice.speed)
+
+  grip = @grip(rice.stiffness)
+  (@effort() - rice.speed) * grip / (grip + strength)
+}
+
+// The paddle a tick later. It's told of the rice, and of no other paddle.
+fn Paddle.moved(self, rice: Rice) -> Paddle {
+  // Nobody changes pace to suit the others, and in loose rice each goes their own way.
+  claim result.pace == @pace and result.hand == @hand
+  claim if rice.stiffness == 0 and @hand is none {
+    result.phase == (@phase + @pace).floor_mod(stroke)
+  }
+
+  if @hand is not none { return self }
+  speed = @effort() - @drag(rice)
+  progress = if @is_pushing() { speed } else { -speed }
+  Paddle { ..self, phase: (@phase + progress).floor_mod(stroke) }
+}
+
+pub data Team { paddles: [Paddle; paddle_count], rice: Rice = Rice {} }
+
+// What an onlooker could notice in one tick. A heave is the last blade digging in while the others
+// have hardly begun their push.
+pub type Sight = nothing | dig | heave
+
+pub fn Team.tick(edit self) -> Sight {
+  claim every seat in 0..paddle_count { @paddles[seat] == (old @paddles)[seat].moved(old @rice) }
+  claim @rice.stiffness == old @rice.stiffness
+
+  rice = @rice
+  var shove = 0, has_dug = false
+  for edit paddle in @paddles {
+    moved = paddle.moved(rice)
+    shove += paddle.drag(rice)
+    has_dug = has_dug or paddle.phase - moved.phase > half_stroke
+    paddle = moved
+  }
+
+  // What the paddles lose goes to turn the rice, and the pan's iron slows it.
+  speed = rice.speed + shove / rice_mass - rice.speed / coasting_ticks
+  @rice.speed = speed.clamp(-top_speed, top_speed)
+
+  if not has_dug { return :nothing }
+  is_together = @paddles.all(paddle => paddle.phase < stroke / 7 or paddle.hand is not none)
+  if is_together { :heave } else { :dig }
+}
+
+// Put a paddle in two teams whose rice is alike, and it moves alike, whatever its teammates do.
+pub proof fn only_the_rice_is_felt(one: Team, other: Team, seat: Seat) {
+  require one.rice == other.rice and one.paddles[seat] == other.paddles[seat]
+  claim after_a_tick(one).paddles[seat] == after_a_tick(other).paddles[seat]
+}
+
+spec fn after_a_tick(team: Team) -> Team {
+  var later = team
+  _ = later.tick()
+  later
+}
+
+// Four cooks whose paces are too far apart for them to stay in step by luck.
+pub fn Team.new(edit rng: random.Rng) -> Team {
+  var paddles = [Paddle { phase: 0, pace: 0 }; paddle_count]
+  for seat in 0..paddle_count {
+    paddles[seat] = Paddle { phase: rng.below(stroke), pace: 2700 + seat * 200 + rng.below(60) }
+  }
+
+  rng.shuffle(edit paddles)
+  Team { paddles }
+}

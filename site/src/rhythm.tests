@@ -1,0 +1,52 @@
+fn team_in(stiffness: Stiffness, seed: Int) -> Team {
+  var rng = random.new(seed)
+  Team { ..Team.new(edit rng), rice: Rice { stiffness } }
+}
+
+fn count_heaves(edit team: Team, seconds: Int) -> Int {
+  var heaves = 0
+  for _ in 0..seconds * ticks_per_second {
+    if team.tick() == :heave { heaves += 1 }
+  }
+
+  heaves
+}
+
+// A minute has about thirty strokes.
+test "in loose rice, a team only heaves together by the odd chance" (seed: u16) {
+  var team = team_in(0, seed)
+  expect count_heaves(edit team, 60) <= 5
+}
+
+test "in stiff rice, a team soon heaves together on every stroke" (seed: u16) {
+  var team = team_in(each(700, stiffest), seed)
+  _ = count_heaves(edit team, 15)
+  expect count_heaves(edit team, 20) >= 9
+}
+
+test "the rhythm is lost again if the rice goes loose" {
+  var team = team_in(stiffest, 1)
+  _ = count_heaves(edit team, 15)
+  team.rice.stiffness = 0
+  _ = count_heaves(edit team, 2)
+  expect count_heaves(edit team, 12) == 0
+}
+
+test "a visitor's hand reaches the other paddles only if the rice is stiff" {
+  stiffness: Stiffness = each(0, stiffest)
+  var forward = team_in(stiffness, 1), backward = team_in(stiffness, 1)
+  forward.paddles[0].hand = 5000
+  backward.paddles[0].hand = -5000
+  _ = count_heaves(edit forward, 3)
+  _ = count_heaves(edit backward, 3)
+  expect (forward.paddles[1] == backward.paddles[1]) == (stiffness == 0)
+}
+
+test "a team recovers from whatever a visitor does" (seed: u16, hand: Speed) {
+  var team = team_in(stiffest, seed)
+  team.paddles[2].hand = hand
+  _ = count_heaves(edit team, 5)
+  team.paddles[2].hand = none
+  _ = count_heaves(edit team, 15)
+  expect count_heaves(edit team, 20) >= 9
+}
