@@ -1,0 +1,14 @@
+test "what's dragged or pinched stays under the finger" {
+  aspect: F32 = each(0.5, 1.6)
+  var camera = Camera { center: vec2(3, 4), span: 10 }
+  held = camera.place_under(vec2(0.2, 0.7), aspect)
+  camera.drag(vec2(0.2, 0.7), vec2(0.6, 0.5), 2, aspect)
+  expect camera.span == 5
+  expect (camera.place_under(vec2(0.6, 0.5), aspect) - held).length() < 0.001
+}
+
+test "the yard can't be dragged or zoomed out of sight" {
+  var camera = whole_yard(1.6)
+  camera.drag(vec2(0, 0), vec2(9, -9), 0, 1.6)
+  expect camera == Camera { center: vec2(-28, 17.5), span: 39 }
+}

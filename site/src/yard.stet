@@ -1,0 +1,49 @@
+// The plan of the courtyard. Places are in meters from the pagoda's spire, with y running south.
+import shading { Vec2, vec2 }
+import ./shapes
+
+// From the spire to the east wall, and to the south one.
+pub const reach = vec2(28, 17.5)
+
+pub const terrace_radius: F32 = 4.7
+pub const pond_center = vec2(7.5, -11)
+pub const pond_radius: F32 = 3.3
+
+// How far the rice reaches from the middle of its pan, and how much room the cooks are left.
+pub const pan_radius: F32 = 1.3
+pub const clearing_radius: F32 = 3.2
+
+pub const aisle_half_width: F32 = 0.36
+
+pub const hearths: [Vec2; 7] = [
+  vec2(-7.5, 10.5),
+  vec2(-20, 7),
+  vec2(-20, -7),
+  vec2(-7.5, -10.5),
+  vec2(20, -7),
+  vec2(20, 7),
+  vec2(7.5, 10.5),
+]
+
+pub fn distance_beyond_wall(at: Vec2) -> F32 { shapes.distance_to_box(at, reach, 6) }
+
+// An aisle leads from each hearth to the pagoda, for the offering to be carried along.
+pub fn distance_to_aisle(at: Vec2) -> F32 {
+  var nearest: F32 = 100
+  for hearth in hearths {
+    nearest = min(nearest, shapes.from_line(at, Vec2.zero(), hearth).length())
+  }
+
+  nearest - aisle_half_width
+}
+
+// Where a hearth's offering is laid, on the edge of the terrace.
+pub fn altar(hearth: Vec2) -> Vec2 { hearth.normalize_or_zero() * (terrace_radius - 0.55) }
+
+pub fn has_room_to_sit(at: Vec2) -> Bool {
+  distance_beyond_wall(at) < -0.5
+    and at.length() > terrace_radius + 0.7
+    and (at - pond_center).length() > pond_radius + 0.6
+    and distance_to_aisle(at) > 0.25
+    and hearths.all(hearth => (at - hearth).length() > clearing_radius)
+}
