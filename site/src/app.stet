@@ -3,7 +3,7 @@ import browser
 import gpu
 import graphics
 import ./camera
-import ./scene
+import ./scene { Scene }
 
 var screen: HTMLCanvasElement? = none
 var has_gpu: Bool? = none
@@ -24,6 +24,7 @@ task find_gpu {
 task play {
   run while @has_gpu == true and @screen is some(canvas)
 
+  scene = Scene()
   loop {
     now = await Window.next_frame()
     graphics.resize_to_display(canvas)

@@ -50,7 +50,7 @@ fn pave(edit paint: Paint) {
 // `at` is measured from the middle of the pond.
 fn pond_at(at: Vec2, night: Night) -> Rgb {
   ripple = vec2(sin(at.y * 9 + night.time * 1.3 + noise(at * 2) * 5), sin(at.x * 6 - night.time))
-  on_moon = (at - toward_moon * 0.35 + ripple * 0.03) / 1.2
+  on_moon = (at - toward_moon * 0.35 + ripple * 0.014) / 1.2
   seas = 1 - 0.5 * smoothstep(0.42, 0.68, mottle(on_moon * 1.7 + 7))
   moon = rgb(1.5, 1.5, 1.4) * seas * smoothstep(1.02, 0.98, on_moon.length())
   water = moonlight * (0.1 + exp(-on_moon.length() * 1.5) * (3 + ripple.x * 0.5)) + moon

@@ -1,20 +1,70 @@
 // Draws the festival, from the ground up.
 import browser
-import graphics { Frame }
-import shading { Camera2d, transparent }
+import gpu
+import graphics { Frame, RenderPass }
+import shading { Camera2d, Vec2, transparent }
 import ./film
+import ./flames { Fire, Glint }
 import ./ground
 import ./night { Lamp, Night }
+import ./pagoda
+import ./palms { Palm }
 import ./yard
 
-pub fn draw(canvas: HTMLCanvasElement, view: Camera2d, time: F32) {
+// The things that are the same on every night.
+pub type Scene { palms: gpu.Buffer<Palm>, candles: List<Glint> }
+
+pub fn Scene.new() -> Scene {
+  Scene { palms: gpu.Buffer.of(palms.grove()), candles: flames.candles() }
+}
+
+pub fn Scene.draw(self, canvas: HTMLCanvasElement, view: Camera2d, time: F32) {
   var frame = Frame.new(canvas)
-  night =
-    Night.new(edit frame, view, time, yard.hearths.map(at => Lamp { at, reach: 9, power: 2.4 }))
+  fires = yard.hearths.map(at => Fire { at, heat: 1 })
+  floodlight = Lamp { at: Vec2.zero(), reach: 11, power: 0.8 }
+  lamps = fires.map(fire => fire.lamp(time)) + @candles.map(candle => candle.lamp()) + [floodlight]
+  night = Night.new(edit frame, view, time, lamps)
   picture = frame.render_to_texture(frame.width, frame.height, transparent, (edit pass) => {
     pass.camera = view
-    pass.fill(pixel => ground.color_at(pixel.position_2d(), night))
+    @draw_yard(edit pass, night)
+    draw_fires(edit pass, fires, night)
+    draw_glints(edit pass, fires.flat_map(fire => fire.sparks(time)), night)
   })
 
   film.develop(frame, picture)
+}
+
+fn Scene.draw_yard(self, edit pass: RenderPass, night: Night) {
+  pass.fill(pixel => ground.color_at(pixel.position_2d(), night))
+  pass.draw_quads(
+    gpu.Buffer.of([pagoda.quad]),
+    :premultiplied,
+    quad => quad,
+    (pixel, _) => pagoda.color_at(pixel.position_2d(), night),
+  )
+  draw_glints(edit pass, @candles, night)
+  pass.draw_quads(
+    @palms,
+    :premultiplied,
+    palm => palm.quad(),
+    (pixel, palm) => palm.color_at(pixel.position_2d(), night),
+  )
+}
+
+fn draw_fires(edit pass: RenderPass, fires: [Fire], night: Night) {
+  pass.draw_quads(
+    gpu.Buffer.of(fires),
+    :premultiplied,
+    fire => fire.quad(),
+    (pixel, fire) => fire.color_at(pixel.position_2d(), night),
+  )
+}
+
+fn draw_glints(edit pass: RenderPass, glints: [Glint], night: Night) {
+  pass.draw_quads(
+    gpu.Buffer.of(glints),
+    :add,
+    glint => glint.quad(night),
+    (pixel, glint) => glint.color_at(pixel.position_2d(), night),
+  )
 }
