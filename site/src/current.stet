@@ -1,0 +1,56 @@
+// How the rice flows in a pan. Places are measured from the pan's middle.
+import shading { Vec2, direction, exp, mix }
+import ./rhythm { paddle_count }
+import ./shapes
+import ./yard { pan_radius }
+
+// `depth` runs from 0 when the blade is clear of the rice to 1 when it scrapes the pan.
+pub data Blade { at: Vec2, velocity: Vec2 = Vec2.zero(), depth: F32 = 0 }
+
+// `spin` is how fast the whole mass is turning, in radians a second. `stiffness` is from 0 to 1.
+pub data Current { blades: [Blade; paddle_count], spin: F32, stiffness: F32 }
+
+// Most of the rice slides past a blade. If it all went along, marbling would be gone in a stroke.
+const carried_share: F32 = 0.65
+
+// Where a grain is carried in a short time.
+pub fn Current.carry(self, at: Vec2, seconds: F32) -> Vec2 {
+  halfway = at + @eddies(at) * (seconds / 2)
+  moved = at + @eddies(halfway) * seconds
+  shapes.no_longer_than(moved.rotate(direction(@spin * freedom(moved) * seconds)), pan_radius)
+}
+
+// Rice clings to the iron, so this falls from 1 in the middle to 0 at the rim.
+fn freedom(at: Vec2) -> F32 {
+  1 - (at.length_squared() / (pan_radius * pan_radius)).powi(4)
+}
+
+// Each blade has an eddy on either side. The rice flows along the contours of `level`, and a flow
+// of that kind neither bunches up nor leaves holes. The rim is one contour, so nothing spills.
+fn Current.eddies(self, at: Vec2) -> Vec2 {
+  // Stiffer rice is dragged from farther away.
+  falloff = mix(0.2, 0.33, @stiffness).powi(-2)
+  var level: F32 = 0
+  var uphill = Vec2.zero()
+  for blade in @blades {
+    offset = at - blade.at
+    push = blade.velocity * (blade.depth * carried_share * exp(-offset.length_squared() * falloff))
+    level += push.cross(offset)
+    uphill += push.perpendicular() - offset * (2 * falloff * push.cross(offset))
+  }
+
+  freedom_uphill = at * (-8 * at.length_squared().powi(3) / pan_radius.powi(8))
+  (uphill * freedom(at) + freedom_uphill * level).perpendicular() * -1
+}
+
+// How quickly the blades are tilting the surface here, as they plow their furrows.
+pub fn Current.plowing(self, at: Vec2) -> Vec2 {
+  var tilt = Vec2.zero()
+  for blade in @blades {
+    toward = blade.at - at
+    tilt += toward
+      * (blade.velocity.length() * blade.depth * exp(toward.length_squared() * -45) * 60)
+  }
+
+  tilt
+}

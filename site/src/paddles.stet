@@ -1,0 +1,75 @@
+// Where a team's blades are in the pan. The rhythm module decides how far each stroke has come.
+import math { tau }
+import random
+import shading { Vec2, cos, direction, mix, sin, smoothstep }
+import ./current { Blade, Current }
+import ./rhythm { Seat, Sight, Team, paddle_count, stiffest, ticks_per_second }
+import ./shapes
+
+// A Speed of this much turns the rice by a radian a second.
+const speed_per_radian: F32 = 3600
+
+// The team stands evenly around the pan, with a gap at the angle `gap`, where the head cook works.
+pub type Paddles {
+  pub readonly team: Team,
+  pub readonly blades: [Blade; paddle_count] = [Blade { at: Vec2.zero() }; paddle_count],
+  gap: F32,
+  unspent_ticks: F32 = 0,
+}
+
+pub fn Paddles.new(gap: F32, edit rng: random.Rng) -> Paddles {
+  var paddles = Paddles { team: Team.new(edit rng), gap }
+  for seat in 0..paddle_count { paddles.blades[seat].at = paddles.place_in_stroke(seat) }
+  paddles
+}
+
+// The direction from the pan's middle to where a cook stands.
+pub fn Paddles.stance(self, seat: Seat) -> Vec2 {
+  direction(@gap + (F32(seat) + 0.5) * tau / F32(paddle_count))
+}
+
+// How far a stroke has come, as an angle.
+pub fn Paddles.stroke_angle(self, seat: Seat) -> F32 {
+  F32(@team.paddles[seat].phase) / F32(rhythm.stroke) * tau
+}
+
+// A blade is pushed along near the rim, and pulled back through the middle.
+fn Paddles.place_in_stroke(self, seat: Seat) -> Vec2 {
+  angle = @stroke_angle(seat)
+  @stance(seat).rotate(direction(cos(angle) * -0.55)) * (0.68 + sin(angle) * 0.34)
+}
+
+pub fn Paddles.stiffness(self) -> F32 { F32(@team.rice.stiffness) / F32(stiffest) }
+
+pub fn Paddles.current(self) -> Current {
+  Current {
+    blades: @blades,
+    spin: F32(@team.rice.speed) / speed_per_radian,
+    stiffness: @stiffness(),
+  }
+}
+
+// Works rice whose stiffness is from 0 to 1, and returns the most that an onlooker saw meanwhile.
+pub fn Paddles.stir(edit self, stiffness: F32, seconds: F32) -> Sight {
+  @team.rice.stiffness = (stiffness * F32(stiffest)).to_int_clamped(0, stiffest)
+  @unspent_ticks += seconds * F32(ticks_per_second)
+  var seen = Sight.nothing
+  while @unspent_ticks >= 1 {
+    @unspent_ticks -= 1
+    sight = @team.tick()
+    if Int(sight) > Int(seen) { seen = sight }
+  }
+
+  for seat in 0..paddle_count {
+    depth = mix(0.4, 1, smoothstep(-0.4, 0.4, sin(@stroke_angle(seat))))
+    @move_blade(seat, @place_in_stroke(seat), 16, depth, seconds)
+  }
+
+  seen
+}
+
+fn Paddles.move_blade(edit self, seat: Seat, goal: Vec2, rate: F32, depth: F32, seconds: F32) {
+  from = @blades[seat].at
+  velocity = shapes.no_longer_than((goal - from) * (shapes.easing(rate, seconds) / seconds), 3)
+  @blades[seat] = Blade { at: from + velocity * seconds, velocity, depth }
+}
