@@ -1,11 +1,14 @@
-// The page, which draws the yard on each frame.
+// The page: it passes requests to the visit, moves it on, and draws it on each frame.
 import browser
 import gpu
 import graphics
-import ./camera
+import ./input { Courtyard }
 import ./scene { Scene }
+import ./visit { Visit }
 
-var screen: HTMLCanvasElement? = none
+// A longer step would carry grains across the eddies, where they should go around them.
+const longest_step = 0.05
+
 var has_gpu: Bool? = none
 
 // A browser may take its GPU away, as after a long sleep, and then have none for a while.
@@ -21,25 +24,37 @@ task find_gpu {
   }
 }
 
+// Fits the canvas to the window, and returns its width over its height.
+fn fit(canvas: HTMLCanvasElement) -> F32 {
+  graphics.resize_to_display(canvas)
+  F32(max(canvas.width, 1)) / F32(max(canvas.height, 1))
+}
+
 task play {
-  run while @has_gpu == true and @screen is some(canvas)
+  run while @has_gpu == true and input.screen is some(canvas)
 
   scene = Scene()
+  var visit = Visit(1, fit(canvas))
+  var last_frame = await Window.next_frame()
   loop {
     now = await Window.next_frame()
-    graphics.resize_to_display(canvas)
-    aspect = F32(canvas.width) / F32(max(canvas.height, 1))
-    scene.draw(canvas, camera.whole_yard(aspect).view(aspect), F32(now / 1000.0))
+
+    // A hidden tab gets no frames, so the gap is limited.
+    seconds = min((now - last_frame) / 1000.0, 0.25)
+    last_frame = now
+    visit.aspect = fit(canvas)
+    for request in input.take_requests() { visit.handle(request) }
+
+    steps = (seconds / longest_step).ceil().to_int_clamped(0, 9)
+    for _ in 0..steps { visit.step(F32(seconds) / F32(steps)) }
+
+    scene.draw(canvas, visit.festival, visit.view())
   }
 }
 
 view Page() {
   <main>
-    <canvas
-      role="img"
-      aria-label="A moonlit courtyard, seen from above."
-      on.mount={@screen = element}
-    ></canvas>
+    <Courtyard/>
     if @has_gpu == false { <p>"This page needs WebGPU."</p> }
   </main>
 }

@@ -1,44 +1,57 @@
-import shading { Vec2, vec2 }
-import test_tabs { BrowserTab, TestColor, css, open_blank_tab, open_tab, wait }
-import ./camera { Camera }
+import shading { direction, vec2 }
+import test_tabs { TestColor, css, open_tab, wait }
+import ./watching { open_festival }
+import ./yard
 
 with test_tabs
 
-const window_size = vec2(640, 400)
-const whole_yard = Camera { center: vec2(0, 0), span: 39 }
+const first_pan = vec2(-7.5, 10.5)
 
-fn open_festival() -> BrowserTab {
-  tab = open_blank_tab()
-  tab.add_gpu()
-  tab.resize(640, 400)
-  tab.set_frame_rate(10)
-  tab.visit("/")
-  wait(200ms)
-  tab
-}
+// Rice is cream, or amber where it has been oiled.
+fn is_rice(color: TestColor) -> Bool { color.r > 150 and color.g > 100 and color.r > color.b + 20 }
 
-// The color that's drawn for a place in the yard.
-fn seen(tab: BrowserTab, shot: Camera, at: Vec2) -> TestColor {
-  pixel = window_size / 2 + (at - shot.center) * (window_size.y / shot.span)
-  tab.color_at(css("canvas"), F64(pixel.x), F64(pixel.y))
-}
-
-test "the yard has a moon in its pond, a gold pagoda, fires, candles and palms" {
+test "the yard has a moon in its pond, a gold pagoda, candles and palms" {
   set_time_limit(3m)
-  tab = open_festival()
-  moon = seen(tab, whole_yard, vec2(7.7, -11.3))
+  watcher = open_festival()
+  moon = watcher.color(vec2(7.7, -11.3))
   expect moon.r > 200 and moon.b > 200
-  water = seen(tab, whole_yard, vec2(6.4, -10.2))
+  water = watcher.color(vec2(6.4, -10.2))
   expect water.r < water.b < 180
 
-  gold = seen(tab, whole_yard, vec2(1, -1))
+  gold = watcher.color(vec2(1, -1))
   expect gold.r > 180 and gold.r > gold.g > gold.b + 30
-  flame = seen(tab, whole_yard, vec2(-20, -8.5))
-  expect flame.r > 200 and flame.r > flame.b + 60
-  candle = seen(tab, whole_yard, vec2(28.3, 0))
-  expect candle.r > 200 and seen(tab, whole_yard, vec2(28.3, 0.4)).r < candle.r - 30
-  leaves = List.filled_by(20, k => seen(tab, whole_yard, vec2(-30.5, F32(k) - 10)))
+  candle = watcher.color(vec2(28.3, 0))
+  expect candle.r > 200 and watcher.color(vec2(28.3, 0.4)).r < candle.r - 30
+  leaves = watcher.colors(vec2(-29.2, 17.5), 1.8, 20)
   expect leaves.count(leaf => leaf.g > leaf.r + 10 and leaf.g > 30) >= 5
+}
+
+test "every pan has rice in it, and a fire under it" {
+  set_time_limit(3m)
+  watcher = open_festival()
+  for pan in yard.hearths {
+    // About a third of a fresh pan is under its dressing.
+    expect watcher.colors(pan, 1.2, 20).count(is_rice) >= 10
+    around = List.filled_by(12, k => watcher.color(pan + direction(F32(k)) * 1.52))
+    expect around.count(flame => flame.r > 200 and flame.r > flame.b + 60) >= 5
+  }
+}
+
+test "from close by, a pan shows rice, ginger oil, coconut, sesame and peanuts, and they move" {
+  set_time_limit(3m)
+  var watcher = open_festival()
+  watcher.look_at(first_pan, 2.6)
+  before = watcher.colors(first_pan, 1.2, 200)
+  expect before.count(rice => is_rice(rice) and rice.b > 100) >= 50
+  expect before.count(oil => oil.r > 150 and oil.b < 40) >= 20
+  expect before.count(coconut => coconut.b > 205) >= 3
+  expect before.count(sesame => 55 < sesame.r < 100 and sesame.g < 42 and sesame.b < 15) >= 2
+  expect before.count(peanut => peanut.r > 100 and peanut.r > peanut.g * 2 + 5) >= 2
+
+  watcher.wait(2s)
+  after = watcher.colors(first_pan, 1.2, 200)
+  expect List.filled_by(200, k => (after[k].b - before[k].b).abs()).count(change => change > 50)
+    >= 50
 }
 
 test "a browser without WebGPU is told so" {

@@ -11,13 +11,16 @@ pub data Blade { at: Vec2, velocity: Vec2 = Vec2.zero(), depth: F32 = 0 }
 pub data Current { blades: [Blade; paddle_count], spin: F32, stiffness: F32 }
 
 // Most of the rice slides past a blade. If it all went along, marbling would be gone in a stroke.
-const carried_share: F32 = 0.65
+const carried_share: F32 = 0.42
 
 // Where a grain is carried in a short time.
 pub fn Current.carry(self, at: Vec2, seconds: F32) -> Vec2 {
   halfway = at + @eddies(at) * (seconds / 2)
   moved = at + @eddies(halfway) * seconds
-  shapes.no_longer_than(moved.rotate(direction(@spin * freedom(moved) * seconds)), pan_radius)
+
+  // The middle turns faster than the edge, which winds each fold into a spiral.
+  turn = @spin * seconds * (1.15 - moved.length_squared() / (pan_radius * pan_radius))
+  shapes.no_longer_than(moved.rotate(direction(turn)), pan_radius)
 }
 
 // Rice clings to the iron, so this falls from 1 in the middle to 0 at the rim.
@@ -29,7 +32,7 @@ fn freedom(at: Vec2) -> F32 {
 // of that kind neither bunches up nor leaves holes. The rim is one contour, so nothing spills.
 fn Current.eddies(self, at: Vec2) -> Vec2 {
   // Stiffer rice is dragged from farther away.
-  falloff = mix(0.2, 0.33, @stiffness).powi(-2)
+  falloff = mix(0.25, 0.34, @stiffness).powi(-2)
   var level: F32 = 0
   var uphill = Vec2.zero()
   for blade in @blades {

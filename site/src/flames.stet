@@ -37,13 +37,13 @@ pub fn Fire.color_at(self, at: Vec2, night: Night) -> Rgba {
       + vec2(rising, rising * 0.6)
       + @at
   )
-  flame = saturate(tongues * (0.5 + @heat * 1.1) - beyond_rim * 2.1 + 0.05)
+  flame = saturate(tongues * (0.5 + @heat * 0.9) - beyond_rim * 2.1)
   glow = flame_color(flame) + flame_color(coals * (0.2 + tongues * 0.3))
   night.light(paint, at) + glow.with_alpha(0)
 }
 
 // A flame goes from red through orange to yellow as it gets hotter.
-fn flame_color(heat: F32) -> Rgb { rgb(heat * 4, heat * heat * 2.4, heat.powi(4) * 0.7) }
+fn flame_color(heat: F32) -> Rgb { rgb(heat * 3, heat * heat * 1.7, heat.powi(4) * 0.6) }
 
 // A candle's flame, or a spark.
 pub data Glint { at: Vec2, radius: F32, power: F32 }

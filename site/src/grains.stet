@@ -32,13 +32,12 @@ pub data Trail { from: Vec2, to: Vec2, radius: F32 }
 // Only the first `count` of the Buffer's grains are in the pan.
 pub type Batch { pub readonly grains: gpu.Buffer<Grain>, pub readonly count: GrainCount }
 
-// The rice is laid out like a sunflower's seeds, which covers the pan evenly, and lands from the
-// middle outward.
+// The rice is laid out like a sunflower's seeds, which covers the pan evenly.
 pub fn Batch.new() -> Batch {
   grains = gpu.Buffer.filled_by(capacity, k => {
     share = min(F32(k) / F32(rice_count), 1)
     at = direction(fract(F32(k) * 0.381966) * tau) * (sqrt(share) * pan_radius)
-    Grain { at, kind: :rice, luck: random(k), age: -share * 2 }
+    Grain { at, kind: :rice, luck: random(k) }
   })
 
   Batch { grains, count: rice_count }
@@ -78,7 +77,7 @@ pub fn Batch.stir(edit self, current: Current, seconds: F32) {
 
 fn Grain.drift(edit self, current: Current, seconds: F32) {
   // While the mixture is loose, some grains slip ahead of their neighbors and some lag behind.
-  slip = 1 + (@luck - 0.5) * 0.12 * (1 - current.stiffness)
+  slip = 1 + (@luck - 0.5) * 0.04 * (1 - current.stiffness)
   moved = current.carry(@at, seconds * slip)
 
   // A grain tumbles as it goes, and tends to line up with the flow.
@@ -88,8 +87,8 @@ fn Grain.drift(edit self, current: Current, seconds: F32) {
 
   // Furrows close at once in loose rice, and stand for a while in stiff.
   @slope =
-    (@slope + current.plowing(@at) * seconds) * exp(-seconds * mix(3, 0.9, current.stiffness))
-  @oil *= 1 - seconds * 0.035
+    (@slope + current.plowing(@at) * seconds) * exp(-seconds * mix(1.6, 0.7, current.stiffness))
+  @oil *= 1 - seconds * 0.04
   @age += seconds
 }
 

@@ -41,7 +41,7 @@ test "a line of sesame is drawn out into marbling, with clear rice between its f
   var batch = Batch()
   batch.scatter(:black_sesame, 3000, Trail { from: vec2(-1, 0), to: vec2(1, 0.3), radius: 0.02 })
   expect batch.count == 39_000 and squares_with_sesame(batch) < 100
-  stir_for(edit batch, 1, 8)
+  stir_for(edit batch, 1, 15)
   expect 250 < squares_with_sesame(batch) < 1000
 }
 

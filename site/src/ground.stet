@@ -41,7 +41,7 @@ fn pave(edit paint: Paint) {
   // Each hearth is a bed of sand and ash.
   var to_hearth: F32 = 100
   for hearth in yard.hearths { to_hearth = min(to_hearth, (at - hearth).length()) }
-  paint.stain(rgb(0.085, 0.055, 0.045) * wear, smoothstep(3.2, 2.8, to_hearth + wear * 0.5))
+  paint.stain(rgb(0.05, 0.032, 0.026) * wear, smoothstep(3.2, 2.8, to_hearth + wear * 0.5))
 
   // The moon throws the pagoda's shadow across the yard.
   paint.shadow(shapes.from_line(at, Vec2.zero(), toward_moon * -5).length() - 2, 1)

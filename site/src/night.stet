@@ -6,6 +6,7 @@ import shading {
   Camera2d, Quad, Rgb, Rgba, Vec2, rgb, rgba, saturate, smoothstep, transparent, vec2,
 }
 import ./paint { Paint }
+import ./shapes
 
 pub const moonlight = rgb(0.085, 0.135, 0.29)
 pub const firelight = rgb(1, 0.5, 0.17)
@@ -47,6 +48,10 @@ fn Lamp.light_at(self, at: Vec2) -> Rgba {
 
 pub fn Night.lamplight_at(self, at: Vec2) -> Rgba {
   @lamplight.sample((at - @view.top_left) / @view.size)
+}
+
+pub fn Night.can_see(self, at: Vec2, radius: F32) -> Bool {
+  shapes.distance_to_box(at - @view.top_left - @view.size / 2, @view.size / 2, 0) < radius
 }
 
 pub fn Night.blank(self, at: Vec2) -> Paint { Paint { at, blur: @blur } }

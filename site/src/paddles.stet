@@ -36,17 +36,16 @@ pub fn Paddles.stroke_angle(self, seat: Seat) -> F32 {
 // A blade is pushed along near the rim, and pulled back through the middle.
 fn Paddles.place_in_stroke(self, seat: Seat) -> Vec2 {
   angle = @stroke_angle(seat)
-  @stance(seat).rotate(direction(cos(angle) * -0.55)) * (0.68 + sin(angle) * 0.34)
+  @stance(seat).rotate(direction(cos(angle) * -0.55)) * (0.68 + sin(angle) * 0.42)
 }
 
 pub fn Paddles.stiffness(self) -> F32 { F32(@team.rice.stiffness) / F32(stiffest) }
 
+// The mass swings to and fro. It also creeps around, since a push is deeper than a pull.
 pub fn Paddles.current(self) -> Current {
-  Current {
-    blades: @blades,
-    spin: F32(@team.rice.speed) / speed_per_radian,
-    stiffness: @stiffness(),
-  }
+  var spin = F32(@team.rice.speed) / speed_per_radian
+  for blade in @blades { spin += blade.at.cross(blade.velocity) * blade.depth * 0.07 }
+  Current { blades: @blades, spin, stiffness: @stiffness() }
 }
 
 // Works rice whose stiffness is from 0 to 1, and returns the most that an onlooker saw meanwhile.

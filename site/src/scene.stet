@@ -3,6 +3,9 @@ import browser
 import gpu
 import graphics { Frame, RenderPass }
 import shading { Camera2d, Vec2, transparent }
+import ./festival { Festival }
+import ./hearth { Hearth }
+import ./htamane { Pan }
 import ./film
 import ./flames { Fire, Glint }
 import ./ground
@@ -18,7 +21,8 @@ pub fn Scene.new() -> Scene {
   Scene { palms: gpu.Buffer.of(palms.grove()), candles: flames.candles() }
 }
 
-pub fn Scene.draw(self, canvas: HTMLCanvasElement, view: Camera2d, time: F32) {
+pub fn Scene.draw(self, canvas: HTMLCanvasElement, festival: Festival, view: Camera2d) {
+  time = F32(festival.time)
   var frame = Frame.new(canvas)
   fires = yard.hearths.map(at => Fire { at, heat: 1 })
   floodlight = Lamp { at: Vec2.zero(), reach: 11, power: 0.8 }
@@ -28,6 +32,7 @@ pub fn Scene.draw(self, canvas: HTMLCanvasElement, view: Camera2d, time: F32) {
     pass.camera = view
     @draw_yard(edit pass, night)
     draw_fires(edit pass, fires, night)
+    draw_pans(edit pass, festival.hearths, night)
     draw_glints(edit pass, fires.flat_map(fire => fire.sparks(time)), night)
   })
 
@@ -67,4 +72,19 @@ fn draw_glints(edit pass: RenderPass, glints: [Glint], night: Night) {
     glint => glint.quad(night),
     (pixel, glint) => glint.color_at(pixel.position_2d(), night),
   )
+}
+
+fn draw_pans(edit pass: RenderPass, hearths: [Hearth], night: Night) {
+  pans = hearths.map(hearth => Pan { at: hearth.at, paste: yard.pan_radius })
+  pass.draw_quads(
+    gpu.Buffer.of(pans),
+    :premultiplied,
+    pan => pan.quad(),
+    (pixel, pan) => pan.color_at(pixel.position_2d(), night),
+  )
+  for hearth in hearths {
+    if night.can_see(hearth.at, yard.pan_radius) {
+      htamane.draw_batch(edit pass, hearth.batch, hearth.at, night)
+    }
+  }
 }

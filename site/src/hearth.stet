@@ -1,0 +1,42 @@
+// One pan, and the team that works it.
+import random
+import shading { Vec2 }
+import ./grains { Batch }
+import ./paddles { Paddles }
+import ./recipe { Ladle }
+import ./shapes
+
+// `time` is the seconds since the rice went in.
+pub type Hearth {
+  pub readonly at: Vec2,
+  pub readonly paddles: Paddles,
+  pub readonly batch: Batch,
+  pub readonly time: F32 = 0,
+  style: u16,
+}
+
+pub fn Hearth.new(at: Vec2, edit rng: random.Rng) -> Hearth {
+  style = u16.wrap(rng.next())
+  Hearth {
+    at,
+    paddles: Paddles(shapes.angle_of(at * -1), edit rng),
+    batch: recipe.fresh_batch(style),
+    style,
+  }
+}
+
+// The head cook stands on this side of the pan.
+pub fn Hearth.toward_pagoda(self) -> Vec2 { @at.normalize_or_zero() * -1 }
+
+pub fn Hearth.ladle(self) -> Ladle? { recipe.ladle(@time, @toward_pagoda(), @style) }
+
+pub fn Hearth.step(edit self, seconds: F32) {
+  last_ladle = @ladle()
+  @time += seconds
+  if last_ladle is some(before) and @ladle() is some(after) {
+    recipe.pour(edit @batch, before, after)
+  }
+
+  _ = @paddles.stir(recipe.stiffness(@time), seconds)
+  @batch.stir(@paddles.current(), seconds)
+}

@@ -1,0 +1,41 @@
+// The canvas, which turns the pointer's events into requests for the next frame to handle.
+import browser
+import shading { Vec2, vec2 }
+import extra/gestures { Motion }
+import ./visit { Request }
+
+pub var screen: HTMLCanvasElement? = none
+var requests: List<Request> = []
+var pointers = gestures.Pointers.new()
+
+pub fn ask(request: Request) { @requests.push(request) }
+
+pub fn take_requests() -> List<Request> { replace(edit @requests, []) }
+
+fn across(x: F64, y: F64, width: F64, height: F64) -> Vec2 {
+  vec2(F32(x / max(width, 1.0)), F32(y / max(height, 1.0)))
+}
+
+fn move_view(motion: Motion, width: F64, height: F64) {
+  from = across(motion.x - motion.dx, motion.y - motion.dy, width, height)
+  ask(:drag_view(from, across(motion.x, motion.y, width, height), F32(motion.scale)))
+}
+
+pub view Courtyard() {
+  <canvas
+    role="img"
+    aria-label="A moonlit courtyard from above, where teams stir pans of sticky rice in the middle of a crowd."
+    on.mount={@screen = element}
+    on.pointerdown={@pointers.press(event)}
+    on.pointermove={
+      if @pointers.move(event) is some(motion) { move_view(motion, event.width, event.height) }
+    }
+    on.pointerup={@pointers.lift(event)}
+    on.pointercancel={@pointers.cancel(event)}
+    on.wheel.prevent={move_view(
+      gestures.wheel(event, always_zooms: true),
+      event.width,
+      event.height,
+    )}
+  ></canvas>
+}

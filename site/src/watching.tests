@@ -1,0 +1,67 @@
+// Helpers for tests that open the page on a GPU, and look at what it draws.
+import shading { Vec2, direction, sqrt, vec2 }
+import test_tabs { BrowserTab, TestColor, css, open_blank_tab, wait }
+import ./camera { Camera }
+
+// `shot` is where the test believes that the camera is.
+pub data Watcher { tab: BrowserTab, size: Vec2, shot: Camera }
+
+pub const whole_yard = Camera { center: vec2(0, 0), span: 39 }
+
+pub fn open_festival(height: Int = 500) -> Watcher {
+  tab = open_blank_tab()
+  tab.add_gpu()
+  tab.resize(height * 8 / 5, height)
+  tab.set_frame_rate(10)
+  tab.visit("/")
+  wait(200ms)
+  Watcher { tab, size: vec2(1.6, 1) * F32(height), shot: whole_yard }
+}
+
+// Drawing in software is slow, so only the last two frames of the wait are drawn.
+pub fn Watcher.wait(self, time: Duration) {
+  @tab.set_gpu_drawing(false)
+  wait(time - 200ms)
+  @tab.set_gpu_drawing(true)
+  wait(200ms)
+}
+
+// Zooms out, drags the ground and zooms in again, as a person would.
+pub fn Watcher.look_at(edit self, center: Vec2, span: F32) {
+  @tab.set_gpu_drawing(false)
+  @zoom_to(whole_yard.span)
+  moved = (@shot.center - center) * (@size.y / @shot.span)
+  @tab.point_at(css("canvas"), 1.0, 200.0)
+  @tab.pointer_down()
+  @tab.point_at(css("canvas"), 50.0, 200.0)
+  @tab.point_at(css("canvas"), F64(moved.x) + 1.0, F64(moved.y) + 200.0)
+  @tab.pointer_up()
+  @shot.center = center
+  @zoom_to(span)
+  @wait(200ms)
+}
+
+// One turn of the wheel counts for 30 pixels at most, and each pixel zooms by one percent.
+fn Watcher.zoom_to(edit self, span: F32) {
+  pixels = F64(span / @shot.span).ln() * 100.0
+  turns = (pixels.abs() / 30.0).ceil()
+  for _ in 0..turns.to_int_clamped(0, 99) { @tab.scroll_by(css("canvas"), 0.0, pixels / turns) }
+  @shot.span = span
+}
+
+fn Watcher.pixel_of(self, at: Vec2) -> Vec2 {
+  @size / 2 + (at - @shot.center) * (@size.y / @shot.span)
+}
+
+// The color that was last drawn for a place in the yard.
+pub fn Watcher.color(self, at: Vec2) -> TestColor {
+  @tab.color_at(css("canvas"), F64(@pixel_of(at).x), F64(@pixel_of(at).y))
+}
+
+// The colors at places that are spread evenly over a circle.
+pub fn Watcher.colors(self, center: Vec2, radius: F32, count: Size = 60) -> List<TestColor> {
+  List.filled_by(
+    count,
+    k => @color(center + direction(F32(k) * 2.4) * (radius * sqrt(F32(k) / F32(count)))),
+  )
+}
