@@ -54,6 +54,31 @@ test "from close by, a pan shows rice, ginger oil, coconut, sesame and peanuts, 
     >= 50
 }
 
+// The first team wears teal.
+fn is_cook(color: TestColor) -> Bool { color.g > 70 and color.b > 60 and color.r < 35 }
+
+fn is_wood(color: TestColor) -> Bool {
+  90 < color.r < 200 and 52 < color.r - color.g < 90 and color.b < 70
+}
+
+test "five cooks stand around a pan, and their paddles reach over its rim" {
+  set_time_limit(3m)
+  var watcher = open_festival()
+  watcher.look_at(first_pan, 6)
+  toward_pagoda = first_pan.normalize_or_zero() * -1
+  expect watcher.colors(first_pan + toward_pagoda * 2.4, 0.35, 20).count(is_cook) >= 3
+  expect watcher.colors(first_pan - toward_pagoda * 2.4, 0.35, 20).count(is_cook) == 0
+  for seat in 0..4 {
+    stance = toward_pagoda.rotate(direction(0.785 + F32(seat) * 1.571))
+    expect watcher.colors(first_pan + stance * 2.35, 0.35, 20).count(is_cook) >= 3
+    rim = List.filled_by(
+      30,
+      k => watcher.color(first_pan + stance.rotate(direction(F32(k - 15) * 0.02)) * 1.37),
+    )
+    expect 1 <= rim.count(is_wood) <= 10
+  }
+}
+
 test "a browser without WebGPU is told so" {
   expect open_tab("/").is_visible("This page needs WebGPU.")
 }

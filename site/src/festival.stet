@@ -7,7 +7,7 @@ pub type Festival { pub readonly hearths: List<Hearth>, pub readonly time: F64 =
 
 pub fn Festival.new(seed: Int) -> Festival {
   var rng = random.new(seed)
-  Festival { hearths: yard.hearths.map(at => Hearth(at, edit rng)) }
+  Festival { hearths: List.filled_by(yard.hearths.size, team => Hearth(team, edit rng)) }
 }
 
 pub fn Festival.step(edit self, seconds: F32) {

@@ -2,23 +2,29 @@
 import random
 import shading { Vec2 }
 import ./grains { Batch }
+import ./outfit { Outfit }
 import ./paddles { Paddles }
 import ./recipe { Ladle }
+import ./rhythm { paddle_count }
 import ./shapes
+import ./yard
 
-// `time` is the seconds since the rice went in.
+// `time` is the seconds since the rice went in. The last of the `outfits` is the head cook's.
 pub type Hearth {
   pub readonly at: Vec2,
+  pub readonly outfits: List<Outfit>,
   pub readonly paddles: Paddles,
   pub readonly batch: Batch,
   pub readonly time: F32 = 0,
   style: u16,
 }
 
-pub fn Hearth.new(at: Vec2, edit rng: random.Rng) -> Hearth {
-  style = u16.wrap(rng.next())
+pub fn Hearth.new(team: Size, edit rng: random.Rng) -> Hearth {
+  (at, style) = (yard.hearths[team], u16.wrap(rng.next()))
+  stirrers = List.filled_by(paddle_count, _ => outfit.for_cook(team, edit rng))
   Hearth {
     at,
+    outfits: stirrers + [outfit.for_head_cook(team, edit rng)],
     paddles: Paddles(shapes.angle_of(at * -1), edit rng),
     batch: recipe.fresh_batch(style),
     style,

@@ -3,7 +3,9 @@ import browser
 import gpu
 import graphics { Frame, RenderPass }
 import shading { Camera2d, Vec2, transparent }
+import ./cooks
 import ./festival { Festival }
+import ./figure { Figure }
 import ./hearth { Hearth }
 import ./htamane { Pan }
 import ./film
@@ -33,6 +35,7 @@ pub fn Scene.draw(self, canvas: HTMLCanvasElement, festival: Festival, view: Cam
     @draw_yard(edit pass, night)
     draw_fires(edit pass, fires, night)
     draw_pans(edit pass, festival.hearths, night)
+    draw_cooks(edit pass, festival.hearths, night)
     draw_glints(edit pass, fires.flat_map(fire => fire.sparks(time)), night)
   })
 
@@ -87,4 +90,23 @@ fn draw_pans(edit pass: RenderPass, hearths: [Hearth], night: Night) {
       htamane.draw_batch(edit pass, hearth.batch, hearth.at, night)
     }
   }
+}
+
+fn draw_cooks(edit pass: RenderPass, hearths: [Hearth], night: Night) {
+  pass.draw_quads(
+    gpu.Buffer.of(hearths.flat_map(cooks.utensils_of)),
+    :premultiplied,
+    utensil => utensil.quad(),
+    (pixel, utensil) => utensil.color_at(pixel.position_2d(), night),
+  )
+  draw_figures(edit pass, hearths.flat_map(hearth => cooks.figures(hearth, night.time)), night)
+}
+
+fn draw_figures(edit pass: RenderPass, figures: [Figure], night: Night) {
+  pass.draw_quads(
+    gpu.Buffer.of(figures),
+    :premultiplied,
+    figure => figure.quad(),
+    (pixel, figure) => figure.color_at(pixel.position_2d(), night),
+  )
 }

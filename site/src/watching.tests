@@ -30,11 +30,10 @@ pub fn Watcher.wait(self, time: Duration) {
 pub fn Watcher.look_at(edit self, center: Vec2, span: F32) {
   @tab.set_gpu_drawing(false)
   @zoom_to(whole_yard.span)
-  moved = (@shot.center - center) * (@size.y / @shot.span)
-  @tab.point_at(css("canvas"), 1.0, 200.0)
+  @point_at(@shot.center)
   @tab.pointer_down()
-  @tab.point_at(css("canvas"), 50.0, 200.0)
-  @tab.point_at(css("canvas"), F64(moved.x) + 1.0, F64(moved.y) + 200.0)
+  @point_at(@shot.center + vec2(3, 0))
+  @point_at(@shot.center * 2 - center)
   @tab.pointer_up()
   @shot.center = center
   @zoom_to(span)
@@ -51,6 +50,10 @@ fn Watcher.zoom_to(edit self, span: F32) {
 
 fn Watcher.pixel_of(self, at: Vec2) -> Vec2 {
   @size / 2 + (at - @shot.center) * (@size.y / @shot.span)
+}
+
+pub fn Watcher.point_at(self, at: Vec2) {
+  @tab.point_at(css("canvas"), F64(@pixel_of(at).x), F64(@pixel_of(at).y))
 }
 
 // The color that was last drawn for a place in the yard.

@@ -1,0 +1,112 @@
+// How a team's cooks stand and move. Their bodies follow their paddles, so this has no state.
+import shading { Rgb, Vec2, cos, direction, rgb, sin, smoothstep, vec2 }
+import ./figure { Figure, Pose }
+import ./hearth { Hearth }
+import ./recipe { Addition }
+import ./rhythm { Seat, paddle_count }
+import ./shapes { angle_of }
+import ./utensils { Utensil }
+
+const cook_size: F32 = 1.35
+
+// The four stirrers, and then the head cook.
+pub fn figures(hearth: Hearth, time: F32) -> List<Figure> {
+  List.filled_by(paddle_count, seat => stirrer(hearth, seat, time)) + [head_cook(hearth, time)]
+}
+
+pub fn utensils_of(hearth: Hearth) -> List<Utensil> {
+  List.filled_by(paddle_count, seat => paddle(hearth, seat)) + [ladle(hearth)]
+}
+
+// A paddle is worked as a lever, so the end of its handle swings against its blade.
+fn paddle(hearth: Hearth, seat: Seat) -> Utensil {
+  (blade, stance) = (hearth.paddles.blades[seat], hearth.paddles.stance(seat))
+  from_stance = shapes.seen_facing(blade.at, stance)
+  end = vec2(1.72 + from_stance.x * 0.32, from_stance.y * -0.22).rotate(stance)
+  Utensil {
+    kind: :paddle,
+    tip: hearth.at + blade.at,
+    end: hearth.at + end,
+    load: rgb(0.4, 0.33, 0.22),
+    fullness: blade.depth,
+  }
+}
+
+// The stiffer the rice, the wider a cook's stance, and the more of their weight goes into a push.
+fn stirrer(hearth: Hearth, seat: Seat, time: F32) -> Figure {
+  (stance, stiffness) = (hearth.paddles.stance(seat), hearth.paddles.stiffness())
+  tool = paddle(hearth, seat)
+  push = sin(hearth.paddles.stroke_angle(seat))
+  distance = 2.5 + ((tool.end - hearth.at).length() - 1.9) * 0.6
+  body = Figure {
+    at: hearth.at + stance * distance,
+    facing: stance * -1,
+    size: cook_size,
+    outfit: hearth.outfits[seat],
+  }
+
+  right_hand = body.own(tool.end)
+  left_hand = body.own(tool.end + (tool.tip - tool.end).normalize_or_zero() * 0.24)
+
+  // Now and then they share a joke with the next cook along.
+  joke = smoothstep(0.6, 0.9, sin(time * 0.55 + F32(seat / 2) * 2.5 + hearth.at.x))
+  neighbor: F32 = if seat % 2 == 0 { -0.8 } else { 0.8 }
+  pose = Pose {
+    chest: right_hand * vec2(1, 0.8) - vec2(0.29 - push * stiffness * 0.06, 0),
+    left_hand,
+    right_hand,
+    left_knee: body.own(hearth.at + stance * 2.25) + vec2(0, -0.13 - stiffness * 0.07),
+    right_knee: body.own(hearth.at + stance * 2.7) + vec2(0, 0.13 + stiffness * 0.07),
+    twist: 0.3 + angle_of(left_hand - right_hand) * (0.7 + stiffness),
+    gaze: angle_of(body.own(tool.tip)) + joke * neighbor,
+    laugh: max(joke, push * stiffness),
+  }
+
+  Figure { ..body, pose }
+}
+
+table color_of(addition: Addition) -> Rgb {
+  :ginger_oil => rgb(0.4, 0.14, 0.005)
+  :peanuts    => rgb(0.2, 0.04, 0.015)
+  :coconut    => rgb(0.7, 0.8, 0.9)
+  :sesame     => rgb(0.06, 0.02, 0.008)
+}
+
+fn ladle(hearth: Hearth) -> Utensil {
+  side = hearth.toward_pagoda()
+  resting = vec2(1.75, -0.62).rotate(side)
+  state = hearth.ladle()
+    else recipe.Ladle { addition: :ginger_oil, at: resting, reach: 0, poured: 1 }
+  end = vec2(2.25, -0.3).mix(vec2(1.68 + state.at.dot(side) * 0.25, -0.1), state.reach).rotate(side)
+  Utensil {
+    kind: :ladle,
+    tip: hearth.at + resting.mix(state.at, state.reach),
+    end: hearth.at + end,
+    load: color_of(state.addition),
+    fullness: 1 - state.poured,
+  }
+}
+
+// She pours with one hand, and the other dances.
+fn head_cook(hearth: Hearth, time: F32) -> Figure {
+  (side, tool) = (hearth.toward_pagoda(), ladle(hearth))
+  body = Figure {
+    at: hearth.at + side * 2.45,
+    facing: side * -1,
+    size: cook_size,
+    outfit: hearth.outfits[paddle_count],
+  }
+
+  pose = Pose {
+    chest: vec2(body.own(tool.end).x * 0.3, sin(time * 2.2) * 0.025),
+    left_hand: vec2(0.16, -0.36) + direction(time * 2.2) * 0.07,
+    right_hand: body.own(tool.end),
+    left_knee: vec2(0.05, -0.08),
+    right_knee: vec2(0.09, 0.08),
+    twist: -0.25,
+    gaze: angle_of(body.own(tool.tip)),
+    laugh: smoothstep(0, 1, sin(time * 0.8)),
+  }
+
+  Figure { ..body, pose }
+}
