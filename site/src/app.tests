@@ -1,5 +1,6 @@
 import shading { direction, vec2 }
 import test_tabs { TestColor, css, open_tab, wait }
+import ./festival { Festival }
 import ./watching { open_festival }
 import ./yard
 
@@ -76,6 +77,20 @@ test "five cooks stand around a pan, and their paddles reach over its rim" {
       k => watcher.color(first_pan + stance.rotate(direction(F32(k - 15) * 0.02)) * 1.37),
     )
     expect 1 <= rim.count(is_wood) <= 10
+  }
+}
+
+test "the guests that the seed gathers are drawn where they sit, in their own clothes" {
+  set_time_limit(3m)
+  var watcher = open_festival()
+  watcher.look_at(first_pan, 10)
+  nearby = Festival(1).crowd.guests.filter(guest => (guest.at - first_pan).length() < 4.6)
+  in_blue = nearby.filter(guest => guest.outfit.shirt.b > guest.outfit.shirt.r * 4)
+  expect in_blue.size >= 5
+  for guest in in_blue {
+    shoulder = (guest.at - first_pan).normalize_or_zero().perpendicular() * (0.17 * guest.size)
+    shoulders = [watcher.color(guest.at + shoulder), watcher.color(guest.at - shoulder)]
+    expect shoulders.any(shirt => shirt.b > shirt.r + 15)
   }
 }
 

@@ -18,7 +18,7 @@ pub fn color_at(at: Vec2, night: Night) -> Rgb {
   }
 
   paint.shadow(abs(beyond_wall - 0.3) - 0.3, 0.6)
-  paint.lay(abs(beyond_wall - 0.3) - 0.3, plaster * 0.7)
+  paint.lay(abs(beyond_wall - 0.3) - 0.3, plaster * 0.45)
 
   in_pond = at - yard.pond_center
   if in_pond.length() > yard.pond_radius + 0.8 { return night.light(paint, at).rgb() }
@@ -34,14 +34,17 @@ fn pave(edit paint: Paint) {
   brick = vec2(at.x / 0.34 + floor(row) * 0.5, row)
   to_joint = min((0.5 - abs(fract(brick.x) - 0.5)) * 0.34, (0.5 - abs(fract(row) - 0.5)) * 0.17)
   wear = 0.6 + mottle(at * 1.1) * 0.55 + noise(at * 37) * 0.2
-  paint.lay(-1, rgb(0.12, 0.065, 0.05).mix(rgb(0.16, 0.115, 0.09), random_in_cell(brick)) * wear)
-  paint.stain(rgb(0.04, 0.03, 0.03), paint.inside(to_joint - 0.006) * 0.7)
-  paint.stain(rgb(0.36, 0.31, 0.26) * wear, paint.inside(yard.distance_to_aisle(at)) * 0.7)
+  paint.lay(
+    -1,
+    rgb(0.055, 0.032, 0.036).mix(rgb(0.075, 0.058, 0.062), random_in_cell(brick)) * wear,
+  )
+  paint.stain(rgb(0.02, 0.015, 0.02), paint.inside(to_joint - 0.006) * 0.7)
+  paint.stain(rgb(0.2, 0.17, 0.15) * wear, paint.inside(yard.distance_to_aisle(at)) * 0.7)
 
   // Each hearth is a bed of sand and ash.
   var to_hearth: F32 = 100
   for hearth in yard.hearths { to_hearth = min(to_hearth, (at - hearth).length()) }
-  paint.stain(rgb(0.05, 0.032, 0.026) * wear, smoothstep(3.2, 2.8, to_hearth + wear * 0.5))
+  paint.stain(rgb(0.05, 0.026, 0.016) * wear, smoothstep(3.2, 2.8, to_hearth + wear * 0.5))
 
   // The moon throws the pagoda's shadow across the yard.
   paint.shadow(shapes.from_line(at, Vec2.zero(), toward_moon * -5).length() - 2, 1)
@@ -51,9 +54,9 @@ fn pave(edit paint: Paint) {
 fn pond_at(at: Vec2, night: Night) -> Rgb {
   ripple = vec2(sin(at.y * 9 + night.time * 1.3 + noise(at * 2) * 5), sin(at.x * 6 - night.time))
   on_moon = (at - toward_moon * 0.35 + ripple * 0.014) / 1.2
-  seas = 1 - 0.5 * smoothstep(0.42, 0.68, mottle(on_moon * 1.7 + 7))
+  seas = 1 - 0.62 * smoothstep(0.42, 0.68, mottle(on_moon * 1.7 + 7))
   moon = rgb(1.5, 1.5, 1.4) * seas * smoothstep(1.02, 0.98, on_moon.length())
-  water = moonlight * (0.1 + exp(-on_moon.length() * 1.5) * (3 + ripple.x * 0.5)) + moon
+  water = moonlight * (0.06 + exp(-on_moon.length() * 1.5) * (2.2 + ripple.x * 0.4)) + moon
 
   lily = night.light(lily_at(at, night.blur), at + yard.pond_center)
   water * (1 - lily.a) + lily.rgb()

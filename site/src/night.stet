@@ -8,7 +8,7 @@ import shading {
 import ./paint { Paint }
 import ./shapes
 
-pub const moonlight = rgb(0.085, 0.135, 0.29)
+pub const moonlight = rgb(0.15, 0.22, 0.46)
 pub const firelight = rgb(1, 0.5, 0.17)
 pub const toward_moon = vec2(0.6, -0.8)
 
@@ -62,7 +62,7 @@ pub fn Night.light(self, paint: Paint, at: Vec2) -> Rgba {
 }
 
 fn light_on(slope: Vec2, lamplight: Rgba) -> Rgb {
-  openness = 1 - 0.4 * saturate(slope.length_squared())
+  openness = 1 - 0.3 * saturate(slope.length_squared())
   warmth = max(lamplight.r * openness + slope.dot(lamplight.gb()) * 0.6, 0)
 
   // An eye gets used to a bright fire, so the light is whiter where there's more of it.

@@ -5,8 +5,8 @@ import ./paint { Paint }
 import ./shapes { around }
 import ./yard
 
-const gold = rgb(0.95, 0.56, 0.1)
-const marble = rgb(0.5, 0.5, 0.52)
+const gold = rgb(1.05, 0.52, 0.05)
+const marble = rgb(0.34, 0.36, 0.4)
 const lacquer = rgb(0.42, 0.025, 0.02)
 
 pub const quad = Quad.square(Vec2.zero(), yard.terrace_radius + 0.2)

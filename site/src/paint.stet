@@ -29,7 +29,7 @@ pub fn Paint.stain(edit self, color: Rgb, share: F32) {
 
 // Darkens what's just beside a shape, so that the shape seems to stand above it.
 pub fn Paint.shadow(edit self, distance: F32, width: F32) {
-  @color *= 1 - 0.5 * smoothstep(width, 0, distance)
+  @color *= 1 - 0.5 * smoothstep(width, 0, distance) * saturate(width / @blur)
 }
 
 // A rod with round ends.

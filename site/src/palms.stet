@@ -29,7 +29,7 @@ pub fn Palm.color_at(self, at: Vec2, night: Night) -> Rgba {
     leaflets = abs(fract((on_frond.x - abs(on_frond.y) * 1.2) * 19) - 0.5) * 2
     half_width = sqrt(progress) * (1 - progress * progress) * (0.05 + leaflets * 0.25)
     edge = max(abs(on_frond.y) - half_width, progress - 0.98) * @radius
-    green = rgb(0.13, 0.36, 0.1) * (0.35 + F32(tier) * 0.45 + progress * 0.5)
+    green = rgb(0.08, 0.24, 0.07) * (0.35 + F32(tier) * 0.45 + progress * 0.5)
     paint.shadow(edge, 0.12)
     paint.lay(
       edge,

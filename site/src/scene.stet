@@ -12,6 +12,7 @@ import ./film
 import ./flames { Fire, Glint }
 import ./ground
 import ./night { Lamp, Night }
+import ./onlookers
 import ./pagoda
 import ./palms { Palm }
 import ./yard
@@ -35,6 +36,7 @@ pub fn Scene.draw(self, canvas: HTMLCanvasElement, festival: Festival, view: Cam
     @draw_yard(edit pass, night)
     draw_fires(edit pass, fires, night)
     draw_pans(edit pass, festival.hearths, night)
+    draw_figures(edit pass, onlookers.figures(festival, night), night)
     draw_cooks(edit pass, festival.hearths, night)
     draw_glints(edit pass, fires.flat_map(fire => fire.sparks(time)), night)
   })

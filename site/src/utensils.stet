@@ -4,7 +4,7 @@ import ./night { Night }
 import ./paint { Paint }
 import ./shapes
 
-const teak = rgb(0.13, 0.05, 0.018)
+const teak = rgb(0.1, 0.038, 0.012)
 
 pub type Kind = paddle | ladle
 

@@ -1,0 +1,118 @@
+// The neighbors, whom the seed gathers.
+import random
+import shading { Vec2, noise, vec2 }
+import ./outfit { Outfit }
+import ./yard
+
+const seat_tries = 40_000
+
+// People sit about this far apart, for each unit of their size.
+const elbow_room: F32 = 0.47
+
+// A guest's neighbors are those within this distance.
+const earshot: F32 = 1.5
+
+// A guest watches the nearest team, and is fed by it. `luck` is a random number from 0 to 1.
+pub data Guest { at: Vec2, size: F32, team: Size, outfit: Outfit, luck: F32 }
+
+// A guest's id is their position in `guests`. Each team has a circle, which lists the ids of the
+// guests that it feeds, from the nearest to the farthest.
+pub type Crowd {
+  pub readonly guests: List<Guest>,
+  pub readonly neighbors: List<List<Size>>,
+  pub readonly circles: List<List<Size>>,
+}
+  // Nobody is left out, and nobody is in another team's circle too.
+  claim every id, guest in @guests {
+    guest.team < @circles.size
+      and every team, circle in @circles { circle.has(id) == (team == guest.team) }
+  }
+
+pub fn Crowd.new(edit rng: random.Rng) -> Crowd {
+  seats = find_seats(edit rng)
+  var guests = List<Guest>()
+  for seat in seats.taken {
+    (luck, _) = rng.float32_pair()
+    guests.push(Guest {
+      at: seat.at,
+      size: seat.size,
+      team: nearest_team(seat.at),
+      outfit: outfit.for_guest(edit rng),
+      luck,
+    })
+  }
+
+  circles = List.filled_by(yard.hearths.size, team => circle_of(team, guests))
+  Crowd { guests, neighbors: seats.taken.map(seat => seats.near(seat.at, earshot)), circles }
+}
+
+pub fn nearest_team(at: Vec2) -> Size {
+  claim result < yard.hearths.size
+
+  var nearest = 0
+  for team, hearth in yard.hearths {
+    if (at - hearth).length() < (at - yard.hearths[nearest]).length() { nearest = team }
+  }
+
+  nearest
+}
+
+fn circle_of(team: Size, guests: [Guest]) -> List<Size> {
+  claim every id, guest in guests { result.has(id) == (guest.team == team) }
+
+  var circle = List<Size>()
+  for id, guest in guests {
+    if guest.team == team { circle.push(id) }
+  }
+
+  circle.sort_by(id => guests[id].distance_from(team))
+  circle
+}
+
+pub fn Guest.distance_from(self, team: Size) -> F32 { (@at - yard.hearths[team]).length() }
+
+data Seat { at: Vec2, size: F32 }
+
+// `squares` lists the seats in each square meter, so that those near a place are quick to find.
+type Seats { taken: List<Seat> = [], squares: Map<Int, List<Size>> = Map() }
+
+fn square_of(at: Vec2) -> Int {
+  at.x.floor().to_int_clamped(-99, 99) * 1000 + at.y.floor().to_int_clamped(-99, 99)
+}
+
+fn Seats.near(self, at: Vec2, distance: F32) -> List<Size> {
+  (middle, reach) = (square_of(at), distance.ceil().to_int_clamped(0, 9))
+  var found = List<Size>()
+  for x in -reach..=reach {
+    for y in -reach..=reach {
+      square = @squares.get(middle + x * 1000 + y) else continue
+      for id in square {
+        if (@taken[id].at - at).length() < distance { found.push(id) }
+      }
+    }
+  }
+
+  found
+}
+
+// Each person tries a place at random, and sits if there's room. Children come last, and fit in the
+// gaps. Some parts of the yard are more popular than others, and which ones depends on the night.
+fn find_seats(edit rng: random.Rng) -> Seats {
+  tonight = F32(rng.below(1000))
+  var seats = Seats {}
+  for attempt in 0..seat_tries {
+    (x, y) = rng.float32_pair()
+    at = vec2(x * 2 - 1, y * 2 - 1) * yard.reach
+    size = F32(rng.float()) * 0.16 + (if attempt > seat_tries * 93 / 100 { 0.78 } else { 1.1 })
+    room = elbow_room * (0.9 + noise(at * 0.16 + tonight) * 0.22)
+    is_crowded = seats.near(at, 0.8).any(id => {
+      (seats.taken[id].at - at).length() < room * (size + seats.taken[id].size) / 2
+    })
+
+    if is_crowded or not yard.has_room_to_sit(at) { continue }
+    seats.squares.get_or_insert(square_of(at), []).push(seats.taken.size)
+    seats.taken.push(Seat { at, size })
+  }
+
+  seats
+}
