@@ -10,7 +10,7 @@ const seat_tries = 40_000
 const elbow_room: F32 = 0.47
 
 // A guest's neighbors are those within this distance.
-const earshot: F32 = 1.5
+const earshot: F32 = 2
 
 // A guest watches the nearest team, and is fed by it. `luck` is a random number from 0 to 1.
 pub data Guest { at: Vec2, size: F32, team: Size, outfit: Outfit, luck: F32 }

@@ -23,7 +23,7 @@ test "a guest's neighbors are all those within earshot" {
   crowd = crowd_of(1)
   for id, guest in crowd.guests[..200] {
     expect crowd.neighbors[id].size
-      == crowd.guests.count(other => (other.at - guest.at).length() < 1.5)
+      == crowd.guests.count(other => (other.at - guest.at).length() < 2)
   }
 }
 

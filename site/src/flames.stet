@@ -12,7 +12,7 @@ pub data Fire { at: Vec2, heat: F32 }
 
 pub fn Fire.lamp(self, time: F32) -> Lamp {
   flicker = 0.88 + noise(vec2(time * 6, @at.x + @at.y)) * 0.24
-  Lamp { at: @at, reach: 10.5, power: (1.9 + @heat * 0.8) * flicker }
+  Lamp { at: @at, reach: 9, power: (1.9 + @heat * 0.8) * flicker }
 }
 
 pub fn Fire.quad(self) -> Quad { Quad.square(@at, pan_radius + 0.95) }

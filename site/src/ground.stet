@@ -36,7 +36,7 @@ fn pave(edit paint: Paint) {
   wear = 0.6 + mottle(at * 1.1) * 0.55 + noise(at * 37) * 0.2
   paint.lay(
     -1,
-    rgb(0.055, 0.032, 0.036).mix(rgb(0.075, 0.058, 0.062), random_in_cell(brick)) * wear,
+    rgb(0.045, 0.025, 0.024).mix(rgb(0.062, 0.045, 0.042), random_in_cell(brick)) * wear,
   )
   paint.stain(rgb(0.02, 0.015, 0.02), paint.inside(to_joint - 0.006) * 0.7)
   paint.stain(rgb(0.2, 0.17, 0.15) * wear, paint.inside(yard.distance_to_aisle(at)) * 0.7)

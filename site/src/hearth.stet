@@ -1,11 +1,12 @@
 // One pan, and the team that works it.
 import random
 import shading { Vec2 }
+import ./clapping { Streak }
 import ./grains { Batch }
 import ./outfit { Outfit }
 import ./paddles { Paddles }
 import ./recipe { Ladle }
-import ./rhythm { paddle_count }
+import ./rhythm { Sight, paddle_count }
 import ./shapes
 import ./yard
 
@@ -16,6 +17,7 @@ pub type Hearth {
   pub readonly paddles: Paddles,
   pub readonly batch: Batch,
   pub readonly time: F32 = 0,
+  heaves: Streak = Streak {},
   style: u16,
 }
 
@@ -36,13 +38,18 @@ pub fn Hearth.toward_pagoda(self) -> Vec2 { @at.normalize_or_zero() * -1 }
 
 pub fn Hearth.ladle(self) -> Ladle? { recipe.ladle(@time, @toward_pagoda(), @style) }
 
-pub fn Hearth.step(edit self, seconds: F32) {
+// One heave or two may be luck.
+pub fn Hearth.is_in_rhythm(self) -> Bool { @heaves.length_at(@time) >= 3 }
+
+pub fn Hearth.step(edit self, seconds: F32) -> Sight {
   last_ladle = @ladle()
   @time += seconds
   if last_ladle is some(before) and @ladle() is some(after) {
     recipe.pour(edit @batch, before, after)
   }
 
-  _ = @paddles.stir(recipe.stiffness(@time), seconds)
+  sight = @paddles.stir(recipe.stiffness(@time), seconds)
   @batch.stir(@paddles.current(), seconds)
+  if sight == :heave { @heaves.add(@time) }
+  sight
 }

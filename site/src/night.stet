@@ -3,21 +3,22 @@
 import gpu
 import graphics { Frame, Texture }
 import shading {
-  Camera2d, Quad, Rgb, Rgba, Vec2, rgb, rgba, saturate, smoothstep, transparent, vec2,
+  Camera2d, Quad, Rgb, Rgba, Vec2, rgb, rgba, saturate, smoothstep, tanh, transparent, vec2,
 }
 import ./paint { Paint }
 import ./shapes
 
 pub const moonlight = rgb(0.15, 0.22, 0.46)
 pub const firelight = rgb(1, 0.5, 0.17)
+const gold_haze = rgb(0.26, 0.11, 0.012)
 pub const toward_moon = vec2(0.6, -0.8)
 
-// Anything that lights what's around it, out to `reach`.
-pub data Lamp { at: Vec2, reach: F32, power: F32 }
+// Anything that lights what's around it, out to `reach`. `haze` also gilds the air near it.
+pub data Lamp { at: Vec2, reach: F32, power: F32, haze: F32 = 0 }
 
 // What every shader needs to know about this frame. `blur` is a pixel's width in meters.
-// `lamplight` covers the view, and holds how much light falls on each place and then the way that
-// it comes from.
+// `lamplight` covers the view. Its red is how much light falls on each place, its green and blue
+// are the way that it comes from, and its alpha is the haze.
 pub data Night { time: F32, view: Camera2d, blur: F32, lamplight: Texture }
 
 pub fn Night.new(edit frame: Frame, view: Camera2d, time: F32, lamps: List<Lamp>) -> Night {
@@ -43,11 +44,7 @@ fn Lamp.light_at(self, at: Vec2) -> Rgba {
   distance = (@at - at).length() / @reach
   amount = @power * smoothstep(1, 0.4, distance) / (1 + distance * distance * 22)
   toward = (@at - at).normalize_or_zero() * amount
-  rgba(amount, toward.x, toward.y, 0)
-}
-
-pub fn Night.lamplight_at(self, at: Vec2) -> Rgba {
-  @lamplight.sample((at - @view.top_left) / @view.size)
+  rgba(amount, toward.x, toward.y, @haze * smoothstep(0.7, 0, distance))
 }
 
 pub fn Night.can_see(self, at: Vec2, radius: F32) -> Bool {
@@ -58,7 +55,13 @@ pub fn Night.blank(self, at: Vec2) -> Paint { Paint { at, blur: @blur } }
 
 // The paint as it looks at this place in the yard, for the blend :premultiplied.
 pub fn Night.light(self, paint: Paint, at: Vec2) -> Rgba {
-  (paint.color * light_on(paint.slope, @lamplight_at(at))).with_alpha(paint.coverage)
+  lamplight = @lamplight.sample((at - @view.top_left) / @view.size)
+
+  // The higher the viewer is, the more air there is to look through.
+  haze = gold_haze * (tanh(lamplight.a * lamplight.a) * smoothstep(0, 26, @view.size.y))
+  (paint.color * light_on(paint.slope, lamplight) + haze * paint.coverage).with_alpha(
+    paint.coverage
+  )
 }
 
 fn light_on(slope: Vec2, lamplight: Rgba) -> Rgb {
@@ -67,5 +70,5 @@ fn light_on(slope: Vec2, lamplight: Rgba) -> Rgb {
 
   // An eye gets used to a bright fire, so the light is whiter where there's more of it.
   moonlight * max(openness + slope.dot(toward_moon) * 0.7, 0.15)
-    + firelight.mix(rgb(1, 0.7, 0.38), saturate(warmth * 0.8)) * warmth
+    + firelight.mix(rgb(1, 0.64, 0.27), saturate(warmth * 0.8)) * warmth
 }

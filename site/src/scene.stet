@@ -29,7 +29,10 @@ pub fn Scene.draw(self, canvas: HTMLCanvasElement, festival: Festival, view: Cam
   var frame = Frame.new(canvas)
   fires = yard.hearths.map(at => Fire { at, heat: 1 })
   floodlight = Lamp { at: Vec2.zero(), reach: 11, power: 0.8 }
-  lamps = fires.map(fire => fire.lamp(time)) + @candles.map(candle => candle.lamp()) + [floodlight]
+  lamps = fires.map(fire => fire.lamp(time))
+    + @candles.map(candle => candle.lamp())
+    + [floodlight]
+    + onlookers.clap_lamps(festival)
   night = Night.new(edit frame, view, time, lamps)
   picture = frame.render_to_texture(frame.width, frame.height, transparent, (edit pass) => {
     pass.camera = view
