@@ -4,6 +4,7 @@ import gpu
 import graphics
 import ./input { Courtyard }
 import ./scene { Scene }
+import ./toolbar { Toolbar }
 import ./visit { Visit }
 
 // A longer step would carry grains across the eddies, where they should go around them.
@@ -53,8 +54,9 @@ task play {
 }
 
 view Page() {
-  <main>
+  <main class="dark">
     <Courtyard/>
-    if @has_gpu == false { <p>"This page needs WebGPU."</p> }
+    if @has_gpu == true { <Toolbar/> }
+    if @has_gpu == false { <p class="notice">"This page needs WebGPU."</p> }
   </main>
 }

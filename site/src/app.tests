@@ -94,6 +94,38 @@ test "the guests that the seed gathers are drawn where they sit, in their own cl
   }
 }
 
+fn is_black(color: TestColor) -> Bool { color.r < 70 and color.r < color.b + 20 }
+
+test "a line of black sesame falls where it's drawn, and the paddles carry it off" {
+  set_time_limit(5m)
+  var watcher = open_festival()
+  watcher.tab.click("Sesame")
+  watcher.look_at(first_pan, 3)
+  line = List.filled_by(12, k => first_pan + vec2(F32(k) * 0.1 - 0.6, 0.1))
+  expect line.count(at => is_black(watcher.color(at))) == 0
+
+  watcher.drag(line[0], line[11])
+  watcher.tab.pointer_up()
+  expect watcher.colors(first_pan + vec2(0, 0.1), 0.12, 20).count(is_black) >= 3
+  watcher.wait(5s)
+  expect line.count(at => is_black(watcher.color(at))) <= 4
+}
+
+test "a held blade follows the pointer, and is marked until it's let go" {
+  set_time_limit(5m)
+  var watcher = open_festival()
+  watcher.look_at(first_pan, 3)
+  watcher.drag(first_pan + vec2(-0.7, 0), first_pan + vec2(-0.3, 0.3))
+  watcher.wait(1s)
+  ring = watcher.color(first_pan + vec2(-0.5, 0.3))
+  expect ring.b > 200 and ring.r < 130
+
+  watcher.tab.pointer_up()
+  watcher.wait(200ms)
+  plain = watcher.color(first_pan + vec2(-0.5, 0.3))
+  expect plain.r >= plain.b
+}
+
 test "a browser without WebGPU is told so" {
   expect open_tab("/").is_visible("This page needs WebGPU.")
 }

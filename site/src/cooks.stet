@@ -28,7 +28,8 @@ fn paddle(hearth: Hearth, seat: Seat) -> Utensil {
     tip: hearth.at + blade.at,
     end: hearth.at + end,
     load: rgb(0.4, 0.33, 0.22),
-    fullness: blade.depth,
+    fullness: min(blade.depth, 1),
+    is_held: hearth.paddles.hand?.seat == seat,
   }
 }
 

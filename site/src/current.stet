@@ -4,7 +4,7 @@ import ./rhythm { paddle_count }
 import ./shapes
 import ./yard { pan_radius }
 
-// `depth` runs from 0 when the blade is clear of the rice to 1 when it scrapes the pan.
+// `depth` is 0 when the blade is clear of the rice, 1 in a cook's push, and more if someone helps.
 pub data Blade { at: Vec2, velocity: Vec2 = Vec2.zero(), depth: F32 = 0 }
 
 // `spin` is how fast the whole mass is turning, in radians a second. `stiffness` is from 0 to 1.

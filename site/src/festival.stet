@@ -8,7 +8,7 @@ import ./yard
 pub type Festival {
   pub readonly crowd: Crowd,
   pub readonly clapping: Clapping,
-  pub readonly hearths: List<Hearth>,
+  pub hearths: List<Hearth>,
   pub readonly time: F64 = 0.0,
 }
 

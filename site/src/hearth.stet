@@ -2,7 +2,7 @@
 import random
 import shading { Vec2 }
 import ./clapping { Streak }
-import ./grains { Batch }
+import ./grains { Batch, GrainCount, Trail }
 import ./outfit { Outfit }
 import ./paddles { Paddles }
 import ./recipe { Ladle }
@@ -17,6 +17,7 @@ pub type Hearth {
   pub readonly paddles: Paddles,
   pub readonly batch: Batch,
   pub readonly time: F32 = 0,
+  pub readonly sesame_left: GrainCount = recipe.visitor_sesame,
   heaves: Streak = Streak {},
   style: u16,
 }
@@ -38,16 +39,27 @@ pub fn Hearth.toward_pagoda(self) -> Vec2 { @at.normalize_or_zero() * -1 }
 
 pub fn Hearth.ladle(self) -> Ladle? { recipe.ladle(@time, @toward_pagoda(), @style) }
 
+// Places are measured from the pan's middle, here and for the sesame.
+pub fn Hearth.lend_a_hand(edit self, toward: Vec2) { @paddles.steer(toward) }
+
+pub fn Hearth.let_go(edit self) { @paddles.let_go() }
+
+// Seeds only fall while the hand is over the pan, so none is spilled.
+pub fn Hearth.scatter_sesame(edit self, from: Vec2, to: Vec2) {
+  if min(from.length(), to.length()) > yard.pan_radius { return }
+  (start, end) =
+    (shapes.no_longer_than(from, yard.pan_radius), shapes.no_longer_than(to, yard.pan_radius))
+  amount = (4 + (end - start).length() * 1100).to_int_clamped(0, @sesame_left)
+  @batch.scatter(:black_sesame, amount, Trail { from: start, to: end, radius: 0.026 })
+  @sesame_left -= amount
+}
+
 // One heave or two may be luck.
 pub fn Hearth.is_in_rhythm(self) -> Bool { @heaves.length_at(@time) >= 3 }
 
 pub fn Hearth.step(edit self, seconds: F32) -> Sight {
-  last_ladle = @ladle()
+  recipe.pour_between(edit @batch, @time, @time + seconds, @toward_pagoda(), @style)
   @time += seconds
-  if last_ladle is some(before) and @ladle() is some(after) {
-    recipe.pour(edit @batch, before, after)
-  }
-
   sight = @paddles.stir(recipe.stiffness(@time), seconds)
   @batch.stir(@paddles.current(), seconds)
   if sight == :heave { @heaves.add(@time) }

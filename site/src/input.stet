@@ -2,11 +2,14 @@
 import browser
 import shading { Vec2, vec2 }
 import extra/gestures { Motion }
-import ./visit { Request }
+import ./visit { Request, Tool }
 
 pub var screen: HTMLCanvasElement? = none
+pub var tool = Tool.paddle
 var requests: List<Request> = []
 var pointers = gestures.Pointers.new()
+
+pub fn choose(chosen: Tool) { @tool = chosen }
 
 pub fn ask(request: Request) { @requests.push(request) }
 
@@ -21,17 +24,35 @@ fn move_view(motion: Motion, width: F64, height: F64) {
   ask(:drag_view(from, across(motion.x, motion.y, width, height), F32(motion.scale)))
 }
 
+fn place_of(event: PointerEvent) -> Vec2 { across(event.x, event.y, event.width, event.height) }
+
+// A second finger means a pinch, so the first lets go of whatever it held.
+fn press(event: PointerEvent) {
+  if event.button != 0 { return }
+  @pointers.press(event)
+  ask(if @pointers.count() == 1 { :press(place_of(event), @tool) } else { :release })
+}
+
+fn move(event: PointerEvent) {
+  if @pointers.count() == 1 { ask(:point(place_of(event))) }
+  if @pointers.move(event) is some(motion) { move_view(motion, event.width, event.height) }
+}
+
 pub view Courtyard() {
   <canvas
     role="img"
     aria-label="A moonlit courtyard from above, where teams stir pans of sticky rice in the middle of a crowd."
     on.mount={@screen = element}
-    on.pointerdown={@pointers.press(event)}
-    on.pointermove={
-      if @pointers.move(event) is some(motion) { move_view(motion, event.width, event.height) }
+    on.pointerdown={press(event)}
+    on.pointermove={move(event)}
+    on.pointerup={
+      @pointers.lift(event)
+      ask(:release)
     }
-    on.pointerup={@pointers.lift(event)}
-    on.pointercancel={@pointers.cancel(event)}
+    on.pointercancel={
+      @pointers.cancel(event)
+      ask(:release)
+    }
     on.wheel.prevent={move_view(
       gestures.wheel(event, always_zooms: true),
       event.width,

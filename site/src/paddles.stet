@@ -3,16 +3,21 @@ import math { tau }
 import random
 import shading { Vec2, cos, direction, mix, sin, smoothstep }
 import ./current { Blade, Current }
-import ./rhythm { Seat, Sight, Team, paddle_count, stiffest, ticks_per_second }
+import ./rhythm { Seat, Sight, Speed, Team, paddle_count, stiffest, ticks_per_second, top_speed }
 import ./shapes
+import ./yard { pan_radius }
 
 // A Speed of this much turns the rice by a radian a second.
 const speed_per_radian: F32 = 3600
+
+// A visitor's hand, which is on this seat's paddle and is steering its blade toward `goal`.
+pub data Hand { seat: Seat, goal: Vec2 }
 
 // The team stands evenly around the pan, with a gap at the angle `gap`, where the head cook works.
 pub type Paddles {
   pub readonly team: Team,
   pub readonly blades: [Blade; paddle_count] = [Blade { at: Vec2.zero() }; paddle_count],
+  pub readonly hand: Hand? = none,
   gap: F32,
   unspent_ticks: F32 = 0,
 }
@@ -48,9 +53,35 @@ pub fn Paddles.current(self) -> Current {
   Current { blades: @blades, spin, stiffness: @stiffness() }
 }
 
+// Steers the held blade toward a place. If none is held yet, this takes hold of the nearest.
+pub fn Paddles.steer(edit self, toward: Vec2) {
+  var nearest: Seat = 0
+  for seat in 1..paddle_count {
+    if (@blades[seat].at - toward).length() < (@blades[nearest].at - toward).length() {
+      nearest = seat
+    }
+  }
+
+  @hand = Hand {
+    seat: @hand?.seat else nearest,
+    goal: shapes.no_longer_than(toward, pan_radius - 0.16),
+  }
+}
+
+pub fn Paddles.let_go(edit self) { @hand = none }
+
+// How fast a visitor is stirring with this paddle, or none if they aren't holding it.
+fn Paddles.hand_speed(self, seat: Seat) -> Speed? {
+  if @hand?.seat != seat { return none }
+  turning = @blades[seat].at.cross(@blades[seat].velocity)
+  (turning * speed_per_radian).to_int_clamped(-top_speed, top_speed)
+}
+
 // Works rice whose stiffness is from 0 to 1, and returns the most that an onlooker saw meanwhile.
 pub fn Paddles.stir(edit self, stiffness: F32, seconds: F32) -> Sight {
   @team.rice.stiffness = (stiffness * F32(stiffest)).to_int_clamped(0, stiffest)
+  for seat in 0..paddle_count { @team.paddles[seat].hand = @hand_speed(seat) }
+
   @unspent_ticks += seconds * F32(ticks_per_second)
   var seen = Sight.nothing
   while @unspent_ticks >= 1 {
@@ -59,16 +90,24 @@ pub fn Paddles.stir(edit self, stiffness: F32, seconds: F32) -> Sight {
     if Int(sight) > Int(seen) { seen = sight }
   }
 
-  for seat in 0..paddle_count {
-    depth = mix(0.4, 1, smoothstep(-0.4, 0.4, sin(@stroke_angle(seat))))
-    @move_blade(seat, @place_in_stroke(seat), 16, depth, seconds)
-  }
+  for seat in 0..paddle_count { @move_blade(seat, seconds) }
 
   seen
 }
 
-fn Paddles.move_blade(edit self, seat: Seat, goal: Vec2, rate: F32, depth: F32, seconds: F32) {
-  from = @blades[seat].at
-  velocity = shapes.no_longer_than((goal - from) * (shapes.easing(rate, seconds) / seconds), 3)
-  @blades[seat] = Blade { at: from + velocity * seconds, velocity, depth }
+fn Paddles.move_blade(edit self, seat: Seat, seconds: F32) {
+  if @hand is some(hand) and hand.seat == seat {
+    // A visitor feels the rice too. It makes the blade lag, and carries it around as the team
+    // heaves.
+    goal = hand.goal.rotate(direction(F32(@team.rice.speed) / speed_per_radian * 0.3))
+    @blades[seat] = chase(@blades[seat], goal, mix(14, 4, @stiffness()), 1.8, seconds)
+  } else {
+    depth = mix(0.4, 1, smoothstep(-0.4, 0.4, sin(@stroke_angle(seat))))
+    @blades[seat] = chase(@blades[seat], @place_in_stroke(seat), 16, depth, seconds)
+  }
+}
+
+fn chase(blade: Blade, goal: Vec2, rate: F32, depth: F32, seconds: F32) -> Blade {
+  velocity = shapes.no_longer_than((goal - blade.at) * (shapes.easing(rate, seconds) / seconds), 3)
+  Blade { at: blade.at + velocity * seconds, velocity, depth }
 }

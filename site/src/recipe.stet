@@ -6,6 +6,9 @@ import ./grains { Batch, Trail }
 
 pub const cooking_seconds: F32 = 96
 
+// How many seeds of black sesame a visitor has for each pan.
+pub const visitor_sesame = 14_000
+
 // The head cook adds something on each turn, and takes the middle part of the turn to pour it.
 const turn_seconds: F32 = 6
 const pour_start: F32 = 0.3
@@ -46,8 +49,10 @@ pub fn ladle(time: F32, side: Vec2, style: u16) -> Ladle? {
   }
 }
 
-// Adds what fell from the ladle as it went from one state to the next.
-pub fn pour(edit batch: Batch, before: Ladle, after: Ladle) {
+// Adds what falls from the ladle between two times.
+pub fn pour_between(edit batch: Batch, start: F32, end: F32, side: Vec2, style: u16) {
+  before = ladle(start, side, style) else return
+  after = ladle(end, side, style) else return
   if after.poured <= before.poured { return }
   amount = after.grains_poured() - before.grains_poured()
   (from, to) = (before.at, after.at)

@@ -9,7 +9,14 @@ const teak = rgb(0.1, 0.038, 0.012)
 pub type Kind = paddle | ladle
 
 // `load` is the color of what's on a blade or in a ladle, and `fullness` runs from 0 to 1.
-pub data Utensil { kind: Kind, tip: Vec2, end: Vec2, load: Rgb, fullness: F32 }
+pub data Utensil {
+  kind: Kind,
+  tip: Vec2,
+  end: Vec2,
+  load: Rgb,
+  fullness: F32,
+  is_held: Bool = false,
+}
 
 pub fn Utensil.quad(self) -> Quad { Quad.stroke(@tip, @end, 0.24) }
 
@@ -38,6 +45,12 @@ pub fn Utensil.color_at(self, at: Vec2, night: Night) -> Rgba {
   }
 
   paint.slope = paint.slope.rotate(along)
+
+  // A ring of moonlight marks the blade that a visitor holds.
+  if @is_held {
+    paint.lay((paint.at.length() - 0.2).abs() - 0.016, rgb(0.02, 0.5, 2))
+  }
+
   night.light(paint, at)
 }
 

@@ -56,6 +56,13 @@ pub fn Watcher.point_at(self, at: Vec2) {
   @tab.point_at(css("canvas"), F64(@pixel_of(at).x), F64(@pixel_of(at).y))
 }
 
+// The pointer is left down.
+pub fn Watcher.drag(self, from: Vec2, to: Vec2) {
+  @point_at(from)
+  @tab.pointer_down()
+  @point_at(to)
+}
+
 // The color that was last drawn for a place in the yard.
 pub fn Watcher.color(self, at: Vec2) -> TestColor {
   @tab.color_at(css("canvas"), F64(@pixel_of(at).x), F64(@pixel_of(at).y))
