@@ -71,6 +71,8 @@ fn circle_of(team: Size, guests: [Guest]) -> List<Size> {
 
 pub fn Guest.distance_from(self, team: Size) -> F32 { (@at - yard.hearths[team]).length() }
 
+pub fn Guest.facing(self) -> Vec2 { (yard.hearths[@team] - @at).normalize_or_zero() }
+
 data Seat { at: Vec2, size: F32 }
 
 // `squares` lists the seats in each square meter, so that those near a place are quick to find.

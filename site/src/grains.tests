@@ -4,7 +4,7 @@ import ./paddles { Paddles }
 
 fn stir_for(edit batch: Batch, stiffness: F32, seconds: Int) {
   var rng = generators.new(1)
-  var paddles = Paddles(0, edit rng)
+  var paddles = Paddles(vec2(-1, 0), edit rng)
   for _ in 0..seconds * 20 {
     _ = paddles.stir(stiffness, 0.05)
     batch.stir(paddles.current(), 0.05)

@@ -28,7 +28,7 @@ pub fn Hearth.new(team: Size, edit rng: random.Rng) -> Hearth {
   Hearth {
     at,
     outfits: stirrers + [outfit.for_head_cook(team, edit rng)],
-    paddles: Paddles(shapes.angle_of(at * -1), edit rng),
+    paddles: Paddles(at, edit rng),
     batch: recipe.fresh_batch(style),
     style,
   }

@@ -5,7 +5,6 @@ import ./crowd { Guest }
 import ./festival { Festival }
 import ./figure { Figure, Pose }
 import ./night { Lamp, Night }
-import ./yard
 
 pub fn figures(festival: Festival, night: Night) -> List<Figure> {
   var seen = List<Figure>()
@@ -14,11 +13,10 @@ pub fn figures(festival: Festival, night: Night) -> List<Figure> {
     clapper = festival.clapping.clappers[id]
     pose = chatting(guest, night.time)
       .mix(clapping_pose(clapper, festival.time), eagerness(clapper, festival.time))
-    facing = (yard.hearths[guest.team] - guest.at).normalize_or_zero()
 
     // People bob up as they clap.
     size = guest.size * (1 + afterglow(clapper, festival.time) * 0.14)
-    seen.push(Figure { at: guest.at, facing, size, outfit: guest.outfit, pose })
+    seen.push(Figure { at: guest.at, facing: guest.facing(), size, outfit: guest.outfit, pose })
   }
 
   seen

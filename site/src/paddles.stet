@@ -13,25 +13,21 @@ const speed_per_radian: F32 = 3600
 // A visitor's hand, which is on this seat's paddle and is steering its blade toward `goal`.
 pub data Hand { seat: Seat, goal: Vec2 }
 
-// The team stands evenly around the pan, with a gap at the angle `gap`, where the head cook works.
 pub type Paddles {
   pub readonly team: Team,
   pub readonly blades: [Blade; paddle_count] = [Blade { at: Vec2.zero() }; paddle_count],
   pub readonly hand: Hand? = none,
-  gap: F32,
+  hearth: Vec2,
   unspent_ticks: F32 = 0,
 }
 
-pub fn Paddles.new(gap: F32, edit rng: random.Rng) -> Paddles {
-  var paddles = Paddles { team: Team.new(edit rng), gap }
+pub fn Paddles.new(hearth: Vec2, edit rng: random.Rng) -> Paddles {
+  var paddles = Paddles { team: Team.new(edit rng), hearth }
   for seat in 0..paddle_count { paddles.blades[seat].at = paddles.place_in_stroke(seat) }
   paddles
 }
 
-// The direction from the pan's middle to where a cook stands.
-pub fn Paddles.stance(self, seat: Seat) -> Vec2 {
-  direction(@gap + (F32(seat) + 0.5) * tau / F32(paddle_count))
-}
+pub fn Paddles.stance(self, seat: Seat) -> Vec2 { yard.stance(@hearth, seat) }
 
 // How far a stroke has come, as an angle.
 pub fn Paddles.stroke_angle(self, seat: Seat) -> F32 {

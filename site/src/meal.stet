@@ -1,0 +1,128 @@
+// A pan that has been cut into portions, which travel out through the crowd on banana leaves.
+import gpu
+import shading { Vec2, mix, saturate, smoothstep }
+import ./diners { Diner }
+import ./grains { Grain }
+import ./portions
+import ./procession
+import ./serving { Serving, offering }
+import ./shapes
+
+const serving_seconds: F32 = 26
+const passing_speed: F32 = 1.9
+
+// A portion is this much larger once it's been lifted toward the viewer.
+const lifted_scale: F32 = 1.9
+
+// A grain is never changed again once it's been cut. Only its leaf moves, so its swirl is kept.
+pub data Morsel { grain: Grain, portion: u16 }
+
+// `origin` is where the portion lay, from the pan's middle, and `at` is where it is in the yard.
+// `lifted` and `eaten` run from 0 to 1.
+pub data Leaf { origin: Vec2, at: Vec2, lifted: F32 = 0, eaten: F32 = 0 }
+
+pub fn Leaf.scale(self) -> F32 { mix(1, lifted_scale, @lifted) }
+
+pub fn Leaf.place_of(self, grain: Grain) -> Vec2 { @at + (grain.at - @origin) * @scale() }
+
+// A portion on its way from `from` to the last of `hands`. It has come `progress` of the way.
+data Passing { portion: Size, hands: List<Size>, from: Vec2, progress: F32 = 0 }
+
+// The lists have an item for each portion. `reaching` is how far each diner's arms are out to pass
+// a leaf along, from 0 to 1, and `time` is the seconds since the pan was cut.
+pub type Meal {
+  pub readonly morsels: gpu.Buffer<Morsel>,
+  pub readonly leaves: List<Leaf>,
+  pub readonly diners: List<Diner>,
+  pub readonly reaching: List<F32>,
+  pub readonly serving: Serving,
+  pub readonly time: F32 = 0,
+  passing: List<Passing> = [],
+  hearth: Vec2,
+}
+
+pub fn Meal.new(hearth: Vec2, cooked: [Grain], take diners: List<Diner>) -> Meal {
+  pieces = portions.cut(
+    cooked,
+    diners.size,
+    grain => in_fine_steps(grain.at.length()),
+    grain => in_fine_steps(shapes.angle_of(grain.at)),
+  )
+  var morsels = List<Morsel>()
+  for portion, piece in pieces {
+    for grain in piece { morsels.push(Morsel { grain, portion: u16(portion) }) }
+  }
+
+  Meal {
+    morsels: gpu.Buffer.of(morsels),
+    leaves: pieces.map(middle_of).map(origin => Leaf { origin, at: hearth + origin }),
+    reaching: List.filled(diners.size, F32(0)),
+    serving: Serving(u16(diners.size - 1)),
+    diners,
+    hearth,
+  }
+}
+
+fn in_fine_steps(measure: F32) -> Int { (measure * 100_000).to_int_clamped(-400_000, 400_000) }
+
+fn middle_of(piece: List<Grain>) -> Vec2 {
+  var total = Vec2.zero()
+  for grain in piece { total += grain.at }
+  total / F32(piece.size)
+}
+
+// The share of the portions that's still in the pan.
+pub fn Meal.share_left(self) -> F32 { F32(@serving.waiting) / F32(@diners.size - 1) }
+
+pub fn Meal.has_arrived(self, portion: Size) -> Bool { @serving.places[portion] == :delivered }
+
+pub fn Meal.step(edit self, seconds: F32) {
+  @time += seconds
+  if not @has_arrived(offering) { @carry_offering() }
+
+  // Those who sit farthest away are served first, and the cooks last.
+  share_due = (@time - procession.arrival(@hearth)) / serving_seconds
+  while 1 - @share_left() < share_due and @serving.send_next() is some(portion) {
+    @passing.push(Passing {
+      portion,
+      hands: diners.route(@diners, portion),
+      from: @leaves[portion].at,
+    })
+  }
+
+  for edit reach in @reaching { reach = max(reach - seconds * 2.5, 0) }
+  for k in 0..@passing.size { @pass_along(k, seconds) }
+  @passing.retain(passing => not passing.hands.is_empty())
+}
+
+fn Meal.carry_offering(edit self) {
+  edit leaf = @leaves[offering]
+  leaf.lifted = smoothstep(0, 1, @time)
+  leaf.at = (@hearth + leaf.origin).mix(
+    procession.bearer(@hearth, @time).hands(),
+    smoothstep(0.5, 2, @time),
+  )
+  if @time >= procession.arrival(@hearth) { @serving.deliver(offering) }
+}
+
+fn Meal.pass_along(edit self, k: Size, seconds: F32) {
+  edit passing = @passing[k]
+  edit leaf = @leaves[passing.portion]
+  taker = passing.hands.last() else panic("a leaf is on its way to nobody")
+  goal = @diners[taker].at
+  passing.progress =
+    saturate(passing.progress + seconds * passing_speed / max((goal - passing.from).length(), 0.5))
+  leaf.at = passing.from.mix(goal, mix(passing.progress, smoothstep(0, 1, passing.progress), 0.6))
+  leaf.lifted = saturate(leaf.lifted + seconds * 4)
+  @reaching[taker] = saturate(@reaching[taker] + seconds * 8)
+  if passing.progress < 1 { return }
+
+  _ = passing.hands.pop()
+  (passing.from, passing.progress) = (goal, 0)
+  if passing.hands.is_empty() { @serving.deliver(passing.portion) }
+}
+
+// Everyone eats this share of their portion. The offering is left as it is.
+pub fn Meal.eat(edit self, share: F32) {
+  for edit leaf in @leaves[offering + 1..] { leaf.eaten = saturate(share) }
+}
