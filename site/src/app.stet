@@ -49,6 +49,7 @@ task play {
     steps = (seconds / longest_step).ceil().to_int_clamped(0, 9)
     for _ in 0..steps { visit.step(F32(seconds) / F32(steps)) }
 
+    await visit.festival.cut_a_pan()
     scene.draw(canvas, visit.festival, visit.view())
   }
 }

@@ -126,6 +126,49 @@ test "a held blade follows the pointer, and is marked until it's let go" {
   expect plain.r >= plain.b
 }
 
+fn is_leaf(color: TestColor) -> Bool {
+  color.g > 75 and color.g > color.r + 25 and color.g > color.b + 40
+}
+
+fn brightness(colors: [TestColor]) -> Int { colors.sum(color => color.r) / colors.size }
+
+// It takes minutes to cook a pan on a GPU that runs in software, so one test follows it all.
+test "a pan is cooked to the crowd's clapping, offered, shared out and eaten" {
+  set_time_limit(20m)
+  var watcher = open_festival()
+  watcher.wait(55s)
+
+  // As the rings go by, a patch of the crowd lights up and goes dark again.
+  patch = List.filled_by(6, _ => {
+    watcher.wait(300ms)
+    brightness(watcher.colors(vec2(-7.5, 4.5), 0.4, 8))
+  })
+
+  expect (patch.max() else 0) > (patch.min() else 0) + 50
+
+  altar = first_pan.normalize_or_zero() * 4.15
+  watcher.look_at(vec2(-5, 7), 10)
+  expect not is_rice(watcher.color(altar))
+  watcher.wait(50s)
+  expect watcher.colors(altar, 0.1, 8).any(is_rice) and watcher.colors(altar, 0.25, 20).any(is_leaf)
+  expect watcher.colors(first_pan, 0.8, 10).count(is_rice) >= 5
+
+  watcher.wait(36s)
+  expect watcher.colors(first_pan, 1.2, 10).count(is_rice) == 0
+  guests = Festival(1).crowd.guests.filter(guest => (guest.at - vec2(-5, 7)).length() < 4)[..6]
+  for guest in guests {
+    in_hands = watcher.colors(guest.at + guest.facing() * 0.3, 0.22, 14)
+    expect in_hands.any(is_rice) and in_hands.any(is_leaf)
+  }
+
+  watcher.wait(22s)
+  expect not guests.any(
+    guest => watcher.colors(guest.at + guest.facing() * 0.3, 0.22, 5).any(is_leaf)
+  )
+  expect watcher.colors(first_pan, 1.2, 20).count(is_rice) >= 8
+  expect watcher.colors(altar, 0.1, 8).any(is_rice)
+}
+
 test "a browser without WebGPU is told so" {
   expect open_tab("/").is_visible("This page needs WebGPU.")
 }

@@ -1,9 +1,13 @@
 // How a team's cooks stand and move. Their bodies follow their paddles, so this has no state.
 import shading { Rgb, Vec2, cos, direction, rgb, sin, smoothstep, vec2 }
+import ./diners
 import ./figure { Figure, Pose }
 import ./hearth { Hearth }
+import ./manners
+import ./procession
 import ./recipe { Addition }
 import ./rhythm { Seat, paddle_count }
+import ./serving { offering }
 import ./shapes { angle_of }
 import ./utensils { Utensil }
 
@@ -11,11 +15,55 @@ const cook_size: F32 = 1.35
 
 // The four stirrers, and then the head cook.
 pub fn figures(hearth: Hearth, time: F32) -> List<Figure> {
-  List.filled_by(paddle_count, seat => stirrer(hearth, seat, time)) + [head_cook(hearth, time)]
+  working =
+    List.filled_by(paddle_count, seat => stirrer(hearth, seat, time)) + [head_cook(hearth, time)]
+  List.filled_by(working.size, k => at_rest(working[k], diners.first_stirrer + k, hearth, time))
 }
 
 pub fn utensils_of(hearth: Hearth) -> List<Utensil> {
-  List.filled_by(paddle_count, seat => paddle(hearth, seat)) + [ladle(hearth)]
+  in_use = List.filled_by(paddle_count, seat => paddle(hearth, seat)) + [ladle(hearth)]
+  in_use.map(tool => put_down(tool, hearth))
+}
+
+// Once the pan is cut, each cook joins in the meal, and the head cook sets off with the offering.
+fn at_rest(cook: Figure, portion: Size, hearth: Hearth, time: F32) -> Figure {
+  rest = smoothstep(0, 1, hearth.rest)
+  var resting = Figure {
+    ..cook,
+    at: cook.at.mix(hearth.at - cook.facing * 2.45, rest),
+    pose: Pose {},
+  }
+
+  if hearth.meal is some(meal) {
+    resting.pose = manners.at_meal(resting.pose, meal, portion, time)
+    if portion == diners.head_cook {
+      bearer = procession.bearer(hearth.at, meal.time)
+      (resting.at, resting.facing) = (bearer.at, bearer.facing)
+      resting.pose = if meal.has_arrived(offering) {
+        resting.pose.mix(manners.praying, bearer.bow)
+      } else {
+        manners.reaching
+      }
+    }
+  }
+
+  Figure { ..resting, pose: cook.pose.mix(resting.pose, rest) }
+}
+
+// A tool is laid on the ground beside its cook.
+fn put_down(tool: Utensil, hearth: Hearth) -> Utensil {
+  (side, rest) = ((tool.end - hearth.at).normalize_or_zero(), smoothstep(0, 1, hearth.rest))
+  (tip, end) = if tool.kind == :paddle {
+    (vec2(1.5, 1.45), vec2(2.75, 0.55))
+  } else {
+    (vec2(1.8, -0.5), vec2(2.8, -0.3))
+  }
+
+  Utensil {
+    ..tool,
+    tip: tool.tip.mix(hearth.at + tip.rotate(side), rest),
+    end: tool.end.mix(hearth.at + end.rotate(side), rest),
+  }
 }
 
 // A paddle is worked as a lever, so the end of its handle swings against its blade.

@@ -2,14 +2,22 @@
 import random
 import ./clapping { Clapping }
 import ./crowd { Crowd }
+import ./diners
 import ./hearth { Hearth }
+import ./recipe
 import ./yard
 
+// Once everyone has a leaf, they admire it for a moment, and then eat together.
+const admiring_seconds: F32 = 8
+const eating_seconds: F32 = 12
+
+// `feasting` is the seconds since the last person was served.
 pub type Festival {
   pub readonly crowd: Crowd,
   pub readonly clapping: Clapping,
   pub hearths: List<Hearth>,
   pub readonly time: F64 = 0.0,
+  pub readonly feasting: F32 = 0,
 }
 
 pub fn Festival.new(seed: Int) -> Festival {
@@ -27,4 +35,23 @@ pub fn Festival.step(edit self, seconds: F32) {
   }
 
   @clapping.step(@crowd, @time)
+  if @hearths.all(hearth => hearth.has_fed_everyone()) { @feast(seconds) }
+}
+
+fn Festival.feast(edit self, seconds: F32) {
+  @feasting += seconds
+  eaten = (@feasting - admiring_seconds) / eating_seconds
+  for edit hearth in @hearths { hearth.eat(eaten) }
+  if eaten < 1 { return }
+
+  for edit hearth in @hearths { hearth.start_again() }
+  @feasting = 0
+}
+
+// Cuts a pan that's ready, if there is one. Cutting takes a while, so only one is cut at each call.
+pub fn Festival.cut_a_pan(edit self) {
+  team = @hearths.find_where(
+    hearth => hearth.meal is none and hearth.time >= recipe.cooking_seconds
+  ) else return
+  await @hearths[team].cut(diners.fed_by(team, @crowd))
 }

@@ -1,3 +1,5 @@
+import shading { vec2 }
+
 test "nobody claps while the rice is loose, and everyone does once it's stiff" {
   set_time_limit(5m)
   var festival = Festival(1)
@@ -8,4 +10,40 @@ test "nobody claps while the rice is loose, and everyone does once it's stiff" {
   for _ in 0..220 { festival.step(0.25) }
   expect festival.hearths.all(hearth => hearth.is_in_rhythm())
   expect festival.clapping.clappers.count(guest => guest.last_clap < 66.0) < 20
+}
+
+fn run_until(edit festival: Festival, is_time: fn(Festival) -> Bool) {
+  deadline = festival.time + 150.0
+  while not is_time(festival) {
+    expect festival.time < deadline
+    festival.step(0.25)
+    festival.cut_a_pan()
+  }
+}
+
+test "every grain is shared out, everyone gets some, and then the cooks begin again" {
+  set_time_limit(5m)
+  var festival = Festival(2)
+  festival.hearths[3].scatter_sesame(vec2(-0.5, 0), vec2(0.5, 0))
+  run_until(edit festival, now => now.feasting > 0)
+
+  // It's too late to add to a pan that's been cut.
+  festival.hearths[3].scatter_sesame(vec2(-0.5, 0), vec2(0.5, 0))
+  var served = 0, black_seeds = 0
+  for team, hearth in festival.hearths {
+    meal = hearth.meal else panic("a pan wasn't cut")
+    expect meal.morsels.size == hearth.batch.count
+    black_seeds += meal.morsels.items().count(morsel => morsel.grain.kind == :black_sesame)
+    served += meal.leaves.size
+    for rank, id in festival.crowd.circles[team] {
+      expect (meal.leaves[6 + rank].at - festival.crowd.guests[id].at).length() < 0.4
+    }
+  }
+
+  expect black_seeds == 1104
+  expect served == festival.crowd.guests.size + 7 * 5 + 7
+
+  run_until(edit festival, now => now.feasting == 0)
+  expect festival.hearths.all(hearth => hearth.meal is none and hearth.last_offering is not none)
+  expect festival.hearths.all(hearth => hearth.sesame_left == 14_000 and not hearth.is_in_rhythm())
 }

@@ -7,7 +7,7 @@ import ./shapes
 import ./yard { pan_radius }
 
 pub const rice_count = 36_000
-pub const capacity = 64_000
+pub const capacity = 67_000
 
 pub type GrainCount = Int where 0 <= it <= capacity
 
@@ -88,7 +88,7 @@ fn Grain.drift(edit self, current: Current, seconds: F32) {
   // Furrows close at once in loose rice, and stand for a while in stiff.
   @slope =
     (@slope + current.plowing(@at) * seconds) * exp(-seconds * mix(1.6, 0.7, current.stiffness))
-  @oil *= 1 - seconds * 0.04
+  @oil *= 1 - seconds * 0.028
   @age += seconds
 }
 

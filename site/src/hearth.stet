@@ -1,22 +1,30 @@
 // One pan, and the team that works it.
 import random
-import shading { Vec2 }
+import shading { Vec2, saturate }
 import ./clapping { Streak }
+import ./diners { Diner }
 import ./grains { Batch, GrainCount, Trail }
+import ./meal { Meal, Offering }
 import ./outfit { Outfit }
 import ./paddles { Paddles }
 import ./recipe { Ladle }
 import ./rhythm { Sight, paddle_count }
+import ./serving
 import ./shapes
 import ./yard
 
-// `time` is the seconds since the rice went in. The last of the `outfits` is the head cook's.
+// The last of the `outfits` is the head cook's, and `time` is the seconds since the rice went in.
+// There's a `meal` once the pan has been cut. The last one's offering stays on the altar until
+// it's replaced. `rest` goes from 0 to 1 as the cooks put down their paddles.
 pub type Hearth {
   pub readonly at: Vec2,
   pub readonly outfits: List<Outfit>,
   pub readonly paddles: Paddles,
   pub readonly batch: Batch,
+  pub readonly meal: Meal? = none,
+  pub readonly last_offering: Offering? = none,
   pub readonly time: F32 = 0,
+  pub readonly rest: F32 = 0,
   pub readonly sesame_left: GrainCount = recipe.visitor_sesame,
   heaves: Streak = Streak {},
   style: u16,
@@ -40,13 +48,15 @@ pub fn Hearth.toward_pagoda(self) -> Vec2 { @at.normalize_or_zero() * -1 }
 pub fn Hearth.ladle(self) -> Ladle? { recipe.ladle(@time, @toward_pagoda(), @style) }
 
 // Places are measured from the pan's middle, here and for the sesame.
-pub fn Hearth.lend_a_hand(edit self, toward: Vec2) { @paddles.steer(toward) }
+pub fn Hearth.lend_a_hand(edit self, toward: Vec2) {
+  if @meal is none { @paddles.steer(toward) }
+}
 
 pub fn Hearth.let_go(edit self) { @paddles.let_go() }
 
-// Seeds only fall while the hand is over the pan, so none is spilled.
+// Seeds only fall while the hand is over a pan that's cooking, so none is wasted.
 pub fn Hearth.scatter_sesame(edit self, from: Vec2, to: Vec2) {
-  if min(from.length(), to.length()) > yard.pan_radius { return }
+  if @meal is not none or min(from.length(), to.length()) > yard.pan_radius { return }
   (start, end) =
     (shapes.no_longer_than(from, yard.pan_radius), shapes.no_longer_than(to, yard.pan_radius))
   amount = (4 + (end - start).length() * 1100).to_int_clamped(0, @sesame_left)
@@ -54,14 +64,48 @@ pub fn Hearth.scatter_sesame(edit self, from: Vec2, to: Vec2) {
   @sesame_left -= amount
 }
 
+// How far the rice reaches toward the rim, from 0 to 1.
+pub fn Hearth.spread(self) -> F32 {
+  (if @meal is some(meal) { meal.share_left() } else { 1 - @rest }).sqrt()
+}
+
 // One heave or two may be luck.
 pub fn Hearth.is_in_rhythm(self) -> Bool { @heaves.length_at(@time) >= 3 }
 
 pub fn Hearth.step(edit self, seconds: F32) -> Sight {
+  @rest = saturate(@rest + (if @meal is none { -seconds } else { seconds }) / 1.5)
+  if edit @meal is some(meal) {
+    meal.step(seconds)
+    if meal.has_arrived(serving.offering) { @last_offering = none }
+    return :nothing
+  }
+
   recipe.pour_between(edit @batch, @time, @time + seconds, @toward_pagoda(), @style)
   @time += seconds
   sight = @paddles.stir(recipe.stiffness(@time), seconds)
   @batch.stir(@paddles.current(), seconds)
   if sight == :heave { @heaves.add(@time) }
   sight
+}
+
+// This waits for the grains to be fetched from the GPU.
+pub fn Hearth.cut(edit self, take diners: List<Diner>) {
+  cooked = await @batch.grains.read()
+  @meal = Meal(@at, cooked[..@batch.count], diners)
+  @paddles.let_go()
+}
+
+pub fn Hearth.has_fed_everyone(self) -> Bool { @meal is some(meal) and meal.serving.is_done() }
+
+pub fn Hearth.eat(edit self, share: F32) {
+  if edit @meal is some(meal) { meal.eat(share) }
+}
+
+pub fn Hearth.start_again(edit self) {
+  require @has_fed_everyone()
+
+  @last_offering = @meal.take().map(meal => meal.leave_offering())
+  @style = @style +% 1
+  @batch = recipe.fresh_batch(@style)
+  (@time, @sesame_left, @heaves) = (0, recipe.visitor_sesame, Streak {})
 }

@@ -1,7 +1,9 @@
 // How the pans and their grains look.
+import gpu
 import graphics { RenderPass }
 import shading { Quad, Rgb, Rgba, Vec2, Vec4, fract, mix, noise, rgb, saturate, smoothstep, vec2 }
 import ./grains { Batch, Grain, Ingredient }
+import ./meal { Leaf, Morsel }
 import ./night { Night, toward_moon }
 import ./yard { pan_radius }
 
@@ -52,15 +54,14 @@ fn color_of(grain: Grain) -> Rgb {
     :black_sesame => rgb(0.008, 0.008, 0.014)
   }
 
-  base = fresh.mix(
-    golden_rice * 0.85,
-    worked_in(grain) * (if grain.kind == :peanut { 0.15 } else { 0.6 }),
-  )
+  coating = worked_in(grain) * (if grain.kind == :peanut { 0.15 } else { 0.5 })
+  fresh.mix(golden_rice * 0.85, coating) * food_light * (0.85 + fract(grain.luck * 31) * 0.3)
+}
 
-  // The mass is a low dome, with the blades' furrows in it.
-  relief = ((grain.slope * 1.1 + grain.at * 0.14).dot(toward_moon)).clamp(-0.6, 0.6)
-  rim_shadow = 1 - smoothstep(0.75, pan_radius + 0.15, grain.at.length()) * 0.55
-  base * food_light * ((0.85 + fract(grain.luck * 31) * 0.3 + relief) * rim_shadow)
+// The mass is a low dome, with the blades' furrows in it and the rim's shadow around it.
+fn light_in_pan(grain: Grain) -> F32 {
+  relief = (grain.slope * 1.1 + grain.at * 0.14).dot(toward_moon).clamp(-0.6, 0.6)
+  (1 + relief) * (1 - smoothstep(0.75, pan_radius + 0.15, grain.at.length()) * 0.55)
 }
 
 // One corner of the quad that a grain is cut from. `spot` runs from (-1, -1) to (1, 1) across it,
@@ -73,12 +74,26 @@ fn corner_spot(number: u32) -> Vec2 {
   vec2(if corner % 2 == 1 { 1 } else { -1 }, if corner == 2 or corner >= 4 { 1 } else { -1 })
 }
 
-// `at` is where the grain is in the yard. `turn` rotates it, and scales it by its length.
-fn corner_of(grain: Grain, spot: Vec2, at: Vec2, turn: Vec2, night: Night) -> (Vec4, Speck) {
-  size = half_size(grain.kind) * (0.85 + fract(grain.luck * 17) * 0.3 - worked_in(grain) * 0.25)
+// `at` is where the grain is in the yard. `lifted` goes from 0 to 1 as it leaves the pan.
+fn corner_of(
+  grain: Grain,
+  spot: Vec2,
+  at: Vec2,
+  scale: F32,
+  lifted: F32,
+  night: Night,
+) -> (Vec4, Speck) {
+  size =
+    half_size(grain.kind) * (0.85 + fract(grain.luck * 17) * 0.3 - worked_in(grain) * 0.25) * scale
   curl: F32 = if grain.kind == :coconut { 0.8 } else { 0 }
-  speck = Speck { spot, color: color_of(grain), blur: night.blur / (size.y * turn.length()), curl }
-  (night.view.project(at + (spot * size).rotate(grain.axis()).rotate(turn)), speck)
+  speck = Speck {
+    spot,
+    color: color_of(grain) * mix(light_in_pan(grain), 1, lifted),
+    blur: night.blur / size.y,
+    curl,
+  }
+
+  (night.view.project(at + (spot * size).rotate(grain.axis())), speck)
 }
 
 fn Speck.shade(self) -> Rgba {
@@ -91,7 +106,8 @@ fn Speck.shade(self) -> Rgba {
   color.with_alpha(saturate((1 - distance) / @blur + mix(0.7, 0.2, detail)))
 }
 
-pub fn draw_batch(edit pass: RenderPass, batch: Batch, pan: Vec2, night: Night) {
+// `spread` goes from 0 to 1 as fresh rice is poured in and runs out to the rim.
+pub fn draw_batch(edit pass: RenderPass, batch: Batch, pan: Vec2, spread: F32, night: Night) {
   pass.draw(
     :triangles,
     batch.count * 6,
@@ -102,8 +118,38 @@ pub fn draw_batch(edit pass: RenderPass, batch: Batch, pan: Vec2, night: Night) 
 
       // A grain that's still falling is nearer to the viewer, and so looks larger.
       nearness = 1 + smoothstep(0.3, 0, grain.age)
-      corner_of(grain, corner_spot(u32.wrap(number)), pan + grain.at, vec2(nearness, 0), night)
+      corner_of(grain, corner_spot(u32.wrap(number)), pan + grain.at * spread, nearness, 0, night)
     },
     (_, speck, _) => speck.shade(),
   )
+}
+
+// The portions that have been lifted pass over people's heads, so they're drawn apart from those
+// that are still in the pan.
+pub fn draw_portions(
+  edit pass: RenderPass,
+  morsels: gpu.Buffer<Morsel>,
+  leaves: gpu.Buffer<Leaf>,
+  are_lifted: Bool,
+  night: Night,
+) {
+  pass.draw(
+    :triangles,
+    morsels.size * 6,
+    1,
+    :alpha,
+    (number, _) => {
+      morsel = try morsels.items().get(u32.wrap(number) / 6)
+      leaf = try leaves.items().get(morsel.portion)
+      if (leaf.lifted > 0) != are_lifted or is_eaten(morsel.grain, leaf) { return none }
+      at = leaf.place_of(morsel.grain)
+      corner_of(morsel.grain, corner_spot(u32.wrap(number)), at, leaf.scale(), leaf.lifted, night)
+    },
+    (_, speck, _) => speck.shade(),
+  )
+}
+
+// People nibble from the edge inward.
+fn is_eaten(grain: Grain, leaf: Leaf) -> Bool {
+  leaf.eaten > max(0.85 - (grain.at - leaf.origin).length() * 10, 0.05)
 }

@@ -18,8 +18,8 @@ const lifted_scale: F32 = 1.9
 pub data Morsel { grain: Grain, portion: u16 }
 
 // `origin` is where the portion lay, from the pan's middle, and `at` is where it is in the yard.
-// `lifted` and `eaten` run from 0 to 1.
-pub data Leaf { origin: Vec2, at: Vec2, lifted: F32 = 0, eaten: F32 = 0 }
+// The leaf lies across `facing`. `lifted` and `eaten` run from 0 to 1.
+pub data Leaf { origin: Vec2, at: Vec2, facing: Vec2, lifted: F32 = 0, eaten: F32 = 0 }
 
 pub fn Leaf.scale(self) -> F32 { mix(1, lifted_scale, @lifted) }
 
@@ -38,8 +38,11 @@ pub type Meal {
   pub readonly serving: Serving,
   pub readonly time: F32 = 0,
   passing: List<Passing> = [],
+  offered: List<Morsel>,
   hearth: Vec2,
 }
+
+pub data Offering { morsels: gpu.Buffer<Morsel>, leaf: Leaf }
 
 pub fn Meal.new(hearth: Vec2, cooked: [Grain], take diners: List<Diner>) -> Meal {
   pieces = portions.cut(
@@ -53,11 +56,17 @@ pub fn Meal.new(hearth: Vec2, cooked: [Grain], take diners: List<Diner>) -> Meal
     for grain in piece { morsels.push(Morsel { grain, portion: u16(portion) }) }
   }
 
+  leaves = List.filled_by(pieces.size, portion => {
+    origin = middle_of(pieces[portion])
+    Leaf { origin, at: hearth + origin, facing: (hearth - diners[portion].at).normalize_or_zero() }
+  })
+
   Meal {
     morsels: gpu.Buffer.of(morsels),
-    leaves: pieces.map(middle_of).map(origin => Leaf { origin, at: hearth + origin }),
+    leaves,
     reaching: List.filled(diners.size, F32(0)),
     serving: Serving(u16(diners.size - 1)),
+    offered: morsels[..pieces[offering].size],
     diners,
     hearth,
   }
@@ -120,6 +129,11 @@ fn Meal.pass_along(edit self, k: Size, seconds: F32) {
   _ = passing.hands.pop()
   (passing.from, passing.progress) = (goal, 0)
   if passing.hands.is_empty() { @serving.deliver(passing.portion) }
+}
+
+// Clears away everything but the offering.
+pub fn Meal.leave_offering(self) -> Offering {
+  Offering { morsels: gpu.Buffer.of(@offered), leaf: @leaves[offering] }
 }
 
 // Everyone eats this share of their portion. The offering is left as it is.

@@ -45,7 +45,7 @@ test "each portion reaches its diner with its swirl intact, at any frame rate" {
 
   (after, morsels) = (places(meal), meal.morsels.items())
   for k in 1..morsels.size {
-    expect (after[k] - meal.diners[morsels[k].portion].at).length() < 0.3
+    expect (after[k] - meal.diners[morsels[k].portion].at).length() < 0.25
     if morsels[k].portion != morsels[k - 1].portion { continue }
     expect (after[k] - after[k - 1] - (before[k] - before[k - 1]) * 1.9).length() < 0.0001
   }

@@ -2,24 +2,35 @@
 import shading { direction, sin, smoothstep, vec2 }
 import ./clapping { Clapper }
 import ./crowd { Guest }
+import ./diners
 import ./festival { Festival }
 import ./figure { Figure, Pose }
 import ./night { Lamp, Night }
+import ./manners
 
 pub fn figures(festival: Festival, night: Night) -> List<Figure> {
   var seen = List<Figure>()
-  for id, guest in festival.crowd.guests {
-    if not night.can_see(guest.at, 0.8) { continue }
-    clapper = festival.clapping.clappers[id]
-    pose = chatting(guest, night.time)
-      .mix(clapping_pose(clapper, festival.time), eagerness(clapper, festival.time))
-
-    // People bob up as they clap.
-    size = guest.size * (1 + afterglow(clapper, festival.time) * 0.14)
-    seen.push(Figure { at: guest.at, facing: guest.facing(), size, outfit: guest.outfit, pose })
+  for circle in festival.crowd.circles {
+    for rank, id in circle {
+      if night.can_see(festival.crowd.guests[id].at, 0.8) {
+        seen.push(figure_of(festival, id, diners.first_guest + rank, night.time))
+      }
+    }
   }
 
   seen
+}
+
+fn figure_of(festival: Festival, id: Size, portion: Size, time: F32) -> Figure {
+  (guest, clapper) = (festival.crowd.guests[id], festival.clapping.clappers[id])
+  var pose = chatting(guest, time)
+    .mix(clapping_pose(clapper, festival.time), eagerness(clapper, festival.time))
+  hearth = festival.hearths[guest.team]
+  if hearth.meal is some(meal) { pose = manners.at_meal(pose, meal, portion, time) }
+
+  // People bob up as they clap.
+  size = guest.size * (1 + afterglow(clapper, festival.time) * 0.14)
+  Figure { at: guest.at, facing: guest.facing(), size, outfit: guest.outfit, pose }
 }
 
 // Raised hands and faces catch the firelight, which lets the rings be seen from far above.

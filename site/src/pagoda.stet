@@ -1,6 +1,6 @@
 // The gilded pagoda in the middle of the yard, and the terrace where offerings are laid.
 import shading { Quad, Rgba, Vec2, abs, fract, noise, rgb, saturate, sin, vec2 }
-import ./night { Night, toward_moon }
+import ./night { Lamp, Night, toward_moon }
 import ./paint { Paint }
 import ./shapes { around }
 import ./yard
@@ -9,6 +9,7 @@ const gold = rgb(1.05, 0.52, 0.05)
 const marble = rgb(0.34, 0.36, 0.4)
 const lacquer = rgb(0.42, 0.025, 0.02)
 
+pub const floodlight = Lamp { at: Vec2.zero(), reach: 11, power: 0.8 }
 pub const quad = Quad.square(Vec2.zero(), yard.terrace_radius + 0.2)
 
 pub fn color_at(at: Vec2, night: Night) -> Rgba {

@@ -22,16 +22,22 @@ pub fn cut<Grain: Copy>(
 
   var arranged = grains.list()
   arranged.sort_by_int(radius)
-  var first = 1, ring_size = 6
-  while first < count {
-    // Too few portions for a ring of their own would be long, thin arcs, so they join the last one.
-    last = if count - first < 2 * ring_size { count } else { first + ring_size }
-    (from, to) = (start_of(first, count, grains.size), start_of(last, count, grains.size))
+  var from = start_of(1, count, grains.size)
+  for end in ring_ends(count) {
+    to = max(start_of(end, count, grains.size), from)
     arranged[from..to].sort_by_int(angle)
-    (first, ring_size) = (last, ring_size + 6)
+    from = to
   }
 
   divide(arranged, count)
+}
+
+// How many portions lie inside each ring's outer edge. The rings are equally wide, and there are
+// just enough of them to make the portions about square.
+fn ring_ends(count: Size) -> List<Size> {
+  var rings = 1
+  while 3 * (rings + 1) * (rings + 1) < count { rings += 1 }
+  List.filled_by(rings, ring => count * (2 * ring + 3).pow(2) / (2 * rings + 1).pow(2))
 }
 
 fn divide<Grain: Copy>(grains: [Grain], count: Size) -> List<List<Grain>> {

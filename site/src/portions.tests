@@ -25,7 +25,7 @@ test "each portion is one compact piece of the pan" {
   side = 100.0 * (3.14 / F64(count)).sqrt()
   for portion in cut_disc(100, count) {
     corner = portion[0]
-    expect portion.all(spot => F64(spot.x - corner.x).hypot(F64(spot.y - corner.y)) < 2.3 * side)
+    expect portion.all(spot => F64(spot.x - corner.x).hypot(F64(spot.y - corner.y)) < 1.7 * side)
   }
 }
 

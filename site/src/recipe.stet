@@ -4,7 +4,7 @@ import math { tau }
 import shading { Vec2, abs, direction, random, saturate, sin, smoothstep }
 import ./grains { Batch, Trail }
 
-pub const cooking_seconds: F32 = 96
+pub const cooking_seconds: F32 = 100
 
 // How many seeds of black sesame a visitor has for each pan.
 pub const visitor_sesame = 14_000
@@ -23,7 +23,7 @@ pub table Addition | grains: Int {
 
 const additions: [Addition; _] = [
   :coconut, :peanuts, :ginger_oil, :sesame, :ginger_oil, :coconut, :ginger_oil, :sesame, :peanuts,
-  :ginger_oil, :coconut, :peanuts, :ginger_oil, :sesame, :ginger_oil,
+  :ginger_oil, :coconut, :peanuts, :ginger_oil, :sesame, :ginger_oil, :sesame,
 ]
 
 // From 0 for loose rice to 1 for the stiffest.
@@ -43,7 +43,7 @@ pub fn ladle(time: F32, side: Vec2, style: u16) -> Ladle? {
   weave = sin(poured * (4 + luck * 4) + luck * 90) * 0.75
   Ladle {
     addition: try additions.get(turn),
-    at: side.rotate(direction(weave)) * (0.1 + poured * 1.1),
+    at: side.rotate(direction(weave)) * (0.1 + poured * (1.9 - poured * 0.8)),
     reach: smoothstep(0.42, 0.2, abs(progress - 0.5)),
     poured,
   }

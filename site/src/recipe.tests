@@ -9,6 +9,6 @@ test "a pan has room for the whole recipe and all of a visitor's sesame, at any 
     time += step
   }
 
-  expect batch.count - dressed == 3 * (130 + 160 + 3200)
+  expect batch.count - dressed == 3 * (130 + 160) + 4 * 3200
   expect batch.count + visitor_sesame <= grains.capacity
 }

@@ -2,7 +2,8 @@
 import browser
 import gpu
 import graphics { Frame, RenderPass }
-import shading { Camera2d, Vec2, transparent }
+import shading { Camera2d, transparent }
+import ./banana
 import ./cooks
 import ./festival { Festival }
 import ./figure { Figure }
@@ -11,6 +12,7 @@ import ./htamane { Pan }
 import ./film
 import ./flames { Fire, Glint }
 import ./ground
+import ./meal { Leaf, Morsel }
 import ./night { Lamp, Night }
 import ./onlookers
 import ./pagoda
@@ -27,13 +29,8 @@ pub fn Scene.new() -> Scene {
 pub fn Scene.draw(self, canvas: HTMLCanvasElement, festival: Festival, view: Camera2d) {
   time = F32(festival.time)
   var frame = Frame.new(canvas)
-  fires = yard.hearths.map(at => Fire { at, heat: 1 })
-  floodlight = Lamp { at: Vec2.zero(), reach: 11, power: 0.8 }
-  lamps = fires.map(fire => fire.lamp(time))
-    + @candles.map(candle => candle.lamp())
-    + [floodlight]
-    + onlookers.clap_lamps(festival)
-  night = Night.new(edit frame, view, time, lamps)
+  fires = festival.hearths.map(hearth => Fire { at: hearth.at, heat: 1 - hearth.rest * 0.65 })
+  night = Night.new(edit frame, view, time, @lamps(festival, fires))
   picture = frame.render_to_texture(frame.width, frame.height, transparent, (edit pass) => {
     pass.camera = view
     @draw_yard(edit pass, night)
@@ -41,10 +38,25 @@ pub fn Scene.draw(self, canvas: HTMLCanvasElement, festival: Festival, view: Cam
     draw_pans(edit pass, festival.hearths, night)
     draw_figures(edit pass, onlookers.figures(festival, night), night)
     draw_cooks(edit pass, festival.hearths, night)
+    draw_meals(edit pass, festival.hearths, night)
     draw_glints(edit pass, fires.flat_map(fire => fire.sparks(time)), night)
   })
 
   film.develop(frame, picture)
+}
+
+fn Scene.lamps(self, festival: Festival, fires: [Fire]) -> List<Lamp> {
+  var lamps = @candles.map(candle => candle.lamp())
+  lamps.push(pagoda.floodlight)
+  lamps += fires.map(fire => fire.lamp(F32(festival.time)))
+  lamps += onlookers.clap_lamps(festival)
+  for hearth in festival.hearths {
+    if hearth.meal is some(meal) {
+      lamps += meal.leaves.filter(leaf => leaf.lifted > 0).map(banana.lamp)
+    }
+  }
+
+  lamps
 }
 
 fn Scene.draw_yard(self, edit pass: RenderPass, night: Night) {
@@ -83,7 +95,11 @@ fn draw_glints(edit pass: RenderPass, glints: [Glint], night: Night) {
 }
 
 fn draw_pans(edit pass: RenderPass, hearths: [Hearth], night: Night) {
-  pans = hearths.map(hearth => Pan { at: hearth.at, paste: yard.pan_radius })
+  pans = hearths.map(hearth => Pan {
+    at: hearth.at,
+    paste: hearth.spread() * (yard.pan_radius + 0.15) - 0.15,
+  })
+
   pass.draw_quads(
     gpu.Buffer.of(pans),
     :premultiplied,
@@ -91,10 +107,35 @@ fn draw_pans(edit pass: RenderPass, hearths: [Hearth], night: Night) {
     (pixel, pan) => pan.color_at(pixel.position_2d(), night),
   )
   for hearth in hearths {
-    if night.can_see(hearth.at, yard.pan_radius) {
-      htamane.draw_batch(edit pass, hearth.batch, hearth.at, night)
+    if not night.can_see(hearth.at, yard.pan_radius) { continue }
+    if hearth.meal is some(meal) {
+      htamane.draw_portions(edit pass, meal.morsels, gpu.Buffer.of(meal.leaves), false, night)
+    } else {
+      htamane.draw_batch(edit pass, hearth.batch, hearth.at, hearth.spread(), night)
     }
   }
+}
+
+fn draw_meals(edit pass: RenderPass, hearths: [Hearth], night: Night) {
+  for hearth in hearths {
+    if hearth.last_offering is some(offering) {
+      draw_leaves(edit pass, offering.morsels, [offering.leaf], night)
+    }
+
+    if hearth.meal is some(meal) { draw_leaves(edit pass, meal.morsels, meal.leaves, night) }
+  }
+}
+
+fn draw_leaves(edit pass: RenderPass, morsels: gpu.Buffer<Morsel>, leaves: [Leaf], night: Night) {
+  if not leaves.any(leaf => leaf.lifted > 0 and night.can_see(leaf.at, 0.5)) { return }
+  on_gpu = gpu.Buffer.of(leaves)
+  pass.draw_quads(
+    on_gpu,
+    :premultiplied,
+    leaf => banana.quad(leaf),
+    (pixel, leaf) => banana.color_at(leaf, pixel.position_2d(), night),
+  )
+  htamane.draw_portions(edit pass, morsels, on_gpu, true, night)
 }
 
 fn draw_cooks(edit pass: RenderPass, hearths: [Hearth], night: Night) {

@@ -18,12 +18,7 @@ pub type Request =
 data Touch { team: Size, tool: Tool, at: Vec2 }
 
 // `aspect` is the window's width over its height.
-pub type Visit {
-  pub readonly festival: Festival,
-  pub aspect: F32,
-  camera: Camera,
-  touch: Touch? = none,
-}
+pub type Visit { pub festival: Festival, pub aspect: F32, camera: Camera, touch: Touch? = none }
 
 pub fn Visit.new(seed: Int, aspect: F32) -> Visit {
   Visit { festival: Festival(seed), aspect, camera: whole_yard(aspect) }
