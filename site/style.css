@@ -14,3 +14,9 @@ nav > div { display: flex; padding: 0.25rem; border-radius: 2rem; background: va
 nav button { border: 0; border-radius: 2rem; background: none; box-shadow: none; color: var(--cream); }
 nav button:hover { background: rgb(255 255 255 / 0.12); }
 nav button[aria-pressed="true"] { background: var(--gold); color: #241403; }
+
+/* On a phone, these buttons keep their words for screen readers alone. */
+@media (max-width: 52rem) {
+  .terse span { position: absolute; width: 1px; height: 1px; overflow: hidden; clip-path: inset(50%); }
+  nav { justify-content: center; }
+}

@@ -11,6 +11,7 @@ import ./visit { Visit }
 const longest_step = 0.05
 
 var has_gpu: Bool? = none
+var is_touring = true
 
 // A browser may take its GPU away, as after a long sleep, and then have none for a while.
 task find_gpu {
@@ -36,6 +37,8 @@ task play {
 
   scene = Scene()
   var visit = Visit(1, fit(canvas))
+  if Window.matches_media("(prefers-reduced-motion: reduce)") { visit.handle(:show_yard) }
+
   var last_frame = await Window.next_frame()
   loop {
     now = await Window.next_frame()
@@ -51,13 +54,14 @@ task play {
 
     await visit.festival.cut_a_pan()
     scene.draw(canvas, visit.festival, visit.view())
+    @is_touring = visit.is_touring()
   }
 }
 
 view Page() {
   <main class="dark">
     <Courtyard/>
-    if @has_gpu == true { <Toolbar/> }
+    if @has_gpu == true { <Toolbar is_touring={@is_touring}/> }
     if @has_gpu == false { <p class="notice">"This page needs WebGPU."</p> }
   </main>
 }

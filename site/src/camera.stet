@@ -37,6 +37,11 @@ pub fn Camera.drag(edit self, from: Vec2, to: Vec2, scale: F32, aspect: F32) {
 // Goes part of the way to `goal`. It rises while it has far to go, so the ground never races by.
 pub fn Camera.approach(edit self, goal: Camera, share: F32) {
   span = max(goal.span, (goal.center - @center).length() * 1.5)
-  @span = exp(mix(ln(@span), ln(span), share))
-  @center = @center.mix(goal.center, min(share * 1.6, 1))
+  @follow(Camera { center: goal.center, span }, share)
+}
+
+// The center is quicker while the camera is high, where it has to be to keep the goal in view.
+pub fn Camera.follow(edit self, goal: Camera, share: F32) {
+  @center = @center.mix(goal.center, min(share * clamp(@span / goal.span, 0.3, 1.8), 1))
+  @span = exp(mix(ln(@span), ln(goal.span), share))
 }

@@ -18,6 +18,7 @@ pub type Festival {
   pub hearths: List<Hearth>,
   pub readonly time: F64 = 0.0,
   pub readonly feasting: F32 = 0,
+  pub readonly batches_eaten: Size = 0,
 }
 
 pub fn Festival.new(seed: Int) -> Festival {
@@ -46,6 +47,7 @@ fn Festival.feast(edit self, seconds: F32) {
 
   for edit hearth in @hearths { hearth.start_again() }
   @feasting = 0
+  @batches_eaten += 1
 }
 
 // Cuts a pan that's ready, if there is one. Cutting takes a while, so only one is cut at each call.

@@ -38,11 +38,19 @@ fn move(event: PointerEvent) {
   if @pointers.move(event) is some(motion) { move_view(motion, event.width, event.height) }
 }
 
+fn press_key(event: KeyEvent) {
+  motion = gestures.key(event, 1000.0, 1000.0) else return
+  event.prevent_default()
+  move_view(motion, 1000.0, 1000.0)
+}
+
 pub view Courtyard() {
   <canvas
     role="img"
     aria-label="A moonlit courtyard from above, where teams stir pans of sticky rice in the middle of a crowd."
     on.mount={@screen = element}
+    tabindex="0"
+    on.keydown={press_key(event)}
     on.pointerdown={press(event)}
     on.pointermove={move(event)}
     on.pointerup={

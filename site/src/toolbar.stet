@@ -2,7 +2,7 @@
 import icons { Icon }
 import ./input
 
-pub view Toolbar() {
+pub view Toolbar(is_touring: Bool) {
   <nav aria-label="Controls">
     <div role="group" aria-label="What a drag in a pan does">
       <button aria-pressed={input.tool == :paddle} on.click={input.choose(:paddle)}>
@@ -10,6 +10,17 @@ pub view Toolbar() {
       </button>
       <button aria-pressed={input.tool == :sesame} on.click={input.choose(:sesame)}>
         <Icon name={icons.grip}/>"Sesame"
+      </button>
+    </div>
+    <div role="group" aria-label="View" class="terse">
+      <button aria-pressed={is_touring} on.click={input.ask(:toggle_tour)}>
+        <Icon name={icons.video}/><span>"Tour"</span>
+      </button>
+      <button on.click={input.ask(:show_yard)}>
+        <Icon name={icons.maximize}/><span>"Whole yard"</span>
+      </button>
+      <button on.click={input.ask(:show_next_pan)}>
+        <Icon name={icons.flame}/><span>"Next pan"</span>
       </button>
     </div>
   </nav>

@@ -3,6 +3,8 @@ import shading { Camera2d, Vec2 }
 import ./camera { Camera, whole_yard }
 import ./crowd
 import ./festival { Festival }
+import ./shapes
+import ./tour
 import ./yard
 
 pub type Tool = paddle | sesame
@@ -13,26 +15,64 @@ pub type Request =
   | point(at: Vec2)
   | release
   | drag_view(from: Vec2, to: Vec2, scale: F32)
+  | toggle_tour
+  | show_yard
+  | show_next_pan
+
+// What the camera is heading for.
+type Aim = tour | yard | pan(team: Size) | nothing
+
+// From farther away than this, a pan is too small to work in, so a press goes closer to it.
+const working_span: F32 = 16
+
+// After a visitor has touched a pan, the tour waits this long for them to see what comes of it.
+const lingering_seconds: F32 = 14
 
 // A press that began on this team's pan. `at` is where it is now, from the pan's middle.
 data Touch { team: Size, tool: Tool, at: Vec2 }
 
 // `aspect` is the window's width over its height.
-pub type Visit { pub festival: Festival, pub aspect: F32, camera: Camera, touch: Touch? = none }
+pub type Visit {
+  pub festival: Festival,
+  pub aspect: F32,
+  camera: Camera,
+  leader: Camera,
+  aim: Aim = :tour,
+  touch: Touch? = none,
+  lingering: F32 = 0,
+}
 
 pub fn Visit.new(seed: Int, aspect: F32) -> Visit {
-  Visit { festival: Festival(seed), aspect, camera: whole_yard(aspect) }
+  Visit { festival: Festival(seed), aspect, camera: whole_yard(aspect), leader: whole_yard(aspect) }
 }
 
 pub fn Visit.view(self) -> Camera2d { @camera.view(@aspect) }
+
+pub fn Visit.is_touring(self) -> Bool { @aim == :tour }
+
+pub fn Visit.watched_team(self) -> Size {
+  if @aim is :pan(team) { team } else { crowd.nearest_team(@camera.center) }
+}
 
 pub fn Visit.handle(edit self, request: Request) {
   match request {
     :press(at, tool) => @press(@camera.place_under(at, @aspect), tool)
     :point(at) => @move_touch(@camera.place_under(at, @aspect))
     :release => @release()
-    :drag_view(from, to, scale) => if @touch is none { @camera.drag(from, to, scale, @aspect) }
+    :drag_view(from, to, scale) => @drag_view(from, to, scale)
+    :toggle_tour => @head_for(if @is_touring() { :nothing } else { :tour })
+    :show_yard => @head_for(:yard)
+    :show_next_pan => @head_for(:pan((@watched_team() + 1) % yard.hearths.size))
   }
+}
+
+fn Visit.head_for(edit self, aim: Aim) { (@aim, @lingering) = (aim, 0) }
+
+fn Visit.drag_view(edit self, from: Vec2, to: Vec2, scale: F32) {
+  if @touch is not none { return }
+  @aim = :nothing
+  @camera.drag(from, to, scale, @aspect)
+  @leader = @camera
 }
 
 // A press on a paddle's handle, just outside the rim, counts as one on the pan.
@@ -41,6 +81,11 @@ fn Visit.press(edit self, place: Vec2, tool: Tool) {
   team = crowd.nearest_team(place)
   at = place - yard.hearths[team]
   if at.length() > yard.pan_radius + 0.7 { return }
+  if @camera.span > working_span {
+    @head_for(:pan(team))
+    return
+  }
+
   @touch = Touch { team, tool, at }
   @move_touch(place)
 }
@@ -60,4 +105,23 @@ fn Visit.release(edit self) {
   if @touch.take() is some(touch) { @festival.hearths[touch.team].let_go() }
 }
 
-pub fn Visit.step(edit self, seconds: F32) { @festival.step(seconds) }
+pub fn Visit.step(edit self, seconds: F32) {
+  @festival.step(seconds)
+  @move_camera(seconds)
+}
+
+// The ground never moves under a hand that's at work.
+fn Visit.move_camera(edit self, seconds: F32) {
+  @lingering = if @touch is none { max(@lingering - seconds, 0) } else { lingering_seconds }
+  if @lingering > 0 { return }
+  goal = match @aim {
+    :tour => tour.shot(@festival, @aspect)
+    :yard => whole_yard(@aspect)
+    :pan(team) => Camera { center: yard.hearths[team], span: 5.4 }
+    :nothing => return
+  }
+
+  // The camera follows a leader that follows the goal, so it starts as gently as it stops.
+  @leader.approach(goal, shapes.easing(1.5, seconds))
+  @camera.follow(@leader, shapes.easing(2, seconds))
+}

@@ -42,3 +42,44 @@ test "a visitor's sesame runs out, and every seed of it is in the pan" {
   expect hearth.sesame_left == 0 and seeds.size == 14_000
   expect seeds.all(seed => seed.at.length() < yard.pan_radius)
 }
+
+fn settle(edit visit: Visit) {
+  for _ in 0..100 { visit.move_camera(0.1) }
+}
+
+fn is_over(visit: Visit, at: Vec2) -> Bool { (visit.camera.center - at).length() < 0.05 }
+
+test "a press on a distant pan flies to it, and the buttons fly on from there" {
+  var visit = Visit(1, 1)
+  visit.handle(:press(vec2(0.5, 0.5) + vec2(20, -7) / 60, :sesame))
+  settle(edit visit)
+  expect is_over(visit, vec2(20, -7)) and visit.camera.span < 6
+  expect visit.festival.hearths[4].sesame_left == 14_000
+
+  visit.handle(:show_next_pan)
+  settle(edit visit)
+  expect is_over(visit, vec2(20, 7))
+
+  visit.handle(:show_yard)
+  settle(edit visit)
+  expect is_over(visit, vec2(0, 0)) and visit.camera.span > 59
+}
+
+test "the tour swoops to a pan, waits for a visitor's hand, and stops if they move the view" {
+  var visit = Visit(1, 1)
+  for _ in 0..18 { visit.step(0.25) }
+  settle(edit visit)
+  expect is_over(visit, yard.hearths[0])
+
+  visit.camera.span = 10
+  visit.handle(:press(vec2(0.5, 0.5), :paddle))
+  settle(edit visit)
+  visit.handle(:release)
+  settle(edit visit)
+  expect visit.camera.span == 10
+  settle(edit visit)
+  expect visit.camera.span < 7 and visit.is_touring()
+
+  visit.handle(:drag_view(vec2(0.5, 0.5), vec2(0.5, 0.5), 2))
+  expect not visit.is_touring()
+}
