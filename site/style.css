@@ -6,11 +6,25 @@ main { --cream: #f8ecd0; --gold: #f2bd58; --glass: rgb(12 11 24 / 0.84); color: 
 canvas { position: fixed; inset: 0; width: 100%; height: 100%; touch-action: none; cursor: grab; }
 .notice { position: fixed; inset: 45% 1rem auto; text-align: center; }
 
+header {
+  position: fixed; inset: 0.75rem auto auto 0.75rem; margin-right: 0.75rem; pointer-events: none;
+  display: flex; align-items: center; gap: 0.75rem; padding: 0.55rem 1rem 0.6rem 0.7rem;
+  border-radius: 1rem; background: var(--glass);
+}
+header h1 { margin: 0; font: 1.1rem/1.3 Georgia, serif; letter-spacing: 0.02em; color: var(--gold); }
+header p { margin: 0; font-size: 0.85rem; line-height: 1.35; }
+header small { display: block; font-size: 0.75rem; color: #b8b2c4; font-variant-numeric: tabular-nums; }
+header svg { flex: none; width: 3rem; }
+.track { fill: transparent; stroke: #6c6884; stroke-width: 0.6; transition: fill 2s; }
+.track.full { fill: var(--cream); }
+.paddle { fill: var(--gold); stroke: #241403; stroke-width: 0.4; }
+
 nav {
   position: fixed; inset: auto 0.75rem 0.75rem; pointer-events: none;
-  display: flex; flex-wrap: wrap; justify-content: space-between; gap: 0.4rem;
+  display: flex; flex-wrap: wrap; gap: 0.4rem;
 }
 nav > div { display: flex; padding: 0.25rem; border-radius: 2rem; background: var(--glass); pointer-events: auto; }
+nav > :first-child { margin-right: auto; }
 nav button { border: 0; border-radius: 2rem; background: none; box-shadow: none; color: var(--cream); }
 nav button:hover { background: rgb(255 255 255 / 0.12); }
 nav button[aria-pressed="true"] { background: var(--gold); color: #241403; }
@@ -19,4 +33,5 @@ nav button[aria-pressed="true"] { background: var(--gold); color: #241403; }
 @media (max-width: 52rem) {
   .terse span { position: absolute; width: 1px; height: 1px; overflow: hidden; clip-path: inset(50%); }
   nav { justify-content: center; }
+  nav > :first-child { margin-right: 0; }
 }

@@ -2,8 +2,10 @@
 import browser
 import gpu
 import graphics
+import ./caption { Caption }
 import ./input { Courtyard }
 import ./scene { Scene }
+import ./story { Story }
 import ./toolbar { Toolbar }
 import ./visit { Visit }
 
@@ -12,6 +14,7 @@ const longest_step = 0.05
 
 var has_gpu: Bool? = none
 var is_touring = true
+var story: Story? = none
 
 // A browser may take its GPU away, as after a long sleep, and then have none for a while.
 task find_gpu {
@@ -32,11 +35,18 @@ fn fit(canvas: HTMLCanvasElement) -> F32 {
   F32(max(canvas.width, 1)) / F32(max(canvas.height, 1))
 }
 
-task play {
-  run while @has_gpu == true and input.screen is some(canvas)
+fn advance(edit visit: Visit, seconds: F64) {
+  for request in input.take_requests() { visit.handle(request) }
 
+  steps = (seconds / longest_step).ceil().to_int_clamped(0, 9)
+  for _ in 0..steps { visit.step(F32(seconds) / F32(steps)) }
+
+  await visit.festival.cut_a_pan()
+}
+
+fn play(canvas: HTMLCanvasElement, seed: Int) {
   scene = Scene()
-  var visit = Visit(1, fit(canvas))
+  var visit = Visit(seed, fit(canvas))
   if Window.matches_media("(prefers-reduced-motion: reduce)") { visit.handle(:show_yard) }
 
   var last_frame = await Window.next_frame()
@@ -44,24 +54,31 @@ task play {
     now = await Window.next_frame()
 
     // A hidden tab gets no frames, so the gap is limited.
-    seconds = min((now - last_frame) / 1000.0, 0.25)
+    await advance(edit visit, min((now - last_frame) / 1000.0, 0.25))
     last_frame = now
     visit.aspect = fit(canvas)
-    for request in input.take_requests() { visit.handle(request) }
-
-    steps = (seconds / longest_step).ceil().to_int_clamped(0, 9)
-    for _ in 0..steps { visit.step(F32(seconds) / F32(steps)) }
-
-    await visit.festival.cut_a_pan()
     scene.draw(canvas, visit.festival, visit.view())
     @is_touring = visit.is_touring()
+    @story = Story.of(visit.festival, visit.watched_team())
   }
 }
 
-view Page() {
+// The seed is in the address, so that a night can be shared.
+view Page(edit seed: Int = 1) at "/" {
+  task run_festival {
+    run while @has_gpu == true and input.screen is some(canvas)
+    restart on @seed
+
+    await play(canvas, @seed)
+  }
+
   <main class="dark">
     <Courtyard/>
-    if @has_gpu == true { <Toolbar is_touring={@is_touring}/> }
-    if @has_gpu == false { <p class="notice">"This page needs WebGPU."</p> }
+    if @has_gpu == false {
+      <p class="notice">"This page needs WebGPU."</p>
+    } else if @story is some(story) {
+      <Caption story={story}/>
+      <Toolbar is_touring={@is_touring} on.new_crowd={@seed = 2 + Random.below(1_000_000)}/>
+    }
   </main>
 }

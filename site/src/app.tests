@@ -107,6 +107,7 @@ test "a line of black sesame falls where it's drawn, and the paddles carry it of
   watcher.drag(line[0], line[11])
   watcher.tab.pointer_up()
   expect watcher.colors(first_pan + vec2(0, 0.1), 0.12, 20).count(is_black) >= 3
+  expect watcher.tab.texts(css("small"))[0].starts_with("Draw a line across a pan. 12,7")
   watcher.wait(5s)
   expect line.count(at => is_black(watcher.color(at))) <= 4
 }
@@ -136,7 +137,11 @@ fn brightness(colors: [TestColor]) -> Int { colors.sum(color => color.r) / color
 test "a pan is cooked to the crowd's clapping, offered, shared out and eaten" {
   set_time_limit(20m)
   var watcher = open_festival()
-  watcher.wait(55s)
+  expect watcher.caption() == "The rice is loose, and each paddle goes its own way."
+  watcher.wait(21s)
+  expect watcher.caption() == "The rice stiffens. Every push drags on the other paddles."
+  watcher.wait(34s)
+  expect watcher.caption() == "They heave as one, and the crowd takes up the beat."
 
   // As the rings go by, a patch of the crowd lights up and goes dark again.
   patch = List.filled_by(6, _ => {
@@ -149,11 +154,18 @@ test "a pan is cooked to the crowd's clapping, offered, shared out and eaten" {
   altar = first_pan.normalize_or_zero() * 4.15
   watcher.look_at(vec2(-5, 7), 10)
   expect not is_rice(watcher.color(altar))
-  watcher.wait(50s)
+  watcher.wait(44s)
+  expect watcher.caption() == "The first portion is carried to the pagoda."
+  expect watcher.tab.is_visible("0 of 2,810 served")
+
+  watcher.wait(6s)
+  expect watcher.caption() == "The rest goes from hand to hand, the farthest first."
   expect watcher.colors(altar, 0.1, 8).any(is_rice) and watcher.colors(altar, 0.25, 20).any(is_leaf)
   expect watcher.colors(first_pan, 0.8, 10).count(is_rice) >= 5
 
   watcher.wait(36s)
+  expect watcher.caption() == "Everyone has some. Soon the pans will be filled again."
+  expect watcher.tab.is_visible("2,810 of 2,810 served")
   expect watcher.colors(first_pan, 1.2, 10).count(is_rice) == 0
   guests = Festival(1).crowd.guests.filter(guest => (guest.at - vec2(-5, 7)).length() < 4)[..6]
   for guest in guests {
@@ -167,6 +179,27 @@ test "a pan is cooked to the crowd's clapping, offered, shared out and eaten" {
   )
   expect watcher.colors(first_pan, 1.2, 20).count(is_rice) >= 8
   expect watcher.colors(altar, 0.1, 8).any(is_rice)
+}
+
+test "another night has another crowd, and an address of its own" {
+  set_time_limit(5m)
+  watcher = open_festival(300)
+  before = watcher.colors(vec2(12, 0), 2, 20)
+  expect watcher.tab.attribute("Tour", "aria-pressed") == "false"
+  watcher.tab.click("Another night")
+  watcher.wait(300ms)
+  expect watcher.tab.address().starts_with("/?seed=")
+  expect watcher.tab.attribute("Tour", "aria-pressed") == "true"
+  after = watcher.colors(vec2(12, 0), 2, 20)
+  expect List.filled_by(20, k => (after[k].b - before[k].b).abs()).count(change => change > 15) >= 5
+}
+
+test "the festival begins again if the GPU is lost and comes back" {
+  set_time_limit(5m)
+  watcher = open_festival(300)
+  watcher.tab.lose_gpu(missing_for: 1s)
+  watcher.wait(3s)
+  expect watcher.colors(first_pan, 1.2, 10).count(is_rice) >= 5
 }
 
 test "a browser without WebGPU is told so" {

@@ -2,7 +2,7 @@
 import icons { Icon }
 import ./input
 
-pub view Toolbar(is_touring: Bool) {
+pub view Toolbar(is_touring: Bool, on.new_crowd) {
   <nav aria-label="Controls">
     <div role="group" aria-label="What a drag in a pan does">
       <button aria-pressed={input.tool == :paddle} on.click={input.choose(:paddle)}>
@@ -21,6 +21,11 @@ pub view Toolbar(is_touring: Bool) {
       </button>
       <button on.click={input.ask(:show_next_pan)}>
         <Icon name={icons.flame}/><span>"Next pan"</span>
+      </button>
+    </div>
+    <div role="group" aria-label="Festival" class="terse">
+      <button on.click={on.new_crowd()}>
+        <Icon name={icons.moon}/><span>"Another night"</span>
       </button>
     </div>
   </nav>

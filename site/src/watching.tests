@@ -79,3 +79,5 @@ pub fn Watcher.colors(self, center: Vec2, radius: F32, count: Size = 60) -> List
     k => @color(center + direction(F32(k) * 2.4) * (radius * sqrt(F32(k) / F32(count)))),
   )
 }
+
+pub fn Watcher.caption(self) -> Text { @tab.texts(css("header p"))[0] }

@@ -1,0 +1,51 @@
+// What the page says about the festival.
+import ./festival { Festival }
+import ./hearth { Hearth }
+import ./rhythm { paddle_count }
+import ./serving { offering }
+
+pub table Stage | line: Str {
+  loose         | "The rice is loose, and each paddle goes its own way."
+  stiffening    | "The rice stiffens. Every push drags on the other paddles."
+  heaving       | "They heave as one, and the crowd takes up the beat."
+  offering      | "The first portion is carried to the pagoda."
+  sharing       | "The rest goes from hand to hand, the farthest first."
+  feasting      | "Everyone has some. Soon the pans will be filled again."
+}
+
+// `strokes` has the angle that each of the watched team's paddles has reached. The people are those
+// of the whole yard, cooks and all.
+pub data Story {
+  stage: Stage,
+  strokes: List<F32>,
+  sesame_left: Int,
+  people: Int,
+  people_served: Int,
+}
+
+pub fn Story.of(festival: Festival, team: Size) -> Story {
+  hearth = festival.hearths[team]
+  Story {
+    stage: if festival.feasting > 0 { :feasting } else { stage_of(hearth) },
+    strokes: List.filled_by(paddle_count, seat => hearth.paddles.stroke_angle(seat)),
+    sesame_left: hearth.sesame_left,
+    people: festival.crowd.guests.size + festival.hearths.sum(other => other.outfits.size),
+    people_served: festival.hearths.sum(people_served_by),
+  }
+}
+
+pub fn Story.is_cooking(self) -> Bool { @stage is :loose | :stiffening | :heaving }
+
+fn stage_of(hearth: Hearth) -> Stage {
+  if hearth.meal is some(meal) {
+    return if meal.has_arrived(offering) { :sharing } else { :offering }
+  }
+
+  if hearth.is_in_rhythm() { return :heaving }
+  if hearth.paddles.stiffness() > 0.2 { :stiffening } else { :loose }
+}
+
+fn people_served_by(hearth: Hearth) -> Int {
+  meal = hearth.meal else return 0
+  meal.serving.places[offering + 1..].count(place => place == :delivered)
+}
