@@ -3,8 +3,10 @@ import browser
 import gpu
 import graphics
 import ./caption { Caption }
+import ./hearing
 import ./input { Courtyard }
 import ./scene { Scene }
+import ./sound
 import ./story { Story }
 import ./toolbar { Toolbar }
 import ./visit { Visit }
@@ -54,8 +56,10 @@ fn play(canvas: HTMLCanvasElement, seed: Int) {
     now = await Window.next_frame()
 
     // A hidden tab gets no frames, so the gap is limited.
-    await advance(edit visit, min((now - last_frame) / 1000.0, 0.25))
+    seconds = min((now - last_frame) / 1000.0, 0.25)
     last_frame = now
+    await advance(edit visit, seconds)
+    sound.play(hearing.in_last(seconds, visit.festival, visit.watched_team()))
     visit.aspect = fit(canvas)
     scene.draw(canvas, visit.festival, visit.view())
     @is_touring = visit.is_touring()

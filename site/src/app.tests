@@ -140,6 +140,7 @@ test "a pan is cooked to the crowd's clapping, offered, shared out and eaten" {
   expect watcher.caption() == "The rice is loose, and each paddle goes its own way."
   watcher.wait(21s)
   expect watcher.caption() == "The rice stiffens. Every push drags on the other paddles."
+  watcher.tab.click("Sound")
   watcher.wait(34s)
   expect watcher.caption() == "They heave as one, and the crowd takes up the beat."
 
@@ -200,6 +201,16 @@ test "the festival begins again if the GPU is lost and comes back" {
   watcher.tab.lose_gpu(missing_for: 1s)
   watcher.wait(3s)
   expect watcher.colors(first_pan, 1.2, 10).count(is_rice) >= 5
+}
+
+test "the sound is off until it's asked for, and the festival goes on while it plays" {
+  set_time_limit(5m)
+  watcher = open_festival(300)
+  expect watcher.tab.attribute("Sound", "aria-pressed") == "false"
+  watcher.tab.click("Sound")
+  watcher.wait(2s)
+  expect watcher.tab.attribute("Sound", "aria-pressed") == "true"
+  expect watcher.tab.count(css("header .paddle")) == 4
 }
 
 test "a browser without WebGPU is told so" {

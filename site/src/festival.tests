@@ -1,4 +1,5 @@
 import shading { vec2 }
+import ./hearing
 
 test "nobody claps while the rice is loose, and everyone does once it's stiff" {
   set_time_limit(5m)
@@ -10,6 +11,15 @@ test "nobody claps while the rice is loose, and everyone does once it's stiff" {
   for _ in 0..220 { festival.step(0.25) }
   expect festival.hearths.all(hearth => hearth.is_in_rhythm())
   expect festival.clapping.clappers.count(guest => guest.last_clap < 66.0) < 20
+
+  // Ten seconds have five or six heaves, and the claps come in bursts between them.
+  heard = List.filled_by(40, _ => {
+    festival.step(0.25)
+    hearing.in_last(0.25, festival, 0)
+  })
+
+  expect 5 <= heard.count(moment => moment.paddles == :heave) <= 6
+  expect heard.any(moment => moment.claps > 0.9) and heard.any(moment => moment.claps < 0.3)
 }
 
 fn run_until(edit festival: Festival, is_time: fn(Festival) -> Bool) {

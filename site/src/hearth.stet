@@ -27,6 +27,8 @@ pub type Hearth {
   pub readonly rest: F32 = 0,
   pub readonly sesame_left: GrainCount = recipe.visitor_sesame,
   heaves: Streak = Streak {},
+  last_sight: Sight = :nothing,
+  since_sight: F32 = 0,
   style: u16,
 }
 
@@ -72,7 +74,12 @@ pub fn Hearth.spread(self) -> F32 {
 // One heave or two may be luck.
 pub fn Hearth.is_in_rhythm(self) -> Bool { @heaves.length_at(@time) >= 3 }
 
+pub fn Hearth.seen_in_last(self, seconds: F32) -> Sight {
+  if @since_sight < seconds { @last_sight } else { :nothing }
+}
+
 pub fn Hearth.step(edit self, seconds: F32) -> Sight {
+  @since_sight += seconds
   @rest = saturate(@rest + (if @meal is none { -seconds } else { seconds }) / 1.5)
   if edit @meal is some(meal) {
     meal.step(seconds)
@@ -84,6 +91,7 @@ pub fn Hearth.step(edit self, seconds: F32) -> Sight {
   @time += seconds
   sight = @paddles.stir(recipe.stiffness(@time), seconds)
   @batch.stir(@paddles.current(), seconds)
+  if sight != :nothing { (@last_sight, @since_sight) = (sight, seconds / 2) }
   if sight == :heave { @heaves.add(@time) }
   sight
 }

@@ -1,6 +1,7 @@
 // The buttons along the bottom of the window.
 import icons { Icon }
 import ./input
+import ./sound
 
 pub view Toolbar(is_touring: Bool, on.new_crowd) {
   <nav aria-label="Controls">
@@ -24,6 +25,9 @@ pub view Toolbar(is_touring: Bool, on.new_crowd) {
       </button>
     </div>
     <div role="group" aria-label="Festival" class="terse">
+      <button aria-pressed={sound.is_on} on.click={sound.toggle()}>
+        <Icon name={icons.volume_2}/><span>"Sound"</span>
+      </button>
       <button on.click={on.new_crowd()}>
         <Icon name={icons.moon}/><span>"Another night"</span>
       </button>
