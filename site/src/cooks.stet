@@ -54,9 +54,9 @@ fn at_rest(cook: Figure, portion: Size, hearth: Hearth, time: F32) -> Figure {
 fn put_down(tool: Utensil, hearth: Hearth) -> Utensil {
   (side, rest) = ((tool.end - hearth.at).normalize_or_zero(), smoothstep(0, 1, hearth.rest))
   (tip, end) = if tool.kind == :paddle {
-    (vec2(1.5, 1.45), vec2(2.75, 0.55))
+    (vec2(1.75, 0.5), vec2(2.95, 0.62))
   } else {
-    (vec2(1.8, -0.5), vec2(2.8, -0.3))
+    (vec2(1.85, -0.42), vec2(2.8, -0.55))
   }
 
   Utensil {

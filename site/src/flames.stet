@@ -7,6 +7,8 @@ import ./night { Lamp, Night }
 import ./shapes { around, mottle }
 import ./yard { pan_radius }
 
+const breeze = vec2(0.96, -0.28)
+
 // `heat` runs from 0 for embers to 1 for a blaze.
 pub data Fire { at: Vec2, heat: F32 }
 
@@ -45,6 +47,24 @@ pub fn Fire.color_at(self, at: Vec2, night: Night) -> Rgba {
 // A flame goes from red through orange to yellow as it gets hotter.
 fn flame_color(heat: F32) -> Rgb { rgb(heat * 3, heat * heat * 1.7, heat.powi(4) * 0.6) }
 
+pub fn Fire.steam_quad(self) -> Quad { Quad.stroke(@at, @at + breeze * 3, 1.6) }
+
+// Steam only shows once it has risen and cooled, so it doesn't hide the marbling.
+pub fn Fire.steam_at(self, at: Vec2, night: Night) -> Rgba {
+  downwind = shapes.seen_facing(at - @at, breeze)
+  drifting = at * 1.5 - breeze * (night.time * 0.9)
+  wisps = smoothstep(
+    0.45,
+    0.9,
+    mottle(drifting + direction(noise(at * 1.1 - night.time * 0.25) * 9) * 0.5),
+  )
+  plume = smoothstep(0, 1.6, downwind.x) * smoothstep(4.5, 1.6, downwind.x)
+    * smoothstep(1.6, 0.4, downwind.y.abs())
+  rgb(0.9, 0.65, 0.45)
+    .mix(rgb(0.3, 0.36, 0.5), smoothstep(1, 3, downwind.x))
+    .with_alpha(wisps * plume * @heat.powi(2) * 0.2)
+}
+
 // A candle's flame, or a spark.
 pub data Glint { at: Vec2, radius: F32, power: F32 }
 
@@ -53,7 +73,7 @@ pub fn Fire.sparks(self, time: F32) -> List<Glint> {
   List.filled_by(36, k => {
     lives = time * (0.25 + random(k) * 0.3) + random(k + 50) + @at.x
     (age, bearing) = (fract(lives), F32(k) + lives.floor() * 2.4)
-    drift = direction(bearing + age * 5) * (age * 0.25) + vec2(0.9, -0.5) * (age * age)
+    drift = direction(bearing + age * 5) * (age * 0.25) + breeze * (age * age)
     at = @at + direction(bearing) * (pan_radius + 0.2 + age * 0.8) + drift
     Glint { at, radius: 0.008, power: (1 - age) * @heat }
   })

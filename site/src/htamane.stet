@@ -9,8 +9,8 @@ import ./yard { pan_radius }
 
 // The food has a light of its own, so that it looks as good far out in the crowd as by the fire.
 const food_light = rgb(1.05, 0.86, 0.62)
-const plain_rice = rgb(0.86, 0.7, 0.44)
-const golden_rice = rgb(0.95, 0.68, 0.32)
+const plain_rice = rgb(0.9, 0.69, 0.45)
+const golden_rice = rgb(0.98, 0.62, 0.28)
 const oiled_rice = rgb(0.5, 0.15, 0.008)
 
 // `paste` is the radius of the starch that shows between the grains.
@@ -23,7 +23,7 @@ pub fn Pan.color_at(self, at: Vec2, night: Night) -> Rgba {
   radius = paint.at.length()
   iron = rgb(0.016, 0.014, 0.016) * (0.6 + noise(vec2(radius * 50, 0) + paint.at * 2) * 0.8)
   paint.lay(radius - pan_radius - 0.05, iron, paint.at * -0.6)
-  paint.lay(radius - @paste, golden_rice * 0.16)
+  paint.lay(radius - @paste, rgb(0.17, 0.095, 0.03))
   paint.ball(paint.at.normalize_or_zero() * (pan_radius + 0.07), 0.06, iron * 1.6)
   night.light(paint, at)
 }

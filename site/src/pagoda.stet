@@ -20,7 +20,8 @@ pub fn color_at(at: Vec2, night: Night) -> Rgba {
 
   // The gold shines wherever it's tilted just enough to catch the moon.
   gleam = saturate(1 - (paint.slope - toward_moon * 0.6).length() * 1.3).powi(3)
-  shine = (rgb(1.5, 1.25, 0.7) * gleam + paint.color * 0.14) * paint.inside(at.length() - 2.9)
+  shine = (rgb(1.5, 1.25, 0.7) * gleam + paint.color * rgb(0.3, 0.2, 0.1))
+    * paint.inside(at.length() - 2.9)
   night.light(paint, at) + shine.with_alpha(0)
 }
 
@@ -46,7 +47,7 @@ fn paint_steps(edit paint: Paint) {
     paint.shadow(edge, 0.22)
     paint.lay(
       edge,
-      if step == 0 { lacquer } else { gold * 0.75 },
+      if step == 0 { lacquer } else { gold * (0.3 + F32(step) * 0.1) },
       at * (saturate(edge * 9 + 1) * 0.25),
     )
   }
@@ -60,9 +61,9 @@ fn paint_steps(edit paint: Paint) {
 // The bell has a collar of lotus petals, and narrows by rings to a jewel at the tip.
 fn paint_bell(edit paint: Paint) {
   (at, radius) = (paint.at, paint.at.length())
-  paint.ball(Vec2.zero(), 1.85, gold * (0.85 + noise(at * 14) * 0.2))
+  paint.ball(Vec2.zero(), 1.85, gold * (0.8 + sin(radius * 60) * 0.04))
   petals = radius - 1.2 + abs(around(at, 20).y) * 1.6
-  paint.shadow(petals, 0.12)
+  paint.lay(petals - 0.07, lacquer, at * 0.5)
   paint.lay(petals, gold, at * 0.7)
   paint.lay(
     radius - 0.85,

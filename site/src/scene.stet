@@ -39,7 +39,7 @@ pub fn Scene.draw(self, canvas: HTMLCanvasElement, festival: Festival, view: Cam
     draw_figures(edit pass, onlookers.figures(festival, night), night)
     draw_cooks(edit pass, festival.hearths, night)
     draw_meals(edit pass, festival.hearths, night)
-    draw_glints(edit pass, fires.flat_map(fire => fire.sparks(time)), night)
+    draw_air(edit pass, fires, night)
   })
 
   film.develop(frame, picture)
@@ -83,6 +83,16 @@ fn draw_fires(edit pass: RenderPass, fires: [Fire], night: Night) {
     fire => fire.quad(),
     (pixel, fire) => fire.color_at(pixel.position_2d(), night),
   )
+}
+
+fn draw_air(edit pass: RenderPass, fires: [Fire], night: Night) {
+  pass.draw_quads(
+    gpu.Buffer.of(fires),
+    :alpha,
+    fire => fire.steam_quad(),
+    (pixel, fire) => fire.steam_at(pixel.position_2d(), night),
+  )
+  draw_glints(edit pass, fires.flat_map(fire => fire.sparks(night.time)), night)
 }
 
 fn draw_glints(edit pass: RenderPass, glints: [Glint], night: Night) {

@@ -1,4 +1,5 @@
 // Where the camera goes when it's left to itself. It follows one team's pan from start to finish.
+import shading { vec2 }
 import ./camera { Camera, whole_yard }
 import ./festival { Festival }
 import ./hearth { Hearth }
@@ -38,5 +39,7 @@ fn sharing_shot(hearth: Hearth, meal: Meal, feasting: F32) -> Camera? {
   if meal.share_left() > 0.9 { return Camera { center: meal.leaves[offering].at, span: 5 } }
   if meal.share_left() > 0.6 { return Camera { center: hearth.at, span: 10 } }
   if meal.share_left() > 0 or feasting > 15 { return none }
-  Camera { center: meal.diners[meal.diners.size / 12].at, span: 2.6 }
+
+  // Those who sit north of the pan have their faces the right way up.
+  Camera { center: hearth.at - vec2(0, 3.5), span: 2.8 }
 }
