@@ -46,18 +46,21 @@ pub data Offering { morsels: gpu.Buffer<Morsel>, leaf: Leaf }
 
 pub fn Meal.new(hearth: Vec2, cooked: [Grain], take diners: List<Diner>) -> Meal {
   pieces = portions.cut(
-    cooked,
+    List.filled_by(cooked.size, id => id),
     diners.size,
-    grain => in_fine_steps(grain.at.length()),
-    grain => in_fine_steps(shapes.angle_of(grain.at)),
+    id => in_fine_steps(cooked[id].at.length()),
+    id => in_fine_steps(shapes.angle_of(cooked[id].at)),
   )
-  var morsels = List<Morsel>()
+
+  // The grains stay in the order that they're drawn in, or rice would bury the sesame that's on
+  // top.
+  var morsels = cooked.map(grain => Morsel { grain, portion: offering })
   for portion, piece in pieces {
-    for grain in piece { morsels.push(Morsel { grain, portion: u16(portion) }) }
+    for id in piece { morsels[id].portion = u16(portion) }
   }
 
   leaves = List.filled_by(pieces.size, portion => {
-    origin = middle_of(pieces[portion])
+    origin = middle_of(pieces[portion].map(id => cooked[id].at))
     Leaf { origin, at: hearth + origin, facing: (hearth - diners[portion].at).normalize_or_zero() }
   })
 
@@ -66,7 +69,7 @@ pub fn Meal.new(hearth: Vec2, cooked: [Grain], take diners: List<Diner>) -> Meal
     leaves,
     reaching: List.filled(diners.size, F32(0)),
     serving: Serving(u16(diners.size - 1)),
-    offered: morsels[..pieces[offering].size],
+    offered: pieces[offering].map(id => morsels[id]),
     diners,
     hearth,
   }
@@ -74,10 +77,10 @@ pub fn Meal.new(hearth: Vec2, cooked: [Grain], take diners: List<Diner>) -> Meal
 
 fn in_fine_steps(measure: F32) -> Int { (measure * 100_000).to_int_clamped(-400_000, 400_000) }
 
-fn middle_of(piece: List<Grain>) -> Vec2 {
+fn middle_of(places: [Vec2]) -> Vec2 {
   var total = Vec2.zero()
-  for grain in piece { total += grain.at }
-  total / F32(piece.size)
+  for at in places { total += at }
+  total / F32(places.size)
 }
 
 // The share of the portions that's still in the pan.

@@ -13,19 +13,24 @@ fn meal_for(team: Size) -> Meal {
   Meal(yard.hearths[team], cooked_grains(), diners.fed_by(team, Crowd(edit rng)))
 }
 
-fn places(meal: Meal) -> List<Vec2> {
+fn drawn_places(meal: Meal) -> List<Vec2> {
   meal.morsels.items().map(morsel => meal.leaves[morsel.portion].place_of(morsel.grain))
 }
 
-fn in_order(grains: [Grain]) -> List<Grain> { grains.sorted_by(grain => (grain.at.x, grain.at.y)) }
-
-test "cutting keeps every grain, and moves none" {
+test "cutting keeps every grain, and neither moves nor buries any" {
   meal = meal_for(0)
   cut = meal.morsels.items().map(morsel => morsel.grain)
-  expect in_order(cut) == in_order(cooked_grains())
-  for k, place in places(meal) {
+  expect cut == cooked_grains()
+  for k, place in drawn_places(meal) {
     expect (place - yard.hearths[0] - cut[k].at).length() < 0.0001
   }
+}
+
+test "every leaf has a fair share of the grains" {
+  meal = meal_for(4)
+  var counts = List.filled(meal.diners.size, 0)
+  for morsel in meal.morsels.items() { counts[morsel.portion] += 1 }
+  expect counts.all(count => 0 <= count - 37_992 / meal.diners.size <= 1)
 }
 
 test "nothing else leaves the pan until the offering is on its altar" {
@@ -39,11 +44,11 @@ test "nothing else leaves the pan until the offering is on its altar" {
 test "each portion reaches its diner with its swirl intact, at any frame rate" {
   var meal = meal_for(each(0, 4))
   seconds: F32 = each(0.007, 0.25)
-  before = places(meal)
+  before = drawn_places(meal)
   while meal.time < 50 { meal.step(seconds) }
   expect meal.serving.is_done()
 
-  (after, morsels) = (places(meal), meal.morsels.items())
+  (after, morsels) = (drawn_places(meal), meal.morsels.items())
   for k in 1..morsels.size {
     expect (after[k] - meal.diners[morsels[k].portion].at).length() < 0.25
     if morsels[k].portion != morsels[k - 1].portion { continue }
