@@ -34,4 +34,6 @@ nav button[aria-pressed="true"] { background: var(--gold); color: #241403; }
   .terse span { position: absolute; width: 1px; height: 1px; overflow: hidden; clip-path: inset(50%); }
   nav { justify-content: center; }
   nav > :first-child { margin-right: 0; }
+  nav > div { padding: 0.15rem; }
+  nav button { padding-inline: 0.5rem; gap: 0.25rem; font-size: 0.8rem; }
 }

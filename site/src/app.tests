@@ -107,7 +107,7 @@ test "a line of black sesame falls where it's drawn, and the paddles carry it of
   watcher.drag(line[0], line[11])
   watcher.tab.pointer_up()
   expect watcher.colors(first_pan + vec2(0, 0.1), 0.12, 20).count(is_black) >= 3
-  expect watcher.tab.texts(css("small"))[0].starts_with("Draw a line across a pan. 12,7")
+  expect watcher.tab.texts(css("small"))[0].starts_with("Draw a line across a pan. 28,2")
   watcher.wait(5s)
   expect line.count(at => is_black(watcher.color(at))) <= 4
 }
@@ -138,11 +138,16 @@ test "a pan is cooked to the crowd's clapping, offered, shared out and eaten" {
   set_time_limit(20m)
   var watcher = open_festival()
   expect watcher.caption() == "The rice is loose, and each paddle goes its own way."
+  scattered = watcher.tab.bounding_boxes(css("header .paddle"))
+  expect not scattered.all(dot => dot.overlaps(scattered[0]))
+
   watcher.wait(21s)
   expect watcher.caption() == "The rice stiffens. Every push drags on the other paddles."
   watcher.tab.click("Sound")
   watcher.wait(34s)
   expect watcher.caption() == "They heave as one, and the crowd takes up the beat."
+  dots = watcher.tab.bounding_boxes(css("header .paddle"))
+  expect dots.size == 4 and dots.all(dot => dot.overlaps(dots[0]))
 
   // As the rings go by, a patch of the crowd lights up and goes dark again.
   patch = List.filled_by(6, _ => {

@@ -70,7 +70,7 @@ fn put_down(tool: Utensil, hearth: Hearth) -> Utensil {
 fn paddle(hearth: Hearth, seat: Seat) -> Utensil {
   (blade, stance) = (hearth.paddles.blades[seat], hearth.paddles.stance(seat))
   from_stance = shapes.seen_facing(blade.at, stance)
-  end = vec2(1.72 + from_stance.x * 0.32, from_stance.y * -0.22).rotate(stance)
+  end = vec2(1.72 + max(from_stance.x, 0) * 0.32, from_stance.y * -0.22).rotate(stance)
   Utensil {
     kind: :paddle,
     tip: hearth.at + blade.at,

@@ -50,10 +50,10 @@ test "every grain is shared out, everyone gets some, and then the cooks begin ag
     }
   }
 
-  expect black_seeds == 1104
+  expect black_seeds == 1608
   expect served == festival.crowd.guests.size + 7 * 5 + 7
 
   run_until(edit festival, now => now.feasting == 0)
   expect festival.hearths.all(hearth => hearth.meal is none and hearth.last_offering is not none)
-  expect festival.hearths.all(hearth => hearth.sesame_left == 14_000 and not hearth.is_in_rhythm())
+  expect festival.hearths.all(hearth => hearth.sesame_left == 30_000 and not hearth.is_in_rhythm())
 }

@@ -7,7 +7,7 @@ import ./shapes
 import ./yard { pan_radius }
 
 pub const rice_count = 36_000
-pub const capacity = 67_000
+pub const capacity = 83_000
 
 pub type GrainCount = Int where 0 <= it <= capacity
 

@@ -13,6 +13,9 @@ import ./serving
 import ./shapes
 import ./yard
 
+const seeds_in_a_pinch: F32 = 8
+const seeds_per_meter: F32 = 1600
+
 // The last of the `outfits` is the head cook's, and `time` is the seconds since the rice went in.
 // There's a `meal` once the pan has been cut. The last one's offering stays on the altar until
 // it's replaced. `rest` goes from 0 to 1 as the cooks put down their paddles.
@@ -61,7 +64,8 @@ pub fn Hearth.scatter_sesame(edit self, from: Vec2, to: Vec2) {
   if @meal is not none or min(from.length(), to.length()) > yard.pan_radius { return }
   (start, end) =
     (shapes.no_longer_than(from, yard.pan_radius), shapes.no_longer_than(to, yard.pan_radius))
-  amount = (4 + (end - start).length() * 1100).to_int_clamped(0, @sesame_left)
+  amount =
+    (seeds_in_a_pinch + (end - start).length() * seeds_per_meter).to_int_clamped(0, @sesame_left)
   @batch.scatter(:black_sesame, amount, Trail { from: start, to: end, radius: 0.026 })
   @sesame_left -= amount
 }

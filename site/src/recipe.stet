@@ -7,7 +7,7 @@ import ./grains { Batch, Trail }
 pub const cooking_seconds: F32 = 100
 
 // How many seeds of black sesame a visitor has for each pan.
-pub const visitor_sesame = 14_000
+pub const visitor_sesame = 30_000
 
 // The head cook adds something on each turn, and takes the middle part of the turn to pour it.
 const turn_seconds: F32 = 6

@@ -48,7 +48,7 @@ pub fn Utensil.color_at(self, at: Vec2, night: Night) -> Rgba {
 
   // A ring of moonlight marks the blade that a visitor holds.
   if @is_held {
-    paint.lay((paint.at.length() - 0.2).abs() - 0.016, rgb(0.02, 0.5, 2))
+    paint.lay((paint.at.length() - 0.2).abs() - 0.012, rgb(0.04, 0.45, 2))
   }
 
   night.light(paint, at)

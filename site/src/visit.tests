@@ -26,7 +26,7 @@ test "a drag that starts in the crowd moves the view, and scatters nothing" {
   visit.handle(:point(vec2(0.5, 0.5)))
   visit.handle(:drag_view(vec2(0.9, 0.5), vec2(0.5, 0.5), 1))
   expect (visit.camera.center - vec2(-3.5, 10.5)).length() < 0.001
-  expect visit.festival.hearths[0].sesame_left == 14_000
+  expect visit.festival.hearths[0].sesame_left == 30_000
 }
 
 test "a visitor's sesame runs out, and every seed of it is in the pan" {
@@ -39,7 +39,7 @@ test "a visitor's sesame runs out, and every seed of it is in the pan" {
   hearth = visit.festival.hearths[0]
   seeds =
     hearth.batch.grains.items()[..hearth.batch.count].filter(grain => grain.kind == :black_sesame)
-  expect hearth.sesame_left == 0 and seeds.size == 14_000
+  expect hearth.sesame_left == 0 and seeds.size == 30_000
   expect seeds.all(seed => seed.at.length() < yard.pan_radius)
 }
 
@@ -54,7 +54,7 @@ test "a press on a distant pan flies to it, and the buttons fly on from there" {
   visit.handle(:press(vec2(0.5, 0.5) + vec2(20, -7) / 60, :sesame))
   settle(edit visit)
   expect is_over(visit, vec2(20, -7)) and visit.camera.span < 6
-  expect visit.festival.hearths[4].sesame_left == 14_000
+  expect visit.festival.hearths[4].sesame_left == 30_000
 
   visit.handle(:show_next_pan)
   settle(edit visit)
