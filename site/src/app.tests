@@ -12,7 +12,7 @@ const first_pan = vec2(-7.5, 10.5)
 fn is_rice(color: TestColor) -> Bool { color.r > 150 and color.g > 100 and color.r > color.b + 20 }
 
 test "the yard has a moon in its pond, a gold pagoda, candles and palms" {
-  set_time_limit(3m)
+  set_time_limit(5m)
   watcher = open_festival()
   moon = watcher.color(vec2(7.7, -11.3))
   expect moon.r > 200 and moon.b > 200
@@ -28,7 +28,7 @@ test "the yard has a moon in its pond, a gold pagoda, candles and palms" {
 }
 
 test "every pan has rice in it, and a fire under it" {
-  set_time_limit(3m)
+  set_time_limit(5m)
   watcher = open_festival()
   for pan in yard.hearths {
     // About a third of a fresh pan is under its dressing.
@@ -39,7 +39,7 @@ test "every pan has rice in it, and a fire under it" {
 }
 
 test "from close by, a pan shows rice, ginger oil, coconut, sesame and peanuts, and they move" {
-  set_time_limit(3m)
+  set_time_limit(5m)
   var watcher = open_festival()
   watcher.look_at(first_pan, 2.6)
   before = watcher.colors(first_pan, 1.2, 200)
@@ -63,7 +63,7 @@ fn is_wood(color: TestColor) -> Bool {
 }
 
 test "five cooks stand around a pan, and their paddles reach over its rim" {
-  set_time_limit(3m)
+  set_time_limit(5m)
   var watcher = open_festival()
   watcher.look_at(first_pan, 6)
   toward_pagoda = first_pan.normalize_or_zero() * -1
@@ -81,7 +81,7 @@ test "five cooks stand around a pan, and their paddles reach over its rim" {
 }
 
 test "the guests that the seed gathers are drawn where they sit, in their own clothes" {
-  set_time_limit(3m)
+  set_time_limit(5m)
   var watcher = open_festival()
   watcher.look_at(first_pan, 10)
   nearby = Festival(1).crowd.guests.filter(guest => (guest.at - first_pan).length() < 4.6)

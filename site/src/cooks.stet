@@ -1,5 +1,5 @@
 // How a team's cooks stand and move. Their bodies follow their paddles, so this has no state.
-import shading { Rgb, Vec2, cos, direction, rgb, sin, smoothstep, vec2 }
+import shading { Rgb, direction, rgb, sin, smoothstep, vec2 }
 import ./diners
 import ./figure { Figure, Pose }
 import ./hearth { Hearth }
@@ -10,6 +10,7 @@ import ./rhythm { Seat, paddle_count }
 import ./serving { offering }
 import ./shapes { angle_of }
 import ./utensils { Utensil }
+import ./yard
 
 const cook_size: F32 = 1.35
 
@@ -30,7 +31,7 @@ fn at_rest(cook: Figure, portion: Size, hearth: Hearth, time: F32) -> Figure {
   rest = smoothstep(0, 1, hearth.rest)
   var resting = Figure {
     ..cook,
-    at: cook.at.mix(hearth.at - cook.facing * 2.45, rest),
+    at: cook.at.mix(hearth.at - cook.facing * yard.cook_distance, rest),
     pose: Pose {},
   }
 
@@ -140,7 +141,7 @@ fn ladle(hearth: Hearth) -> Utensil {
 fn head_cook(hearth: Hearth, time: F32) -> Figure {
   (side, tool) = (hearth.toward_pagoda(), ladle(hearth))
   body = Figure {
-    at: hearth.at + side * 2.45,
+    at: hearth.at + side * yard.cook_distance,
     facing: side * -1,
     size: cook_size,
     outfit: hearth.outfits[paddle_count],

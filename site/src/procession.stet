@@ -2,10 +2,9 @@
 // aisle, bows and comes back. Times are seconds since the pan was cut.
 import math { pi }
 import shading { Vec2, direction, smoothstep }
-import ./yard
+import ./yard { cook_distance }
 
-// How far she stands from the middle of the pan, and how far ahead of her she holds the leaf.
-const station: F32 = 2.45
+// How far ahead of her she holds the leaf.
 const held_out: F32 = 0.5
 
 const walking_speed: F32 = 1.7
@@ -17,7 +16,9 @@ pub data Bearer { at: Vec2, facing: Vec2, bow: F32 }
 
 pub fn Bearer.hands(self) -> Vec2 { @at + @facing * held_out }
 
-fn walk_length(hearth: Vec2) -> F32 { (yard.altar(hearth) - hearth).length() - station - held_out }
+fn walk_length(hearth: Vec2) -> F32 {
+  (yard.altar(hearth) - hearth).length() - cook_distance - held_out
+}
 
 // When the offering is laid down.
 pub fn arrival(hearth: Vec2) -> F32 { setting_out + walk_length(hearth) / walking_speed }
@@ -31,7 +32,7 @@ pub fn bearer(hearth: Vec2, time: F32) -> Bearer {
   half_turns = smoothstep(setting_out - 1.2, setting_out, time)
     + smoothstep(leaving - 0.8, leaving + 0.2, time)
   Bearer {
-    at: hearth + side * (station + progress * walk_length(hearth)),
+    at: hearth + side * (cook_distance + progress * walk_length(hearth)),
     facing: side.rotate(direction((1 + half_turns) * pi)),
     bow: smoothstep(arrived, arrived + 0.7, time) * smoothstep(leaving - 0.7, leaving - 1.4, time),
   }

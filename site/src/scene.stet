@@ -7,11 +7,11 @@ import ./banana
 import ./cooks
 import ./festival { Festival }
 import ./figure { Figure }
-import ./hearth { Hearth }
-import ./htamane { Pan }
 import ./film
 import ./flames { Fire, Glint }
 import ./ground
+import ./hearth { Hearth }
+import ./htamane { Pan }
 import ./meal { Leaf, Morsel }
 import ./night { Lamp, Night }
 import ./onlookers

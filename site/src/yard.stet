@@ -15,6 +15,9 @@ pub const pond_radius: F32 = 3.3
 pub const pan_radius: F32 = 1.3
 pub const clearing_radius: F32 = 3.2
 
+// How far a cook stands from the middle of the pan.
+pub const cook_distance: F32 = 2.45
+
 pub const aisle_half_width: F32 = 0.36
 
 pub const hearths: [Vec2; 7] = [
