@@ -38,6 +38,11 @@ pub data Paddle { phase: Phase, pace: Speed, hand: Speed? = none }
 
 fn Paddle.is_pushing(self) -> Bool { @phase < half_stroke }
 
+// A visitor adds their weight to the cook's.
+fn Paddle.people(self) -> Int {
+  if @hand is none { 1 } else { 2 }
+}
+
 // The speed that the blade would have in an empty pan.
 fn Paddle.effort(self) -> Speed {
   @hand else (if @is_pushing() { @pace } else { -@pace })
@@ -90,7 +95,7 @@ pub fn Team.tick(edit self) -> Sight {
   var shove = 0, has_dug = false
   for edit paddle in @paddles {
     moved = paddle.moved(rice)
-    shove += paddle.drag(rice)
+    shove += paddle.drag(rice) * paddle.people()
     has_dug = has_dug or paddle.phase - moved.phase > half_stroke
     paddle = moved
   }

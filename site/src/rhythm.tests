@@ -50,3 +50,21 @@ test "a team recovers from whatever a visitor does" (seed: u16, hand: Speed) {
   _ = count_heaves(edit team, 15)
   expect count_heaves(edit team, 20) >= 9
 }
+
+// The visitor turns when the second cook does. With a negative speed, they go the opposite way.
+fn heaves_with_visitor(speed: Speed) -> Int {
+  var team = team_in(stiffest, 1), heaves = 0
+  _ = count_heaves(edit team, 15)
+  for _ in 0..30 * ticks_per_second {
+    team.paddles[0].hand = if team.paddles[1].is_pushing() { speed } else { -speed }
+    if team.tick() == :heave { heaves += 1 }
+  }
+
+  heaves
+}
+
+// Left alone, the team would heave 15 or 16 times.
+test "stirring with a team quickens its beat, and stirring against it breaks the beat" {
+  expect heaves_with_visitor(4500) >= 18
+  expect heaves_with_visitor(-4500) <= 5
+}
