@@ -58,7 +58,7 @@ pub fn Fire.steam_at(self, at: Vec2, night: Night) -> Rgba {
     0.9,
     mottle(drifting + direction(noise(at * 1.1 - night.time * 0.25) * 9) * 0.5),
   )
-  plume = smoothstep(0, 1.6, downwind.x) * smoothstep(4.5, 1.6, downwind.x)
+  plume = smoothstep(1.1, 2.3, downwind.x) * smoothstep(4.5, 1.6, downwind.x)
     * smoothstep(1.6, 0.4, downwind.y.abs())
   rgb(0.9, 0.65, 0.45)
     .mix(rgb(0.3, 0.36, 0.5), smoothstep(1, 3, downwind.x))
