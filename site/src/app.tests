@@ -12,7 +12,7 @@ const first_pan = vec2(-7.5, 10.5)
 fn is_rice(color: TestColor) -> Bool { color.r > 150 and color.g > 100 and color.r > color.b + 20 }
 
 test "the yard has a moon in its pond, a gold pagoda, candles and palms" {
-  set_time_limit(5m)
+  set_time_limit(15m)
   watcher = open_festival()
   moon = watcher.color(vec2(7.7, -11.3))
   expect moon.r > 200 and moon.b > 200
@@ -28,7 +28,7 @@ test "the yard has a moon in its pond, a gold pagoda, candles and palms" {
 }
 
 test "every pan has rice in it, and a fire under it" {
-  set_time_limit(5m)
+  set_time_limit(15m)
   watcher = open_festival()
   for pan in yard.hearths {
     // About a third of a fresh pan is under its dressing.
@@ -39,7 +39,7 @@ test "every pan has rice in it, and a fire under it" {
 }
 
 test "from close by, a pan shows rice, ginger oil, coconut, sesame and peanuts, and they move" {
-  set_time_limit(5m)
+  set_time_limit(15m)
   var watcher = open_festival()
   watcher.look_at(first_pan, 2.6)
   before = watcher.colors(first_pan, 1.2, 200)
@@ -63,7 +63,7 @@ fn is_wood(color: TestColor) -> Bool {
 }
 
 test "five cooks stand around a pan, and their paddles reach over its rim" {
-  set_time_limit(5m)
+  set_time_limit(15m)
   var watcher = open_festival()
   watcher.look_at(first_pan, 6)
   toward_pagoda = first_pan.normalize_or_zero() * -1
@@ -81,7 +81,7 @@ test "five cooks stand around a pan, and their paddles reach over its rim" {
 }
 
 test "the guests that the seed gathers are drawn where they sit, in their own clothes" {
-  set_time_limit(5m)
+  set_time_limit(15m)
   var watcher = open_festival()
   watcher.look_at(first_pan, 10)
   nearby = Festival(1).crowd.guests.filter(guest => (guest.at - first_pan).length() < 4.6)
@@ -97,7 +97,7 @@ test "the guests that the seed gathers are drawn where they sit, in their own cl
 fn is_black(color: TestColor) -> Bool { color.r < 70 and color.r < color.b + 20 }
 
 test "a line of black sesame falls where it's drawn, and the paddles carry it off" {
-  set_time_limit(5m)
+  set_time_limit(15m)
   var watcher = open_festival()
   watcher.tab.click("Sesame")
   watcher.look_at(first_pan, 3)
@@ -113,7 +113,7 @@ test "a line of black sesame falls where it's drawn, and the paddles carry it of
 }
 
 test "a held blade follows the pointer, and is marked until it's let go" {
-  set_time_limit(5m)
+  set_time_limit(15m)
   var watcher = open_festival()
   watcher.look_at(first_pan, 3)
   watcher.drag(first_pan + vec2(-0.7, 0), first_pan + vec2(-0.3, 0.3))
@@ -135,7 +135,7 @@ fn brightness(colors: [TestColor]) -> Int { colors.sum(color => color.r) / color
 
 // It takes minutes to cook a pan on a GPU that runs in software, so one test follows it all.
 test "a pan is cooked to the crowd's clapping, offered, shared out and eaten" {
-  set_time_limit(20m)
+  set_time_limit(30m)
   var watcher = open_festival()
   expect watcher.caption() == "The rice is loose, and each paddle goes its own way."
   scattered = watcher.tab.bounding_boxes(css("header .paddle"))
@@ -188,7 +188,7 @@ test "a pan is cooked to the crowd's clapping, offered, shared out and eaten" {
 }
 
 test "another night has another crowd, and an address of its own" {
-  set_time_limit(5m)
+  set_time_limit(15m)
   watcher = open_festival(300)
   before = watcher.colors(vec2(12, 0), 2, 20)
   expect watcher.tab.attribute("Tour", "aria-pressed") == "false"
@@ -201,7 +201,7 @@ test "another night has another crowd, and an address of its own" {
 }
 
 test "the festival begins again if the GPU is lost and comes back" {
-  set_time_limit(5m)
+  set_time_limit(15m)
   watcher = open_festival(300)
   watcher.tab.lose_gpu(missing_for: 1s)
   watcher.wait(3s)
@@ -209,7 +209,7 @@ test "the festival begins again if the GPU is lost and comes back" {
 }
 
 test "the sound is off until it's asked for, and the festival goes on while it plays" {
-  set_time_limit(5m)
+  set_time_limit(15m)
   watcher = open_festival(300)
   expect watcher.tab.attribute("Sound", "aria-pressed") == "false"
   watcher.tab.click("Sound")

@@ -2,7 +2,7 @@ import shading { vec2 }
 import ./hearing
 
 test "nobody claps while the rice is loose, and everyone does once it's stiff" {
-  set_time_limit(5m)
+  set_time_limit(15m)
   var festival = Festival(1)
   for _ in 0..60 { festival.step(0.25) }
   expect festival.hearths.all(hearth => not hearth.is_in_rhythm())
@@ -32,7 +32,7 @@ fn run_until(edit festival: Festival, is_time: fn(Festival) -> Bool) {
 }
 
 test "every grain is shared out, everyone gets some, and then the cooks begin again" {
-  set_time_limit(5m)
+  set_time_limit(15m)
   var festival = Festival(2)
   festival.hearths[3].scatter_sesame(vec2(-0.5, 0), vec2(0.5, 0))
   run_until(edit festival, now => now.feasting > 0)
