@@ -29,6 +29,13 @@ pub fn Festival.new(seed: Int) -> Festival {
 }
 
 pub fn Festival.step(edit self, seconds: F32) {
+  // Nothing reaches a team from the clapping, from the other pans or from the refilling of its own.
+  claim @hearths.size == old @hearths.size
+  claim every team, hearth in old @hearths {
+    @hearths[team].paddles.team == hearth.team_after(seconds)
+      and identical(@hearths[team].paddles.hand, hearth.paddles.hand)
+  }
+
   @time += seconds
   for team, edit hearth in @hearths {
     sight = hearth.step(seconds)

@@ -8,7 +8,7 @@ import ./meal { Meal, Offering }
 import ./outfit { Outfit }
 import ./paddles { Paddles }
 import ./recipe { Ladle }
-import ./rhythm { Sight, paddle_count }
+import ./rhythm { Sight, Team, paddle_count }
 import ./serving
 import ./shapes
 import ./yard
@@ -82,7 +82,16 @@ pub fn Hearth.seen_in_last(self, seconds: F32) -> Sight {
   if @since_sight < seconds { @last_sight } else { :nothing }
 }
 
+// The team stirs until its pan is cut, in rice that's as stiff as the recipe says.
+pub spec fn Hearth.team_after(self, seconds: F32) -> Team {
+  if @meal is not none { return @paddles.team }
+  @paddles.team_after(recipe.stiffness(@time + seconds), seconds)
+}
+
 pub fn Hearth.step(edit self, seconds: F32) -> Sight {
+  claim @paddles.team == (old self).team_after(seconds)
+  claim identical(@paddles.hand, old @paddles.hand)
+
   @since_sight += seconds
   @rest = saturate(@rest + (if @meal is none { -seconds } else { seconds }) / 1.5)
   if edit @meal is some(meal) {

@@ -3,7 +3,9 @@ import math { tau }
 import random
 import shading { Vec2, cos, direction, mix, sin, smoothstep }
 import ./current { Blade, Current }
-import ./rhythm { Seat, Sight, Speed, Team, paddle_count, stiffest, ticks_per_second, top_speed }
+import ./rhythm {
+  Hands, Seat, Sight, Stiffness, Team, paddle_count, stiffest, ticks_per_second, top_speed,
+}
 import ./shapes
 import ./yard { pan_radius }
 
@@ -51,6 +53,8 @@ pub fn Paddles.current(self) -> Current {
 
 // Steers the held blade toward a place. If none is held yet, this takes hold of the nearest.
 pub fn Paddles.steer(edit self, toward: Vec2) {
+  claim @team == old @team
+
   var nearest: Seat = 0
   for seat in 1..paddle_count {
     if (@blades[seat].at - toward).length() < (@blades[nearest].at - toward).length() {
@@ -64,28 +68,48 @@ pub fn Paddles.steer(edit self, toward: Vec2) {
   }
 }
 
-pub fn Paddles.let_go(edit self) { @hand = none }
+pub fn Paddles.let_go(edit self) {
+  claim @team == old @team and @hand is none
 
-// How fast a visitor is stirring with this paddle, or none if they aren't holding it.
-fn Paddles.hand_speed(self, seat: Seat) -> Speed? {
-  if @hand?.seat != seat { return none }
-  turning = @blades[seat].at.cross(@blades[seat].velocity)
-  (turning * speed_per_radian).to_int_clamped(-top_speed, top_speed)
+  @hand = none
+}
+
+fn Paddles.hands(self) -> Hands {
+  var hands: Hands = [none; paddle_count]
+  if @hand is some(hand) {
+    turning = @blades[hand.seat].at.cross(@blades[hand.seat].velocity)
+    hands[hand.seat] = (turning * speed_per_radian).to_int_clamped(-top_speed, top_speed)
+  }
+
+  hands
+}
+
+fn Paddles.ticks_due(self, seconds: F32) -> F32 { @unspent_ticks + seconds * F32(ticks_per_second) }
+
+fn whole_ticks(ticks: F32) -> Size { ticks.floor().to_int_clamped(0, u32.max_value()) }
+
+fn whole_stiffness(share: F32) -> Stiffness { (share * F32(stiffest)).to_int_clamped(0, stiffest) }
+
+// The team after the ticks that fit in this time, and with nothing else done to it.
+pub spec fn Paddles.team_after(self, stiffness: F32, seconds: F32) -> Team {
+  rhythm.after_ticks(
+    rhythm.about_to_stir(@team, whole_stiffness(stiffness), @hands()),
+    whole_ticks(@ticks_due(seconds)),
+  )
 }
 
 // Works rice whose stiffness is from 0 to 1, and returns the most that an onlooker saw meanwhile.
 pub fn Paddles.stir(edit self, stiffness: F32, seconds: F32) -> Sight {
-  @team.rice.stiffness = (stiffness * F32(stiffest)).to_int_clamped(0, stiffest)
-  for seat in 0..paddle_count { @team.paddles[seat].hand = @hand_speed(seat) }
+  claim @team == (old self).team_after(stiffness, seconds)
 
-  @unspent_ticks += seconds * F32(ticks_per_second)
-  var seen = Sight.nothing
-  while @unspent_ticks >= 1 {
-    @unspent_ticks -= 1
-    sight = @team.tick()
-    if Int(sight) > Int(seen) { seen = sight }
-  }
+  // No unseen hand guides a paddle. A cook only gives way to a visitor who's holding theirs.
+  claim identical(@hand, old @hand)
+  claim every seat, paddle in @team.paddles { (paddle.hand is not none) == (@hand?.seat == seat) }
 
+  due = @ticks_due(seconds)
+  ticks = whole_ticks(due)
+  @unspent_ticks = due - F32(ticks)
+  seen = @team.stir(whole_stiffness(stiffness), @hands(), ticks)
   for seat in 0..paddle_count { @move_blade(seat, seconds) }
 
   seen

@@ -81,15 +81,31 @@ fn Paddle.moved(self, rice: Rice) -> Paddle {
   Paddle { ..self, phase: (@phase + progress).floor_mod(stroke) }
 }
 
-pub data Team { paddles: [Paddle; paddle_count], rice: Rice = Rice {} }
+// Other modules can only change a Team by `stir`.
+pub type Team { pub readonly paddles: [Paddle; paddle_count], pub readonly rice: Rice = Rice {} }
 
 // What an onlooker could notice in one tick. A heave is the last blade digging in while the others
 // have hardly begun their push.
 pub type Sight = nothing | dig | heave
 
-pub fn Team.tick(edit self) -> Sight {
+fn Team.tick(edit self) -> Sight {
   claim every seat in 0..paddle_count { @paddles[seat] == (old @paddles)[seat].moved(old @rice) }
   claim @rice.stiffness == old @rice.stiffness
+
+  // The rice gains what the blades lose to it, and loses a share to the pan.
+  spec was = old @rice
+  spec gained = (old @paddles).sum(paddle => paddle.drag(was) * paddle.people()) / rice_mass
+  spec lost = was.speed / coasting_ticks
+  claim @rice.speed == max(-top_speed, min(was.speed + gained - lost, top_speed))
+
+  // So it has no beat of its own: it only gathers speed from a blade that's outrunning it.
+  claim if @rice.speed > max(was.speed, 0) {
+    was.stiffness > 0 and any paddle in old @paddles { paddle.effort() > was.speed }
+  }
+
+  claim if @rice.speed < min(was.speed, 0) {
+    was.stiffness > 0 and any paddle in old @paddles { paddle.effort() < was.speed }
+  }
 
   rice = @rice
   var shove = 0, has_dug = false
@@ -107,6 +123,59 @@ pub fn Team.tick(edit self) -> Sight {
   if not has_dug { return :nothing }
   is_together = @paddles.all(paddle => paddle.phase < stroke / 7 or paddle.hand is not none)
   if is_together { :heave } else { :dig }
+}
+
+// How fast a visitor is stirring with each paddle, or none for those that the cooks have.
+pub type Hands = [Speed?; paddle_count]
+
+// Works the rice for a while, and returns the most that an onlooker saw meanwhile.
+pub fn Team.stir(edit self, stiffness: Stiffness, hands: Hands, ticks: Size) -> Sight {
+  claim self == after_ticks(about_to_stir(old self, stiffness, hands), ticks)
+  claim every seat in 0..paddle_count {
+    @paddles[seat].pace == (old @paddles)[seat].pace and @paddles[seat].hand == hands[seat]
+  }
+
+  @rice.stiffness = stiffness
+  for seat in 0..paddle_count { @paddles[seat].hand = hands[seat] }
+
+  var seen = Sight.nothing
+  for done in 0..ticks {
+    invariant self == after_ticks(about_to_stir(old self, stiffness, hands), done)
+
+    sight = @tick()
+    if Int(sight) > Int(seen) { seen = sight }
+  }
+
+  seen
+}
+
+// Every phase and pace is as it was, and so is the rice's speed.
+pub spec fn about_to_stir(team: Team, stiffness: Stiffness, hands: Hands) -> Team {
+  Team {
+    paddles: [
+      Paddle { ..team.paddles[0], hand: hands[0] },
+      Paddle { ..team.paddles[1], hand: hands[1] },
+      Paddle { ..team.paddles[2], hand: hands[2] },
+      Paddle { ..team.paddles[3], hand: hands[3] },
+    ],
+    rice: Rice { ..team.rice, stiffness },
+  }
+}
+
+pub spec fn after_ticks(team: Team, ticks: Int) -> Team {
+  if ticks <= 0 { team } else { after_a_tick(after_ticks(team, ticks - 1)) }
+}
+
+// However long they stir loose rice, each cook is just where their own pace would take them.
+pub proof fn loose_rice_brings_nobody_into_step(team: Team, seat: Seat, ticks: Size) {
+  require team.rice.stiffness == 0 and team.paddles[seat].hand is none
+
+  spec paddle = team.paddles[seat]
+  claim after_ticks(team, ticks).rice.stiffness == 0
+  claim after_ticks(team, ticks).paddles[seat]
+    == Paddle { ..paddle, phase: (paddle.phase + ticks * paddle.pace).floor_mod(stroke) }
+
+  if ticks > 0 { loose_rice_brings_nobody_into_step(team, seat, ticks - 1) }
 }
 
 // Put a paddle in two teams whose rice is alike, and it moves alike, whatever its teammates do.

@@ -1,0 +1,31 @@
+import shading { vec2 }
+
+fn paddles_of(seed: Int) -> Paddles {
+  var rng = random.new(seed)
+  Paddles(vec2(-1, 0), edit rng)
+}
+
+// Both steps are exact in an F32. The shorter is less than a tick.
+test "a team takes 250 ticks a second, and ends up the same at any frame rate" (seed: u16) {
+  var fast = paddles_of(seed), slow = paddles_of(seed), team = paddles_of(seed).team
+  for _ in 0..4 * 512 { _ = fast.stir(0.5, 1 / F32(512)) }
+  for _ in 0..4 * 4 { _ = slow.stir(0.5, 0.25) }
+  _ = team.stir(500, [none; paddle_count], 1000)
+  expect fast.team == team and slow.team == team
+}
+
+test "a visitor takes the nearest paddle, keeps it wherever they steer, and gives it back" {
+  seat: Seat = each(0..paddle_count)
+  var paddles = paddles_of(1)
+  before = paddles.team
+  paddles.steer(paddles.blades[seat].at)
+  paddles.steer(paddles.blades[(seat + 2) % paddle_count].at)
+  _ = paddles.stir(1, 0.05)
+  for other, paddle in paddles.team.paddles {
+    expect (paddle.phase == before.paddles[other].phase) == (other == seat)
+  }
+
+  paddles.let_go()
+  _ = paddles.stir(1, 0.05)
+  expect paddles.team.paddles[seat].phase != before.paddles[seat].phase
+}
