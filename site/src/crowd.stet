@@ -27,6 +27,11 @@ pub type Crowd {
     guest.team < @circles.size
       and every team, circle in @circles { circle.has(id) == (team == guest.team) }
   }
+  // Every circle has a pan. It lists nobody twice, and nobody who didn't come.
+  claim @circles.size == yard.hearths.size
+  claim every circle in @circles {
+    circle.all_distinct(id => id) and every id in circle { id < @guests.size }
+  }
 
 pub fn Crowd.new(edit rng: random.Rng) -> Crowd {
   seats = find_seats(edit rng)
@@ -59,6 +64,7 @@ pub fn nearest_team(at: Vec2) -> Size {
 
 fn circle_of(team: Size, guests: [Guest]) -> List<Size> {
   claim every id, guest in guests { result.has(id) == (guest.team == team) }
+  claim result.all_distinct(id => id) and every id in result { id < guests.size }
 
   var circle = List<Size>()
   for id, guest in guests {
@@ -72,6 +78,9 @@ fn circle_of(team: Size, guests: [Guest]) -> List<Size> {
 pub fn Guest.distance_from(self, team: Size) -> F32 { (@at - yard.hearths[team]).length() }
 
 pub fn Guest.facing(self) -> Vec2 { (yard.hearths[@team] - @at).normalize_or_zero() }
+
+// Where a guest holds a leaf.
+pub fn Guest.hands(self) -> Vec2 { @at + @facing() * (@size * 0.27) }
 
 data Seat { at: Vec2, size: F32 }
 

@@ -1,7 +1,8 @@
 // Who each of a pan's portions is for, and whose hands it passes through on the way.
 import shading { Vec2 }
 import ./crowd { Crowd }
-import ./rhythm { paddle_count }
+import ./rhythm { Seat, paddle_count }
+import ./serving { offering }
 import ./yard
 
 // Portion 0 is the offering. The stirrers' portions come next, then the head cook's, and then one
@@ -14,28 +15,56 @@ pub const first_guest = head_cook + 1
 // for those who take it straight from the pan.
 pub data Diner { at: Vec2, passer: Size? = none }
 
+// A leaf is only passed outward from the pan, so it can't go around in circles. Neither the altar
+// nor the head cook, who's away at it, is asked to pass one.
+pub spec fn pass_outward(diners: [Diner]) -> Bool {
+  every k, diner in diners {
+    if diner.passer is some(passer) { first_stirrer <= passer < k and passer != head_cook }
+  }
+}
+
 pub fn fed_by(team: Size, crowd: Crowd) -> List<Diner> {
-  claim result.size == first_guest + crowd.circles[team].size
+  spec pan = yard.hearths[team]
+  spec circle = crowd.circles[team]
+  claim result.size == first_guest + circle.size
+  claim identical(result[offering].at, yard.altar(pan))
+  claim every seat in 0..paddle_count {
+    identical(result[first_stirrer + seat].at, stirrer_hands(pan, seat))
+  }
+
+  claim identical(result[head_cook].at, head_cook_hands(pan))
+  claim every rank, id in circle {
+    identical(result[first_guest + rank].at, crowd.guests[id].hands())
+  }
+
+  claim pass_outward(result)
+
+  // No guest of this team goes without.
+  claim every guest in crowd.guests {
+    guest.team != team or any diner in result[first_guest..] { identical(diner.at, guest.hands()) }
+  }
 
   hearth = yard.hearths[team]
   var diners: List<Diner> = [Diner { at: yard.altar(hearth) }]
-  for seat in 0..paddle_count {
-    diners.push(Diner { at: hearth + yard.stance(hearth, seat) * 2 })
-  }
-
-  diners.push(Diner { at: hearth - hearth.normalize_or_zero() * 2 })
-  for id in crowd.circles[team] {
-    guest = crowd.guests[id]
-    diners.push(Diner { at: guest.at + guest.facing() * (guest.size * 0.27) })
-  }
-
+  for seat in 0..paddle_count { diners.push(Diner { at: stirrer_hands(hearth, seat) }) }
+  diners.push(Diner { at: head_cook_hands(hearth) })
+  for id in crowd.circles[team] { diners.push(Diner { at: crowd.guests[id].hands() }) }
   choose_passers(edit diners)
   diners
 }
 
+fn stirrer_hands(hearth: Vec2, seat: Seat) -> Vec2 { hearth + yard.stance(hearth, seat) * 2 }
+
+fn head_cook_hands(hearth: Vec2) -> Vec2 { hearth - hearth.normalize_or_zero() * 2 }
+
 // A guest is passed their leaf by a stirrer, or by someone who sits nearer to the pan. A reach
 // costs the square of its length, so a leaf goes by many short ones.
 fn choose_passers(edit diners: [Diner]) {
+  proved require every diner in diners { diner.passer is none }
+
+  claim pass_outward(diners)
+  claim every k, diner in diners { identical(diner.at, (old diners)[k].at) }
+
   var costs = List.filled(diners.size, F32(0))
   for k in first_guest..diners.size {
     costs[k] = F32.infinity()
@@ -51,9 +80,22 @@ fn choose_passers(edit diners: [Diner]) {
 
 // The diners who handle a portion, starting from its owner and going back to the pan.
 pub fn route(diners: [Diner], portion: Size) -> List<Size> {
+  proved require pass_outward(diners)
+
+  claim terminates
+  claim result.first() == portion
+  claim every k, holder in result {
+    holder < diners.size and diners[holder].passer == result.get(k + 1)
+  }
+
   var hands: List<Size> = [portion]
   var holder = portion
   while diners[holder].passer is some(passer) {
+    invariant hands.last() == holder
+    invariant every k in 0..hands.size - 1 {
+      hands[k] < diners.size and diners[hands[k]].passer == hands[k + 1]
+    }
+
     hands.push(passer)
     holder = passer
   }

@@ -2,7 +2,7 @@
 import random
 import shading { Vec2, saturate }
 import ./clapping { Streak }
-import ./diners { Diner }
+import ./diners { Diner, pass_outward }
 import ./grains { Batch, GrainCount, Trail }
 import ./meal { Meal, Offering }
 import ./outfit { Outfit }
@@ -111,6 +111,8 @@ pub fn Hearth.step(edit self, seconds: F32) -> Sight {
 
 // This waits for the grains to be fetched from the GPU.
 pub fn Hearth.cut(edit self, take diners: List<Diner>) {
+  proved require pass_outward(diners)
+
   cooked = await @batch.grains.read()
   @meal = Meal(@at, cooked[..@batch.count], diners)
   @paddles.let_go()

@@ -1,7 +1,7 @@
 // A pan that has been cut into portions, which travel out through the crowd on banana leaves.
 import gpu
 import shading { Vec2, mix, saturate, smoothstep }
-import ./diners { Diner }
+import ./diners { Diner, pass_outward }
 import ./grains { Grain }
 import ./portions
 import ./procession
@@ -41,10 +41,13 @@ pub type Meal {
   offered: List<Morsel>,
   hearth: Vec2,
 }
+  claim pass_outward(@diners)
 
 pub data Offering { morsels: gpu.Buffer<Morsel>, leaf: Leaf }
 
 pub fn Meal.new(hearth: Vec2, cooked: [Grain], take diners: List<Diner>) -> Meal {
+  proved require pass_outward(diners)
+
   pieces = portions.cut(
     List.filled_by(cooked.size, id => id),
     diners.size,
