@@ -48,22 +48,17 @@ pub data Offering { morsels: gpu.Buffer<Morsel>, leaf: Leaf }
 pub fn Meal.new(hearth: Vec2, cooked: [Grain], take diners: List<Diner>) -> Meal {
   proved require pass_outward(diners)
 
-  pieces = portions.cut(
-    List.filled_by(cooked.size, id => id),
-    diners.size,
-    id => in_fine_steps(cooked[id].at.length()),
-    id => in_fine_steps(shapes.angle_of(cooked[id].at)),
-  )
+  pieces = cut_up(cooked, diners.size)
 
   // The grains stay in the order that they're drawn in, or rice would bury the sesame that's on
   // top.
   var morsels = cooked.map(grain => Morsel { grain, portion: offering })
   for portion, piece in pieces {
-    for id in piece { morsels[id].portion = u16(portion) }
+    for spot in piece { morsels[spot.id].portion = u16(portion) }
   }
 
   leaves = List.filled_by(pieces.size, portion => {
-    origin = middle_of(pieces[portion].map(id => cooked[id].at))
+    origin = middle_of(pieces[portion].map(spot => cooked[spot.id].at))
     Leaf { origin, at: hearth + origin, facing: (hearth - diners[portion].at).normalize_or_zero() }
   })
 
@@ -72,10 +67,27 @@ pub fn Meal.new(hearth: Vec2, cooked: [Grain], take diners: List<Diner>) -> Meal
     leaves,
     reaching: List.filled(diners.size, F32(0)),
     serving: Serving(u16(diners.size - 1)),
-    offered: pieces[offering].map(id => morsels[id]),
+    offered: pieces[offering].map(spot => morsels[spot.id]),
     diners,
     hearth,
   }
+}
+
+// What the cut needs to know of a grain. `id` is its position in the pan's list.
+data Spot { id: Size, is_rice: Bool, radius: Int, angle: Int }
+
+fn Spot.of(id: Size, grain: Grain) -> Spot {
+  Spot {
+    id,
+    is_rice: grain.kind == :rice,
+    radius: in_fine_steps(grain.at.length()),
+    angle: in_fine_steps(shapes.angle_of(grain.at)),
+  }
+}
+
+fn cut_up(cooked: [Grain], count: Size) -> List<List<Spot>> {
+  spots = List.filled_by(cooked.size, id => Spot.of(id, cooked[id]))
+  portions.cut(spots, count, spot => spot.is_rice, spot => spot.radius, spot => spot.angle)
 }
 
 fn in_fine_steps(measure: F32) -> Int { (measure * 100_000).to_int_clamped(-400_000, 400_000) }

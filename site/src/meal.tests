@@ -1,4 +1,5 @@
 import random
+import ./cooking { expect_fair_shares }
 import ./crowd { Crowd }
 import ./recipe
 import ./yard
@@ -26,12 +27,7 @@ test "cutting keeps every grain, and neither moves nor buries any" {
   }
 }
 
-test "every leaf has a fair share of the grains" {
-  meal = meal_for(4)
-  var counts = List.filled(meal.diners.size, 0)
-  for morsel in meal.morsels.items() { counts[morsel.portion] += 1 }
-  expect counts.all(count => 0 <= count - 37_992 / meal.diners.size <= 1)
-}
+test "every leaf has a fair share of the rice" { expect_fair_shares(meal_for(4)) }
 
 test "nothing else leaves the pan until the offering is on its altar" {
   var meal = meal_for(4)
