@@ -26,6 +26,8 @@ pub data Grain {
   age: F32 = 0,
 }
 
+pub fn Grain.is_rice(self) -> Bool { @kind == :rice }
+
 // A line across the pan that something is poured along.
 pub data Trail { from: Vec2, to: Vec2, radius: F32 }
 

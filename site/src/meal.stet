@@ -8,6 +8,8 @@ import ./procession
 import ./serving { Serving, offering }
 import ./shapes
 
+part proofs/meal
+
 const serving_seconds: F32 = 26
 const passing_speed: F32 = 1.9
 
@@ -48,13 +50,27 @@ pub data Offering { morsels: gpu.Buffer<Morsel>, leaf: Leaf }
 pub fn Meal.new(hearth: Vec2, cooked: [Grain], take diners: List<Diner>) -> Meal {
   proved require pass_outward(diners)
 
-  pieces = cut_up(cooked, diners.size)
+  // Every grain is kept as it was, and is on the leaf that the cut chose for it.
+  spec served = result.morsels.items()
+  claim served.size == cooked.size
+  claim every id, morsel in served {
+    identical(morsel.grain, cooked[id]) and morsel.portion < diners.size
+  }
 
-  // The grains stay in the order that they're drawn in, or rice would bury the sesame that's on
-  // top.
-  var morsels = cooked.map(grain => Morsel { grain, portion: offering })
-  for portion, piece in pieces {
-    for spot in piece { morsels[spot.id].portion = u16(portion) }
+  claim every portion, piece in cut_up(cooked, diners.size) {
+    every spot in piece { served[spot.id].portion == portion }
+  }
+
+  // Every diner has a leaf, with a fair share of the rice on it.
+  claim identical(result.diners, old diners) and result.leaves.size == diners.size
+  claim every portion in 0..diners.size { is_fair(rice_on(portion, served), cooked, diners.size) }
+
+  pieces = cut_up(cooked, diners.size)
+  morsels = morsels_of(cooked, pieces)
+  prove every portion, piece in pieces {
+    rice_on(portion, morsels) == piece.count(spot => spot.is_rice)
+  } by {
+    leaf_has_its_pieces_rice(morsels, pieces, portion)
   }
 
   leaves = List.filled_by(pieces.size, portion => {
@@ -79,15 +95,59 @@ data Spot { id: Size, is_rice: Bool, radius: Int, angle: Int }
 fn Spot.of(id: Size, grain: Grain) -> Spot {
   Spot {
     id,
-    is_rice: grain.kind == :rice,
+    is_rice: grain.is_rice(),
     radius: in_fine_steps(grain.at.length()),
     angle: in_fine_steps(shapes.angle_of(grain.at)),
   }
 }
 
 fn cut_up(cooked: [Grain], count: Size) -> List<List<Spot>> {
+  claim result.size == count
+  claim every piece in result {
+    every spot in piece {
+      spot.id < cooked.size and spot.is_rice == cooked[spot.id].is_rice()
+    }
+  }
+
+  claim has_each_once(result, cooked.size)
+  claim every piece in result { is_fair(piece.count(spot => spot.is_rice), cooked, count) }
+
   spots = List.filled_by(cooked.size, id => Spot.of(id, cooked[id]))
-  portions.cut(spots, count, spot => spot.is_rice, spot => spot.radius, spot => spot.angle)
+  pieces = portions.cut(spots, count, spot => spot.is_rice, spot => spot.radius, spot => spot.angle)
+  proof counts_agree(spots, spot => spot.is_rice, cooked, grain => grain.is_rice())
+  proof none_is_lost_or_repeated(pieces, spots)
+  pieces
+}
+
+spec fn rice_on(portion: Int, morsels: [Morsel]) -> Int {
+  morsels.count(morsel => morsel.portion == portion and morsel.grain.is_rice())
+}
+
+// There's some rice, and it's the pan's share for each portion or one grain more.
+spec fn is_fair(rice: Int, cooked: [Grain], count: Int) -> Bool {
+  count >= 1 and rice >= 1 and 0 <= rice - cooked.count(grain => grain.is_rice()) / count <= 1
+}
+
+// The grains stay in the order that they're drawn in, or rice would bury the sesame that's on top.
+fn morsels_of(cooked: [Grain], pieces: [List<Spot>]) -> List<Morsel> {
+  proved require has_each_once(pieces, cooked.size) and pieces.size > 0
+
+  claim result.size == cooked.size
+  claim every id, morsel in result {
+    identical(morsel.grain, cooked[id]) and morsel.portion < pieces.size
+  }
+
+  claim every portion, piece in pieces {
+    every spot in piece { result[spot.id].portion == portion }
+  }
+
+  proof pieces_are_apart(pieces, cooked.size)
+  var morsels = cooked.map(grain => Morsel { grain, portion: offering })
+  for portion, piece in pieces {
+    for spot in piece { morsels[spot.id].portion = u16(portion) }
+  }
+
+  morsels
 }
 
 fn in_fine_steps(measure: F32) -> Int { (measure * 100_000).to_int_clamped(-400_000, 400_000) }
