@@ -44,6 +44,37 @@ pub type Meal {
   hearth: Vec2,
 }
   claim pass_outward(@diners)
+  claim @leaves.size == @diners.size and @serving.places.size == @diners.size
+  // The last hands on a leaf's route are its owner's, and it's delivered when no others are left.
+  claim every passing in @passing {
+    offering < passing.portion < @diners.size
+      and (passing.hands.first() else passing.portion) == passing.portion
+      and @serving.places[passing.portion]
+        == (if passing.hands.is_empty() { :delivered } else { :on_its_way })
+  }
+  // No leaf is on two routes, and none is dropped on its way.
+  claim @passing.all_distinct(passing => passing.portion)
+  claim every portion in offering + 1..@diners.size {
+    @serving.places[portion] != :on_its_way
+      or any passing in @passing { passing.portion == portion }
+  }
+  // Whoever counts as served has their own leaf in their hands.
+  claim every portion in offering + 1..@diners.size {
+    @serving.places[portion] != :delivered or identical(@leaves[portion].at, @diners[portion].at)
+  }
+  // A portion lies where it was cut until it's sent out.
+  claim every portion, leaf in @leaves {
+    if @serving.places[portion] == :in_pan {
+      leaf.lifted == 0 and identical(leaf.at, @hearth + leaf.origin)
+    }
+  }
+
+// The same people are to get the same grains, and each grain lies at the same place on its leaf.
+pub spec fn Meal.is_cut_like(self, other: Meal) -> Bool {
+  identical(@morsels, other.morsels)
+    and identical(@diners, other.diners)
+    and every portion, leaf in @leaves { identical(leaf.origin, other.leaves[portion].origin) }
+}
 
 pub data Offering { morsels: gpu.Buffer<Morsel>, leaf: Leaf }
 
@@ -164,6 +195,8 @@ pub fn Meal.share_left(self) -> F32 { F32(@serving.waiting) / F32(@diners.size -
 pub fn Meal.has_arrived(self, portion: Size) -> Bool { @serving.places[portion] == :delivered }
 
 pub fn Meal.step(edit self, seconds: F32) {
+  claim @is_cut_like(old self)
+
   @time += seconds
   if not @has_arrived(offering) { @carry_offering() }
 
@@ -193,6 +226,8 @@ fn Meal.carry_offering(edit self) {
 }
 
 fn Meal.pass_along(edit self, k: Size, seconds: F32) {
+  claim @is_cut_like(old self)
+
   edit passing = @passing[k]
   edit leaf = @leaves[passing.portion]
   taker = passing.hands.last() else panic("a leaf is on its way to nobody")
@@ -205,7 +240,7 @@ fn Meal.pass_along(edit self, k: Size, seconds: F32) {
   if passing.progress < 1 { return }
 
   _ = passing.hands.pop()
-  (passing.from, passing.progress) = (goal, 0)
+  (leaf.at, passing.from, passing.progress) = (goal, goal, 0)
   if passing.hands.is_empty() { @serving.deliver(passing.portion) }
 }
 
@@ -216,5 +251,7 @@ pub fn Meal.leave_offering(self) -> Offering {
 
 // Everyone eats this share of their portion. The offering is left as it is.
 pub fn Meal.eat(edit self, share: F32) {
+  claim @is_cut_like(old self) and identical(@leaves[offering], (old @leaves)[offering])
+
   for edit leaf in @leaves[offering + 1..] { leaf.eaten = saturate(share) }
 }

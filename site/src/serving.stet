@@ -8,6 +8,7 @@ pub type Place = in_pan | on_its_way | delivered
 // `waiting` is how many people's portions are still in the pan.
 pub type Serving { pub readonly places: List<Place>, pub readonly waiting: Size }
   where waiting < places.size
+  claim @places[offering] != :in_pan
   // Nobody is served until the offering has been laid down.
   claim @places[offering] == :delivered or every k in 1..@places.size { @places[k] == :in_pan }
   // No portion is passed over and left behind in the pan.
