@@ -23,20 +23,24 @@ pub spec fn pass_outward(diners: [Diner]) -> Bool {
   }
 }
 
+// After the offering and the cooks come all the guests of this team's circle, and nobody else.
+pub spec fn include_circle(diners: [Diner], team: Size, crowd: Crowd) -> Bool {
+  require team < crowd.circles.size
+
+  diners.size == first_guest + crowd.circles[team].size and every rank, id in crowd.circles[team] {
+    identical(diners[first_guest + rank].at, crowd.guests[id].hands())
+  }
+}
+
 pub fn fed_by(team: Size, crowd: Crowd) -> List<Diner> {
   spec pan = yard.hearths[team]
-  spec circle = crowd.circles[team]
-  claim result.size == first_guest + circle.size
+  claim include_circle(result, team, crowd)
   claim identical(result[offering].at, yard.altar(pan))
   claim every seat in 0..paddle_count {
     identical(result[first_stirrer + seat].at, stirrer_hands(pan, seat))
   }
 
   claim identical(result[head_cook].at, head_cook_hands(pan))
-  claim every rank, id in circle {
-    identical(result[first_guest + rank].at, crowd.guests[id].hands())
-  }
-
   claim pass_outward(result)
 
   // No guest of this team goes without.
@@ -46,9 +50,9 @@ pub fn fed_by(team: Size, crowd: Crowd) -> List<Diner> {
 
   hearth = yard.hearths[team]
   var diners: List<Diner> = [Diner { at: yard.altar(hearth) }]
-  for seat in 0..paddle_count { diners.push(Diner { at: stirrer_hands(hearth, seat) }) }
+  diners += List.filled_by(paddle_count, seat => Diner { at: stirrer_hands(hearth, seat) })
   diners.push(Diner { at: head_cook_hands(hearth) })
-  for id in crowd.circles[team] { diners.push(Diner { at: crowd.guests[id].hands() }) }
+  diners += crowd.circles[team].map(id => Diner { at: crowd.guests[id].hands() })
   choose_passers(edit diners)
   diners
 }

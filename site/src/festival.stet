@@ -1,8 +1,9 @@
 // Everything that happens in the yard. Nothing here draws.
 import random
+import shading { Vec2 }
 import ./clapping { Clapping }
 import ./crowd { Crowd }
-import ./diners
+import ./diners { first_guest }
 import ./hearth { Hearth }
 import ./recipe
 import ./yard
@@ -15,10 +16,28 @@ const eating_seconds: F32 = 12
 pub type Festival {
   pub readonly crowd: Crowd,
   pub readonly clapping: Clapping,
-  pub hearths: List<Hearth>,
+  pub readonly hearths: List<Hearth>,
   pub readonly time: F64 = 0.0,
   pub readonly feasting: F32 = 0,
   pub readonly batches_eaten: Size = 0,
+}
+  // Each pan is cut for its own circle.
+  claim @hearths.size == @crowd.circles.size
+  claim every team, hearth in @hearths {
+    if hearth.meal is some(meal) { diners.include_circle(meal.diners, team, @crowd) }
+  }
+
+// Once a guest's team says that it has fed everyone, that guest is holding a leaf of their own.
+pub proof fn everyone_gets_some(festival: Festival, id: Size) {
+  require id < festival.crowd.guests.size
+
+  spec guest = festival.crowd.guests[id]
+  spec hearth = festival.hearths[guest.team]
+  claim if hearth.has_fed_everyone() {
+    hearth.meal is some(meal) and any rank, listed in festival.crowd.circles[guest.team] {
+      listed == id and identical(meal.leaves[first_guest + rank].at, guest.hands())
+    }
+  }
 }
 
 pub fn Festival.new(seed: Int) -> Festival {
@@ -47,6 +66,8 @@ pub fn Festival.step(edit self, seconds: F32) {
 }
 
 fn Festival.feast(edit self, seconds: F32) {
+  proved require every hearth in @hearths { hearth.has_fed_everyone() }
+
   @feasting += seconds
   eaten = (@feasting - admiring_seconds) / eating_seconds
   for edit hearth in @hearths { hearth.eat(eaten) }
@@ -63,4 +84,15 @@ pub fn Festival.cut_a_pan(edit self) {
     hearth => hearth.meal is none and hearth.time >= recipe.cooking_seconds
   ) else return
   await @hearths[team].cut(diners.fed_by(team, @crowd))
+}
+
+// What a visitor can do at a team's pan. Places are measured from its middle.
+pub fn Festival.lend_a_hand(edit self, team: Size, toward: Vec2) {
+  @hearths[team].lend_a_hand(toward)
+}
+
+pub fn Festival.let_go(edit self, team: Size) { @hearths[team].let_go() }
+
+pub fn Festival.scatter_sesame(edit self, team: Size, from: Vec2, to: Vec2) {
+  @hearths[team].scatter_sesame(from, to)
 }

@@ -34,11 +34,11 @@ fn run_until(edit festival: Festival, is_time: fn(Festival) -> Bool) {
 test "every grain is shared out, everyone gets some, and then the cooks begin again" {
   set_time_limit(15m)
   var festival = Festival(2)
-  festival.hearths[3].scatter_sesame(vec2(-0.5, 0), vec2(0.5, 0))
+  festival.scatter_sesame(3, vec2(-0.5, 0), vec2(0.5, 0))
   run_until(edit festival, now => now.feasting > 0)
 
   // It's too late to add to a pan that's been cut.
-  festival.hearths[3].scatter_sesame(vec2(-0.5, 0), vec2(0.5, 0))
+  festival.scatter_sesame(3, vec2(-0.5, 0), vec2(0.5, 0))
   var served = 0, black_seeds = 0
   for team, hearth in festival.hearths {
     meal = hearth.meal else panic("a pan wasn't cut")

@@ -34,8 +34,12 @@ pub type Hearth {
   since_sight: F32 = 0,
   style: u16,
 }
+  // Once a pan has been cut, nothing is added to it, and no visitor is left holding a paddle.
+  claim if @meal is some(meal) { meal.morsels.size == @batch.count and @paddles.hand is none }
 
 pub fn Hearth.new(team: Size, edit rng: random.Rng) -> Hearth {
+  claim result.meal is none
+
   (at, style) = (yard.hearths[team], u16.wrap(rng.next()))
   stirrers = List.filled_by(paddle_count, _ => outfit.for_cook(team, edit rng))
   Hearth {
@@ -91,6 +95,7 @@ pub spec fn Hearth.team_after(self, seconds: F32) -> Team {
 pub fn Hearth.step(edit self, seconds: F32) -> Sight {
   claim @paddles.team == (old self).team_after(seconds)
   claim identical(@paddles.hand, old @paddles.hand)
+  claim if old @meal is some(before) { @meal is some(meal) and meal.is_cut_like(before) }
 
   @since_sight += seconds
   @rest = saturate(@rest + (if @meal is none { -seconds } else { seconds }) / 1.5)
@@ -113,6 +118,15 @@ pub fn Hearth.step(edit self, seconds: F32) -> Sight {
 pub fn Hearth.cut(edit self, take diners: List<Diner>) {
   proved require pass_outward(diners)
 
+  claim @meal is some(meal) and identical(meal.diners, old diners)
+  claim @paddles.team == old @paddles.team
+
+  // The meal has the whole pan in it.
+  claim @meal is some(meal) and meal.morsels.items().size == old @batch.count
+  claim @meal is some(meal) and every id, morsel in meal.morsels.items() {
+    identical(morsel.grain, (old @batch).grains.items()[id])
+  }
+
   cooked = await @batch.grains.read()
   @meal = Meal(@at, cooked[..@batch.count], diners)
   @paddles.let_go()
@@ -125,7 +139,7 @@ pub fn Hearth.eat(edit self, share: F32) {
 }
 
 pub fn Hearth.start_again(edit self) {
-  require @has_fed_everyone()
+  proved require @has_fed_everyone()
 
   @last_offering = @meal.take().map(meal => meal.leave_offering())
   @style = @style +% 1

@@ -94,15 +94,15 @@ fn Visit.move_touch(edit self, place: Vec2) {
   touch = @touch else return
   at = place - yard.hearths[touch.team]
   match touch.tool {
-    :paddle => @festival.hearths[touch.team].lend_a_hand(at)
-    :sesame => @festival.hearths[touch.team].scatter_sesame(touch.at, at)
+    :paddle => @festival.lend_a_hand(touch.team, at)
+    :sesame => @festival.scatter_sesame(touch.team, touch.at, at)
   }
 
   @touch = Touch { ..touch, at }
 }
 
 fn Visit.release(edit self) {
-  if @touch.take() is some(touch) { @festival.hearths[touch.team].let_go() }
+  if @touch.take() is some(touch) { @festival.let_go(touch.team) }
 }
 
 pub fn Visit.step(edit self, seconds: F32) {
