@@ -1,11 +1,22 @@
 import shading { vec2 }
-import ./cooking { cook_until, expect_fair_shares }
+import ./cooking { cook_until, in_pan }
 import ./festival { Festival }
+
+fn expect_shared_out(take hearth: Hearth, take diners: List<Diner>) {
+  cooked = in_pan(hearth)
+  hearth.cut(diners)
+  for _ in 0..1000 { _ = hearth.step(0.05) }
+  expect hearth.has_fed_everyone()
+  meal = hearth.meal else panic("the pan wasn't cut")
+  cooking.expect_fair_shares(meal)
+  cooking.expect_clean_cuts(meal)
+  cooking.expect_swirls_delivered(meal, cooked)
+}
 
 // When the cut counted sesame too, the line left a leaf with two grains of rice, and the heap left
 // many with none.
 test "a visitor's sesame takes nobody's share of the rice, whether it's in a line or a heap" {
-  set_time_limit(5m)
+  set_time_limit(15m)
   festival = Festival(7)
   var stirred = copy festival.hearths[0]
   cook_until(edit stirred, 95)
@@ -13,7 +24,6 @@ test "a visitor's sesame takes nobody's share of the rice, whether it's in a lin
     var hearth = copy stirred
     while hearth.sesame_left > 0 { hearth.scatter_sesame(vec2(-1, 0.3), end) }
     cook_until(edit hearth, 100)
-    hearth.cut(diners.fed_by(0, festival.crowd))
-    expect_fair_shares(hearth.meal else panic("the pan wasn't cut"))
+    expect_shared_out(hearth, diners.fed_by(0, festival.crowd))
   }
 }

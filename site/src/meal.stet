@@ -105,7 +105,9 @@ pub fn Meal.new(hearth: Vec2, cooked: [Grain], take diners: List<Diner>) -> Meal
   }
 
   leaves = List.filled_by(pieces.size, portion => {
-    origin = middle_of(pieces[portion].map(spot => cooked[spot.id].at))
+    // The leaf goes under the rice, which would hang off it if a streak of sesame had a say.
+    rice = pieces[portion].filter(spot => spot.is_rice)
+    origin = middle_of(rice.map(spot => cooked[spot.id].at))
     Leaf { origin, at: hearth + origin, facing: (hearth - diners[portion].at).normalize_or_zero() }
   })
 

@@ -1,36 +1,50 @@
 import random
-import ./cooking { expect_fair_shares }
+import shading { vec2 }
+import ./cooking { expect_clean_cuts, expect_fair_shares, expect_swirls_delivered, grains_of }
 import ./crowd { Crowd }
+import ./hearth { Hearth }
 import ./recipe
 import ./yard
 
-fn cooked_grains() -> List<Grain> {
+fn fresh_grains() -> List<Grain> {
   batch = recipe.fresh_batch(1)
   batch.grains.items()[..batch.count]
 }
 
-fn meal_for(team: Size) -> Meal {
+// A pan that's been cooked to the end, with a line of black sesame folded into it.
+fn marbled_grains() -> List<Grain> {
   var rng = random.new(1)
-  Meal(yard.hearths[team], cooked_grains(), diners.fed_by(team, Crowd(edit rng)))
+  var pan = Hearth(0, edit rng)
+  cooking.cook_until(edit pan, 80)
+  pan.scatter_sesame(vec2(-1, -0.2), vec2(1, 0.3))
+  cooking.cook_until(edit pan, 100)
+  cooking.in_pan(pan)
 }
 
-fn drawn_places(meal: Meal) -> List<Vec2> {
-  meal.morsels.items().map(morsel => meal.leaves[morsel.portion].place_of(morsel.grain))
+fn meal_for(team: Size, cooked: [Grain]) -> Meal {
+  var rng = random.new(1)
+  Meal(yard.hearths[team], cooked, diners.fed_by(team, Crowd(edit rng)))
 }
 
-test "cutting keeps every grain, and neither moves nor buries any" {
-  meal = meal_for(0)
-  cut = meal.morsels.items().map(morsel => morsel.grain)
-  expect cut == cooked_grains()
-  for k, place in drawn_places(meal) {
-    expect (place - yard.hearths[0] - cut[k].at).length() < 0.0001
+test "a pan is cut into fair, whole pieces, and no grain is lost, moved or buried" {
+  set_time_limit(15m)
+  for cooked in [fresh_grains(), marbled_grains()] {
+    for team in [0, 4] {
+      meal = meal_for(team, cooked)
+      expect grains_of(meal) == cooked
+      for morsel in meal.morsels.items() {
+        drawn = meal.leaves[morsel.portion].place_of(morsel.grain)
+        expect (drawn - yard.hearths[team] - morsel.grain.at).length() < 0.0001
+      }
+
+      expect_fair_shares(meal)
+      expect_clean_cuts(meal)
+    }
   }
 }
 
-test "every leaf has a fair share of the rice" { expect_fair_shares(meal_for(4)) }
-
 test "nothing else leaves the pan until the offering is on its altar" {
-  var meal = meal_for(4)
+  var meal = meal_for(4, fresh_grains())
   while (meal.leaves[offering].at - yard.altar(yard.hearths[4])).length() > 0.001 {
     expect meal.leaves.count(leaf => leaf.lifted > 0) <= 1 and meal.time < 15
     meal.step(0.05)
@@ -38,22 +52,27 @@ test "nothing else leaves the pan until the offering is on its altar" {
 }
 
 test "each portion reaches its diner with its swirl intact, at any frame rate" {
-  var meal = meal_for(each(0, 4))
-  seconds: F32 = each(0.007, 0.25)
-  before = drawn_places(meal)
-  while meal.time < 50 { meal.step(seconds) }
-  expect meal.serving.is_done()
-
-  (after, morsels) = (drawn_places(meal), meal.morsels.items())
-  for k in 1..morsels.size {
-    expect (after[k] - meal.diners[morsels[k].portion].at).length() < 0.25
-    if morsels[k].portion != morsels[k - 1].portion { continue }
-    expect (after[k] - after[k - 1] - (before[k] - before[k - 1]) * 1.9).length() < 0.0001
+  set_time_limit(15m)
+  for cooked in [fresh_grains(), marbled_grains()] {
+    for team in [0, 4] {
+      for seconds in [F32(0.007), 0.25] {
+        var meal = meal_for(team, cooked)
+        while meal.time < 50 { meal.step(seconds) }
+        expect meal.serving.is_done()
+        expect_swirls_delivered(meal, cooked)
+      }
+    }
   }
 }
 
-test "the offering isn't eaten" {
-  var meal = meal_for(0)
+test "the offering isn't eaten, and stays on its altar when the rest is cleared away" {
+  var meal = meal_for(0, fresh_grains())
+  while meal.time < 50 { meal.step(0.25) }
   meal.eat(1)
   expect meal.leaves[0].eaten == 0 and meal.leaves[1..].all(leaf => leaf.eaten == 1)
+
+  left = meal.leave_offering()
+  heart = meal.morsels.items().filter(morsel => morsel.portion == 0)
+  expect left.leaf == meal.leaves[0] and left.morsels.size == heart.size
+  expect heart.all(morsel => left.morsels.items().has(morsel) and morsel.grain.at.length() < 0.08)
 }
