@@ -1,6 +1,7 @@
 import shading { vec2 }
 import ./cooking { cook_until, in_pan }
 import ./festival { Festival }
+import ./grains { Ingredient }
 
 fn expect_shared_out(take hearth: Hearth, take diners: List<Diner>) {
   cooked = in_pan(hearth)
@@ -26,4 +27,20 @@ test "a visitor's sesame takes nobody's share of the rice, whether it's in a lin
     cook_until(edit hearth, 100)
     expect_shared_out(hearth, diners.fed_by(0, festival.crowd))
   }
+}
+
+// A style of 3 has eight petals. The visitor goes first, so it's the last ladle that fills the pan.
+test "the fullest pan is cooked and shared out, with every grain of each kind" {
+  set_time_limit(15m)
+  festival = Festival(1)
+  var hearth = Hearth { ..festival.hearths[0], style: 3, batch: recipe.fresh_batch(3) }
+  while hearth.sesame_left > 0 { hearth.scatter_sesame(vec2(-2, 0.3), vec2(1.2, -0.2)) }
+  cook_until(edit hearth, 100)
+
+  cooked = in_pan(hearth)
+  expect cooked.size == 82_326
+  expect Ingredient.all.map(kind => cooked.count(grain => grain.kind == kind))
+    == [36_000, 8 * 36 + 3 * 130, 8 * 36 + 3 * 160, 8 * 260 + 4 * 3200, 30_000]
+  expect cooked.all(grain => grain.at.length() <= 1.3001)
+  expect_shared_out(hearth, diners.fed_by(0, festival.crowd))
 }

@@ -2,7 +2,7 @@
 // in.
 import math { tau }
 import shading { Vec2, abs, direction, random, saturate, sin, smoothstep }
-import ./grains { Batch, Trail }
+import ./grains { Batch, Trail, capacity }
 
 pub const cooking_seconds: F32 = 100
 
@@ -70,6 +70,9 @@ fn Ladle.grains_poured(self) -> Int {
 
 // A fresh pan of rice, dressed with the first of everything in the pattern of a flower.
 pub fn fresh_batch(style: u16) -> Batch {
+  // However many petals there are, they leave room for every ladle and all of a visitor's sesame.
+  claim result.count + additions.sum(addition => addition.grains) + visitor_sesame <= capacity
+
   var batch = Batch()
   petals = 5 + style % 4
   for k in 0..petals {
