@@ -1,4 +1,5 @@
 import shading { vec2 }
+import ./cooking
 import ./hearing
 
 test "nobody claps while the rice is loose, and everyone does once it's stiff" {
@@ -31,29 +32,56 @@ fn run_until(edit festival: Festival, is_time: fn(Festival) -> Bool) {
   }
 }
 
-test "every grain is shared out, everyone gets some, and then the cooks begin again" {
-  set_time_limit(15m)
-  var festival = Festival(2)
-  festival.scatter_sesame(3, vec2(-0.5, 0), vec2(0.5, 0))
-  run_until(edit festival, now => now.feasting > 0)
-
-  // It's too late to add to a pan that's been cut.
-  festival.scatter_sesame(3, vec2(-0.5, 0), vec2(0.5, 0))
-  var served = 0, black_seeds = 0
+fn expect_everyone_served(festival: Festival, black_seeds: [Int]) {
+  var served = 0
   for team, hearth in festival.hearths {
     meal = hearth.meal else panic("a pan wasn't cut")
-    expect meal.morsels.size == hearth.batch.count
-    black_seeds += meal.morsels.items().count(morsel => morsel.grain.kind == :black_sesame)
+    grains = cooking.grains_of(meal)
+    expect grains == cooking.in_pan(hearth)
+    expect grains.count(grain => grain.kind == :black_sesame) == black_seeds[team]
+
+    // That's the rice, every ladle, and from five to eight petals.
+    expect grains.size - black_seeds[team] is 51_330 | 51_662 | 51_994 | 52_326
+    cooking.expect_fair_shares(meal)
     served += meal.leaves.size
+    expect (meal.leaves[0].at - yard.altar(hearth.at)).length() < 0.001
+    expect hearth.last_offering is none and meal.leaves.all(leaf => leaf.eaten == 0)
     for rank, id in festival.crowd.circles[team] {
       expect (meal.leaves[6 + rank].at - festival.crowd.guests[id].at).length() < 0.4
     }
   }
 
-  expect black_seeds == 1608
   expect served == festival.crowd.guests.size + 7 * 5 + 7
+}
 
-  run_until(edit festival, now => now.feasting == 0)
-  expect festival.hearths.all(hearth => hearth.meal is none and hearth.last_offering is not none)
-  expect festival.hearths.all(hearth => hearth.sesame_left == 30_000 and not hearth.is_in_rhythm())
+test "in each of two batches, the teams find their rhythm anew, and everyone gets some" {
+  set_time_limit(30m)
+  var festival = Festival(2)
+  for batch, visited in [3, 5] {
+    festival.scatter_sesame(visited, vec2(-0.5, 0), vec2(0.5, 0))
+    for _ in 0..60 {
+      festival.step(0.25)
+      expect festival.hearths.all(hearth => not hearth.is_in_rhythm())
+    }
+
+    expect festival.clapping.clappers.all(guest => guest.last_clap < festival.time - 15.0)
+    run_until(edit festival, now => now.hearths[0].time >= 70)
+    expect festival.hearths.all(hearth => hearth.is_in_rhythm())
+    run_until(edit festival, now => now.feasting > 0)
+
+    // It's too late to add to a pan that's been cut.
+    festival.scatter_sesame(visited, vec2(-0.5, 0), vec2(0.5, 0))
+    expect_everyone_served(festival, List.filled_by(7, team => if team == visited {
+      1608
+    } else {
+      0
+    }))
+
+    run_until(edit festival, now => now.feasting == 0)
+    expect festival.batches_eaten == batch + 1
+    expect festival.hearths.all(hearth => hearth.meal is none and hearth.last_offering is not none)
+    expect festival.hearths.all(
+      hearth => hearth.sesame_left == 30_000 and not hearth.is_in_rhythm()
+    )
+  }
 }

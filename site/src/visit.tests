@@ -1,4 +1,5 @@
-import shading { vec2 }
+import shading { direction, vec2 }
+import ./cooking
 
 // A square window whose middle is the first pan's, and which is 10 meters across.
 fn visit_first_pan() -> Visit {
@@ -18,6 +19,50 @@ test "a drag that starts in a pan stirs it, and leaves the view alone" {
 
   visit.handle(:release)
   expect visit.festival.hearths[0].paddles.hand is none
+}
+
+// The pointer goes around and around the first pan.
+fn stir_until(edit visit: Visit, is_time: fn(Festival) -> Bool) {
+  while not is_time(visit.festival) {
+    expect visit.festival.time < 200.0
+    visit.handle(:point(direction(F32(visit.festival.time)) * 0.07 + 0.5))
+    visit.step(0.25)
+    visit.festival.cut_a_pan()
+  }
+}
+
+test "a held paddle is put down when the pan is cut, and taken up again once it's refilled" {
+  set_time_limit(15m)
+  var visit = visit_first_pan()
+  visit.handle(:press(vec2(0.55, 0.5), :paddle))
+  stir_until(edit visit, now => now.time >= 99.0)
+  expect visit.festival.hearths[0].paddles.hand is not none
+
+  stir_until(edit visit, now => now.hearths[0].meal is not none)
+  (team, cooked) =
+    (visit.festival.hearths[0].paddles.team, cooking.in_pan(visit.festival.hearths[0]))
+  stir_until(edit visit, now => now.feasting > 0)
+  served = visit.festival.hearths[0]
+  meal = served.meal else panic("the pan wasn't cut")
+  expect served.paddles.hand is none and served.paddles.team == team
+  expect cooking.grains_of(meal) == cooked
+  cooking.expect_fair_shares(meal)
+
+  // Until the pointer moves again, all four cooks have their paddles.
+  stir_until(edit visit, now => now.batches_eaten == 1)
+  expect cooks_stirring(edit visit) == 4
+  visit.handle(:point(vec2(0.55, 0.5)))
+  expect cooks_stirring(edit visit) == 3
+  visit.handle(:release)
+  expect cooks_stirring(edit visit) == 4
+}
+
+// How many of the first pan's cooks get further through their strokes in the next moment.
+fn cooks_stirring(edit visit: Visit) -> Int {
+  before = visit.festival.hearths[0].paddles.team.paddles
+  visit.step(0.05)
+  after = visit.festival.hearths[0].paddles.team.paddles
+  [0, 1, 2, 3].count(seat => after[seat].phase != before[seat].phase)
 }
 
 test "a drag that starts in the crowd moves the view, and scatters nothing" {
