@@ -1,7 +1,7 @@
 import shading { direction, vec2 }
 import test_tabs { TestColor, css, open_tab, wait }
 import ./festival { Festival }
-import ./watching { open_festival }
+import ./watching { Watcher, open_festival }
 import ./yard
 
 with test_tabs
@@ -80,18 +80,43 @@ test "five cooks stand around a pan, and their paddles reach over its rim" {
   }
 }
 
-test "the guests that the seed gathers are drawn where they sit, in their own clothes" {
-  set_time_limit(15m)
-  var watcher = open_festival()
-  watcher.look_at(first_pan, 10)
-  nearby = Festival(1).crowd.guests.filter(guest => (guest.at - first_pan).length() < 4.6)
+fn is_blue(color: TestColor) -> Bool { color.b > color.r + 15 }
+
+// For each guest in blue whom this seed seats by the first pan, whether there's a blue shirt there.
+fn blue_shirts_seen(watcher: Watcher, seed: Int) -> List<Bool> {
+  nearby = Festival(seed).crowd.guests.filter(guest => (guest.at - first_pan).length() < 4.6)
   in_blue = nearby.filter(guest => guest.outfit.shirt.b > guest.outfit.shirt.r * 4)
   expect in_blue.size >= 5
-  for guest in in_blue {
-    shoulder = (guest.at - first_pan).normalize_or_zero().perpendicular() * (0.17 * guest.size)
-    shoulders = [watcher.color(guest.at + shoulder), watcher.color(guest.at - shoulder)]
-    expect shoulders.any(shirt => shirt.b > shirt.r + 15)
-  }
+  in_blue.map(guest => {
+    // A head that's turned to chat can hide both shoulders, so this looks at the sleeves too.
+    across = (guest.at - first_pan).normalize_or_zero().perpendicular() * guest.size
+    [F32(0.17), -0.17, 0.22, -0.22].any(out => is_blue(watcher.color(guest.at + across * out)))
+  })
+}
+
+// Another seed's guests are looked for too, to show that this can tell one crowd from another.
+fn expect_crowd_of(seed: Int, edit watcher: Watcher) {
+  watcher.look_at(first_pan, 10)
+  expect not blue_shirts_seen(watcher, seed).has(false)
+  strangers = blue_shirts_seen(watcher, seed + 1)
+  expect strangers.count(is_seen => is_seen) * 2 < strangers.size
+}
+
+test "the guests that the address's seed gathers are drawn where they sit, in their own clothes" {
+  set_time_limit(15m)
+  (address, seed) = each(("/", 1), ("/?seed=7", 7))
+  var watcher = open_festival(address: address)
+  expect_crowd_of(seed, edit watcher)
+}
+
+test "the address of another night names the crowd that's shown, so it can be shared" {
+  set_time_limit(15m)
+  var watcher = open_festival()
+  watcher.tab.set_gpu_drawing(false)
+  watcher.tab.click("Another night")
+  watcher.tab.click("Whole yard")
+  seed = watcher.tab.address().strip_prefix("/?seed=")?.to_int() else panic("there's no seed")
+  expect_crowd_of(seed, edit watcher)
 }
 
 fn is_black(color: TestColor) -> Bool { color.r < 70 and color.r < color.b + 20 }

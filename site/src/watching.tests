@@ -9,12 +9,12 @@ pub data Watcher { tab: BrowserTab, size: Vec2, shot: Camera }
 pub const whole_yard = Camera { center: vec2(0, 0), span: 39 }
 
 // The tour is stopped, so that the camera stays where the test puts it.
-pub fn open_festival(height: Int = 500) -> Watcher {
+pub fn open_festival(height: Int = 500, address: Str = "/") -> Watcher {
   tab = open_blank_tab()
   tab.add_gpu()
   tab.resize(height * 8 / 5, height)
   tab.set_frame_rate(10)
-  tab.visit("/")
+  tab.visit(address)
   tab.set_gpu_drawing(false)
   tab.click("Whole yard")
   watcher = Watcher { tab, size: vec2(1.6, 1) * F32(height), shot: whole_yard }
