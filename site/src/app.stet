@@ -11,9 +11,6 @@ import ./story { Story }
 import ./toolbar { Toolbar }
 import ./visit { Visit }
 
-// A longer step would carry grains across the eddies, where they should go around them.
-const longest_step = 0.05
-
 var has_gpu: Bool? = none
 var is_touring = true
 var story: Story? = none
@@ -39,10 +36,7 @@ fn fit(canvas: HTMLCanvasElement) -> F32 {
 
 fn advance(edit visit: Visit, seconds: F64) {
   for request in input.take_requests() { visit.handle(request) }
-
-  steps = (seconds / longest_step).ceil().to_int_clamped(0, 9)
-  for _ in 0..steps { visit.step(F32(seconds) / F32(steps)) }
-
+  visit.pass_time(seconds)
   await visit.festival.cut_a_pan()
 }
 

@@ -33,3 +33,9 @@ test "the circles list each guest once, by the nearest pan" {
     == List.filled_by(crowd.guests.size, id => id)
   expect nearest_team(vec2(-26, -15)) == 2
 }
+
+// Anyone can type a seed. A smaller circle's portions would overflow their leaves.
+test "any seed gathers some hundreds of guests for each pan" (seed: Int) {
+  set_time_limit(5m)
+  for circle in crowd_of(seed).circles { expect 270 < circle.size < 620 }
+}

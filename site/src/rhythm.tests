@@ -68,3 +68,21 @@ test "stirring with a team quickens its beat, and stirring against it breaks the
   expect heaves_with_visitor(4500) >= 18
   expect heaves_with_visitor(-4500) <= 5
 }
+
+// The second and third paddles are in mid-stroke. They grip by 1000 and 400, and so lose 2000 and
+// -2152 to the rice. The fourth has two people on it, and loses 2800 for each.
+test "a tick moves the paddles and the rice as worked out by hand" {
+  var team = Team {
+    paddles: [
+      Paddle { phase: 0, pace: 3000 },
+      Paddle { phase: 250_000, pace: 3000 },
+      Paddle { phase: 750_000, pace: 2997 },
+      Paddle { phase: 5, pace: 3000, hand: 4000 },
+    ],
+    rice: Rice { stiffness: 1000, speed: 500 },
+  }
+
+  _ = team.tick()
+  expect team.paddles.map(paddle => paddle.phase) == [3000, 251_000, 750_845, 5]
+  expect team.rice.speed == 500 + 30 - 2
+}

@@ -28,6 +28,9 @@ const working_span: F32 = 16
 // After a visitor has touched a pan, the tour waits this long for them to see what comes of it.
 const lingering_seconds: F32 = 14
 
+// A longer step would carry grains across the eddies, where they should go around them.
+const longest_step = 0.05
+
 // A press that began on this team's pan. `at` is where it is now, from the pan's middle.
 data Touch { team: Size, tool: Tool, at: Vec2 }
 
@@ -105,7 +108,12 @@ fn Visit.release(edit self) {
   if @touch.take() is some(touch) { @festival.let_go(touch.team) }
 }
 
-pub fn Visit.step(edit self, seconds: F32) {
+pub fn Visit.pass_time(edit self, seconds: F64) {
+  steps = (seconds / longest_step).ceil().to_int_clamped(0, 9)
+  for _ in 0..steps { @step(F32(seconds) / F32(steps)) }
+}
+
+fn Visit.step(edit self, seconds: F32) {
   @festival.step(seconds)
   @move_camera(seconds)
 }

@@ -88,6 +88,14 @@ test "a visitor's sesame runs out, and every seed of it is in the pan" {
   expect seeds.all(seed => seed.at.length() < yard.pan_radius)
 }
 
+test "a slow frame stirs the rice just as five quick ones do, and an empty one does nothing" {
+  var slow = visit_first_pan(), quick = visit_first_pan()
+  slow.pass_time(0.25)
+  slow.pass_time(0.0)
+  for _ in 0..5 { quick.step(0.05) }
+  expect cooking.in_pan(slow.festival.hearths[0]) == cooking.in_pan(quick.festival.hearths[0])
+}
+
 fn settle(edit visit: Visit) {
   for _ in 0..100 { visit.move_camera(0.1) }
 }
