@@ -68,6 +68,9 @@ pub fn Festival.step(edit self, seconds: F32) {
 fn Festival.feast(edit self, seconds: F32) {
   proved require every hearth in @hearths { hearth.has_fed_everyone() }
 
+  claim @hearths.size == old @hearths.size
+  claim every team, hearth in old @hearths { identical(@hearths[team].paddles, hearth.paddles) }
+
   @feasting += seconds
   eaten = (@feasting - admiring_seconds) / eating_seconds
   for edit hearth in @hearths { hearth.eat(eaten) }

@@ -135,11 +135,15 @@ pub fn Hearth.cut(edit self, take diners: List<Diner>) {
 pub fn Hearth.has_fed_everyone(self) -> Bool { @meal is some(meal) and meal.serving.is_done() }
 
 pub fn Hearth.eat(edit self, share: F32) {
+  claim @has_fed_everyone() == (old self).has_fed_everyone() and identical(@paddles, old @paddles)
+
   if edit @meal is some(meal) { meal.eat(share) }
 }
 
 pub fn Hearth.start_again(edit self) {
   proved require @has_fed_everyone()
+
+  claim @meal is none and identical(@paddles, old @paddles)
 
   @last_offering = @meal.take().map(meal => meal.leave_offering())
   @style = @style +% 1
