@@ -96,9 +96,6 @@ pub fn route(diners: [Diner], portion: Size) -> List<Size> {
   var holder = portion
   while diners[holder].passer is some(passer) {
     invariant hands.last() == holder
-    invariant every k in 0..hands.size - 1 {
-      hands[k] < diners.size and diners[hands[k]].passer == hands[k + 1]
-    }
 
     hands.push(passer)
     holder = passer

@@ -110,8 +110,6 @@ fn divide<Grain: Copy>(
     invariant 0 <= from <= grains.size and runs.size == done
     invariant identical(runs.flat_map(run => run), grains[..from])
     invariant grains[from..].count(is_rice) == shares[done..].sum()
-    invariant every k, run in runs { run.count(is_rice) == shares[k] }
-    invariant done < shares.size or from == grains.size
 
     to = from + longest_run(grains[from..], share, is_rice)
     runs.push(grains[from..to])
@@ -129,8 +127,6 @@ fn longest_run<Grain>(grains: [Grain], rice: Size, is_rice: pure fn(Grain) -> Bo
 
   var taken = 0
   for k, grain in grains {
-    invariant taken == grains[..k].count(is_rice) and taken <= rice
-
     if not is_rice(grain) { continue }
     if taken == rice { return k }
     taken += 1

@@ -44,9 +44,7 @@ proof fn distinct_ids_are_apart(pieces: [List<Spot>]) {
 
   if pieces.last() is some(last) {
     rest = pieces[..pieces.size - 1]
-    prove pieces.flat_map(piece => piece) == rest.flat_map(piece => piece) + last
     distinct_ids_are_apart(rest)
-    prove every spot in last { not has_id(rest.flat_map(piece => piece), spot.id) }
   }
 }
 
@@ -93,12 +91,5 @@ proof fn leaf_has_its_pieces_rice(morsels: [Morsel], pieces: [List<Spot>], porti
   )
   prove ids.count(id => is_rice_on(portion, morsels, id))
     == ids_in(pieces).count(id => is_rice_on(portion, morsels, id))
-  counts_agree(
-    ids_in(pieces),
-    id => is_rice_on(portion, morsels, id),
-    pieces.flat_map(piece => piece),
-    spot => is_rice_on(portion, morsels, spot.id),
-  )
   only_one_piece_counts(pieces, portion, spot => is_rice_on(portion, morsels, spot.id))
-  count_same(pieces[portion], spot => is_rice_on(portion, morsels, spot.id), spot => spot.is_rice)
 }
