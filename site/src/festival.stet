@@ -83,19 +83,33 @@ fn Festival.feast(edit self, seconds: F32) {
 
 // Cuts a pan that's ready, if there is one. Cutting takes a while, so only one is cut at each call.
 pub fn Festival.cut_a_pan(edit self) {
+  claim @has_teams_of(old self)
+
   team = @hearths.find_where(
     hearth => hearth.meal is none and hearth.time >= recipe.cooking_seconds
   ) else return
   await @hearths[team].cut(diners.fed_by(team, @crowd))
 }
 
+spec fn Festival.has_teams_of(self, other: Festival) -> Bool {
+  every team, hearth in @hearths { hearth.paddles.team == other.hearths[team].paddles.team }
+}
+
 // What a visitor can do at a team's pan. Places are measured from its middle.
 pub fn Festival.lend_a_hand(edit self, team: Size, toward: Vec2) {
+  claim @has_teams_of(old self)
+
   @hearths[team].lend_a_hand(toward)
 }
 
-pub fn Festival.let_go(edit self, team: Size) { @hearths[team].let_go() }
+pub fn Festival.let_go(edit self, team: Size) {
+  claim @has_teams_of(old self) and @hearths[team].paddles.hand is none
+
+  @hearths[team].let_go()
+}
 
 pub fn Festival.scatter_sesame(edit self, team: Size, from: Vec2, to: Vec2) {
+  claim @has_teams_of(old self)
+
   @hearths[team].scatter_sesame(from, to)
 }
