@@ -2,6 +2,7 @@ import random
 import shading { vec2 }
 import ./cooking { expect_clean_cuts, expect_fair_shares, expect_swirls_delivered, grains_of }
 import ./crowd { Crowd }
+import ./grains { Batch, Trail }
 import ./hearth { Hearth }
 import ./recipe
 import ./yard
@@ -75,4 +76,15 @@ test "the offering isn't eaten, and stays on its altar when the rest is cleared 
   heart = meal.morsels.items().filter(morsel => morsel.portion == 0)
   expect left.leaf == meal.leaves[0] and left.morsels.size == heart.size
   expect heart.all(morsel => left.morsels.items().has(morsel) and morsel.grain.at.length() < 0.08)
+}
+
+// Grains are drawn in order, so one that moves up the list is buried under those that it passes.
+test "the offering's sesame is still on top of its rice when the rest is cleared away" {
+  var batch = Batch()
+  batch.scatter(:black_sesame, 500, Trail { from: vec2(-0.2, 0), to: vec2(0.2, 0), radius: 0.02 })
+  var meal = meal_for(0, batch.grains.items()[..batch.count])
+  while meal.time < 50 { meal.step(0.25) }
+  kinds = meal.leave_offering().morsels.items().map(morsel => morsel.grain.kind)
+  expect kinds.has(:rice) and kinds.has(:black_sesame)
+  expect not kinds[kinds.count(kind => kind == :rice)..].has(:rice)
 }
