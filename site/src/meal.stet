@@ -72,6 +72,7 @@ pub type Meal {
 // The same people are to get the same grains, and each grain lies at the same place on its leaf.
 pub spec fn Meal.is_cut_like(self, other: Meal) -> Bool {
   identical(@morsels, other.morsels)
+    and identical(@offered, other.offered)
     and identical(@diners, other.diners)
     and every portion, leaf in @leaves { identical(leaf.origin, other.leaves[portion].origin) }
 }
@@ -91,6 +92,9 @@ pub fn Meal.new(hearth: Vec2, cooked: [Grain], take diners: List<Diner>) -> Meal
   claim every portion, piece in cut_up(cooked, diners.size) {
     every spot in piece { served[spot.id].portion == portion }
   }
+
+  // The copy that will stay on the altar is the first portion, layer for layer.
+  claim identical(result.offered, served.filter(morsel => morsel.portion == offering))
 
   // Every diner has a leaf, with a fair share of the rice on it.
   claim identical(result.diners, old diners) and result.leaves.size == diners.size
@@ -248,6 +252,8 @@ fn Meal.pass_along(edit self, k: Size, seconds: F32) {
 
 // Clears away everything but the offering.
 pub fn Meal.leave_offering(self) -> Offering {
+  claim identical(result.morsels.items(), @offered) and identical(result.leaf, @leaves[offering])
+
   Offering { morsels: gpu.Buffer.of(@offered), leaf: @leaves[offering] }
 }
 
