@@ -120,7 +120,7 @@ pub fn Meal.new(hearth: Vec2, cooked: [Grain], take diners: List<Diner>) -> Meal
     leaves,
     reaching: List.filled(diners.size, F32(0)),
     serving: Serving(u16(diners.size - 1)),
-    offered: pieces[offering].map(spot => morsels[spot.id]),
+    offered: morsels.filter(morsel => morsel.portion == offering),
     diners,
     hearth,
   }
