@@ -23,6 +23,19 @@ test "nobody claps while the rice is loose, and everyone does once it's stiff" {
   expect heard.any(moment => moment.claps > 0.9) and heard.any(moment => moment.claps < 0.3)
 }
 
+// On this night, three of the fourth team's cooks happen to pass one another in the first seconds.
+test "a visitor who holds a paddle in loose rice doesn't start the crowd clapping" {
+  set_time_limit(15m)
+  var festival = Festival(7)
+  festival.lend_a_hand(3, festival.hearths[3].paddles.blades[0].at)
+  for _ in 0..40 {
+    festival.step(0.25)
+    expect not festival.hearths[3].is_in_rhythm()
+  }
+
+  expect festival.clapping.clappers.all(guest => guest.last_clap < 0.0)
+}
+
 fn run_until(edit festival: Festival, is_time: fn(Festival) -> Bool) {
   deadline = festival.time + 150.0
   while not is_time(festival) {
