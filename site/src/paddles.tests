@@ -1,4 +1,5 @@
 import shading { vec2 }
+import ./clapping { Streak }
 
 fn paddles_of(seed: Int) -> Paddles {
   var rng = random.new(seed)
@@ -28,4 +29,26 @@ test "a visitor takes the nearest paddle, keeps it wherever they steer, and give
   paddles.let_go()
   _ = paddles.stir(1, 0.05)
   expect paddles.team.paddles[seat].phase != before.paddles[seat].phase
+}
+
+type Move = steer(x: i8, y: i8) | let_go | stay
+
+// The visitor goes through their moves again and again, for a minute. Three heaves are a rhythm.
+test "nothing that a visitor does in loose rice brings a team nearer to a rhythm" (
+  seed: u16,
+  moves: List<Move>,
+) {
+  var visited = paddles_of(seed), alone = paddles_of(seed), heaves = Streak {}
+  for step in 0..1200 {
+    match moves.get(step / 3 % (moves.size + 1)) else :stay {
+      :steer(x, y) => visited.steer(vec2(F32(x), F32(y)) / 100)
+      :let_go => visited.let_go()
+      :stay => {}
+    }
+
+    sight = visited.stir(0, 0.05)
+    expect sight == alone.stir(0, 0.05)
+    if sight == :heave { heaves.add(F64(step) * 0.05) }
+    expect heaves.length < 3
+  }
 }

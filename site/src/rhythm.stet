@@ -71,9 +71,7 @@ fn Paddle.drag(self, rice: Rice) -> Int {
 fn Paddle.moved(self, rice: Rice) -> Paddle {
   // Nobody changes pace to suit the others, and in loose rice each goes their own way.
   claim result.pace == @pace and result.hand == @hand
-  claim if rice.stiffness == 0 and @hand is none {
-    result.phase == (@phase + @pace).floor_mod(stroke)
-  }
+  claim if rice.stiffness == 0 { result.phase == (@phase + @pace).floor_mod(stroke) }
 
   if @hand is not none { return self }
   speed = @effort() - @drag(rice)
@@ -91,6 +89,11 @@ pub type Sight = nothing | dig | heave
 fn Team.tick(edit self) -> Sight {
   claim every seat in 0..paddle_count { @paddles[seat] == (old @paddles)[seat].moved(old @rice) }
   claim @rice.stiffness == old @rice.stiffness
+
+  // It takes all four cooks to heave, so a visitor can't stand in for one who's out of step.
+  claim if result == :heave {
+    every paddle in @paddles { paddle.phase < stroke / 7 }
+  }
 
   // The rice gains what the blades lose to it, and loses a share to the pan.
   spec was = old @rice
@@ -166,9 +169,10 @@ pub spec fn after_ticks(team: Team, ticks: Int) -> Team {
   if ticks <= 0 { team } else { after_a_tick(after_ticks(team, ticks - 1)) }
 }
 
-// However long they stir loose rice, each cook is just where their own pace would take them.
+// However long they stir loose rice, each cook is just where their own pace would take them. That
+// holds for one whose paddle a visitor has, too.
 pub proof fn loose_rice_brings_nobody_into_step(team: Team, seat: Seat, ticks: Size) {
-  require team.rice.stiffness == 0 and team.paddles[seat].hand is none
+  require team.rice.stiffness == 0
 
   spec paddle = team.paddles[seat]
   claim after_ticks(team, ticks).rice.stiffness == 0
