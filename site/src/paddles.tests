@@ -18,17 +18,16 @@ test "a team takes 250 ticks a second, and ends up the same at any frame rate" (
 test "a visitor takes the nearest paddle, keeps it wherever they steer, and gives it back" {
   seat: Seat = each(0..paddle_count)
   var paddles = paddles_of(1)
-  before = paddles.team
   paddles.steer(paddles.blades[seat].at)
   paddles.steer(paddles.blades[(seat + 2) % paddle_count].at)
   _ = paddles.stir(1, 0.05)
   for other, paddle in paddles.team.paddles {
-    expect (paddle.phase == before.paddles[other].phase) == (other == seat)
+    expect (paddle.hand is not none) == (other == seat)
   }
 
   paddles.let_go()
   _ = paddles.stir(1, 0.05)
-  expect paddles.team.paddles[seat].phase != before.paddles[seat].phase
+  expect paddles.team.paddles.all(paddle => paddle.hand is none)
 }
 
 type Move = steer(x: i8, y: i8) | let_go | stay

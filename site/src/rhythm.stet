@@ -32,8 +32,8 @@ pub type Speed = Int where -top_speed <= it <= top_speed
 
 pub data Rice { stiffness: Stiffness = 0, speed: Speed = 0 }
 
-// `pace` is how fast the cook would go if nothing dragged. While a visitor holds the paddle, the
-// cook's stroke waits, and `hand` is how fast the visitor is stirring.
+// `pace` is how fast the cook would go if nothing dragged. While a visitor holds the paddle, `hand`
+// is how fast they're stirring.
 pub data Paddle { phase: Phase, pace: Speed, hand: Speed? = none }
 
 fn Paddle.is_pushing(self) -> Bool { @phase < half_stroke }
@@ -73,8 +73,9 @@ fn Paddle.moved(self, rice: Rice) -> Paddle {
   claim result.pace == @pace and result.hand == @hand
   claim if rice.stiffness == 0 { result.phase == (@phase + @pace).floor_mod(stroke) }
 
-  if @hand is not none { return self }
-  speed = @effort() - @drag(rice)
+  // A cook goes on feeling the rice and keeping their stroke, wherever a visitor takes the blade.
+  cook = Paddle { ..self, hand: none }
+  speed = cook.effort() - cook.drag(rice)
   progress = if @is_pushing() { speed } else { -speed }
   Paddle { ..self, phase: (@phase + progress).floor_mod(stroke) }
 }
@@ -124,7 +125,7 @@ fn Team.tick(edit self) -> Sight {
   @rice.speed = speed.clamp(-top_speed, top_speed)
 
   if not has_dug { return :nothing }
-  is_together = @paddles.all(paddle => paddle.phase < stroke / 7 or paddle.hand is not none)
+  is_together = @paddles.all(paddle => paddle.phase < stroke / 7)
   if is_together { :heave } else { :dig }
 }
 

@@ -70,7 +70,8 @@ test "stirring with a team quickens its beat, and stirring against it breaks the
 }
 
 // The second and third paddles are in mid-stroke. They grip by 1000 and 400, and so lose 2000 and
-// -2152 to the rice. The fourth has two people on it, and loses 2800 for each.
+// -2152 to the rice. The fourth has two people on it, and loses 2800 for each. Its cook's
+// stroke has barely begun, so it goes on at their own pace.
 test "a tick moves the paddles and the rice as worked out by hand" {
   var team = Team {
     paddles: [
@@ -83,6 +84,6 @@ test "a tick moves the paddles and the rice as worked out by hand" {
   }
 
   _ = team.tick()
-  expect team.paddles.map(paddle => paddle.phase) == [3000, 251_000, 750_845, 5]
+  expect team.paddles.map(paddle => paddle.phase) == [3000, 251_000, 750_845, 3005]
   expect team.rice.speed == 500 + 30 - 2
 }

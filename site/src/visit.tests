@@ -57,12 +57,12 @@ test "a held paddle is put down when the pan is cut, and taken up again once it'
   expect cooks_stirring(edit visit) == 4
 }
 
-// How many of the first pan's cooks get further through their strokes in the next moment.
+// How many of the first pan's cooks work their own paddles in the next moment.
 fn cooks_stirring(edit visit: Visit) -> Int {
   before = visit.festival.hearths[0].paddles.team.paddles
   visit.step(0.05)
   after = visit.festival.hearths[0].paddles.team.paddles
-  [0, 1, 2, 3].count(seat => after[seat].phase != before[seat].phase)
+  [0, 1, 2, 3].count(seat => after[seat].phase != before[seat].phase and after[seat].hand is none)
 }
 
 test "a drag that starts in the crowd moves the view, and scatters nothing" {
