@@ -1,4 +1,4 @@
-import shading { vec2 }
+import shading { direction, vec2 }
 import ./cooking { cook_until, in_pan }
 import ./festival { Festival }
 import ./grains { Ingredient }
@@ -42,5 +42,20 @@ test "the fullest pan is cooked and shared out, with every grain of each kind" {
   expect Ingredient.all.map(kind => cooked.count(grain => grain.kind == kind))
     == [36_000, 8 * 36 + 3 * 130, 8 * 36 + 3 * 160, 8 * 260 + 4 * 3200, 30_000]
   expect cooked.all(grain => grain.at.length() <= 1.3001)
+  expect_shared_out(hearth, diners.fed_by(0, festival.crowd))
+}
+
+// The pointer goes around twice a second, at twenty frames a second.
+test "whisking a pan leaves no hole in its rice, and each portion still fits on its leaf" {
+  set_time_limit(15m)
+  festival = Festival(1)
+  var hearth = Hearth { ..festival.hearths[0], time: 60 }
+  while hearth.time < 100 {
+    hearth.lend_a_hand(direction(hearth.time * 12) * 0.6)
+    _ = hearth.step(0.05)
+  }
+
+  // This circle is a hundredth of the pan.
+  expect 270 < in_pan(hearth).count(grain => grain.is_rice() and grain.at.length() < 0.13) < 450
   expect_shared_out(hearth, diners.fed_by(0, festival.crowd))
 }
