@@ -15,12 +15,23 @@ const carried_share: F32 = 0.42
 
 // Where a grain is carried in a short time.
 pub fn Current.carry(self, at: Vec2, seconds: F32) -> Vec2 {
-  halfway = at + @eddies(at) * (seconds / 2)
-  moved = at + @eddies(halfway) * seconds
+  moved = at + @mean_flow(at, seconds) * seconds
 
   // The middle turns faster than the edge, which winds each fold into a spiral.
   turn = @spin * seconds * (1.15 - moved.length_squared() / (pan_radius * pan_radius))
   shapes.no_longer_than(moved.rotate(direction(turn)), pan_radius)
+}
+
+// The flow halfway along a grain's path is near enough to its mean, unless a visitor is helping.
+// Their eddies are so tight that it would fling grains out of them and leave a hole in the rice, so
+// those take all four samples of the Runge-Kutta method.
+fn Current.mean_flow(self, at: Vec2, seconds: F32) -> Vec2 {
+  at_start = @eddies(at)
+  halfway = @eddies(at + at_start * (seconds / 2))
+  if @blades.all(blade => blade.depth <= 1) { return halfway }
+  halfway_again = @eddies(at + halfway * (seconds / 2))
+  at_end = @eddies(at + halfway_again * seconds)
+  (at_start + (halfway + halfway_again) * 2 + at_end) / 6
 }
 
 // Rice clings to the iron, so this falls from 1 in the middle to 0 at the rim.
