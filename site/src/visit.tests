@@ -88,6 +88,17 @@ test "a visitor's sesame runs out, and every seed of it is in the pan" {
   expect seeds.all(seed => seed.at.length() < yard.pan_radius)
 }
 
+// The line runs half a meter south of the pan's middle, where the pan is 2.4 meters wide.
+test "a quick stroke of sesame, from beyond one rim to beyond the other, leaves its line" {
+  var visit = visit_first_pan()
+  visit.handle(:press(vec2(0.35, 0.55), :sesame))
+  visit.handle(:point(vec2(0.65, 0.55)))
+  seeds = cooking.in_pan(visit.festival.hearths[0]).filter(grain => grain.kind == :black_sesame)
+  expect 3840 <= seeds.size <= 3850
+  expect seeds.all(seed => (seed.at.y - 0.5).abs() < 0.04)
+  expect seeds.any(seed => seed.at.x < -1.15) and seeds.any(seed => seed.at.x > 1.15)
+}
+
 test "a slow frame stirs the rice just as five quick ones do, and an empty one does nothing" {
   var slow = visit_first_pan(), quick = visit_first_pan()
   slow.pass_time(0.25)
