@@ -59,3 +59,26 @@ test "whisking a pan leaves no hole in its rice, and each portion still fits on 
   expect 270 < in_pan(hearth).count(grain => grain.is_rice() and grain.at.length() < 0.13) < 450
   expect_shared_out(hearth, diners.fed_by(0, festival.crowd))
 }
+
+// The stroke's ends are anywhere within about two and a half meters of the pan's middle.
+test "sesame falls all along the part of a stroke that's over the pan, and nowhere else" (
+  start: (i8, i8),
+  end: (i8, i8),
+) {
+  set_time_limit(5m)
+  (from, to) = (vec2(F32(start.0), F32(start.1)) / 50, vec2(F32(end.0), F32(end.1)) / 50)
+  var rng = random.new(1)
+  var hearth = Hearth(0, edit rng)
+  dressed = hearth.batch.count
+  hearth.scatter_sesame(from, to)
+  seeds = hearth.batch.grains.items()[dressed..hearth.batch.count].map(seed => seed.at)
+  expect seeds.size == 30_000 - hearth.sesame_left
+  expect seeds.all(at => shapes.from_line(at, from, to).length() < 0.04)
+
+  // A meter takes 1,600 seeds, and a pinch falls even if the hand is still.
+  places = List.filled_by(400, k => from.mix(to, (F32(k) + 0.5) / 400))
+  over_pan = places.filter(at => at.length() < 1.3)
+  meters = (to - from).length() * F32(over_pan.size) / 400
+  expect (F32(seeds.size) - meters * 1600).abs() < 40
+  expect over_pan.all(place => seeds.any(at => (at - place).length() < 0.04))
+}
