@@ -65,9 +65,8 @@ pub fn Hearth.let_go(edit self) { @paddles.let_go() }
 
 // Seeds only fall while the hand is over a pan that's cooking, so none is wasted.
 pub fn Hearth.scatter_sesame(edit self, from: Vec2, to: Vec2) {
-  if @meal is not none or min(from.length(), to.length()) > yard.pan_radius { return }
-  (start, end) =
-    (shapes.no_longer_than(from, yard.pan_radius), shapes.no_longer_than(to, yard.pan_radius))
+  if @meal is not none { return }
+  (start, end) = shapes.part_within(yard.pan_radius, from, to) else return
   amount =
     (seeds_in_a_pinch + (end - start).length() * seeds_per_meter).to_int_clamped(0, @sesame_left)
   @batch.scatter(:black_sesame, amount, Trail { from: start, to: end, radius: 0.026 })

@@ -1,11 +1,22 @@
 // Distances to simple shapes, and other small sums that many modules use.
 import math { tau }
-import shading { Vec2, direction, exp, noise, random, round, saturate, vec2 }
+import shading { Vec2, direction, exp, noise, random, round, saturate, sqrt, vec2 }
 
 // The shortest step to a place from the line between `start` and `end`.
 pub fn from_line(at: Vec2, start: Vec2, end: Vec2) -> Vec2 {
   span = end - start
   at - start - span * saturate((at - start).dot(span) / max(span.length_squared(), 0.000001))
+}
+
+// The ends of the part of a line that's within this distance of the origin, if any of it is.
+pub fn part_within(radius: F32, start: Vec2, end: Vec2) -> (Vec2, Vec2)? {
+  if from_line(Vec2.zero(), start, end).length() > radius { return none }
+  along = (end - start).normalize_or_zero()
+  half_chord = sqrt(max(radius * radius - along.cross(start).powi(2), 0))
+  (
+    start + along * max(-half_chord - along.dot(start), 0),
+    end - along * max(along.dot(end) - half_chord, 0),
+  )
 }
 
 // The box is centered on the origin, and has round corners. The distance is negative inside it.
