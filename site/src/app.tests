@@ -152,6 +152,22 @@ test "a held blade follows the pointer, and is marked until it's let go" {
   expect plain.r >= plain.b
 }
 
+test "with only a keyboard, a visitor flies to a pan and draws a line of sesame" {
+  set_time_limit(15m)
+  watcher = open_festival(300)
+  watcher.tab.set_gpu_drawing(false)
+  watcher.tab.press_in("Sesame", "enter")
+  for _ in 0..2 { watcher.tab.press("shift+tab") }
+  expect watcher.tab.is_focused(css("canvas"))
+
+  // The first press flies to a pan. Then there are four steps of 208 seeds, after a pinch of 8.
+  watcher.tab.press("space")
+  wait(5s)
+  for key in ["space", "right", "right", "up", "up", "escape", "left"] { watcher.tab.press(key) }
+  wait(200ms)
+  expect watcher.tab.is_visible("Draw a line across a pan. 29,160 seeds left.")
+}
+
 fn is_leaf(color: TestColor) -> Bool {
   color.g > 75 and color.g > color.r + 25 and color.g > color.b + 40
 }
