@@ -1,6 +1,7 @@
 import shading { direction, vec2 }
 import test_tabs { TestColor, css, open_tab, wait }
 import ./festival { Festival }
+import ./visit { Tool }
 import ./watching { Watcher, open_festival }
 import ./yard
 
@@ -166,6 +167,38 @@ test "with only a keyboard, a visitor flies to a pan and draws a line of sesame"
   for key in ["space", "right", "right", "up", "up", "escape", "left"] { watcher.tab.press(key) }
   wait(200ms)
   expect watcher.tab.is_visible("Draw a line across a pan. 29,160 seeds left.")
+}
+
+type Device = pointer | keyboard | nothing
+
+// How the first pan looks after a stroke of half a meter, from its middle to the east.
+fn after_a_stroke(tool: Tool, device: Device) -> List<TestColor> {
+  var watcher = open_festival(300)
+  watcher.tab.click(css("nav > :first-child > :nth-child({Int(tool) + 1})"))
+  watcher.look_at(first_pan, 3)
+  watcher.tab.focus(css("canvas"))
+  match device {
+    :pointer => watcher.drag(first_pan, first_pan + vec2(0.5, 0))
+    :keyboard => for key in ["space", "right", "right", "right", "right"] { watcher.tab.press(key) }
+    :nothing => {}
+  }
+
+  watcher.wait(300ms)
+  colors = watcher.colors(first_pan + vec2(0.25, 0), 0.35, 100)
+  watcher.tab.close()
+  colors
+}
+
+fn differences(one: [TestColor], other: [TestColor]) -> Int {
+  List.filled_by(one.size, k => (one[k].r - other[k].r).abs()).count(change => change > 40)
+}
+
+test "whatever a tool does to a pan by the pointer, it does by the keys" {
+  set_time_limit(15m)
+  tool = each(Tool.all)
+  by_pointer = after_a_stroke(tool, :pointer)
+  expect differences(by_pointer, after_a_stroke(tool, :nothing)) >= 5
+  expect differences(by_pointer, after_a_stroke(tool, :keyboard)) <= 1
 }
 
 fn is_leaf(color: TestColor) -> Bool {
