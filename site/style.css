@@ -4,6 +4,7 @@
 html, body { margin: 0; height: 100%; overflow: hidden; background: #070914; }
 main { --cream: #f8ecd0; --gold: #f2bd58; --glass: rgb(12 11 24 / 0.84); color: var(--cream); }
 canvas { position: fixed; inset: 0; width: 100%; height: 100%; touch-action: none; cursor: grab; }
+canvas:focus-visible { outline: 3px solid var(--gold); outline-offset: -3px; }
 .notice { position: fixed; inset: 45% 1rem auto; text-align: center; }
 
 header {
@@ -14,6 +15,7 @@ header {
 header h1 { margin: 0; font: 1.1rem/1.3 Georgia, serif; letter-spacing: 0.02em; color: var(--gold); }
 header p { margin: 0; font-size: 0.85rem; line-height: 1.35; }
 header small { display: block; font-size: 0.75rem; color: #b8b2c4; font-variant-numeric: tabular-nums; }
+canvas:not(:focus-visible) ~ header .keys { display: none; }
 header svg { flex: none; width: 3rem; }
 .track { fill: transparent; stroke: #6c6884; stroke-width: 0.6; transition: fill 2s; }
 .track.full { fill: var(--cream); }

@@ -158,8 +158,9 @@ test "with only a keyboard, a visitor flies to a pan and draws a line of sesame"
   watcher = open_festival(300)
   watcher.tab.set_gpu_drawing(false)
   watcher.tab.press_in("Sesame", "enter")
+  expect not watcher.tab.is_visible(css(".keys"))
   for _ in 0..2 { watcher.tab.press("shift+tab") }
-  expect watcher.tab.is_focused(css("canvas"))
+  expect watcher.tab.is_focused(css("canvas")) and watcher.tab.is_visible(css(".keys"))
 
   // The first press flies to a pan. Then there are four steps of 208 seeds, after a pinch of 8.
   watcher.tab.press("space")
@@ -167,6 +168,11 @@ test "with only a keyboard, a visitor flies to a pan and draws a line of sesame"
   for key in ["space", "right", "right", "up", "up", "escape", "left"] { watcher.tab.press(key) }
   wait(200ms)
   expect watcher.tab.is_visible("Draw a line across a pan. 29,160 seeds left.")
+
+  // A hand is lifted when the focus leaves, so only its first pinch falls.
+  for key in ["space", "tab", "shift+tab", "right"] { watcher.tab.press(key) }
+  wait(200ms)
+  expect watcher.tab.is_visible("Draw a line across a pan. 29,152 seeds left.")
 }
 
 type Device = pointer | keyboard | nothing

@@ -1,4 +1,4 @@
-// The canvas, which turns the pointer's events into requests for the next frame to handle.
+// The canvas, which turns the pointer and the keys into requests for the next frame to handle.
 import browser
 import shading { Vec2, vec2 }
 import extra/gestures { Motion }
@@ -38,9 +38,14 @@ fn move(event: PointerEvent) {
   if @pointers.move(event) is some(motion) { move_view(motion, event.width, event.height) }
 }
 
+// An arrow moves the hand if there's one in a pan, and otherwise the view.
 fn press_key(event: KeyEvent) {
   motion = gestures.key(event, 1000.0, 1000.0) else return
   event.prevent_default()
+  if motion.scale == 1.0 {
+    ask(:nudge_touch(vec2(F32(-motion.dx), F32(-motion.dy)).normalize_or_zero()))
+  }
+
   move_view(motion, 1000.0, 1000.0)
 }
 
@@ -51,6 +56,9 @@ pub view Courtyard() {
     on.mount={@screen = element}
     tabindex="0"
     on.keydown={press_key(event)}
+    on.keydown.space.prevent={if not event.repeat { ask(:toggle_touch(@tool)) }}
+    on.keydown.escape={ask(:release)}
+    on.blur={ask(:release)}
     on.pointerdown={press(event)}
     on.pointermove={move(event)}
     on.pointerup={

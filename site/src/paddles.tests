@@ -21,9 +21,7 @@ test "a visitor takes the nearest paddle, keeps it wherever they steer, and give
   paddles.steer(paddles.blades[seat].at)
   paddles.steer(paddles.blades[(seat + 2) % paddle_count].at)
   _ = paddles.stir(1, 0.05)
-  for other, paddle in paddles.team.paddles {
-    expect (paddle.hand is not none) == (other == seat)
-  }
+  for other, paddle in paddles.team.paddles { expect (paddle.hand is not none) == (other == seat) }
 
   paddles.let_go()
   _ = paddles.stir(1, 0.05)

@@ -14,6 +14,8 @@ pub type Request =
   | press(at: Vec2, tool: Tool)
   | point(at: Vec2)
   | release
+  | toggle_touch(tool: Tool)
+  | nudge_touch(direction: Vec2)
   | drag_view(from: Vec2, to: Vec2, scale: F32)
   | toggle_tour
   | show_yard
@@ -27,6 +29,9 @@ const working_span: F32 = 16
 
 // After a visitor has touched a pan, the tour waits this long for them to see what comes of it.
 const lingering_seconds: F32 = 14
+
+// How far an arrow key moves a hand that's in a pan.
+const nudge_meters: F32 = 0.125
 
 // A longer step would carry grains across the eddies, where they should go around them.
 const longest_step = 0.05
@@ -62,6 +67,8 @@ pub fn Visit.handle(edit self, request: Request) {
     :press(at, tool) => @press(@camera.place_under(at, @aspect), tool)
     :point(at) => @move_touch(@camera.place_under(at, @aspect))
     :release => @release()
+    :toggle_touch(tool) => @toggle_touch(tool)
+    :nudge_touch(direction) => @nudge_touch(direction)
     :drag_view(from, to, scale) => @drag_view(from, to, scale)
     :toggle_tour => @head_for(if @is_touring() { :nothing } else { :tour })
     :show_yard => @head_for(:yard)
@@ -102,6 +109,24 @@ fn Visit.move_touch(edit self, place: Vec2) {
   }
 
   @touch = Touch { ..touch, at }
+}
+
+// A key presses the middle of the picture. If there's no pan to work in there, it flies to one.
+fn Visit.toggle_touch(edit self, tool: Tool) {
+  if @touch is not none {
+    @release()
+    return
+  }
+
+  @press(@camera.center, tool)
+  if @touch is none { @head_for(:pan(@watched_team())) }
+}
+
+// Keys have no pointer to show where a hand is, so they don't take it past the rim.
+fn Visit.nudge_touch(edit self, direction: Vec2) {
+  touch = @touch else return
+  at = shapes.no_longer_than(touch.at + direction * nudge_meters, yard.pan_radius)
+  @move_touch(yard.hearths[touch.team] + at)
 }
 
 fn Visit.release(edit self) {

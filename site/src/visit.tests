@@ -65,6 +65,19 @@ fn cooks_stirring(edit visit: Visit) -> Int {
   [0, 1, 2, 3].count(seat => after[seat].phase != before[seat].phase and after[seat].hand is none)
 }
 
+test "the keys take a paddle as far as the rim and straight back, and put it down again" {
+  var visit = visit_first_pan()
+  visit.handle(:toggle_touch(:paddle))
+  for _ in 0..50 { visit.handle(:nudge_touch(vec2(0, 1))) }
+  for _ in 0..4 { visit.handle(:nudge_touch(vec2(0, -1))) }
+  expect visit.festival.hearths[0].paddles.hand is some(hand)
+    and (hand.goal - vec2(0, 0.8)).length() < 0.001
+
+  visit.handle(:toggle_touch(:paddle))
+  visit.handle(:nudge_touch(vec2(0, 1)))
+  expect visit.festival.hearths[0].paddles.hand is none
+}
+
 test "a drag that starts in the crowd moves the view, and scatters nothing" {
   var visit = visit_first_pan()
   visit.handle(:press(vec2(0.9, 0.5), :sesame))
