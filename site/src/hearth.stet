@@ -117,6 +117,9 @@ pub fn Hearth.step(edit self, seconds: F32) -> Sight {
 pub fn Hearth.cut(edit self, take diners: List<Diner>) {
   proved require pass_outward(diners)
 
+  // A second cut would take back the leaves that have gone out.
+  proved require @meal is none
+
   claim @meal is some(meal) and identical(meal.diners, old diners)
   claim @paddles.team == old @paddles.team
 
@@ -135,6 +138,7 @@ pub fn Hearth.has_fed_everyone(self) -> Bool { @meal is some(meal) and meal.serv
 
 pub fn Hearth.eat(edit self, share: F32) {
   claim @has_fed_everyone() == (old self).has_fed_everyone() and identical(@paddles, old @paddles)
+  claim if old @meal is some(before) { @meal is some(meal) and meal.is_cut_like(before) }
 
   if edit @meal is some(meal) { meal.eat(share) }
 }

@@ -74,7 +74,10 @@ pub spec fn Meal.is_cut_like(self, other: Meal) -> Bool {
   identical(@morsels, other.morsels)
     and identical(@offered, other.offered)
     and identical(@diners, other.diners)
-    and every portion, leaf in @leaves { identical(leaf.origin, other.leaves[portion].origin) }
+    and every portion, leaf in @leaves {
+      identical(leaf.origin, other.leaves[portion].origin)
+        and identical(leaf.facing, other.leaves[portion].facing)
+    }
 }
 
 pub data Offering { morsels: gpu.Buffer<Morsel>, leaf: Leaf }
@@ -157,12 +160,12 @@ fn cut_up(cooked: [Grain], count: Size) -> List<List<Spot>> {
 }
 
 spec fn rice_on(portion: Int, morsels: [Morsel]) -> Int {
-  morsels.count(morsel => morsel.portion == portion and morsel.grain.is_rice())
+  morsels.count(morsel => morsel.portion == portion and morsel.grain.kind == :rice)
 }
 
 // There's some rice, and it's the pan's share for each portion or one grain more.
 spec fn is_fair(rice: Int, cooked: [Grain], count: Int) -> Bool {
-  count >= 1 and rice >= 1 and 0 <= rice - cooked.count(grain => grain.is_rice()) / count <= 1
+  count >= 1 and rice >= 1 and 0 <= rice - cooked.count(grain => grain.kind == :rice) / count <= 1
 }
 
 // The grains stay in the order that they're drawn in, or rice would bury the sesame that's on top.
