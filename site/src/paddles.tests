@@ -28,6 +28,30 @@ test "a visitor takes the nearest paddle, keeps it wherever they steer, and give
   expect paddles.team.paddles.all(paddle => paddle.hand is none)
 }
 
+// A team has half a minute to fall into step. Then for another, a visitor swings their blade along
+// the rim, this far ahead of the next cook's stroke.
+fn heaves_with_visitor(seed: Int, seat: Seat, lead: F32) -> Int {
+  var paddles = paddles_of(seed), heaves = 0
+  for _ in 0..600 { _ = paddles.stir(1, 0.05) }
+  paddles.steer(paddles.blades[seat].at)
+  for _ in 0..600 {
+    angle = paddles.stroke_angle((seat + 1) % paddle_count) + lead
+    paddles.steer(paddles.stance(seat).rotate(direction(cos(angle) * -0.8)) * 0.9)
+    if paddles.stir(1, 0.05) == :heave { heaves += 1 }
+  }
+
+  heaves
+}
+
+// Left alone, the team would heave 15 or 16 times.
+test "a pointer that moves with a team keeps its beat, and one that moves against it breaks it" (
+  seed: u16,
+  seat: Seat,
+) {
+  expect heaves_with_visitor(seed, seat, 0) >= 13
+  expect heaves_with_visitor(seed, seat, tau / 2) <= 5
+}
+
 type Move = steer(x: i8, y: i8) | let_go | stay
 
 // The visitor goes through their moves again and again, for a minute. Three heaves are a rhythm.
