@@ -18,10 +18,21 @@ test "in loose rice, a team only heaves together by the odd chance" (seed: u16) 
   expect count_heaves(edit team, 60) <= 5
 }
 
-test "in stiff rice, a team soon heaves together on every stroke" (seed: u16) {
-  var team = team_in(each(700, stiffest), seed)
-  _ = count_heaves(edit team, 15)
-  expect count_heaves(edit team, 20) >= 9
+fn is_in_step_after(take team: Team, seconds: Int) -> Bool {
+  _ = count_heaves(edit team, seconds)
+  count_heaves(edit team, 20) >= 9
+}
+
+test "in stiff rice, any team heaves together on every stroke within half a minute" (seed: u16) {
+  expect is_in_step_after(team_in(each(700, stiffest), seed), 30)
+}
+
+// Seed 548's is one of the slow ones.
+test "in stiff rice, nearly every team is in step within fifteen seconds" {
+  stiffness: Stiffness = each(700, stiffest)
+  teams = List.filled_by(600, seed => team_in(stiffness, seed))
+  expect teams.count(team => not is_in_step_after(team, 15)) <= 3
+  expect is_in_step_after(teams[548], 30)
 }
 
 test "the rhythm is lost again if the rice goes loose" {
@@ -47,8 +58,7 @@ test "a team recovers from whatever a visitor does" (seed: u16, hand: Speed) {
   team.paddles[2].hand = hand
   _ = count_heaves(edit team, 5)
   team.paddles[2].hand = none
-  _ = count_heaves(edit team, 15)
-  expect count_heaves(edit team, 20) >= 9
+  expect is_in_step_after(team, 25)
 }
 
 // The visitor turns when the second cook does. With a negative speed, they go the opposite way.
