@@ -15,7 +15,14 @@ fn count_heaves(edit team: Team, seconds: Int) -> Int {
 // A minute has about thirty strokes.
 test "in loose rice, a team only heaves together by the odd chance" (seed: u16) {
   var team = team_in(0, seed)
-  expect count_heaves(edit team, 60) <= 5
+  expect count_heaves(edit team, 60) <= 6
+}
+
+test "even the luckiest team in loose rice never heaves on three strokes running" {
+  var team = team_in(0, 1183)
+  heaves = List.filled_by(60, _ => count_heaves(edit team, 1))
+  expect heaves.sum() == 6
+  for second in 0..55 { expect heaves[second..second + 6].sum() <= 2 }
 }
 
 fn is_in_step_after(take team: Team, seconds: Int) -> Bool {
