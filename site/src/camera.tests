@@ -12,3 +12,10 @@ test "the yard can't be dragged or zoomed out of sight" {
   camera.drag(vec2(0, 0), vec2(9, -9), 0, 1.6)
   expect camera == Camera { center: vec2(-28, 17.5), span: 39 }
 }
+
+test "the whole yard reaches from wall to wall on an upright phone or tablet" {
+  (width, height) = each((390, 800), (360, 640), (768, 1024))
+  aspect = F32(width) / F32(height)
+  view = whole_yard(aspect).view(aspect)
+  expect view.top_left.x < -28.6 and view.top_left.x + view.size.x > 28.6
+}
