@@ -1,8 +1,9 @@
 import shading { direction, vec2 }
 import test_tabs { TestColor, css, open_tab, wait }
 import ./festival { Festival }
+import ./framing
 import ./visit { Tool }
-import ./watching { Watcher, open_festival }
+import ./watching { Watcher, open_festival, open_window }
 import ./yard
 
 with test_tabs
@@ -36,6 +37,45 @@ test "every pan has rice in it, and a fire under it" {
     expect watcher.colors(pan, 1.2, 20).count(is_rice) >= 10
     around = List.filled_by(12, k => watcher.color(pan + direction(F32(k)) * 1.52))
     expect around.count(flame => flame.r > 200 and flame.r > flame.b + 60) >= 5
+  }
+}
+
+fn is_wall(color: TestColor) -> Bool { color.r > 70 and color.b > 60 }
+
+// The colors show that the camera is where the watcher believes. A palm may hide some of a wall.
+fn expect_whole_yard(watcher: Watcher) {
+  view = watcher.shot.view(watcher.size.x / watcher.size.y)
+  controls = watcher.tab.bounding_boxes(css("header, nav > div"))
+  framing.expect_whole_yard(view, watcher.size, controls)
+  for pan in yard.hearths { expect watcher.colors(pan, 0.9, 6).count(is_rice) >= 3 }
+  for middle in [vec2(28.3, 0), vec2(-28.3, 0), vec2(0, 17.8), vec2(0, -17.8)] {
+    along = if middle.x == 0 { vec2(5, 0) } else { vec2(0, 2.5) }
+    wall = List.filled_by(9, k => middle + along * F32(k - 4))
+    expect wall.count(at => is_wall(watcher.color(at))) >= 5
+    expect wall.any(at => not framing.is_covered(view, at, 0.3, watcher.size, controls))
+  }
+}
+
+test "the page opens on the whole yard, and shows it however the window is turned or sized" {
+  set_time_limit(30m)
+  var watcher = open_window(800, 390, "/?seed=7")
+  watcher.wait(200ms)
+  expect_whole_yard(watcher)
+
+  watcher.tab.click("Whole yard")
+  for (width, height) in [(390, 800), (360, 640), (768, 1024), (800, 390)] {
+    watcher.resize(width, height)
+    watcher.settle_on_yard()
+    expect_whole_yard(watcher)
+  }
+
+  // The hint about the keys makes the caption as deep as it gets.
+  watcher.tab.press_in(css("canvas"), "escape")
+  expect watcher.tab.is_visible(css(".keys"))
+  for (width, height) in [(640, 360), (360, 360)] {
+    watcher.resize(width, height)
+    watcher.settle_on_yard()
+    expect_whole_yard(watcher)
   }
 }
 

@@ -1,5 +1,6 @@
 import shading { direction, vec2 }
 import ./cooking
+import ./framing
 
 // A square window whose middle is the first pan's, and which is 10 meters across.
 fn visit_first_pan() -> Visit {
@@ -159,4 +160,31 @@ test "the tour swoops to a pan, waits for a visitor's hand, and stops if they mo
 
   visit.handle(:drag_view(vec2(0.5, 0.5), vec2(0.5, 0.5), 2))
   expect not visit.is_touring()
+}
+
+type WideView = opening | button | tour | zoomed_out
+
+test "the opening, the button, the tour and zooming right out all show the whole yard" {
+  set_time_limit(5m)
+  (width, height, top) = each((390, 800, 160), (800, 390, 106), (360, 360, 160))
+  window = vec2(F32(width), F32(height))
+  var visit = Visit(7, window.x / window.y)
+  for way in WideView.all {
+    if way != :opening {
+      visit.head_for(:pan(1))
+      settle(edit visit)
+    }
+
+    match way {
+      :opening => {}
+      :button => visit.handle(:show_yard)
+      :tour => visit.handle(:toggle_tour)
+      :zoomed_out => for _ in 0..30 {
+        visit.handle(:drag_view(vec2(0.3, 0.4), vec2(0.3, 0.4), 0.9))
+      }
+    }
+
+    if way != :opening { settle(edit visit) }
+    framing.expect_whole_yard(visit.view(), window, framing.bars(window, F32(top), 50))
+  }
 }

@@ -6,20 +6,40 @@ import ./camera { Camera }
 // `shot` is where the test believes that the camera is.
 pub data Watcher { tab: BrowserTab, size: Vec2, shot: Camera }
 
-pub const whole_yard = Camera { center: vec2(0, 0), span: 39 }
+// Any window can be zoomed out this far.
+const distant_span: F32 = 39
 
-// The tour is stopped, so that the camera stays where the test puts it.
-pub fn open_festival(height: Int = 500, address: Str = "/") -> Watcher {
+// The page as it opens, with the tour on.
+pub fn open_window(width: Int, height: Int, address: Str) -> Watcher {
   tab = open_blank_tab()
   tab.add_gpu()
-  tab.resize(height * 8 / 5, height)
+  tab.resize(width, height)
   tab.set_frame_rate(10)
   tab.visit(address)
   tab.set_gpu_drawing(false)
-  tab.click("Whole yard")
-  watcher = Watcher { tab, size: vec2(1.6, 1) * F32(height), shot: whole_yard }
+  tab.hover("Whole yard")
+  size = vec2(F32(width), F32(height))
+  Watcher { tab, size, shot: camera.whole_yard(size.x / size.y) }
+}
+
+// The tour is stopped, so that the camera stays where the test puts it.
+pub fn open_festival(height: Int = 500, address: Str = "/") -> Watcher {
+  watcher = open_window(height * 8 / 5, height, address)
+  watcher.tab.click("Whole yard")
   watcher.wait(200ms)
   watcher
+}
+
+// Waits for a camera that's heading for the whole yard to get there.
+pub fn Watcher.settle_on_yard(edit self) {
+  @wait(7s)
+  @shot = camera.whole_yard(@size.x / @size.y)
+}
+
+pub fn Watcher.resize(edit self, width: Int, height: Int) {
+  @tab.set_gpu_drawing(false)
+  @tab.resize(width, height)
+  @size = vec2(F32(width), F32(height))
 }
 
 // Drawing in software is slow, so only the last two frames of the wait are drawn.
@@ -33,7 +53,7 @@ pub fn Watcher.wait(self, time: Duration) {
 // Zooms out, drags the ground and zooms in again, as a person would.
 pub fn Watcher.look_at(edit self, center: Vec2, span: F32) {
   @tab.set_gpu_drawing(false)
-  @zoom_to(whole_yard.span)
+  @zoom_to(distant_span)
   @point_at(@shot.center)
   @tab.pointer_down()
   @point_at(@shot.center + vec2(3, 0))
@@ -53,7 +73,7 @@ fn Watcher.zoom_to(edit self, span: F32) {
 }
 
 fn Watcher.pixel_of(self, at: Vec2) -> Vec2 {
-  @size / 2 + (at - @shot.center) * (@size.y / @shot.span)
+  @size / 2 + (at - @shot.center) * (min(@size.x, @size.y) / @shot.span)
 }
 
 pub fn Watcher.point_at(self, at: Vec2) {
