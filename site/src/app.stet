@@ -2,7 +2,11 @@
 import browser
 import gpu
 import graphics
+import page
+import shading { vec2 }
+import ./camera { Viewport }
 import ./caption { Caption }
+import ./festival { Festival }
 import ./hearing
 import ./input { Courtyard }
 import ./scene { Scene }
@@ -28,10 +32,15 @@ task find_gpu {
   }
 }
 
-// Fits the canvas to the window, and returns its width over its height.
-fn fit(canvas: HTMLCanvasElement) -> F32 {
+// Fits the canvas to the window, and measures how much of it the caption and the buttons cover.
+fn fit(canvas: HTMLCanvasElement) -> Viewport {
   graphics.resize_to_display(canvas)
-  F32(max(canvas.width, 1)) / F32(max(canvas.height, 1))
+  size = vec2(F32(max(canvas.client_width, 1)), F32(max(canvas.client_height, 1)))
+  Viewport {
+    size,
+    top: page.rect("header").map(caption => F32(caption.y + caption.height)) else 0,
+    bottom: page.rect("nav").map(buttons => size.y - F32(buttons.y)) else 0,
+  }
 }
 
 fn advance(edit visit: Visit, seconds: F64) {
@@ -42,10 +51,14 @@ fn advance(edit visit: Visit, seconds: F64) {
 
 fn play(canvas: HTMLCanvasElement, seed: Int) {
   scene = Scene()
-  var visit = Visit(seed, fit(canvas))
+  festival = Festival(seed)
+
+  // The caption and the buttons go up first, so that the opening view can keep clear of them.
+  @story = Story.of(festival, 0)
+  var last_frame = await Window.next_frame()
+  var visit = Visit(festival, fit(canvas))
   if Window.matches_media("(prefers-reduced-motion: reduce)") { visit.handle(:show_yard) }
 
-  var last_frame = await Window.next_frame()
   loop {
     now = await Window.next_frame()
 
@@ -54,7 +67,7 @@ fn play(canvas: HTMLCanvasElement, seed: Int) {
     last_frame = now
     await advance(edit visit, seconds)
     sound.play(hearing.in_last(seconds, visit.festival, visit.watched_team()))
-    visit.aspect = fit(canvas)
+    visit.viewport = fit(canvas)
     scene.draw(canvas, visit.festival, visit.view())
     @is_touring = visit.is_touring()
     @story = Story.of(visit.festival, visit.watched_team())

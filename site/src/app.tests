@@ -40,14 +40,17 @@ test "every pan has rice in it, and a fire under it" {
   }
 }
 
+fn brightness(colors: [TestColor]) -> Int { colors.sum(color => color.r) / colors.size }
+
 fn is_wall(color: TestColor) -> Bool { color.r > 70 and color.b > 60 }
 
-// The colors show that the camera is where the watcher believes. A palm may hide some of a wall.
+// The colors show that the camera is where the watcher believes. From this far, a pan's rice and
+// oil blur into one bright spot. A palm may hide some of a wall.
 fn expect_whole_yard(watcher: Watcher) {
   view = watcher.shot.view(watcher.size.x / watcher.size.y)
   controls = watcher.tab.bounding_boxes(css("header, nav > div"))
   framing.expect_whole_yard(view, watcher.size, controls)
-  for pan in yard.hearths { expect watcher.colors(pan, 0.9, 6).count(is_rice) >= 3 }
+  for pan in yard.hearths { expect brightness(watcher.colors(pan, 0.9, 6)) > 150 }
   for middle in [vec2(28.3, 0), vec2(-28.3, 0), vec2(0, 17.8), vec2(0, -17.8)] {
     along = if middle.x == 0 { vec2(5, 0) } else { vec2(0, 2.5) }
     wall = List.filled_by(9, k => middle + along * F32(k - 4))
@@ -72,7 +75,7 @@ test "the page opens on the whole yard, and shows it however the window is turne
   // The hint about the keys makes the caption as deep as it gets.
   watcher.tab.press_in(css("canvas"), "escape")
   expect watcher.tab.is_visible(css(".keys"))
-  for (width, height) in [(640, 360), (360, 360)] {
+  for (width, height) in [(640, 480), (640, 360), (360, 360)] {
     watcher.resize(width, height)
     watcher.settle_on_yard()
     expect_whole_yard(watcher)
@@ -250,8 +253,6 @@ test "whatever a tool does to a pan by the pointer, it does by the keys" {
 fn is_leaf(color: TestColor) -> Bool {
   color.g > 75 and color.g > color.r + 25 and color.g > color.b + 40
 }
-
-fn brightness(colors: [TestColor]) -> Int { colors.sum(color => color.r) / colors.size }
 
 // It takes minutes to cook a pan on a GPU that runs in software, so one test follows it all.
 test "a pan is cooked to the crowd's clapping, offered, shared out and eaten" {

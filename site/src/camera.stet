@@ -1,19 +1,43 @@
 // The part of the yard that the window shows.
 import shading { Camera2d, Vec2, clamp, exp, ln, mix, vec2 }
+import ./shapes
 import ./yard
 
 const least_span: F32 = 0.7
 
+// In a window that's smaller than this either way, the controls are long enough to hide a wall.
+const roomy_window = vec2(640, 480)
+
 // `span` is how many meters fit across the window's shorter side.
 pub data Camera { center: Vec2, span: F32 }
 
-// `aspect` is the window's width over its height. A tall window leaves out the ends of the yard,
-// since the people would be too small to see.
-pub fn whole_yard(aspect: F32) -> Camera {
-  fitting = max(yard.reach.y * 2 + 4, (yard.reach.x * 2 + 4) / aspect)
+// The window, in pixels. The caption reaches `top` down into it, and the buttons `bottom` up.
+pub data Viewport { size: Vec2, top: F32 = 0, bottom: F32 = 0 }
+
+pub fn Viewport.aspect(self) -> F32 { @size.x / @size.y }
+
+// The closest view that has all four walls in it, and no pan under the caption or the buttons. The
+// spire is as near the middle as that allows.
+pub fn whole_yard(viewport: Viewport) -> Camera {
+  (size, reach) = (viewport.size, yard.reach + 2)
+
+  // In a tiny window that the controls all but fill, the yard can only go behind them.
+  is_filled = viewport.top + viewport.bottom > size.y * 0.8
+  (top, bottom) = if is_filled { (F32(0), F32(0)) } else { (viewport.top, viewport.bottom) }
+
+  // This far north and south of the spire is kept clear.
+  is_roomy = size.x >= roomy_window.x and size.y >= roomy_window.y
+  clear = if is_roomy { yard.pans_reach + 0.5 } else { yard.reach.y + 1 }
+  meters_per_pixel = max(
+    max(reach.x * 2 / size.x, reach.y * 2 / size.y),
+    max(clear * 2 / (size.y - top - bottom), (clear + reach.y) / (size.y - max(top, bottom))),
+  )
+
+  hidden_by_caption = max(clear - (size.y / 2 - top) * meters_per_pixel, 0)
+  hidden_by_buttons = max(clear - (size.y / 2 - bottom) * meters_per_pixel, 0)
   Camera {
-    center: Vec2.zero(),
-    span: if aspect >= 1 { fitting } else { fitting * aspect * aspect },
+    center: vec2(0, hidden_by_buttons - hidden_by_caption),
+    span: min(size.x, size.y) * meters_per_pixel,
   }
 }
 
@@ -28,10 +52,17 @@ pub fn Camera.place_under(self, uv: Vec2, aspect: F32) -> Vec2 {
 }
 
 // Enlarges the picture by `scale`, and moves what was under `from` to be under `to`.
-pub fn Camera.drag(edit self, from: Vec2, to: Vec2, scale: F32, aspect: F32) {
+pub fn Camera.drag(edit self, from: Vec2, to: Vec2, scale: F32, viewport: Viewport) {
+  (aspect, widest) = (viewport.aspect(), whole_yard(viewport))
   held = @place_under(from, aspect)
-  @span = clamp(@span / max(scale, 0.001), least_span, max(whole_yard(aspect).span, least_span))
+  wanted = min(@span, widest.span) / max(scale, 0.001)
+  @span = clamp(wanted, least_span, max(widest.span, least_span))
   @center = (@center + held - @place_under(to, aspect)).min(yard.reach).max(yard.reach * -1)
+
+  // Once the picture is as wide as it gets, zooming out brings the rest of the yard into it.
+  if wanted > @span {
+    @center += shapes.no_longer_than(widest.center - @center, (wanted - @span) * 2)
+  }
 }
 
 // Goes part of the way to `goal`. It rises while it has far to go, so the ground never races by.

@@ -4,22 +4,26 @@ test "what's dragged or pinched stays under the finger" {
   aspect: F32 = each(0.5, 1.6)
   var camera = Camera { center: vec2(3, 4), span: 10 }
   held = camera.place_under(vec2(0.2, 0.7), aspect)
-  camera.drag(vec2(0.2, 0.7), vec2(0.6, 0.5), 2, aspect)
+  camera.drag(vec2(0.2, 0.7), vec2(0.6, 0.5), 2, Viewport { size: vec2(aspect, 1) * 800 })
   expect camera.span == 5
   expect (camera.place_under(vec2(0.6, 0.5), aspect) - held).length() < 0.001
 }
 
 test "the yard can't be dragged or zoomed out of sight" {
-  var camera = whole_yard(1.6)
-  camera.drag(vec2(0, 0), vec2(9, -9), 0, 1.6)
+  laptop = Viewport { size: vec2(1280, 800), top: 106, bottom: 52 }
+  var camera = whole_yard(laptop)
+  camera.drag(vec2(0, 0), vec2(9, -9), 1, laptop)
   expect camera == Camera { center: vec2(-28, 17.5), span: 39 }
+  camera.drag(vec2(0, 0), vec2(9, -9), 0, laptop)
+  expect camera == Camera { center: vec2(0, 0), span: 39 }
 }
 
 test "the whole yard reaches from wall to wall on an upright phone or tablet" {
   (width, height) = each((390, 800), (360, 640), (768, 1024))
-  aspect = F32(width) / F32(height)
-  view = whole_yard(aspect).view(aspect)
+  viewport = Viewport { size: vec2(F32(width), F32(height)), top: 126, bottom: 49 }
+  view = whole_yard(viewport).view(viewport.aspect())
   expect view.top_left.x < -28.6 and view.top_left.x + view.size.x > 28.6
+  expect view.size.x < 61
 }
 
 // These are in pixels. A phone's are tried by themselves, since the controls crowd it the most.
@@ -36,9 +40,20 @@ test "in any window, the whole yard has four walls, and no pan under the caption
 ) {
   for width in [Int(phone.0), screen.0] {
     for height in [Int(phone.1), screen.1] {
-      window = vec2(F32(width), F32(height))
-      view = whole_yard(window.x / window.y).view(window.x / window.y)
-      framing.expect_whole_yard(view, window, framing.bars(window, F32(top), F32(bottom)))
+      viewport = Viewport {
+        size: vec2(F32(width), F32(height)),
+        top: F32(top),
+        bottom: F32(bottom),
+      }
+
+      view = whole_yard(viewport).view(viewport.aspect())
+      framing.expect_whole_yard(view, viewport.size, framing.bars(viewport))
     }
   }
+}
+
+test "a window that the controls fill still has the yard in it" {
+  viewport = Viewport { size: vec2(300, 150), top: 160, bottom: 90 }
+  view = whole_yard(viewport).view(2)
+  expect yard.hearths.all(pan => framing.shows(view, pan)) and view.size.y < 200
 }

@@ -1,6 +1,7 @@
 // Helpers for tests of what a window shows.
 import shading { Camera2d, Vec2, vec2 }
 import test_tabs { BoundingBox }
+import ./camera { Viewport }
 import ./yard
 
 // From the spire to the outer faces of the walls, and from a pan's middle to the outside of its
@@ -32,8 +33,9 @@ pub fn expect_whole_yard(view: Camera2d, window: Vec2, controls: [BoundingBox]) 
   for pan in yard.hearths { expect not is_covered(view, pan, rim, window, controls) }
 }
 
-// Controls that run right across the window, and reach this far in from its top and its bottom.
-pub fn bars(window: Vec2, top: F32, bottom: F32) -> List<BoundingBox> {
+// A caption and buttons that run right across the window.
+pub fn bars(viewport: Viewport) -> List<BoundingBox> {
+  (window, top, bottom) = (viewport.size, viewport.top, viewport.bottom)
   [
     BoundingBox { x: 0.0, y: 0.0, width: F64(window.x), height: F64(top) },
     BoundingBox { x: 0.0, y: F64(window.y - bottom), width: F64(window.x), height: F64(bottom) },

@@ -1,6 +1,6 @@
 // Where the camera goes when it's left to itself. It follows one team's pan from start to finish.
 import shading { vec2 }
-import ./camera { Camera, whole_yard }
+import ./camera { Camera, Viewport, whole_yard }
 import ./festival { Festival }
 import ./hearth { Hearth }
 import ./meal { Meal }
@@ -12,7 +12,7 @@ const team_span: F32 = 6.6
 const circle_span: F32 = 14
 
 // Each batch has another team's turn.
-pub fn shot(festival: Festival, aspect: F32) -> Camera {
+pub fn shot(festival: Festival, viewport: Viewport) -> Camera {
   hearth = festival.hearths[festival.batches_eaten * 3 % festival.hearths.size]
   close = if hearth.meal is some(meal) {
     sharing_shot(hearth, meal, festival.feasting)
@@ -20,7 +20,7 @@ pub fn shot(festival: Festival, aspect: F32) -> Camera {
     cooking_shot(hearth)
   }
 
-  close else whole_yard(aspect)
+  close else whole_yard(viewport)
 }
 
 // These two give none for the whole yard.

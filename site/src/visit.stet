@@ -1,6 +1,6 @@
 // A visitor at the festival: where they're looking, and what they're doing.
 import shading { Camera2d, Vec2 }
-import ./camera { Camera, whole_yard }
+import ./camera { Camera, Viewport, whole_yard }
 import ./crowd
 import ./festival { Festival }
 import ./shapes
@@ -39,10 +39,9 @@ const longest_step = 0.05
 // A press that began on this team's pan. `at` is where it is now, from the pan's middle.
 data Touch { team: Size, tool: Tool, at: Vec2 }
 
-// `aspect` is the window's width over its height.
 pub type Visit {
   pub festival: Festival,
-  pub aspect: F32,
+  pub viewport: Viewport,
   camera: Camera,
   leader: Camera,
   aim: Aim = :tour,
@@ -50,11 +49,11 @@ pub type Visit {
   lingering: F32 = 0,
 }
 
-pub fn Visit.new(seed: Int, aspect: F32) -> Visit {
-  Visit { festival: Festival(seed), aspect, camera: whole_yard(aspect), leader: whole_yard(aspect) }
+pub fn Visit.new(take festival: Festival, viewport: Viewport) -> Visit {
+  Visit { festival, viewport, camera: whole_yard(viewport), leader: whole_yard(viewport) }
 }
 
-pub fn Visit.view(self) -> Camera2d { @camera.view(@aspect) }
+pub fn Visit.view(self) -> Camera2d { @camera.view(@viewport.aspect()) }
 
 pub fn Visit.is_touring(self) -> Bool { @aim == :tour }
 
@@ -64,8 +63,8 @@ pub fn Visit.watched_team(self) -> Size {
 
 pub fn Visit.handle(edit self, request: Request) {
   match request {
-    :press(at, tool) => @press(@camera.place_under(at, @aspect), tool)
-    :point(at) => @move_touch(@camera.place_under(at, @aspect))
+    :press(at, tool) => @press(@camera.place_under(at, @viewport.aspect()), tool)
+    :point(at) => @move_touch(@camera.place_under(at, @viewport.aspect()))
     :release => @release()
     :toggle_touch(tool) => @toggle_touch(tool)
     :nudge_touch(direction) => @nudge_touch(direction)
@@ -81,7 +80,7 @@ fn Visit.head_for(edit self, aim: Aim) { (@aim, @lingering) = (aim, 0) }
 fn Visit.drag_view(edit self, from: Vec2, to: Vec2, scale: F32) {
   if @touch is not none { return }
   @aim = :nothing
-  @camera.drag(from, to, scale, @aspect)
+  @camera.drag(from, to, scale, @viewport)
   @leader = @camera
 }
 
@@ -148,8 +147,8 @@ fn Visit.move_camera(edit self, seconds: F32) {
   @lingering = if @touch is none { max(@lingering - seconds, 0) } else { lingering_seconds }
   if @lingering > 0 { return }
   goal = match @aim {
-    :tour => tour.shot(@festival, @aspect)
-    :yard => whole_yard(@aspect)
+    :tour => tour.shot(@festival, @viewport)
+    :yard => whole_yard(@viewport)
     :pan(team) => Camera { center: yard.hearths[team], span: 5.4 }
     :nothing => return
   }

@@ -2,9 +2,11 @@ import shading { direction, vec2 }
 import ./cooking
 import ./framing
 
+const square = Viewport { size: vec2(800, 800) }
+
 // A square window whose middle is the first pan's, and which is 10 meters across.
 fn visit_first_pan() -> Visit {
-  Visit { ..Visit(1, 1), camera: Camera { center: yard.hearths[0], span: 10 } }
+  Visit { ..Visit(Festival(1), square), camera: Camera { center: yard.hearths[0], span: 10 } }
 }
 
 test "a drag that starts in a pan stirs it, and leaves the view alone" {
@@ -128,7 +130,7 @@ fn settle(edit visit: Visit) {
 fn is_over(visit: Visit, at: Vec2) -> Bool { (visit.camera.center - at).length() < 0.05 }
 
 test "a press on a distant pan flies to it, and the buttons fly on from there" {
-  var visit = Visit(1, 1)
+  var visit = Visit(Festival(1), square)
   visit.handle(:press(vec2(0.5, 0.5) + vec2(20, -7) / 60, :sesame))
   settle(edit visit)
   expect is_over(visit, vec2(20, -7)) and visit.camera.span < 6
@@ -144,7 +146,7 @@ test "a press on a distant pan flies to it, and the buttons fly on from there" {
 }
 
 test "the tour swoops to a pan, waits for a visitor's hand, and stops if they move the view" {
-  var visit = Visit(1, 1)
+  var visit = Visit(Festival(1), square)
   for _ in 0..18 { visit.step(0.25) }
   settle(edit visit)
   expect is_over(visit, yard.hearths[0])
@@ -167,8 +169,8 @@ type WideView = opening | button | tour | zoomed_out
 test "the opening, the button, the tour and zooming right out all show the whole yard" {
   set_time_limit(5m)
   (width, height, top) = each((390, 800, 160), (800, 390, 106), (360, 360, 160))
-  window = vec2(F32(width), F32(height))
-  var visit = Visit(7, window.x / window.y)
+  viewport = Viewport { size: vec2(F32(width), F32(height)), top: F32(top), bottom: 50 }
+  var visit = Visit(Festival(7), viewport)
   for way in WideView.all {
     if way != :opening {
       visit.head_for(:pan(1))
@@ -185,6 +187,15 @@ test "the opening, the button, the tour and zooming right out all show the whole
     }
 
     if way != :opening { settle(edit visit) }
-    framing.expect_whole_yard(visit.view(), window, framing.bars(window, F32(top), 50))
+    framing.expect_whole_yard(visit.view(), viewport.size, framing.bars(viewport))
   }
+}
+
+test "on an upright phone, a press on a pan by the west wall flies to it from the whole yard" {
+  var visit = Visit(Festival(7), Viewport { size: vec2(390, 800), top: 126, bottom: 49 })
+  visit.handle(:show_yard)
+  settle(edit visit)
+  visit.handle(:press(vec2(65, 445) / vec2(390, 800), :paddle))
+  settle(edit visit)
+  expect is_over(visit, vec2(-20, 7)) and visit.camera.span < 6
 }

@@ -1,7 +1,7 @@
 // Helpers for tests that open the page on a GPU, and look at what it draws.
 import shading { Vec2, direction, sqrt, vec2 }
 import test_tabs { BrowserTab, TestColor, css, open_blank_tab, wait }
-import ./camera { Camera }
+import ./camera { Camera, Viewport }
 
 // `shot` is where the test believes that the camera is.
 pub data Watcher { tab: BrowserTab, size: Vec2, shot: Camera }
@@ -19,7 +19,16 @@ pub fn open_window(width: Int, height: Int, address: Str) -> Watcher {
   tab.set_gpu_drawing(false)
   tab.hover("Whole yard")
   size = vec2(F32(width), F32(height))
-  Watcher { tab, size, shot: camera.whole_yard(size.x / size.y) }
+  Watcher { tab, size, shot: whole_yard(tab, size) }
+}
+
+fn whole_yard(tab: BrowserTab, size: Vec2) -> Camera {
+  (caption, buttons) = (tab.bounding_box(css("header")), tab.bounding_box(css("nav")))
+  camera.whole_yard(Viewport {
+    size,
+    top: F32(caption.y + caption.height),
+    bottom: size.y - F32(buttons.y),
+  })
 }
 
 // The tour is stopped, so that the camera stays where the test puts it.
@@ -33,7 +42,7 @@ pub fn open_festival(height: Int = 500, address: Str = "/") -> Watcher {
 // Waits for a camera that's heading for the whole yard to get there.
 pub fn Watcher.settle_on_yard(edit self) {
   @wait(7s)
-  @shot = camera.whole_yard(@size.x / @size.y)
+  @shot = whole_yard(@tab, @size)
 }
 
 pub fn Watcher.resize(edit self, width: Int, height: Int) {

@@ -30,6 +30,9 @@ pub const hearths: [Vec2; 7] = [
   vec2(7.5, 10.5),
 ]
 
+// How far north or south of the spire any rice lies.
+pub const pans_reach: F32 = (hearths.map(hearth => hearth.y.abs()).max() else 0) + pan_radius
+
 pub fn distance_beyond_wall(at: Vec2) -> F32 { shapes.distance_to_box(at, reach, 6) }
 
 // An aisle leads from each hearth to the pagoda, for the offering to be carried along.
