@@ -199,3 +199,71 @@ test "on an upright phone, a press on a pan by the west wall flies to it from th
   settle(edit visit)
   expect is_over(visit, vec2(-20, 7)) and visit.camera.span < 6
 }
+
+// Runs the festival as the page does, at four frames a second.
+fn watch_until(edit visit: Visit, time: F64) {
+  while visit.festival.time < time {
+    visit.step(0.25)
+    visit.festival.cut_a_pan()
+  }
+}
+
+// The grains don't matter to the camera, so most of the cooking can go by in one step.
+fn visit_at(time: F64) -> Visit {
+  var visit = Visit(Festival(7), Viewport { size: vec2(1280, 800), top: 106, bottom: 52 })
+  visit.step(90)
+  watch_until(edit visit, time)
+  visit
+}
+
+// The page sends both of these for the right arrow.
+fn press_arrow(edit visit: Visit) {
+  visit.handle(:nudge_touch(vec2(1, 0)))
+  visit.handle(:drag_view(vec2(0.6, 0.5), vec2(0.5, 0.5), 1))
+}
+
+fn moves_view(edit visit: Visit, act: fn(edit Visit)) -> Bool {
+  before = visit.camera.center
+  act(edit visit)
+  visit.camera.center != before
+}
+
+fn shows_first_offering(visit: Visit) -> Bool {
+  meal = visit.festival.hearths[0].meal else return false
+  offered = meal.leaves[0].at
+  (offered - yard.altar(yard.hearths[0])).length() < 0.001
+    and framing.shows(visit.view(), offered, 0.3)
+}
+
+test "a hand that Space put in a pan is lifted at the cut, and the tour goes on to the offering" {
+  set_time_limit(15m)
+  var visit = visit_at(95.0)
+  visit.handle(:toggle_touch(:paddle))
+  watch_until(edit visit, 99.75)
+  expect visit.festival.hearths[0].paddles.hand is not none
+
+  watch_until(edit visit, 108.0)
+  expect visit.is_touring() and shows_first_offering(visit)
+
+  watch_until(edit visit, 170.0)
+  expect visit.festival.batches_eaten == 1 and cooks_stirring(edit visit) == 4
+  expect moves_view(edit visit, press_arrow) and cooks_stirring(edit visit) == 4
+}
+
+test "over a cut pan, an arrow moves the view after Space, and so does a drag with either tool" {
+  set_time_limit(15m)
+  var visit = visit_at(120.0)
+  visit.handle(:toggle_tour)
+  for tool in Tool.all {
+    visit.camera = Camera { center: yard.hearths[0], span: 5.4 }
+    visit.handle(:toggle_touch(tool))
+    expect moves_view(edit visit, press_arrow)
+
+    visit.camera = Camera { center: yard.hearths[0], span: 5.4 }
+    visit.handle(:press(vec2(0.5, 0.5), tool))
+    visit.handle(:point(vec2(0.5, 0.6)))
+    visit.handle(:drag_view(vec2(0.5, 0.5), vec2(0.5, 0.6), 1))
+    visit.handle(:release)
+    expect is_over(visit, yard.hearths[0] - vec2(0, 0.54))
+  }
+}
