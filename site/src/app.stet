@@ -46,7 +46,7 @@ fn fit(canvas: HTMLCanvasElement) -> Viewport {
 fn advance(edit visit: Visit, seconds: F64) {
   for request in input.take_requests() { visit.handle(request) }
   visit.pass_time(seconds)
-  await visit.festival.cut_a_pan()
+  await visit.cut_a_pan()
 }
 
 fn play(canvas: HTMLCanvasElement, seed: Int) {

@@ -47,12 +47,19 @@ pub fn Festival.new(seed: Int) -> Festival {
   Festival { clapping: Clapping(crowd), crowd, hearths }
 }
 
+pub fn Festival.is_cooking(self, team: Size) -> Bool { @hearths[team].meal is none }
+
 pub fn Festival.step(edit self, seconds: F32) {
   // Nothing reaches a team from the clapping, from the other pans or from the refilling of its own.
   claim @hearths.size == old @hearths.size
   claim every team, hearth in old @hearths {
     @hearths[team].paddles.team == hearth.team_after(seconds)
       and identical(@hearths[team].paddles.hand, hearth.paddles.hand)
+  }
+
+  // Nor is a pan cut here.
+  claim every team, hearth in old @hearths {
+    if hearth.meal is none { @hearths[team].meal is none }
   }
 
   @time += seconds

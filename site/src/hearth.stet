@@ -93,7 +93,7 @@ pub spec fn Hearth.team_after(self, seconds: F32) -> Team {
 
 pub fn Hearth.step(edit self, seconds: F32) -> Sight {
   claim @paddles.team == (old self).team_after(seconds)
-  claim identical(@paddles.hand, old @paddles.hand)
+  claim identical(@paddles.hand, old @paddles.hand) and (@meal is none) == (old @meal is none)
   claim if old @meal is some(before) { @meal is some(meal) and meal.is_cut_like(before) }
 
   @since_sight += seconds

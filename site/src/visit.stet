@@ -36,11 +36,13 @@ const nudge_meters: F32 = 0.125
 // A longer step would carry grains across the eddies, where they should go around them.
 const longest_step = 0.05
 
+type Device = pointer | keys
+
 // A press that began on this team's pan. `at` is where it is now, from the pan's middle.
-data Touch { team: Size, tool: Tool, at: Vec2 }
+data Touch { team: Size, tool: Tool, device: Device, at: Vec2 }
 
 pub type Visit {
-  pub festival: Festival,
+  pub readonly festival: Festival,
   pub viewport: Viewport,
   camera: Camera,
   leader: Camera,
@@ -48,6 +50,9 @@ pub type Visit {
   touch: Touch? = none,
   lingering: F32 = 0,
 }
+  claim if @touch is some(touch) { touch.team < @festival.hearths.size }
+  // A hand holds the view still, so the keys never leave one where there's nothing to work on.
+  claim if @touch is some(touch) and touch.device == :keys { @festival.is_cooking(touch.team) }
 
 pub fn Visit.new(take festival: Festival, viewport: Viewport) -> Visit {
   Visit { festival, viewport, camera: whole_yard(viewport), leader: whole_yard(viewport) }
@@ -62,8 +67,13 @@ pub fn Visit.watched_team(self) -> Size {
 }
 
 pub fn Visit.handle(edit self, request: Request) {
+  // No hand goes into a cut pan, so one that's there has been held since before the cut.
+  claim if @touch is some(touch) and not @festival.is_cooking(touch.team) {
+    request is not :press(_, _) and (old @touch)?.team == touch.team
+  }
+
   match request {
-    :press(at, tool) => @press(@camera.place_under(at, @viewport.aspect()), tool)
+    :press(at, tool) => @press(@camera.place_under(at, @viewport.aspect()), tool, :pointer)
     :point(at) => @move_touch(@camera.place_under(at, @viewport.aspect()))
     :release => @release()
     :toggle_touch(tool) => @toggle_touch(tool)
@@ -85,7 +95,7 @@ fn Visit.drag_view(edit self, from: Vec2, to: Vec2, scale: F32) {
 }
 
 // A press on a paddle's handle, just outside the rim, counts as one on the pan.
-fn Visit.press(edit self, place: Vec2, tool: Tool) {
+fn Visit.press(edit self, place: Vec2, tool: Tool, device: Device) {
   @release()
   team = crowd.nearest_team(place)
   at = place - yard.hearths[team]
@@ -95,7 +105,7 @@ fn Visit.press(edit self, place: Vec2, tool: Tool) {
     return
   }
 
-  @touch = Touch { team, tool, at }
+  @touch = Touch { team, tool, device, at }
   @move_touch(place)
 }
 
@@ -117,7 +127,7 @@ fn Visit.toggle_touch(edit self, tool: Tool) {
     return
   }
 
-  @press(@camera.center, tool)
+  @press(@camera.center, tool, :keys)
   if @touch is none { @head_for(:pan(@watched_team())) }
 }
 
@@ -136,6 +146,8 @@ pub fn Visit.pass_time(edit self, seconds: F64) {
   steps = (seconds / longest_step).ceil().to_int_clamped(0, 9)
   for _ in 0..steps { @step(F32(seconds) / F32(steps)) }
 }
+
+pub fn Visit.cut_a_pan(edit self) { await @festival.cut_a_pan() }
 
 fn Visit.step(edit self, seconds: F32) {
   @festival.step(seconds)

@@ -30,7 +30,7 @@ fn stir_until(edit visit: Visit, is_time: fn(Festival) -> Bool) {
     expect visit.festival.time < 200.0
     visit.handle(:point(direction(F32(visit.festival.time)) * 0.07 + 0.5))
     visit.step(0.25)
-    visit.festival.cut_a_pan()
+    visit.cut_a_pan()
   }
 }
 
@@ -204,7 +204,7 @@ test "on an upright phone, a press on a pan by the west wall flies to it from th
 fn watch_until(edit visit: Visit, time: F64) {
   while visit.festival.time < time {
     visit.step(0.25)
-    visit.festival.cut_a_pan()
+    visit.cut_a_pan()
   }
 }
 
@@ -266,4 +266,42 @@ test "over a cut pan, an arrow moves the view after Space, and so does a drag wi
     visit.handle(:release)
     expect is_over(visit, yard.hearths[0] - vec2(0, 0.54))
   }
+}
+
+type Act = space(Tool) | press(Tool) | lift
+type Acts = List<Act> where it.size <= 4
+
+// `hand` is the device that ought to have a hand in the first pan.
+fn act_and_check(edit visit: Visit, edit hand: Device?, acts: [Act], is_cut: Bool) {
+  for done in 0..=acts.size {
+    expect moves_view(edit visit, press_arrow) == (hand is none)
+    visit.camera = Camera { center: yard.hearths[0], span: 5.4 }
+    match acts.get(done) else return {
+      :space(tool) => {
+        visit.handle(:toggle_touch(tool))
+        hand = if is_cut or hand is not none { none } else { Device.keys }
+      }
+      :press(tool) => {
+        visit.handle(:press(vec2(0.5, 0.5), tool))
+        hand = if is_cut { none } else { Device.pointer }
+      }
+      :lift => {
+        visit.handle(:release)
+        hand = none
+      }
+    }
+  }
+}
+
+test "only a hand in a cooking pan, or a pointer held through the cut, holds the view still" (
+  before: Acts,
+  after: Acts,
+) {
+  set_time_limit(15m)
+  var visit = visit_first_pan(), hand: Device? = none
+  visit.festival.step(100)
+  act_and_check(edit visit, edit hand, before, false)
+  visit.cut_a_pan()
+  if hand == Device.keys { hand = none }
+  act_and_check(edit visit, edit hand, after, true)
 }
