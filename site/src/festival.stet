@@ -88,14 +88,16 @@ fn Festival.feast(edit self, seconds: F32) {
   @batches_eaten += 1
 }
 
-// Cuts a pan that's ready, if there is one. Cutting takes a while, so only one is cut at each call.
-pub fn Festival.cut_a_pan(edit self) {
+// Cuts a pan that's ready, and returns whether there was one. Cutting takes a while, so only one is
+// cut at each call.
+pub fn Festival.cut_a_pan(edit self) -> ignorable Bool {
   claim @has_teams_of(old self)
 
   team = @hearths.find_where(
     hearth => hearth.meal is none and hearth.time >= recipe.cooking_seconds
-  ) else return
+  ) else return false
   await @hearths[team].cut(diners.fed_by(team, @crowd))
+  true
 }
 
 spec fn Festival.has_teams_of(self, other: Festival) -> Bool {

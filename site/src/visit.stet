@@ -95,17 +95,21 @@ fn Visit.drag_view(edit self, from: Vec2, to: Vec2, scale: F32) {
 }
 
 // A press on a paddle's handle, just outside the rim, counts as one on the pan.
+fn pan_under(place: Vec2) -> Size? {
+  team = crowd.nearest_team(place)
+  if (place - yard.hearths[team]).length() > yard.pan_radius + 0.7 { none } else { team }
+}
+
 fn Visit.press(edit self, place: Vec2, tool: Tool, device: Device) {
   @release()
-  team = crowd.nearest_team(place)
-  at = place - yard.hearths[team]
-  if at.length() > yard.pan_radius + 0.7 { return }
+  team = pan_under(place) else return
   if @camera.span > working_span {
     @head_for(:pan(team))
     return
   }
 
-  @touch = Touch { team, tool, device, at }
+  if not @festival.is_cooking(team) { return }
+  @touch = Touch { team, tool, device, at: place - yard.hearths[team] }
   @move_touch(place)
 }
 
@@ -120,15 +124,15 @@ fn Visit.move_touch(edit self, place: Vec2) {
   @touch = Touch { ..touch, at }
 }
 
-// A key presses the middle of the picture. If there's no pan to work in there, it flies to one.
+// A key presses the middle of the picture. If there's no pan there, it flies to one.
 fn Visit.toggle_touch(edit self, tool: Tool) {
   if @touch is not none {
     @release()
-    return
+  } else if pan_under(@camera.center) is none {
+    @head_for(:pan(@watched_team()))
+  } else {
+    @press(@camera.center, tool, :keys)
   }
-
-  @press(@camera.center, tool, :keys)
-  if @touch is none { @head_for(:pan(@watched_team())) }
 }
 
 // Keys have no pointer to show where a hand is, so they don't take it past the rim.
@@ -147,7 +151,14 @@ pub fn Visit.pass_time(edit self, seconds: F64) {
   for _ in 0..steps { @step(F32(seconds) / F32(steps)) }
 }
 
-pub fn Visit.cut_a_pan(edit self) { await @festival.cut_a_pan() }
+// A pointer that's down keeps its touch through a cut, since letting go will end it. The offering
+// sets out at once, so the tour doesn't linger for a hand that has gone.
+pub fn Visit.cut_a_pan(edit self) {
+  before = @touch.take()
+  if await @festival.cut_a_pan() { @lingering = 0 }
+  touch = before else return
+  if touch.device == :pointer or @festival.is_cooking(touch.team) { @touch = touch }
+}
 
 fn Visit.step(edit self, seconds: F32) {
   @festival.step(seconds)

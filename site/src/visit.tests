@@ -268,6 +268,58 @@ test "over a cut pan, an arrow moves the view after Space, and so does a drag wi
   }
 }
 
+// The last pan is cut some frames after the first.
+test "a hand that the keys put in the last pan stays until that pan is cut" {
+  set_time_limit(15m)
+  var visit = visit_at(99.5)
+  visit.camera = Camera { center: yard.hearths[6], span: 5.4 }
+  visit.handle(:toggle_touch(:sesame))
+  watch_until(edit visit, 100.5)
+  expect not visit.festival.is_cooking(0) and not moves_view(edit visit, press_arrow)
+  watch_until(edit visit, 102.0)
+  expect moves_view(edit visit, press_arrow)
+}
+
+type NearMiss = lifted_before | space_after | tap_after
+
+test "a hand that just misses the cut doesn't keep the tour from the offering" {
+  set_time_limit(15m)
+  near_miss = each(NearMiss.all)
+  var visit = visit_at(99.0)
+  if near_miss != :lifted_before { watch_until(edit visit, 100.0) }
+  visit.handle(
+    if near_miss == :space_after { :toggle_touch(:paddle) } else { :press(vec2(0.5, 0.5), :paddle) }
+  )
+
+  watch_until(edit visit, visit.festival.time + 0.25)
+  visit.handle(:release)
+  watch_until(edit visit, 108.0)
+  expect visit.is_touring() and shows_first_offering(visit)
+}
+
+test "the tour waits for a pointer that's held through the cut, and lingers once it's let go" {
+  set_time_limit(15m)
+  var visit = visit_at(99.0)
+  visit.handle(:press(vec2(0.5, 0.5), :paddle))
+  held = visit.camera
+  watch_until(edit visit, 105.0)
+  visit.handle(:release)
+  watch_until(edit visit, 118.0)
+  expect visit.camera == held
+  watch_until(edit visit, 121.0)
+  expect visit.camera != held and visit.is_touring()
+}
+
+test "a press on a distant pan flies to it even when it's been cut" {
+  set_time_limit(15m)
+  var visit = visit_at(102.0)
+  visit.camera = Camera { center: vec2(0, 0), span: 40 }
+  visit.handle(:press(vec2(0.5, 0.5) + vec2(20, -7) / vec2(64, 40), :paddle))
+  visit.handle(:release)
+  settle(edit visit)
+  expect is_over(visit, vec2(20, -7)) and visit.camera.span < 6
+}
+
 type Act = space(Tool) | press(Tool) | lift
 type Acts = List<Act> where it.size <= 4
 
