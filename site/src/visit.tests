@@ -357,3 +357,30 @@ test "only a hand in a cooking pan, or a pointer held through the cut, holds the
   if hand == Device.keys { hand = none }
   act_and_check(edit visit, edit hand, after, true)
 }
+
+// How many guests are in the picture with their own leaf in their hands, and food still on it.
+fn guests_seen_with_leaves(visit: Visit) -> Int {
+  meal = visit.festival.hearths[0].meal else return 0
+  visit.festival.crowd.guests.count(
+    guest => framing.shows(visit.view(), guest.at)
+      and meal.leaves.any(leaf => leaf.at == guest.hands() and leaf.eaten < 0.5)
+  )
+}
+
+test "left alone, the tour shows the offering and then the leaves up close, and goes to another pan" {
+  set_time_limit(15m)
+  var visit = visit_at(107.0)
+  expect visit.view().size.y < 6 and shows_first_offering(visit)
+
+  // In between it shows the leaves setting out, and then their spread across the yard.
+  watch_until(edit visit, 116.0)
+  expect 6 < visit.view().size.y < 12 and (visit.camera.center - yard.hearths[0]).length() < 1
+  watch_until(edit visit, 130.0)
+  framing.expect_whole_yard(visit.view(), visit.viewport.size, framing.bars(visit.viewport))
+
+  watch_until(edit visit, 150.0)
+  expect visit.view().size.y < 4 and guests_seen_with_leaves(visit) >= 5
+
+  watch_until(edit visit, 175.0)
+  expect visit.view().size.y < 8 and (visit.camera.center - vec2(-7.5, -10.5)).length() < 1
+}
