@@ -42,6 +42,13 @@ fn Paddles.place_in_stroke(self, seat: Seat) -> Vec2 {
   @stance(seat).rotate(direction(cos(angle) * -0.55)) * (0.68 + sin(angle) * 0.42)
 }
 
+// A cook's blade heads for the same place however far the other cooks' strokes have come.
+pub proof fn a_blade_follows_its_own_stroke(one: Paddles, other: Paddles, seat: Seat) {
+  require identical(one.hearth, other.hearth)
+  require one.team.paddles[seat].phase == other.team.paddles[seat].phase
+  claim identical(one.place_in_stroke(seat), other.place_in_stroke(seat))
+}
+
 pub fn Paddles.stiffness(self) -> F32 { F32(@team.rice.stiffness) / F32(stiffest) }
 
 // The mass swings to and fro. It also creeps around, since a push is deeper than a pull.

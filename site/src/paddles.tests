@@ -1,5 +1,10 @@
 import shading { vec2 }
 import ./clapping { Streak }
+import ./cooking
+import ./cooks
+import ./festival { Festival }
+import ./hearth { Hearth }
+import ./story { Story }
 
 fn paddles_of(seed: Int) -> Paddles {
   var rng = random.new(seed)
@@ -72,4 +77,55 @@ test "nothing that a visitor does in loose rice brings a team nearer to a rhythm
     if sight == :heave { heaves.add(F64(step) * 0.05) }
     expect heaves.length < 3
   }
+}
+
+// How many hundredths of the way around its sweep a blade is, going only by where it's seen.
+fn sweep_of(blade: Vec2, stance: Vec2) -> F32 {
+  (outward, along) = (blade.length() - 0.68, shapes.angle_of(shapes.seen_facing(blade, stance)))
+  shapes.angle_of(vec2(along / -0.55, outward / 0.42)) / tau * 100
+}
+
+// Both are hundredths of a stroke, and the gap is taken the shorter way around.
+fn gap(one: F32, other: F32) -> F32 { (one - other - ((one - other) / 100).round() * 100).abs() }
+
+// A blade trails its stroke by up to about four hundredths.
+test "each blade that a cook works is where that cook's own stroke has reached" (
+  seed: u16,
+  stiffness: Stiffness,
+  held: Seat?,
+) {
+  var paddles = paddles_of(seed)
+  if held is some(seat) { paddles.steer(paddles.blades[seat].at) }
+  for _ in 0..200 {
+    _ = paddles.stir(F32(stiffness) / 1000, 0.05)
+    for seat, paddle in paddles.team.paddles {
+      if seat == held { continue }
+      seen = sweep_of(paddles.blades[seat].at, paddles.stance(seat))
+      expect gap(seen, F32(paddle.phase) / 10_000) < 5
+    }
+  }
+}
+
+fn sweeps_drawn(hearth: Hearth) -> List<F32> {
+  drawn = cooks.utensils_of(hearth)
+  List.filled_by(
+    paddle_count,
+    seat => sweep_of(drawn[seat].tip - hearth.at, hearth.paddles.stance(seat)),
+  )
+}
+
+test "the blades are drawn apart in loose rice, as the dial's dots are, and together in stiff" {
+  set_time_limit(15m)
+  var festival = Festival(7)
+  for _ in 0..100 { festival.step(0.05) }
+  var hearth = copy festival.hearths[0]
+  (dots, loose) = (Story.of(festival, 0).strokes, sweeps_drawn(hearth))
+  for seat, reached in [F32(28), 57, 27, 11] {
+    expect gap(dots[seat] / tau * 100, reached) < 1 and gap(loose[seat], reached) < 5
+  }
+
+  expect gap(loose[1], loose[3]) > 40
+  cooking.cook_until(edit hearth, 60)
+  stiff = sweeps_drawn(hearth)
+  expect stiff.all(one => stiff.all(other => gap(one, other) < 8))
 }
