@@ -18,6 +18,16 @@ test "in loose rice, a team only heaves together by the odd chance" (seed: u16) 
   expect count_heaves(edit team, 60) <= 6
 }
 
+test "in loose rice, nearly every team has at most five lucky heaves a minute" {
+  set_time_limit(2m)
+  heaves = List.filled_by(2000, seed => {
+    var team = team_in(0, seed)
+    count_heaves(edit team, 60)
+  })
+
+  expect heaves.count(lucky => lucky > 5) <= 2
+}
+
 test "even the luckiest team in loose rice never heaves on three strokes running" {
   var team = team_in(0, 1183)
   heaves = List.filled_by(60, _ => count_heaves(edit team, 1))
@@ -60,12 +70,23 @@ test "a visitor's hand reaches the other paddles only if the rice is stiff" {
   expect (forward.paddles[1] == backward.paddles[1]) == (stiffness == 0)
 }
 
-test "a team recovers from whatever a visitor does" (seed: u16, hand: Speed) {
+fn after_a_visitor(seed: Int, hand: Speed) -> Team {
   var team = team_in(stiffest, seed)
   team.paddles[2].hand = hand
   _ = count_heaves(edit team, 5)
   team.paddles[2].hand = none
-  expect is_in_step_after(team, 25)
+  team
+}
+
+test "a team recovers from whatever a visitor does" (seed: u16, hand: Speed) {
+  expect is_in_step_after(after_a_visitor(seed, hand), 25)
+}
+
+test "nearly every team recovers within fifteen seconds of a visitor's letting go" {
+  set_time_limit(2m)
+  hand: Speed = each(-top_speed, -3000, 0, 3000, top_speed)
+  teams = List.filled_by(600, seed => after_a_visitor(seed, hand))
+  expect teams.count(team => not is_in_step_after(team, 15)) <= 3
 }
 
 // The visitor turns when the second cook does. With a negative speed, they go the opposite way.
