@@ -1,9 +1,10 @@
-import shading { direction, vec2 }
+import shading { Vec2, direction, vec2 }
 import test_tabs { TestColor, css, open_tab, wait }
+import ./camera { Camera }
 import ./festival { Festival }
 import ./framing
 import ./visit { Tool }
-import ./watching { Watcher, open_festival, open_window }
+import ./watching { Watcher, open_festival, open_window, whole_yard }
 import ./yard
 
 with test_tabs
@@ -218,6 +219,91 @@ test "with only a keyboard, a visitor flies to a pan and draws a line of sesame"
   expect watcher.tab.is_visible("Draw a line across a pan. 29,152 seeds left.")
 }
 
+// The gold pagoda stands on a pale terrace. A wrong idea of where the camera is would miss one.
+fn sees_pagoda(watcher: Watcher) -> Bool {
+  [vec2(1, 0), vec2(-1, 0), vec2(0, 1), vec2(0, -1)].all(side => {
+    (gold, terrace) = (watcher.color(side * 2), watcher.color(side * 4.1))
+    gold.r > gold.b + 60 and terrace.b > 90 and terrace.r < terrace.b + 60
+  })
+}
+
+// An arrow moves by a tenth of the picture, and + and - zoom by two.
+test "with no hand in a pan, the keys zoom the view and move it each way" {
+  set_time_limit(15m)
+  var watcher = open_festival(address: "/?seed=7")
+  watcher.tab.focus(css("canvas"))
+  for (key, center, span) in [
+    ("+", vec2(0, 0), F32(19.5)),
+    ("right", vec2(3.12, 0), F32(19.5)),
+    ("down", vec2(3.12, 1.95), F32(19.5)),
+    ("left", vec2(0, 1.95), F32(19.5)),
+    ("up", vec2(0, 0), F32(19.5)),
+    ("+", vec2(0, 0), F32(9.75)),
+    ("-", vec2(0, 0), F32(19.5)),
+  ] {
+    watcher.shot = Camera { center, span }
+    expect not sees_pagoda(watcher)
+    watcher.tab.press(key)
+    watcher.wait(200ms)
+    expect sees_pagoda(watcher)
+  }
+
+  for key in ["+", "right", "right", "0"] { watcher.tab.press(key) }
+  watcher.wait(200ms)
+  watcher.shot = whole_yard(watcher.tab, watcher.size)
+  expect_whole_yard(watcher)
+}
+
+// A pan's rice comes right out to its dark rim, except where a paddle crosses that.
+fn sees_pan(watcher: Watcher, pan: Vec2) -> Bool {
+  ring = List.filled_by(12, k => direction(F32(k)))
+  ring.count(side => watcher.color(pan + side * 1.15).r > 130) >= 9
+    and ring.count(side => watcher.color(pan + side * 1.37).r < 130) >= 8
+}
+
+// The ring around a held blade is a pale blue.
+fn sees_held_blade(watcher: Watcher, near: Vec2) -> Bool {
+  watcher.colors(near, 0.3, 150).any(ring => ring.b > 200 and ring.r < 150)
+}
+
+test "a second finger lets go of the first one's paddle, and spreading the two zooms in" {
+  set_time_limit(15m)
+  var watcher = open_festival(address: "/?seed=7")
+  watcher.look_at(first_pan, 4.5)
+  watcher.tab.finger_down(css("canvas"), 340.0, 250.0, finger: 1)
+  watcher.wait(1s)
+  held = first_pan - vec2(0.54, 0)
+  expect sees_held_blade(watcher, held)
+
+  watcher.tab.finger_down(css("canvas"), 460.0, 250.0, finger: 2)
+  watcher.wait(200ms)
+  expect not sees_held_blade(watcher, held)
+
+  watcher.shot.span = 3
+  expect not sees_pan(watcher, first_pan)
+  watcher.tab.finger_move(css("canvas"), 310.0, 250.0, finger: 1)
+  watcher.tab.finger_move(css("canvas"), 490.0, 250.0, finger: 2)
+  watcher.wait(200ms)
+  expect sees_pan(watcher, first_pan)
+}
+
+test "on an upright phone, a tap flies to a west pan, and pinching right out shows the whole yard" {
+  set_time_limit(15m)
+  var watcher = open_window(390, 800, "/?seed=7")
+  watcher.tab.tap("Whole yard")
+  watcher.tab.finger_down(css("canvas"), 65.0, 445.0)
+  watcher.tab.finger_up()
+  watcher.wait(8s)
+  watcher.shot = Camera { center: vec2(-20, 7), span: 5.4 }
+  expect sees_pan(watcher, vec2(-20, 7))
+
+  watcher.tab.set_gpu_drawing(false)
+  for _ in 0..3 { watcher.pinch(150.0, 50.0) }
+  watcher.wait(200ms)
+  watcher.shot = whole_yard(watcher.tab, watcher.size)
+  expect_whole_yard(watcher)
+}
+
 type Device = pointer | keyboard | nothing
 
 // How the first pan looks after a stroke of half a meter, from its middle to the east.
@@ -256,7 +342,7 @@ fn is_leaf(color: TestColor) -> Bool {
 
 // It takes minutes to cook a pan on a GPU that runs in software, so one test follows it all.
 test "a pan is cooked to the crowd's clapping, offered, shared out and eaten" {
-  set_time_limit(30m)
+  set_time_limit(2h)
   var watcher = open_festival()
   expect watcher.caption() == "The rice is loose, and each paddle goes its own way."
   scattered = watcher.tab.bounding_boxes(css("header .paddle"))

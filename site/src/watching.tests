@@ -22,7 +22,7 @@ pub fn open_window(width: Int, height: Int, address: Str) -> Watcher {
   Watcher { tab, size, shot: whole_yard(tab, size) }
 }
 
-fn whole_yard(tab: BrowserTab, size: Vec2) -> Camera {
+pub fn whole_yard(tab: BrowserTab, size: Vec2) -> Camera {
   (caption, buttons) = (tab.bounding_box(css("header")), tab.bounding_box(css("nav")))
   camera.whole_yard(Viewport {
     size,
@@ -94,6 +94,16 @@ pub fn Watcher.drag(self, from: Vec2, to: Vec2) {
   @point_at(from)
   @tab.pointer_down()
   @point_at(to)
+}
+
+// Two fingers start `from` pixels to each side of the window's middle, and slide out or in to `to`.
+pub fn Watcher.pinch(self, from: F64, to: F64) {
+  (x, y) = (F64(@size.x / 2), F64(@size.y / 2))
+  @tab.finger_down(css("canvas"), x - from, y, finger: 1)
+  @tab.finger_down(css("canvas"), x + from, y, finger: 2)
+  @tab.finger_move(css("canvas"), x - to, y, finger: 1)
+  @tab.finger_move(css("canvas"), x + to, y, finger: 2)
+  for finger in [1, 2] { @tab.finger_up(finger: finger) }
 }
 
 // The color that was last drawn for a place in the yard.
