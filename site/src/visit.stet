@@ -72,6 +72,11 @@ pub fn Visit.handle(edit self, request: Request) {
     request is not :press(_, _) and (old @touch)?.team == touch.team
   }
 
+  // Only a press counts as a pointer's, so the keys' hand can't pass for one at the cut.
+  claim if @touch?.device == Device.pointer {
+    request is :press(_, _) or (old @touch)?.device == Device.pointer
+  }
+
   match request {
     :press(at, tool) => @press(@camera.place_under(at, @viewport.aspect()), tool, :pointer)
     :point(at) => @move_touch(@camera.place_under(at, @viewport.aspect()))
