@@ -367,9 +367,11 @@ test "a pan is cooked to the crowd's clapping, offered, shared out and eaten" {
   altar = first_pan.normalize_or_zero() * 4.15
   watcher.look_at(vec2(-5, 7), 10)
   expect not is_rice(watcher.color(altar))
+  watcher.tab.press_in(css("canvas"), "escape")
+  expect watcher.tab.is_visible(css(".keys"))
   watcher.wait(44s)
   expect watcher.caption() == "The first portion is carried to the pagoda."
-  expect watcher.tab.is_visible("0 of 2,810 served")
+  expect watcher.tab.is_visible("0 of 2,810 served") and not watcher.tab.is_visible(css(".keys"))
 
   watcher.wait(6s)
   expect watcher.caption() == "The rest goes from hand to hand, the farthest first."

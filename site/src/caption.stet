@@ -24,7 +24,9 @@ pub view Caption(story: Story) {
           "Draw a line across a pan. {story.sesame_left.with_commas()} seeds left."
         }
       </small>
-      <small class="keys">"Space puts a hand in the pan, or lifts it. The arrows move it."</small>
+      if story.is_cooking() {
+        <small class="keys">"Space puts a hand in the pan, or lifts it. The arrows move it."</small>
+      }
     </div>
   </header>
 }
