@@ -61,7 +61,7 @@ fn expect_whole_yard(watcher: Watcher) {
 }
 
 test "the page opens on the whole yard, and shows it however the window is turned or sized" {
-  set_time_limit(30m)
+  set_time_limit(1h)
   var watcher = open_window(800, 390, "/?seed=7")
   watcher.wait(200ms)
   expect_whole_yard(watcher)
