@@ -40,6 +40,12 @@ pub fn Clapping.new(crowd: Crowd) -> Clapping {
   Clapping { clappers: List.filled(crowd.guests.size, Clapper {}) }
 }
 
+// Call this when the visitor has sat down or stood up.
+pub fn Clapping.recount(edit self, crowd: Crowd) {
+  @clappers.truncate(crowd.gathered)
+  if crowd.visitor() is not none { @clappers.push(Clapper {}) }
+}
+
 pub fn Clapping.start_ring(edit self, crowd: Crowd, team: Size, time: F64) {
   for id in crowd.circles[team] {
     distance = crowd.guests[id].distance_from(team)

@@ -1,6 +1,7 @@
-// The neighbors, whom the seed gathers.
+// The neighbors, whom the seed gathers, and the visitor who may sit down among them.
+import math { tau }
 import random
-import shading { Vec2, noise, vec2 }
+import shading { Vec2, direction, noise, vec2 }
 import ./outfit { Outfit }
 import ./yard
 
@@ -12,16 +13,23 @@ const elbow_room: F32 = 0.47
 // A guest's neighbors are those within this distance.
 const earshot: F32 = 2
 
+// A visitor sits at least this far from everyone. Places that are `search_step` apart are tried.
+const visitor_room: F32 = 0.4
+const search_step: F32 = 0.05
+
 // A guest watches the nearest team, and is fed by it. `luck` is a random number from 0 to 1.
 pub data Guest { at: Vec2, size: F32, team: Size, outfit: Outfit, luck: F32 }
 
 // A guest's id is their position in `guests`. Each team has a circle, which lists the ids of the
-// guests that it feeds, from the nearest to the farthest.
+// guests that it feeds, from the nearest to the farthest. The seed brought the first `gathered`
+// of the guests, and a visitor who's seated comes after them.
 pub type Crowd {
   pub readonly guests: List<Guest>,
   pub readonly neighbors: List<List<Size>>,
   pub readonly circles: List<List<Size>>,
+  pub readonly gathered: Size,
 }
+  claim @gathered <= @guests.size <= @gathered + 1
   // Nobody is left out, and nobody is in another team's circle too.
   claim every id, guest in @guests {
     guest.team < @circles.size
@@ -47,8 +55,63 @@ pub fn Crowd.new(edit rng: random.Rng) -> Crowd {
     })
   }
 
-  circles = List.filled_by(yard.hearths.size, team => circle_of(team, guests))
-  Crowd { guests, neighbors: seats.taken.map(seat => seats.near(seat.at, earshot)), circles }
+  neighbors = seats.taken.map(seat => seats.near(seat.at, earshot))
+  Crowd { gathered: guests.size, circles: circles_of(guests), guests, neighbors }
+}
+
+pub fn Crowd.visitor(self) -> Guest? { @guests.get(@gathered) }
+
+// Everyone whom the seed gathered is still there, and just as they were.
+pub spec fn Crowd.has_guests_of(self, other: Crowd) -> Bool {
+  identical(@guests[..@gathered], other.guests[..other.gathered])
+}
+
+// The visitor hears their neighbors' claps, but passes none on, so everyone else claps as they
+// would have.
+pub fn Crowd.seat_visitor(edit self, near: Vec2) {
+  proved require @visitor() is none
+
+  claim @has_guests_of(old self)
+  claim @visitor() is some(visitor)
+    and yard.has_room_to_sit(visitor.at)
+    and visitor.team == nearest_team(visitor.at)
+    and every guest in old @guests { (guest.at - visitor.at).length() >= 0.4 }
+
+  at = @gap_near(near)
+  for id, guest in @guests {
+    if (guest.at - at).length() < earshot { @neighbors[id].push(@gathered) }
+  }
+
+  @neighbors.push([])
+  @guests.push(Guest { at, size: 1.18, team: nearest_team(at), outfit: outfit.visitors, luck: 0 })
+  @circles = circles_of(@guests)
+}
+
+pub fn Crowd.unseat_visitor(edit self) {
+  claim @has_guests_of(old self) and @visitor() is none
+
+  gathered = @gathered
+  @guests.truncate(gathered)
+  @neighbors.truncate(gathered)
+  for edit ids in @neighbors { ids.retain(id => id != gathered) }
+  @circles = circles_of(@guests)
+}
+
+// Tries wider and wider rings of places. Every crowd leaves gaps all over the yard.
+fn Crowd.gap_near(self, middle: Vec2) -> Vec2 {
+  var ring = 0
+  loop {
+    places = 1 + ring * 6
+    for k in 0..places {
+      at = middle + direction(F32(k) * tau / F32(places)) * (F32(ring) * search_step)
+      if yard.has_room_to_sit(at)
+          and @guests.all(guest => (guest.at - at).length() >= visitor_room) {
+        return at
+      }
+    }
+
+    ring += 1
+  }
 }
 
 pub fn nearest_team(at: Vec2) -> Size {
@@ -60,6 +123,10 @@ pub fn nearest_team(at: Vec2) -> Size {
   }
 
   nearest
+}
+
+fn circles_of(guests: [Guest]) -> List<List<Size>> {
+  List.filled_by(yard.hearths.size, team => circle_of(team, guests))
 }
 
 fn circle_of(team: Size, guests: [Guest]) -> List<Size> {

@@ -104,6 +104,35 @@ spec fn Festival.has_teams_of(self, other: Festival) -> Bool {
   every team, hearth in @hearths { hearth.paddles.team == other.hearths[team].paddles.team }
 }
 
+// Each pan is cut for those who are seated, so from the first cut until the refill they stay so.
+pub fn Festival.is_seating_open(self) -> Bool { @hearths.all(hearth => hearth.meal is none) }
+
+// Seats the visitor in the nearest gap, and returns whether it did.
+pub fn Festival.sit(edit self, near: Vec2) -> ignorable Bool {
+  claim identical(@hearths, old @hearths) and @crowd.has_guests_of(old @crowd)
+  claim result
+    == (old @crowd.visitor() is none and every hearth in @hearths { hearth.meal is none })
+  claim if result { @crowd.visitor() is not none } else { identical(self, old self) }
+
+  if not @is_seating_open() or @crowd.visitor() is not none { return false }
+  @crowd.seat_visitor(near)
+  @clapping.recount(@crowd)
+  true
+}
+
+pub fn Festival.stand(edit self) {
+  claim identical(@hearths, old @hearths) and @crowd.has_guests_of(old @crowd)
+  claim if any hearth in @hearths { hearth.meal is not none } {
+    identical(self, old self)
+  } else {
+    @crowd.visitor() is none
+  }
+
+  if not @is_seating_open() { return }
+  @crowd.unseat_visitor()
+  @clapping.recount(@crowd)
+}
+
 // What a visitor can do at a team's pan. Places are measured from its middle.
 pub fn Festival.lend_a_hand(edit self, team: Size, toward: Vec2) {
   claim @has_teams_of(old self)

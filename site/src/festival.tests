@@ -98,3 +98,37 @@ test "in each of two batches, the teams find their rhythm anew, and everyone get
     )
   }
 }
+
+test "a seated visitor claps along, and changes no guest, no clap and no stroke" {
+  set_time_limit(15m)
+  var alone = Festival(7)
+  for _ in 0..20 { alone.step(1) }
+  var joined = copy alone
+  expect joined.sit(vec2(-7.5, 15))
+  for _ in 0..80 {
+    alone.step(0.5)
+    joined.step(0.5)
+  }
+
+  gathered = alone.crowd.guests.size
+  expect joined.crowd.guests[..gathered] == alone.crowd.guests
+  expect joined.clapping.clappers[..gathered] == alone.clapping.clappers
+  expect joined.clapping.clappers[gathered].last_clap > 57.0
+  expect joined.hearths.map(hearth => hearth.paddles) == alone.hearths.map(hearth => hearth.paddles)
+  expect cooking.in_pan(joined.hearths[0]) == cooking.in_pan(alone.hearths[0])
+}
+
+test "from the first cut, even while the visitor's own pan cooks, nobody sits or stands" {
+  set_time_limit(5m)
+  is_seated = each(false, true)
+  var festival = Festival(7)
+  festival.step(100)
+  if is_seated { expect festival.sit(vec2(7.5, 15)) }
+  festival.cut_a_pan()
+  expect festival.is_cooking(6) and not festival.is_seating_open()
+
+  crowd = copy festival.crowd
+  expect not festival.sit(vec2(7.5, 15))
+  festival.stand()
+  expect festival.crowd == crowd
+}

@@ -29,6 +29,15 @@ const gray_hair = 0x909098
 
 const team_colors: [u32; 7] = [0x0c8c9c, 0xc42448, 0x3058c8, 0x2c9448, 0x8c3cb8, 0xdc5094, 0xdc6414]
 
+pub const visitors = Outfit {
+  shirt: srgb(shirts[0]),
+  longyi: srgb(longyis[4]),
+  skin: srgb(skins[0]),
+  crown: srgb(black_hair),
+  headwear: :bare,
+  has_thanaka: true,
+}
+
 fn pick(colors: [u32], edit rng: random.Rng) -> Rgb { srgb(colors[rng.below(colors.size)]) }
 
 pub fn for_guest(edit rng: random.Rng) -> Outfit {
