@@ -28,11 +28,12 @@ nav {
 nav > div { display: flex; padding: 0.25rem; border-radius: 2rem; background: var(--glass); pointer-events: auto; }
 nav > :first-child { margin-right: auto; }
 nav button { border: 0; border-radius: 2rem; background: none; box-shadow: none; color: var(--cream); }
-nav button:hover { background: rgb(255 255 255 / 0.12); }
-nav button[aria-pressed="true"] { background: var(--gold); color: #241403; }
+nav button:disabled { opacity: 0.45; }
+nav button:enabled:hover { background: rgb(255 255 255 / 0.12); }
+nav button:enabled[aria-pressed="true"] { background: var(--gold); color: #241403; }
 
 /* On a phone, these buttons keep their words for screen readers alone. */
-@media (max-width: 52rem) {
+@media (max-width: 56rem) {
   .terse span { position: absolute; width: 1px; height: 1px; overflow: hidden; clip-path: inset(50%); }
   nav { justify-content: center; }
   nav > :first-child { margin-right: 0; }

@@ -50,6 +50,8 @@ fn advance(edit visit: Visit, seconds: F64) {
 }
 
 fn play(canvas: HTMLCanvasElement, seed: Int) {
+  // What was asked of the last night, such as a seat, isn't asked of this one.
+  _ = input.take_requests()
   scene = Scene()
   festival = Festival(seed)
 
@@ -89,7 +91,11 @@ view Page(edit seed: Int = 1) at "/" {
       <p class="notice">"This page needs WebGPU."</p>
     } else if @story is some(story) {
       <Caption story={story}/>
-      <Toolbar is_touring={@is_touring} on.new_crowd={@seed = 2 + Random.below(1_000_000)}/>
+      <Toolbar
+        story={story}
+        is_touring={@is_touring}
+        on.new_crowd={@seed = 2 + Random.below(1_000_000)}
+      />
     }
   </main>
 }

@@ -1,6 +1,7 @@
 import shading { Vec2, direction, vec2 }
 import test_tabs { TestColor, css, open_tab, wait }
 import ./camera { Camera }
+import ./crowd { Guest }
 import ./festival { Festival }
 import ./framing
 import ./visit { Tool }
@@ -374,6 +375,8 @@ test "a pan is cooked to the crowd's clapping, offered, shared out and eaten" {
   expect watcher.tab.is_visible("0 of 2,810 served") and not watcher.tab.is_visible(css(".keys"))
 
   watcher.wait(6s)
+  expect watcher.tab.is_disabled("Take a seat")
+  expect watcher.tab.is_visible("You can sit once the pans are refilled.")
   expect watcher.caption() == "The rest goes from hand to hand, the farthest first."
   expect watcher.colors(altar, 0.1, 8).any(is_rice) and watcher.colors(altar, 0.25, 20).any(is_leaf)
   expect watcher.colors(first_pan, 0.8, 10).count(is_rice) >= 5
@@ -394,6 +397,8 @@ test "a pan is cooked to the crowd's clapping, offered, shared out and eaten" {
   )
   expect watcher.colors(first_pan, 1.2, 20).count(is_rice) >= 8
   expect watcher.colors(altar, 0.1, 8).any(is_rice)
+  expect watcher.tab.is_enabled("Take a seat")
+  expect not watcher.tab.is_visible("You can sit once the pans are refilled.")
 }
 
 test "another night has another crowd, and an address of its own" {
@@ -429,4 +434,56 @@ test "the sound is off until it's asked for, and the festival goes on while it p
 
 test "a browser without WebGPU is told so" {
   expect open_tab("/").is_visible("This page needs WebGPU.")
+}
+
+fn is_marker(color: TestColor) -> Bool { color.g > 190 and color.r < 120 and color.b < 200 }
+
+fn sees_marker(watcher: Watcher, at: Vec2, radius: F32) -> Bool {
+  List.filled_by(12, k => watcher.color(at + direction(F32(k)) * radius)).count(is_marker) >= 9
+}
+
+fn seat_near(middle: Vec2) -> Guest {
+  var festival = Festival(7)
+  festival.sit(middle)
+  festival.crowd.visitor() else panic("nobody sat down")
+}
+
+// The visitor's shirt is white, which the fire makes cream.
+fn sees_visitor(watcher: Watcher, visitor: Guest) -> Bool {
+  across = visitor.facing().perpendicular() * 0.2
+  [across, across * -1].all(side => watcher.color(visitor.at + side).b > 110)
+}
+
+test "a visitor who takes a seat is drawn there and marked, until they stand or the night changes" {
+  set_time_limit(15m)
+  var watcher = open_festival(address: "/?seed=7")
+  visitor = seat_near(vec2(-7.5, 15))
+  watcher.look_at(vec2(-7.5, 15), 4)
+  expect not sees_visitor(watcher, visitor) and not sees_marker(watcher, visitor.at, 0.55)
+
+  // Stopping the tour in the same frame leaves the camera where it is.
+  watcher.tab.click("Take a seat")
+  watcher.tab.click("Tour")
+  watcher.wait(200ms)
+  expect sees_visitor(watcher, visitor) and sees_marker(watcher, visitor.at, 0.55)
+
+  watcher.tab.click("Whole yard")
+  watcher.settle_on_yard()
+  expect sees_marker(watcher, visitor.at, watcher.shot.span * 0.022)
+  watcher.tab.click("Stand up")
+  watcher.wait(200ms)
+  expect not sees_marker(watcher, visitor.at, watcher.shot.span * 0.022)
+
+  watcher.tab.click("Take a seat")
+  watcher.wait(200ms)
+  expect watcher.tab.is_visible("Stand up")
+    and watcher.tab.attribute("Tour", "aria-pressed") == "true"
+  watcher.tab.click("Another night")
+  watcher.wait(300ms)
+  expect watcher.tab.is_visible("Take a seat")
+
+  watcher.tab.click("Take a seat")
+  watcher.tab.click("Another night")
+  watcher.wait(300ms)
+  expect watcher.tab.is_visible("Take a seat")
 }

@@ -27,6 +27,11 @@ pub view Caption(story: Story) {
       if story.is_cooking() {
         <small class="keys">"Space puts a hand in the pan, or lifts it. The arrows move it."</small>
       }
+      if not story.is_seating_open {
+        <small>
+          "You can {if story.is_seated { "stand up" } else { "sit" }} once the pans are refilled."
+        </small>
+      }
     </div>
   </header>
 }

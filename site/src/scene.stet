@@ -12,6 +12,7 @@ import ./flames { Fire, Glint }
 import ./ground
 import ./hearth { Hearth }
 import ./htamane { Pan }
+import ./markers { Marker }
 import ./meal { Leaf, Morsel }
 import ./night { Lamp, Night }
 import ./onlookers
@@ -38,6 +39,7 @@ pub fn Scene.draw(self, canvas: HTMLCanvasElement, festival: Festival, view: Cam
     draw_pans(edit pass, festival.hearths, night)
     draw_figures(edit pass, onlookers.figures(festival, night), night)
     draw_cooks(edit pass, festival.hearths, night)
+    draw_markers(edit pass, markers.all(festival, night), night)
     draw_meals(edit pass, festival.hearths, night)
     draw_air(edit pass, fires, night)
   })
@@ -124,6 +126,16 @@ fn draw_pans(edit pass: RenderPass, hearths: [Hearth], night: Night) {
       htamane.draw_batch(edit pass, hearth.batch, hearth.at, hearth.spread(), night)
     }
   }
+}
+
+fn draw_markers(edit pass: RenderPass, rings: [Marker], night: Night) {
+  if rings.is_empty() { return }
+  pass.draw_quads(
+    gpu.Buffer.of(rings),
+    :premultiplied,
+    marker => marker.quad(),
+    (pixel, marker) => marker.color_at(pixel.position_2d(), night),
+  )
 }
 
 fn draw_meals(edit pass: RenderPass, hearths: [Hearth], night: Night) {

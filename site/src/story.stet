@@ -14,13 +14,15 @@ pub table Stage | line: Str {
 }
 
 // `strokes` has the angle that each of the watched team's paddles has reached. The people are those
-// of the whole yard, cooks and all.
+// of the whole yard, cooks and visitor included.
 pub data Story {
   stage: Stage,
   strokes: List<F32>,
   sesame_left: Int,
   people: Int,
   people_served: Int,
+  is_seated: Bool,
+  is_seating_open: Bool,
 }
 
 pub fn Story.of(festival: Festival, team: Size) -> Story {
@@ -31,6 +33,8 @@ pub fn Story.of(festival: Festival, team: Size) -> Story {
     sesame_left: hearth.sesame_left,
     people: festival.crowd.guests.size + festival.hearths.sum(other => other.outfits.size),
     people_served: festival.hearths.sum(people_served_by),
+    is_seated: festival.crowd.visitor() is not none,
+    is_seating_open: festival.is_seating_open(),
   }
 }
 

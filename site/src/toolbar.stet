@@ -2,8 +2,9 @@
 import icons { Icon }
 import ./input
 import ./sound
+import ./story { Story }
 
-pub view Toolbar(is_touring: Bool, on.new_crowd) {
+pub view Toolbar(story: Story, is_touring: Bool, on.new_crowd) {
   <nav aria-label="Controls">
     <div role="group" aria-label="What a drag in a pan does">
       <button aria-pressed={input.tool == :paddle} on.click={input.choose(:paddle)}>
@@ -11,6 +12,15 @@ pub view Toolbar(is_touring: Bool, on.new_crowd) {
       </button>
       <button aria-pressed={input.tool == :sesame} on.click={input.choose(:sesame)}>
         <Icon name={icons.grip}/>"Sesame"
+      </button>
+    </div>
+    <div>
+      <button
+        disabled={not story.is_seating_open}
+        on.click={input.ask(if story.is_seated { :stand } else { :sit })}
+      >
+        <Icon name={icons.user_round}/>
+        if story.is_seated { "Stand up" } else { "Take a seat" }
       </button>
     </div>
     <div role="group" aria-label="View" class="terse">

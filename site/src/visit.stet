@@ -20,6 +20,8 @@ pub type Request =
   | toggle_tour
   | show_yard
   | show_next_pan
+  | sit
+  | stand
 
 // What the camera is heading for.
 type Aim = tour | yard | pan(team: Size) | nothing
@@ -77,6 +79,10 @@ pub fn Visit.handle(edit self, request: Request) {
     request is :press(_, _) or (old @touch)?.device == Device.pointer
   }
 
+  // Nothing that a visitor asks for moves or removes a guest, and a seat changes no pan or team.
+  claim @festival.crowd.has_guests_of(old @festival.crowd)
+  claim if request is :sit | :stand { identical(@festival.hearths, old @festival.hearths) }
+
   match request {
     :press(at, tool) => @press(@camera.place_under(at, @viewport.aspect()), tool, :pointer)
     :point(at) => @move_touch(@camera.place_under(at, @viewport.aspect()))
@@ -87,7 +93,13 @@ pub fn Visit.handle(edit self, request: Request) {
     :toggle_tour => @head_for(if @is_touring() { :nothing } else { :tour })
     :show_yard => @head_for(:yard)
     :show_next_pan => @head_for(:pan((@watched_team() + 1) % yard.hearths.size))
+    :sit => @sit()
+    :stand => @festival.stand()
   }
+}
+
+fn Visit.sit(edit self) {
+  if @festival.sit(@camera.center) { @head_for(:tour) }
 }
 
 fn Visit.head_for(edit self, aim: Aim) { (@aim, @lingering) = (aim, 0) }
