@@ -442,10 +442,11 @@ fn sees_marker(watcher: Watcher, at: Vec2, radius: F32) -> Bool {
   List.filled_by(12, k => watcher.color(at + direction(F32(k)) * radius)).count(is_marker) >= 9
 }
 
-fn seat_near(middle: Vec2) -> Guest {
+// The visitor, and the middle of the ring in their pan.
+fn seat_near(middle: Vec2) -> (Guest, Vec2) {
   var festival = Festival(7)
   festival.sit(middle)
-  festival.crowd.visitor() else panic("nobody sat down")
+  (festival.crowd.visitor() else panic("nobody sat"), festival.likely_cut() else panic("no ring"))
 }
 
 // The visitor's shirt is white, which the fire makes cream.
@@ -457,7 +458,7 @@ fn sees_visitor(watcher: Watcher, visitor: Guest) -> Bool {
 test "a visitor who takes a seat is drawn there and marked, until they stand or the night changes" {
   set_time_limit(15m)
   var watcher = open_festival(address: "/?seed=7")
-  visitor = seat_near(vec2(-7.5, 15))
+  (visitor, ring) = seat_near(vec2(-7.5, 15))
   watcher.look_at(vec2(-7.5, 15), 4)
   expect not sees_visitor(watcher, visitor) and not sees_marker(watcher, visitor.at, 0.55)
 
@@ -466,6 +467,8 @@ test "a visitor who takes a seat is drawn there and marked, until they stand or 
   watcher.tab.click("Tour")
   watcher.wait(200ms)
   expect sees_visitor(watcher, visitor) and sees_marker(watcher, visitor.at, 0.55)
+  watcher.look_at(first_pan, 3)
+  expect sees_marker(watcher, ring, 0.15)
 
   watcher.tab.click("Whole yard")
   watcher.settle_on_yard()

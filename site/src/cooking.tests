@@ -3,6 +3,7 @@ import shading { Vec2, vec2 }
 import ./grains { Grain }
 import ./hearth { Hearth }
 import ./meal { Meal }
+import ./portions
 
 // The page never takes a longer step than this. A much longer one leaves thin patches in the rice.
 pub fn cook_until(edit hearth: Hearth, time: F32) {
@@ -52,5 +53,13 @@ pub fn expect_clean_cuts(meal: Meal) {
     for id, at in polar {
       if low.x < at.x < high.x and low.y < at.y < high.y { expect morsels[id].portion == portion }
     }
+  }
+}
+
+// Whichever guest is the visitor, the middle of their piece is this near the middle of their ring.
+pub fn expect_cut_near_rings(meal: Meal, meters: F32) {
+  for portion in 6..meal.leaves.size {
+    ring = portions.likely_middle(portion, meal.leaves.size) * 1.3
+    expect (meal.leaves[portion].origin - ring).length() < meters
   }
 }

@@ -15,6 +15,23 @@ pub const first_guest = head_cook + 1
 // for those who take it straight from the pan.
 pub data Diner { at: Vec2, passer: Size? = none }
 
+// One portion of one team's pan.
+pub data LeafId { team: Size, portion: Size }
+
+// The leaf that's meant for the visitor, if they're seated.
+pub fn visitors_leaf(crowd: Crowd) -> LeafId? {
+  claim (result is none) == (crowd.visitor() is none)
+  claim if result is some(leaf) {
+    leaf.team == crowd.guests[crowd.gathered].team
+      and leaf.portion >= first_guest
+      and crowd.circles[leaf.team].get(leaf.portion - first_guest) == crowd.gathered
+  }
+
+  team = try crowd.visitor()?.team
+  rank = crowd.circles[team].find(crowd.gathered) else panic("the visitor is in no circle")
+  LeafId { team, portion: first_guest + rank }
+}
+
 // A leaf is only passed outward from the pan, so it can't go around in circles. Neither the altar
 // nor the head cook, who's away at it, is asked to pass one.
 pub spec fn pass_outward(diners: [Diner]) -> Bool {

@@ -5,6 +5,7 @@ import ./clapping { Clapping }
 import ./crowd { Crowd }
 import ./diners { first_guest }
 import ./hearth { Hearth }
+import ./portions
 import ./recipe
 import ./yard
 
@@ -131,6 +132,14 @@ pub fn Festival.stand(edit self) {
   if not @is_seating_open() { return }
   @crowd.unseat_visitor()
   @clapping.recount(@crowd)
+}
+
+// About where in the yard the visitor's portion will be cut, while their pan is cooking.
+pub fn Festival.likely_cut(self) -> Vec2? {
+  own = try diners.visitors_leaf(@crowd)
+  if not @is_cooking(own.team) { return none }
+  count = first_guest + @crowd.circles[own.team].size
+  yard.hearths[own.team] + portions.likely_middle(own.portion, count) * yard.pan_radius
 }
 
 // What a visitor can do at a team's pan. Places are measured from its middle.

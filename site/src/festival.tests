@@ -132,3 +132,20 @@ test "from the first cut, even while the visitor's own pan cooks, nobody sits or
   festival.stand()
   expect festival.crowd == crowd
 }
+
+test "only the visitor's pan has a ring, which goes when they stand or that pan is cut" {
+  set_time_limit(5m)
+  var festival = Festival(7)
+  expect festival.likely_cut() is none
+  festival.sit(vec2(-7.5, 15))
+  expect festival.likely_cut() is some(ring) and (ring - vec2(-7.5, 10.5)).length() < 1.3
+  festival.stand()
+  expect festival.likely_cut() is none
+
+  festival.sit(vec2(-20, 12))
+  festival.step(100)
+  festival.cut_a_pan()
+  expect festival.likely_cut() is some(ring) and (ring - vec2(-20, 7)).length() < 1.3
+  festival.cut_a_pan()
+  expect festival.likely_cut() is none
+}

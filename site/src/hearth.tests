@@ -11,6 +11,7 @@ fn expect_shared_out(take hearth: Hearth, take diners: List<Diner>) {
   meal = hearth.meal else panic("the pan wasn't cut")
   cooking.expect_fair_shares(meal)
   cooking.expect_clean_cuts(meal)
+  cooking.expect_cut_near_rings(meal, 0.2)
   cooking.expect_swirls_delivered(meal, cooked)
 }
 

@@ -8,11 +8,14 @@ const jade = rgb(0.03, 1.3, 0.3)
 // `width` is that of its line.
 pub data Marker { at: Vec2, radius: F32, width: F32 }
 
-// From far away, the ring around the visitor keeps its size in the picture.
+// There's a ring around the visitor, and one where their portion will be cut. From far away, the
+// first keeps its size in the picture.
 pub fn all(festival: Festival, night: Night) -> List<Marker> {
   visitor = festival.crowd.visitor() else return []
   span = min(night.view.size.x, night.view.size.y)
-  [Marker { at: visitor.at, radius: max(0.55, span * 0.022), width: max(0.025, span * 0.006) }]
+  seat = Marker { at: visitor.at, radius: max(0.55, span * 0.022), width: max(0.025, span * 0.006) }
+  cut = festival.likely_cut() else return [seat]
+  [seat, Marker { at: cut, radius: 0.15, width: max(0.016, span * 0.003) }]
 }
 
 pub fn Marker.quad(self) -> Quad { Quad.square(@at, @radius + @width * 2) }

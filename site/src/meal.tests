@@ -40,6 +40,7 @@ test "a pan is cut into fair, whole pieces, and no grain is lost, moved or burie
 
       expect_fair_shares(meal)
       expect_clean_cuts(meal)
+      cooking.expect_cut_near_rings(meal, 0.12)
     }
   }
 }

@@ -2,6 +2,8 @@
 // the pan, so the portions are fair however the rice has been pushed about. Everything else goes
 // with the rice that it lies on. If it counted too, a heap of sesame would be somebody's whole
 // meal.
+import math { pi, tau }
+import shading { Vec2, direction, sqrt }
 
 // The first portion is the heart of the pan, and the rest lie around it in rings, in order outward.
 // `radius` and `angle` say where a grain lies, in any units.
@@ -43,6 +45,18 @@ pub fn cut<Grain: Copy>(
   }
 
   portions
+}
+
+// Where the middle of a portion would be if the rice lay evenly, in a pan whose radius is 1. It
+// takes the angles to run from -pi to pi.
+pub fn likely_middle(portion: Size, count: Size) -> Vec2 {
+  require 1 <= portion < count
+
+  ends = ring_ends(count)
+  ring = ends.partition_point(end => end <= portion)
+  (first, end) = (F32(ends[ring - 1]), F32(ends[ring]))
+  angle = (F32(portion) + 0.5 - first) / (end - first) * tau - pi
+  direction(angle) * sqrt((first + end) / 2 / F32(count))
 }
 
 // The first few portions take one each of what's left over.
