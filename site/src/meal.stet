@@ -203,6 +203,11 @@ pub fn Meal.share_left(self) -> F32 { F32(@serving.waiting) / F32(@diners.size -
 
 pub fn Meal.has_arrived(self, portion: Size) -> Bool { @serving.places[portion] == :delivered }
 
+// How long after the offering has been laid down a person's portion leaves the pan.
+pub fn Meal.wait_for(self, portion: Size) -> F32 {
+  (1 - F32(portion) / F32(@diners.size - 1)) * serving_seconds
+}
+
 pub fn Meal.step(edit self, seconds: F32) {
   claim @is_cut_like(old self)
 

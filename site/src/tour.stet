@@ -1,29 +1,46 @@
 // Where the camera goes when it's left to itself. It follows one team's pan from start to finish.
 import shading { vec2 }
 import ./camera { Camera, Viewport, whole_yard }
+import ./diners
 import ./festival { Festival }
 import ./hearth { Hearth }
 import ./meal { Meal }
 import ./serving { offering }
+import ./shapes
 
 // How many meters to show of the marbling, of a team, and of the crowd around it.
 const marbling_span: F32 = 3.3
 const team_span: F32 = 6.6
 const circle_span: F32 = 14
 
-// Each batch has another team's turn.
-pub fn shot(festival: Festival, viewport: Viewport) -> Camera {
-  hearth = festival.hearths[festival.batches_eaten * 3 % festival.hearths.size]
-  close = if hearth.meal is some(meal) {
-    sharing_shot(hearth, meal, festival.feasting)
+// The same for a few guests, and for a leaf on its way through the crowd.
+const guests_span: F32 = 2.8
+const passing_span: F32 = 7
+
+// It takes this long to see an offering on its altar, and then get back to the pan.
+const returning_seconds: F32 = 7
+
+// Each batch has another team's turn, unless the visitor is seated.
+pub fn shot(festival: Festival, viewport: Viewport, has_just_sat: Bool) -> Camera {
+  own = diners.visitors_leaf(festival.crowd)
+  hearth = festival.hearths[own?.team else (festival.batches_eaten * 3 % festival.hearths.size)]
+
+  // The offering doesn't wait for someone who sits down at the last moment.
+  if has_just_sat and (hearth.meal?.time else 0) < 2 and festival.crowd.visitor() is some(visitor) {
+    return Camera { center: visitor.at, span: guests_span }
+  }
+
+  meal = hearth.meal else return cooking_shot(hearth) else whole_yard(viewport)
+  close = if own is some(leaf) {
+    own_leaf_shot(meal, leaf.portion, festival.feasting, viewport)
   } else {
-    cooking_shot(hearth)
+    sharing_shot(hearth, meal, festival.feasting)
   }
 
   close else whole_yard(viewport)
 }
 
-// These two give none for the whole yard.
+// These three give none for the whole yard.
 fn cooking_shot(hearth: Hearth) -> Camera? {
   span = match hearth.time.to_int_clamped(0, 999) {
     0..=3 | 58..=75 => return none
@@ -41,5 +58,26 @@ fn sharing_shot(hearth: Hearth, meal: Meal, feasting: F32) -> Camera? {
   if meal.share_left() > 0 or feasting > 15 { return none }
 
   // Those who sit north of the pan have their faces the right way up.
-  Camera { center: hearth.at - vec2(0, 3.5), span: 2.8 }
+  Camera { center: hearth.at - vec2(0, 3.5), span: guests_span }
+}
+
+fn own_leaf_shot(meal: Meal, portion: Size, feasting: F32, viewport: Viewport) -> Camera? {
+  (offered, leaf, hands) = (meal.leaves[offering].at, meal.leaves[portion].at, meal.diners[portion].at)
+  if meal.share_left() > 0.9 {
+    if meal.wait_for(portion) > returning_seconds { return Camera { center: offered, span: 5 } }
+
+    // A leaf for the back rows sets out at once, so it shares the picture with the offering.
+    size = (offered - leaf).abs() * vec2(1.2, 2) + 5
+    aspect = viewport.aspect()
+    return Camera {
+      center: offered.mix(leaf, 0.5),
+      span: max(size.x / max(aspect, 1), size.y * min(aspect, 1)),
+    }
+  }
+
+  if feasting > 15 { return none }
+  if meal.has_arrived(portion) { return Camera { center: hands, span: guests_span } }
+
+  // The camera lags, so it aims ahead of the leaf.
+  Camera { center: leaf + shapes.no_longer_than(hands - leaf, 1.5), span: passing_span }
 }

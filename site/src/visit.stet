@@ -32,6 +32,9 @@ const working_span: F32 = 16
 // After a visitor has touched a pan, the tour waits this long for them to see what comes of it.
 const lingering_seconds: F32 = 14
 
+// The tour takes this long to go to a visitor who has sat down, and look at them.
+const greeting_seconds: F32 = 6
+
 // How far an arrow key moves a hand that's in a pan.
 const nudge_meters: F32 = 0.125
 
@@ -51,6 +54,7 @@ pub type Visit {
   aim: Aim = :tour,
   touch: Touch? = none,
   lingering: F32 = 0,
+  greeting: F32 = 0,
 }
   claim if @touch is some(touch) { touch.team < @festival.hearths.size }
   // A hand holds the view still, so the keys never leave one where there's nothing to work on.
@@ -99,7 +103,9 @@ pub fn Visit.handle(edit self, request: Request) {
 }
 
 fn Visit.sit(edit self) {
-  if @festival.sit(@camera.center) { @head_for(:tour) }
+  if not @festival.sit(@camera.center) { return }
+  @head_for(:tour)
+  @greeting = greeting_seconds
 }
 
 fn Visit.head_for(edit self, aim: Aim) { (@aim, @lingering) = (aim, 0) }
@@ -185,9 +191,10 @@ fn Visit.step(edit self, seconds: F32) {
 // The ground never moves under a hand that's at work.
 fn Visit.move_camera(edit self, seconds: F32) {
   @lingering = if @touch is none { max(@lingering - seconds, 0) } else { lingering_seconds }
+  @greeting = max(@greeting - seconds, 0)
   if @lingering > 0 { return }
   goal = match @aim {
-    :tour => tour.shot(@festival, @viewport)
+    :tour => tour.shot(@festival, @viewport, @greeting > 0)
     :yard => whole_yard(@viewport)
     :pan(team) => Camera { center: yard.hearths[team], span: 5.4 }
     :nothing => return

@@ -1,6 +1,9 @@
 import shading { direction, vec2 }
 import ./cooking
+import ./crowd { Guest }
+import ./diners { LeafId }
 import ./framing
+import ./meal { Meal }
 
 const square = Viewport { size: vec2(800, 800) }
 
@@ -383,4 +386,95 @@ test "left alone, the tour shows the offering and then the leaves up close, and 
 
   watch_until(edit visit, 175.0)
   expect visit.view().size.y < 8 and (visit.camera.center - vec2(-7.5, -10.5)).length() < 1
+}
+
+const laptop = Viewport { size: vec2(1280, 800), top: 106, bottom: 52 }
+
+fn look_at(edit visit: Visit, center: Vec2, span: F32 = 10) {
+  visit.handle(:drag_view(vec2(0.5, 0.5), vec2(0.5, 0.5), 1))
+  (visit.camera, visit.leader) = (Camera { center, span }, Camera { center, span })
+}
+
+fn sit_at(edit visit: Visit, middle: Vec2) -> Guest {
+  look_at(edit visit, middle)
+  visit.handle(:sit)
+  visit.festival.crowd.visitor() else panic("nobody sat down")
+}
+
+fn meal_at(visit: Visit, team: Size) -> read Meal {
+  visit.festival.hearths[team].meal else panic("the pan wasn't cut")
+}
+
+fn own_leaf(visit: Visit) -> LeafId {
+  diners.visitors_leaf(visit.festival.crowd) else panic("the visitor isn't seated")
+}
+
+test "sitting turns the tour on, which shows the visitor and then keeps to their pan" {
+  set_time_limit(15m)
+  var visit = Visit(Festival(7), laptop)
+  visit.step(40)
+  visitor = sit_at(edit visit, vec2(-20, 12))
+  expect visit.is_touring()
+  watch_until(edit visit, 45.0)
+  expect (visit.camera.center - visitor.at).length() < 0.2 and visit.view().size.y < 4
+
+  watch_until(edit visit, 57.0)
+  expect is_over(visit, vec2(-20, 7)) and 13 < visit.view().size.y < 15
+  watch_until(edit visit, 70.0)
+  framing.expect_whole_yard(visit.view(), laptop.size, framing.bars(laptop))
+
+  // Once they stand, it goes back to the pan whose turn it is.
+  visit.handle(:stand)
+  watch_until(edit visit, 87.0)
+  expect is_over(visit, yard.hearths[0])
+  _ = sit_at(edit visit, vec2(-20, 12))
+  press_arrow(edit visit)
+  expect not visit.is_touring()
+}
+
+// The offering has to be clear of the window's edges for a second, and the leaf all of the way.
+fn expect_tour_to_follow_leaf(edit visit: Visit) {
+  own = own_leaf(visit)
+  var seconds_on_altar = 0.0
+  while visit.festival.is_cooking(own.team)
+      or not meal_at(visit, own.team).has_arrived(own.portion) {
+    expect visit.festival.time < 160.0
+    visit.pass_time(0.25)
+    meal = visit.festival.hearths[own.team].meal else continue
+    if meal.has_arrived(0) and framing.shows(visit.view(), meal.leaves[0].at, 1) {
+      seconds_on_altar += 0.25
+    }
+
+    leaf = meal.leaves[own.portion]
+    if leaf.lifted > 0 { expect framing.shows(visit.view(), leaf.at, 1) }
+  }
+
+  expect seconds_on_altar >= 1.0 and visit.view().size.y < 17 and visit.is_touring()
+}
+
+// The seats run from the front row to the very last, by pans near the pagoda and far from it.
+test "wherever a visitor sits, however late, the tour shows the offering and follows their leaf" {
+  set_time_limit(30m)
+  (middle, is_late) = each(
+    (vec2(-7.5, 10.5), false),
+    (vec2(-1, 17), false),
+    (vec2(-1, 17), true),
+    (vec2(-28, -17.5), false),
+    (vec2(-26, 9), false),
+    (vec2(-26.5, 9), true),
+    (vec2(-20, 13.3), false),
+    (vec2(8, -4), false),
+    (vec2(8, -4), true),
+    (vec2(11, -16), true),
+  )
+
+  var seated = Visit(Festival(7), laptop)
+  seated.step(if is_late { 99.5 } else { 90 })
+  _ = sit_at(edit seated, middle)
+  watch_until(edit seated, 102.0)
+  for size in [vec2(1280, 800), vec2(360, 640), vec2(360, 360)] {
+    var visit = copy seated
+    visit.viewport.size = size
+    expect_tour_to_follow_leaf(edit visit)
+  }
 }
