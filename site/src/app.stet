@@ -44,8 +44,8 @@ fn fit(canvas: HTMLCanvasElement) -> Viewport {
 }
 
 fn advance(edit visit: Visit, seconds: F64) {
-  for request in input.take_requests() { visit.handle(request) }
-  visit.pass_time(seconds)
+  for request in input.take_requests() { await visit.handle(request) }
+  await visit.pass_time(seconds)
   await visit.cut_a_pan()
 }
 
@@ -59,7 +59,7 @@ fn play(canvas: HTMLCanvasElement, seed: Int) {
   @story = Story.of(festival, 0)
   var last_frame = await Window.next_frame()
   var visit = Visit(festival, fit(canvas))
-  if Window.matches_media("(prefers-reduced-motion: reduce)") { visit.handle(:show_yard) }
+  if Window.matches_media("(prefers-reduced-motion: reduce)") { await visit.handle(:show_yard) }
 
   loop {
     now = await Window.next_frame()

@@ -11,6 +11,11 @@ fn unfolded(leaf: Leaf) -> F32 { leaf.lifted * smoothstep(1, 0.9, leaf.eaten) }
 
 pub fn quad(leaf: Leaf) -> Quad { Quad.square(leaf.at, 0.36 * unfolded(leaf)) }
 
+// It's 0 in the middle of an open leaf, and about 1 at its edge.
+pub fn way_to_edge(leaf: Leaf, at: Vec2) -> F32 {
+  (shapes.seen_facing(at - leaf.at, leaf.facing) / half_size).length()
+}
+
 // A leaf throws a little warmth on the faces around it.
 pub fn lamp(leaf: Leaf) -> Lamp {
   Lamp { at: leaf.at, reach: 1.5, power: 0.6 * unfolded(leaf) }

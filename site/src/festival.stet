@@ -3,7 +3,7 @@ import random
 import shading { Vec2 }
 import ./clapping { Clapping }
 import ./crowd { Crowd }
-import ./diners { first_guest }
+import ./diners { LeafId, first_guest }
 import ./hearth { Hearth }
 import ./portions
 import ./recipe
@@ -49,6 +49,19 @@ pub fn Festival.new(seed: Int) -> Festival {
 }
 
 pub fn Festival.is_cooking(self, team: Size) -> Bool { @hearths[team].meal is none }
+
+pub spec fn Festival.has_sent_out(self, leaf: LeafId) -> Bool {
+  leaf.team < @hearths.size
+    and @hearths[leaf.team].meal is some(meal)
+    and leaf.portion < meal.leaves.size
+    and meal.serving.places[leaf.portion] != :in_pan
+}
+
+// The visitor's leaf, from when it reaches them until the refill.
+pub fn Festival.leaf_in_hand(self) -> LeafId? {
+  own = try diners.visitors_leaf(@crowd)
+  if @hearths[own.team].meal is some(meal) and meal.has_arrived(own.portion) { own } else { none }
+}
 
 pub fn Festival.step(edit self, seconds: F32) {
   // Nothing reaches a team from the clapping, from the other pans or from the refilling of its own.

@@ -25,7 +25,7 @@ pub fn Pose.mix(self, other: Pose, share: F32) -> Pose { self + (other - self) *
 // The pose is enlarged by `size`.
 pub data Figure { at: Vec2, facing: Vec2, size: F32, outfit: Outfit, pose: Pose = Pose {} }
 
-const head_radius: F32 = 0.115
+pub const head_radius: F32 = 0.115
 const ink = rgb(0.02, 0.008, 0.006)
 
 // A place in the yard, as a Pose measures it.

@@ -203,6 +203,16 @@ pub fn Meal.share_left(self) -> F32 { F32(@serving.waiting) / F32(@diners.size -
 
 pub fn Meal.has_arrived(self, portion: Size) -> Bool { @serving.places[portion] == :delivered }
 
+// The diner who has a leaf, or is reaching to take it. It's none in the pan and on the altar.
+pub fn Meal.holder_of(self, portion: Size) -> Size? {
+  if portion == offering {
+    return if @has_arrived(offering) { none } else { diners.head_cook }
+  }
+
+  if @has_arrived(portion) { return portion }
+  (try @passing.first_where(passing => passing.portion == portion)).hands.last()
+}
+
 // How long after the offering has been laid down a person's portion leaves the pan.
 pub fn Meal.wait_for(self, portion: Size) -> F32 {
   (1 - F32(portion) / F32(@diners.size - 1)) * serving_seconds

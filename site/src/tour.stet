@@ -62,7 +62,8 @@ fn sharing_shot(hearth: Hearth, meal: Meal, feasting: F32) -> Camera? {
 }
 
 fn own_leaf_shot(meal: Meal, portion: Size, feasting: F32, viewport: Viewport) -> Camera? {
-  (offered, leaf, hands) = (meal.leaves[offering].at, meal.leaves[portion].at, meal.diners[portion].at)
+  (offered, leaf, hands) =
+    (meal.leaves[offering].at, meal.leaves[portion].at, meal.diners[portion].at)
   if meal.share_left() > 0.9 {
     if meal.wait_for(portion) > returning_seconds { return Camera { center: offered, span: 5 } }
 

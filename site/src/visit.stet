@@ -1,8 +1,11 @@
 // A visitor at the festival: where they're looking, and what they're doing.
 import shading { Camera2d, Vec2 }
 import ./camera { Camera, Viewport, whole_yard }
+import ./close_up { CloseUp }
 import ./crowd
+import ./diners { LeafId }
 import ./festival { Festival }
+import ./picking
 import ./shapes
 import ./tour
 import ./yard
@@ -22,6 +25,9 @@ pub type Request =
   | show_next_pan
   | sit
   | stand
+  | tap(at: Vec2)
+  | open_nearest
+  | close
 
 // What the camera is heading for.
 type Aim = tour | yard | pan(team: Size) | nothing
@@ -48,6 +54,7 @@ data Touch { team: Size, tool: Tool, device: Device, at: Vec2 }
 
 pub type Visit {
   pub readonly festival: Festival,
+  pub readonly close_up: CloseUp? = none,
   pub viewport: Viewport,
   camera: Camera,
   leader: Camera,
@@ -59,6 +66,12 @@ pub type Visit {
   claim if @touch is some(touch) { touch.team < @festival.hearths.size }
   // A hand holds the view still, so the keys never leave one where there's nothing to work on.
   claim if @touch is some(touch) and touch.device == :keys { @festival.is_cooking(touch.team) }
+  // A close-up is true to a meal that's still there, however that's been passed around or eaten.
+  claim if @close_up is some(seen) {
+    seen.leaf.team < @festival.hearths.size
+      and @festival.hearths[seen.leaf.team].meal is some(meal)
+      and seen.is_true_to(meal.morsels.items())
+  }
 
 pub fn Visit.new(take festival: Festival, viewport: Viewport) -> Visit {
   Visit { festival, viewport, camera: whole_yard(viewport), leader: whole_yard(viewport) }
@@ -83,9 +96,12 @@ pub fn Visit.handle(edit self, request: Request) {
     request is :press(_, _) or (old @touch)?.device == Device.pointer
   }
 
-  // Nothing that a visitor asks for moves or removes a guest, and a seat changes no pan or team.
+  // Nothing that a visitor asks for moves or removes a guest, and sitting and looking change no pan
+  // and no team.
   claim @festival.crowd.has_guests_of(old @festival.crowd)
-  claim if request is :sit | :stand { identical(@festival.hearths, old @festival.hearths) }
+  claim if request is :sit | :stand | :tap(_) | :open_nearest | :close {
+    identical(@festival.hearths, old @festival.hearths)
+  }
 
   match request {
     :press(at, tool) => @press(@camera.place_under(at, @viewport.aspect()), tool, :pointer)
@@ -95,10 +111,16 @@ pub fn Visit.handle(edit self, request: Request) {
     :nudge_touch(direction) => @nudge_touch(direction)
     :drag_view(from, to, scale) => @drag_view(from, to, scale)
     :toggle_tour => @head_for(if @is_touring() { :nothing } else { :tour })
-    :show_yard => @head_for(:yard)
+    :show_yard => {
+      @close_up = none
+      @head_for(:yard)
+    }
     :show_next_pan => @head_for(:pan((@watched_team() + 1) % yard.hearths.size))
     :sit => @sit()
     :stand => @festival.stand()
+    :tap(at) => await @tap(@camera.place_under(at, @viewport.aspect()))
+    :open_nearest => await @open(picking.nearest(@festival, @camera.center))
+    :close => @close_up = none
   }
 }
 
@@ -106,6 +128,19 @@ fn Visit.sit(edit self) {
   if not @festival.sit(@camera.center) { return }
   @head_for(:tour)
   @greeting = greeting_seconds
+}
+
+// A hand that's been at work in a pan isn't tapping, even if it kept still through the cut.
+fn Visit.tap(edit self, place: Vec2) {
+  if @touch is none { await @open(picking.under(@festival, place)) }
+}
+
+fn Visit.open(edit self, chosen: LeafId?) {
+  proved require if chosen is some(leaf) { @festival.has_sent_out(leaf) }
+
+  leaf = chosen else return
+  meal = @festival.hearths[leaf.team].meal else panic("the leaf's pan hasn't been cut")
+  @close_up = await CloseUp.of(leaf, meal, @festival.crowd)
 }
 
 fn Visit.head_for(edit self, aim: Aim) { (@aim, @lingering) = (aim, 0) }
@@ -171,7 +206,7 @@ fn Visit.release(edit self) {
 
 pub fn Visit.pass_time(edit self, seconds: F64) {
   steps = (seconds / longest_step).ceil().to_int_clamped(0, 9)
-  for _ in 0..steps { @step(F32(seconds) / F32(steps)) }
+  for _ in 0..steps { await @step(F32(seconds) / F32(steps)) }
 }
 
 // A pointer that's down keeps its touch through a cut, since letting go will end it. The offering
@@ -184,7 +219,10 @@ pub fn Visit.cut_a_pan(edit self) {
 }
 
 fn Visit.step(edit self, seconds: F32) {
+  had_leaf = @festival.leaf_in_hand() is not none
   @festival.step(seconds)
+  if @close_up is some(seen) and @festival.is_cooking(seen.leaf.team) { @close_up = none }
+  if not had_leaf { await @open(@festival.leaf_in_hand()) }
   @move_camera(seconds)
 }
 
@@ -194,6 +232,7 @@ fn Visit.move_camera(edit self, seconds: F32) {
   @greeting = max(@greeting - seconds, 0)
   if @lingering > 0 { return }
   goal = match @aim {
+    :tour if @close_up is not none => return
     :tour => tour.shot(@festival, @viewport, @greeting > 0)
     :yard => whole_yard(@viewport)
     :pan(team) => Camera { center: yard.hearths[team], span: 5.4 }
