@@ -6,9 +6,11 @@ import page
 import shading { vec2 }
 import ./camera { Viewport }
 import ./caption { Caption }
+import ./close_up { Label }
 import ./festival { Festival }
 import ./hearing
 import ./input { Courtyard }
+import ./panel { Panel }
 import ./scene { Scene }
 import ./sound
 import ./story { Story }
@@ -18,6 +20,7 @@ import ./visit { Visit }
 var has_gpu: Bool? = none
 var is_touring = true
 var story: Story? = none
+var close_up: Label? = none
 
 // A browser may take its GPU away, as after a long sleep, and then have none for a while.
 task find_gpu {
@@ -25,7 +28,7 @@ task find_gpu {
     @has_gpu = await gpu.start()
     if @has_gpu == true {
       await gpu.lost()
-      @has_gpu = none
+      (@has_gpu, @close_up) = (none, none)
     }
 
     await sleep(2s)
@@ -56,7 +59,7 @@ fn play(canvas: HTMLCanvasElement, seed: Int) {
   festival = Festival(seed)
 
   // The caption and the buttons go up first, so that the opening view can keep clear of them.
-  @story = Story.of(festival, 0)
+  (@story, @close_up) = (Story.of(festival, 0), none)
   var last_frame = await Window.next_frame()
   var visit = Visit(festival, fit(canvas))
   if Window.matches_media("(prefers-reduced-motion: reduce)") { await visit.handle(:show_yard) }
@@ -71,6 +74,8 @@ fn play(canvas: HTMLCanvasElement, seed: Int) {
     sound.play(hearing.in_last(seconds, visit.festival, visit.watched_team()))
     visit.viewport = fit(canvas)
     scene.draw(canvas, visit.festival, visit.view())
+    if visit.close_up is some(seen) { panel.draw(seen) }
+    @close_up = visit.close_up?.label
     @is_touring = visit.is_touring()
     @story = Story.of(visit.festival, visit.watched_team())
   }
@@ -85,12 +90,20 @@ view Page(edit seed: Int = 1) at "/" {
     await play(canvas, @seed)
   }
 
-  <main class="dark">
+  // Escape works wherever the focus is, and Enter wherever it isn't meant for a button.
+  <main
+    class="dark"
+    on.keydown.escape={input.ask(:close)}
+    on.keydown.enter={if event.target_is_self and not event.repeat { input.ask(:open_nearest) }}
+  >
     <Courtyard/>
     if @has_gpu == false {
       <p class="notice">"This page needs WebGPU."</p>
     } else if @story is some(story) {
       <Caption story={story}/>
+      <div class="above-buttons" aria-live="polite">
+        if @close_up is some(label) { <Panel label={label}/> }
+      </div>
       <Toolbar
         story={story}
         is_touring={@is_touring}

@@ -1,5 +1,5 @@
 import shading { Vec2, direction, vec2 }
-import test_tabs { TestColor, css, open_tab, wait }
+import test_tabs { BoundingBox, TestColor, becomes_true, css, open_tab, wait }
 import ./camera { Camera }
 import ./crowd { Guest }
 import ./festival { Festival }
@@ -49,10 +49,14 @@ fn is_wall(color: TestColor) -> Bool { color.r > 70 and color.b > 60 }
 // The colors show that the camera is where the watcher believes. From this far, a pan's rice and
 // oil blur into one bright spot. A palm may hide some of a wall.
 fn expect_whole_yard(watcher: Watcher) {
+  for pan in yard.hearths { expect brightness(watcher.colors(pan, 0.9, 6)) > 150 }
+  expect_four_walls(watcher)
+}
+
+fn expect_four_walls(watcher: Watcher) {
   view = watcher.shot.view(watcher.size.x / watcher.size.y)
   controls = watcher.tab.bounding_boxes(css("header, nav > div"))
   framing.expect_whole_yard(view, watcher.size, controls)
-  for pan in yard.hearths { expect brightness(watcher.colors(pan, 0.9, 6)) > 150 }
   for middle in [vec2(28.3, 0), vec2(-28.3, 0), vec2(0, 17.8), vec2(0, -17.8)] {
     along = if middle.x == 0 { vec2(5, 0) } else { vec2(0, 2.5) }
     wall = List.filled_by(9, k => middle + along * F32(k - 4))
@@ -489,4 +493,178 @@ test "a visitor who takes a seat is drawn there and marked, until they stand or 
   watcher.tab.click("Another night")
   watcher.wait(300ms)
   expect watcher.tab.is_visible("Take a seat")
+}
+
+fn close_up_title(watcher: Watcher) -> Text? { watcher.tab.texts(css(".close-up h2")).first() }
+
+// The places are in pixels from the middle of one of a close-up's pictures.
+fn colors_in(watcher: Watcher, picture: Str, places: [Vec2]) -> List<TestColor> {
+  box = watcher.tab.bounding_box(css(picture))
+  places.map(at => {
+    watcher.tab.color_at(css(picture), box.width / 2.0 + F64(at.x), box.height / 2.0 + F64(at.y))
+  })
+}
+
+fn portion_colors(watcher: Watcher) -> List<TestColor> {
+  colors_in(watcher, ".leaf", List.filled_by(30, k => direction(F32(k) * 2.4) * F32(k + 5)))
+}
+
+fn is_inside(inner: BoundingBox, outer: BoundingBox) -> Bool {
+  outer.x <= inner.x
+    and inner.x + inner.width <= outer.x + outer.width
+    and outer.y <= inner.y
+    and inner.y + inner.height <= outer.y + outer.height
+}
+
+fn expect_close_up_to_fit(watcher: Watcher) {
+  window = BoundingBox { x: 0.0, y: 0.0, width: F64(watcher.size.x), height: F64(watcher.size.y) }
+  panel = watcher.tab.bounding_box(css(".close-up"))
+  parts = watcher.tab.bounding_boxes(css(".close-up > *"))
+  expect is_inside(panel, window) and parts.size == 6 and parts.all(part => is_inside(part, panel))
+  buttons = watcher.tab.bounding_boxes(css("nav button"))
+  expect buttons.size == 8
+  expect buttons.all(button => is_inside(button, window) and not button.overlaps(panel))
+
+  // The leaf comes near each side of its picture, and is 140 pixels across even the narrow way.
+  leaf = watcher.tab.bounding_box(css(".leaf"))
+  (x, y) = (F32(leaf.width) * 0.44, F32(leaf.height) * 0.47)
+  expect min(x, y) >= 70
+  expect colors_in(watcher, ".leaf", [vec2(0, -y), vec2(0, y), vec2(-x, 8), vec2(x, 8)])
+    .all(is_leaf)
+}
+
+fn expect_whole_yard_to_close_it(edit watcher: Watcher) {
+  watcher.tab.set_gpu_drawing(false)
+  watcher.tab.click("Whole yard")
+  watcher.settle_on_yard()
+  expect close_up_title(watcher) is none
+  expect_four_walls(watcher)
+}
+
+// A line that runs from this place in the pan crosses the outline, whichever way it goes.
+fn expect_outline_around(watcher: Watcher, place: Vec2) {
+  box = watcher.tab.bounding_box(css(".pan"))
+  scale = F32(min(box.width, box.height)) / 2.88
+  for way in [vec2(1, 0), vec2(-1, 0), vec2(0, 1), vec2(0, -1)] {
+    line = List.filled_by(12, k => place * scale + way * F32(k))
+    expect colors_in(watcher, ".pan", line).any(color => color.g > color.r + 50)
+  }
+}
+
+fn Watcher.tap(self, place: Vec2) {
+  @tab.set_gpu_drawing(false)
+  @point_at(place)
+  @tab.pointer_down()
+  @tab.pointer_up()
+  wait(300ms)
+}
+
+fn Watcher.press(self, key: Str) {
+  @tab.set_gpu_drawing(false)
+  @tab.press(key)
+  wait(300ms)
+}
+
+// As above, cooking takes minutes, so one test follows it all.
+test "a visitor sits, seasons their portion, is served, and looks closely in any window" {
+  set_time_limit(2h)
+  var watcher = open_festival(address: "/?seed=7")
+  tab = watcher.tab
+  (visitor, ring) = seat_near(vec2(-7.5, 15))
+  watcher.look_at(vec2(-7.5, 15), 4)
+  tab.set_gpu_drawing(false)
+  tab.click("Sesame")
+  tab.click("Take a seat")
+  wait(97s)
+
+  // The tour is close over the pan by now. The scribbling goes on through the cut.
+  watcher.shot = Camera { center: first_pan, span: 3.3 }
+  watcher.drag(ring, ring)
+  for k in 0..40 {
+    watcher.point_at(ring + direction(F32(k) * 2.4) * 0.13)
+    wait(100ms)
+  }
+
+  tab.pointer_up()
+  expect tab.is_disabled("Stand up") and close_up_title(watcher) is none
+  expect tab.texts(css("small")) == [
+    "0 of 2,752 served",
+    "Tap a leaf or its holder for a close look. Enter opens the one nearest the middle.",
+    "You can stand up once the pans are refilled.",
+  ]
+
+  // The widest is first, since the offering's arrival adds a line to a narrow window's caption.
+  for (width, height) in [(1280, 800), (360, 360), (360, 640)] {
+    watcher.resize(width, height)
+    tab.press_in(css("#courtyard"), "enter")
+    watcher.wait(400ms)
+    expect_close_up_to_fit(watcher)
+    expect_whole_yard_to_close_it(edit watcher)
+  }
+
+  tab.set_gpu_drawing(false)
+  expect becomes_true(15s, () => close_up_title(watcher) == "Your leaf")
+  for (width, height) in [(360, 360), (800, 390)] {
+    watcher.resize(width, height)
+    watcher.wait(300ms)
+    expect_close_up_to_fit(watcher)
+  }
+
+  expect_outline_around(watcher, ring - first_pan)
+  (words, grains) = (tab.texts(css(".close-up p")), portion_colors(watcher))
+  expect words[0].starts_with("109 grains of rice, ")
+    or words[0].starts_with("110 grains of rice, ")
+  expect not words[0].ends_with(" 0 black sesame.") and grains.any(is_black)
+  expect words[1].ends_with(" of this pan's 329 leaves have your sesame.")
+  expect_whole_yard_to_close_it(edit watcher)
+
+  // Enter presses a button that has the focus, and does nothing else.
+  tab.focus("Paddle")
+  watcher.press("enter")
+  expect tab.attribute("Paddle", "aria-pressed") == "true" and close_up_title(watcher) is none
+
+  watcher.look_at(yard.altar(first_pan), 4)
+  watcher.tap(yard.altar(first_pan))
+  watcher.wait(200ms)
+  expect close_up_title(watcher) == "The pagoda's leaf" and portion_colors(watcher).any(is_rice)
+  expect tab.texts(css(".close-up p"))[0].starts_with("110 grains of rice, ")
+  expect_outline_around(watcher, vec2(0, 0))
+
+  // A click on the words leaves nothing with the focus.
+  tab.set_gpu_drawing(false)
+  tab.click(css(".close-up h2"))
+  watcher.press("escape")
+  expect close_up_title(watcher) is none and not tab.is_focused(css("#courtyard"))
+  watcher.press("enter")
+  expect close_up_title(watcher) == "The pagoda's leaf"
+  tab.focus("Sound")
+  watcher.press("escape")
+  expect close_up_title(watcher) is none
+
+  expect becomes_true(15s, () => tab.is_visible("2,752 of 2,752 served"))
+  wait(12s)
+  watcher.look_at(visitor.hands(), 4)
+  tab.set_gpu_drawing(false)
+  watcher.drag(visitor.at, visitor.at + vec2(1, 0))
+  watcher.point_at(visitor.at)
+  tab.pointer_up()
+  watcher.pinch(20.0, 20.0)
+  wait(300ms)
+  expect close_up_title(watcher) is none
+
+  // The leaf is half eaten by now.
+  watcher.tap(visitor.at)
+  watcher.wait(200ms)
+  expect tab.texts(css(".close-up p")) == words and portion_colors(watcher) == grains
+  tab.set_gpu_drawing(false)
+  tab.click("Close")
+  wait(300ms)
+  expect close_up_title(watcher) is none and tab.is_focused(css("#courtyard"))
+  watcher.press("enter")
+  expect close_up_title(watcher) == "Your leaf"
+
+  expect becomes_true(10s, () => tab.is_enabled("Stand up"))
+  expect close_up_title(watcher) is none
+  watcher.press("enter")
+  expect close_up_title(watcher) is none
 }

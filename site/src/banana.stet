@@ -4,7 +4,7 @@ import ./meal { Leaf }
 import ./night { Lamp, Night }
 import ./shapes
 
-const half_size = vec2(0.165, 0.27)
+pub const half_size = vec2(0.165, 0.27)
 
 // A leaf slides under its portion as that's lifted, and is folded away once it's empty.
 fn unfolded(leaf: Leaf) -> F32 { leaf.lifted * smoothstep(1, 0.9, leaf.eaten) }

@@ -29,6 +29,9 @@ pub view Caption(story: Story) {
       }
       if not story.is_seating_open {
         <small>
+          "Tap a leaf or its holder for a close look. Enter opens the one nearest the middle."
+        </small>
+        <small>
           "You can {if story.is_seated { "stand up" } else { "sit" }} once the pans are refilled."
         </small>
       }

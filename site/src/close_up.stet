@@ -28,12 +28,31 @@ pub data Label {
   seasoned: Size,
 }
 
+pub fn Label.contents(self) -> Text {
+  [
+    "{@rice} grains of rice",
+    @peanuts.with_noun("peanut", "peanuts"),
+    "{@coconut.with_noun("sliver", "slivers")} of coconut",
+    "{@toasted_sesame.with_commas()} toasted sesame and {@black_sesame.with_commas()} black sesame.",
+  ].join(", ")
+}
+
+pub fn Label.seasoning(self) -> Text {
+  match @seasoned {
+    0 => "No leaf from this pan has your sesame."
+    1 => "1 of this pan's {@leaves} leaves has your sesame."
+    else => "{@seasoned} of this pan's {@leaves} leaves have your sesame."
+  }
+}
+
 // A part of a ring around the pan's middle. Each corner is a distance from there, and an angle.
 pub data Piece { low: Vec2, high: Vec2 }
 
-// All of the `morsels` are within `reach` of `middle`, which is measured from the pan's.
+// `pan` has all the grains that were cut, and `morsels` those on the leaf. These are all within
+// `reach` of `middle`, which is measured from the pan's.
 pub type CloseUp {
   pub readonly leaf: LeafId,
+  pub readonly pan: gpu.Buffer<Morsel>,
   pub readonly morsels: gpu.Buffer<Morsel>,
   pub readonly label: Label,
   pub readonly piece: Piece,
@@ -42,9 +61,10 @@ pub type CloseUp {
 }
 
 // It has every grain of its leaf and no other, unchanged and layer for layer, and counts those.
-pub spec fn CloseUp.is_true_to(self, pan: [Morsel]) -> Bool {
-  on_leaf = pan.filter(morsel => morsel.portion == @leaf.portion)
-  identical(@morsels.items(), on_leaf)
+pub spec fn CloseUp.is_true_to(self, meal: Meal) -> Bool {
+  on_leaf = meal.morsels.items().filter(morsel => morsel.portion == @leaf.portion)
+  identical(@pan, meal.morsels)
+    and identical(@morsels.items(), on_leaf)
     and @label.rice == on_leaf.count(morsel => morsel.grain.kind == :rice)
     and @label.peanuts == on_leaf.count(morsel => morsel.grain.kind == :peanut)
     and @label.coconut == on_leaf.count(morsel => morsel.grain.kind == :coconut)
@@ -54,7 +74,7 @@ pub spec fn CloseUp.is_true_to(self, pan: [Morsel]) -> Bool {
 
 // This waits for the grains to be fetched from the GPU.
 pub fn CloseUp.of(leaf: LeafId, meal: Meal, crowd: Crowd) -> CloseUp {
-  claim result.leaf == leaf and result.is_true_to(meal.morsels.items())
+  claim result.leaf == leaf and result.is_true_to(meal)
   claim result.label.leaves == meal.leaves.size
   claim result.label.seasoned
     == range_list(0, meal.leaves.size).count(portion => is_seasoned(portion, meal.morsels.items()))
@@ -65,6 +85,7 @@ pub fn CloseUp.of(leaf: LeafId, meal: Meal, crowd: Crowd) -> CloseUp {
   middle = meal.leaves[leaf.portion].origin
   CloseUp {
     leaf,
+    pan: meal.morsels,
     morsels: gpu.Buffer.of(morsels),
     label: Label {
       owner: owner_of(leaf, crowd),
@@ -102,7 +123,9 @@ fn count_seasoned(pan: [Morsel], leaves: Size) -> Size {
   claim result == range_list(0, leaves).count(portion => is_seasoned(portion, pan))
 
   var has_some = List.filled(leaves, false)
-  for morsel in pan {
+  for done, morsel in pan {
+    invariant every portion, is_so in has_some { is_so == is_seasoned(portion, pan[..done]) }
+
     if morsel.grain.kind == :black_sesame { has_some[morsel.portion] = true }
   }
 

@@ -77,3 +77,22 @@ test "only the visitor's pan has a leaf of theirs" {
   expect owner_of(LeafId { ..own, team: 1 }, festival.crowd) == :neighbor
   expect owner_of(own, Festival(7).crowd) == :neighbor
 }
+
+test "the words give each count" {
+  label = Label {
+    owner: :visitor,
+    rice: 109,
+    peanuts: 1,
+    coconut: 2,
+    toasted_sesame: 47,
+    black_sesame: 1234,
+    leaves: 329,
+    seasoned: 12,
+  }
+
+  expect label.contents()
+    == "109 grains of rice, 1 peanut, 2 slivers of coconut, 47 toasted sesame and 1,234 black sesame."
+  expect label.seasoning() == "12 of this pan's 329 leaves have your sesame."
+  expect Label { ..label, seasoned: 1 }.seasoning() == "1 of this pan's 329 leaves has your sesame."
+  expect Label { ..label, seasoned: 0 }.seasoning() == "No leaf from this pan has your sesame."
+}

@@ -149,6 +149,21 @@ pub fn draw_portions(
   )
 }
 
+// Each grain is where it lay in a pan at the origin. `lifted` only chooses how it's lit.
+pub fn draw_as_cut(edit pass: RenderPass, morsels: gpu.Buffer<Morsel>, lifted: F32, night: Night) {
+  pass.draw(
+    :triangles,
+    morsels.size * 6,
+    1,
+    :alpha,
+    (number, _) => {
+      morsel = try morsels.items().get(u32.wrap(number) / 6)
+      corner_of(morsel.grain, corner_spot(u32.wrap(number)), morsel.grain.at, 1, lifted, night)
+    },
+    (_, speck, _) => speck.shade(),
+  )
+}
+
 // People nibble from the edge inward.
 fn is_eaten(grain: Grain, leaf: Leaf) -> Bool {
   leaf.eaten > max(0.85 - (grain.at - leaf.origin).length() * 10, 0.05)

@@ -51,18 +51,20 @@ fn press_key(event: KeyEvent) {
 
 pub view Courtyard() {
   <canvas
+    id="courtyard"
     role="img"
     aria-label="A moonlit courtyard from above, where teams stir pans of sticky rice in the middle of a crowd."
     on.mount={@screen = element}
     tabindex="0"
     on.keydown={press_key(event)}
     on.keydown.space.prevent={if not event.repeat { ask(:toggle_touch(@tool)) }}
+    on.keydown.enter={if not event.repeat { ask(:open_nearest) }}
     on.keydown.escape={ask(:release)}
     on.blur={ask(:release)}
     on.pointerdown={press(event)}
     on.pointermove={move(event)}
     on.pointerup={
-      @pointers.lift(event)
+      if @pointers.lift(event) { ask(:tap(place_of(event))) }
       ask(:release)
     }
     on.pointercancel={

@@ -25,7 +25,7 @@ pub fn Marker.color_at(self, at: Vec2, night: Night) -> Rgba {
 }
 
 // The color at this distance from a line. Its dark edges show it on rice as well as on the crowd.
-fn line(distance: F32, width: F32, night: Night) -> Rgba {
+pub fn line(distance: F32, width: F32, night: Night) -> Rgba {
   var paint = night.blank(Vec2.zero())
   paint.lay(abs(distance) - width, jade * 0.01)
   paint.lay(abs(distance) - width / 2, jade)

@@ -66,11 +66,9 @@ pub type Visit {
   claim if @touch is some(touch) { touch.team < @festival.hearths.size }
   // A hand holds the view still, so the keys never leave one where there's nothing to work on.
   claim if @touch is some(touch) and touch.device == :keys { @festival.is_cooking(touch.team) }
-  // A close-up is true to a meal that's still there, however that's been passed around or eaten.
+  // No close-up outlasts the refill.
   claim if @close_up is some(seen) {
-    seen.leaf.team < @festival.hearths.size
-      and @festival.hearths[seen.leaf.team].meal is some(meal)
-      and seen.is_true_to(meal.morsels.items())
+    seen.leaf.team < @festival.hearths.size and not @festival.is_cooking(seen.leaf.team)
   }
 
 pub fn Visit.new(take festival: Festival, viewport: Viewport) -> Visit {
@@ -137,6 +135,13 @@ fn Visit.tap(edit self, place: Vec2) {
 
 fn Visit.open(edit self, chosen: LeafId?) {
   proved require if chosen is some(leaf) { @festival.has_sent_out(leaf) }
+
+  claim if chosen is some(leaf) {
+    @close_up is some(seen)
+      and seen.leaf == leaf
+      and @festival.hearths[leaf.team].meal is some(meal)
+      and seen.is_true_to(meal)
+  }
 
   leaf = chosen else return
   meal = @festival.hearths[leaf.team].meal else panic("the leaf's pan hasn't been cut")

@@ -77,7 +77,7 @@ pub fn Watcher.look_at(edit self, center: Vec2, span: F32) {
 fn Watcher.zoom_to(edit self, span: F32) {
   pixels = F64(span / @shot.span).ln() * 100.0
   turns = (pixels.abs() / 30.0).ceil()
-  for _ in 0..turns.to_int_clamped(0, 99) { @tab.scroll_by(css("canvas"), 0.0, pixels / turns) }
+  for _ in 0..turns.to_int_clamped(0, 99) { @tab.scroll_by(css("#courtyard"), 0.0, pixels / turns) }
   @shot.span = span
 }
 
@@ -86,7 +86,7 @@ fn Watcher.pixel_of(self, at: Vec2) -> Vec2 {
 }
 
 pub fn Watcher.point_at(self, at: Vec2) {
-  @tab.point_at(css("canvas"), F64(@pixel_of(at).x), F64(@pixel_of(at).y))
+  @tab.point_at(css("#courtyard"), F64(@pixel_of(at).x), F64(@pixel_of(at).y))
 }
 
 // The pointer is left down.
@@ -99,16 +99,16 @@ pub fn Watcher.drag(self, from: Vec2, to: Vec2) {
 // Two fingers start `from` pixels to each side of the window's middle, and slide out or in to `to`.
 pub fn Watcher.pinch(self, from: F64, to: F64) {
   (x, y) = (F64(@size.x / 2), F64(@size.y / 2))
-  @tab.finger_down(css("canvas"), x - from, y, finger: 1)
-  @tab.finger_down(css("canvas"), x + from, y, finger: 2)
-  @tab.finger_move(css("canvas"), x - to, y, finger: 1)
-  @tab.finger_move(css("canvas"), x + to, y, finger: 2)
+  @tab.finger_down(css("#courtyard"), x - from, y, finger: 1)
+  @tab.finger_down(css("#courtyard"), x + from, y, finger: 2)
+  @tab.finger_move(css("#courtyard"), x - to, y, finger: 1)
+  @tab.finger_move(css("#courtyard"), x + to, y, finger: 2)
   for finger in [1, 2] { @tab.finger_up(finger: finger) }
 }
 
 // The color that was last drawn for a place in the yard.
 pub fn Watcher.color(self, at: Vec2) -> TestColor {
-  @tab.color_at(css("canvas"), F64(@pixel_of(at).x), F64(@pixel_of(at).y))
+  @tab.color_at(css("#courtyard"), F64(@pixel_of(at).x), F64(@pixel_of(at).y))
 }
 
 // The colors at places that are spread evenly over a circle.
