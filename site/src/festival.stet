@@ -41,6 +41,22 @@ pub proof fn everyone_gets_some(festival: Festival, id: Size) {
   }
 }
 
+// Every guest, seated visitor or not, has exactly one portion in the yard's seven meals. Those
+// before `first_guest` are the altar's and the cooks', and there are no others.
+pub proof fn nobody_gets_two(festival: Festival, id: Size, team: Size) {
+  require id < festival.crowd.guests.size and team < festival.hearths.size
+
+  spec circle = festival.crowd.circles[team]
+  claim if festival.hearths[team].meal is some(meal) {
+    meal.leaves.size == first_guest + circle.size
+  }
+
+  claim circle.has(id) == (team == festival.crowd.guests[id].team)
+  claim every rank, listed in circle {
+    every earlier in 0..rank { circle[earlier] != listed }
+  }
+}
+
 pub fn Festival.new(seed: Int) -> Festival {
   var rng = random.new(seed)
   hearths = List.filled_by(yard.hearths.size, team => Hearth(team, edit rng))
@@ -59,6 +75,17 @@ pub spec fn Festival.has_sent_out(self, leaf: LeafId) -> Bool {
 
 // The visitor's leaf, from when it reaches them until the refill.
 pub fn Festival.leaf_in_hand(self) -> LeafId? {
+  // It's the one that's in their hands, and their pan hasn't fed everyone until they have it.
+  claim if result is some(own) {
+    @crowd.visitor() is some(visitor)
+      and @hearths[own.team].meal is some(meal)
+      and identical(meal.leaves[own.portion].at, visitor.hands())
+  }
+
+  claim if @crowd.visitor() is some(visitor) and @hearths[visitor.team].has_fed_everyone() {
+    result is not none
+  }
+
   own = try diners.visitors_leaf(@crowd)
   if @hearths[own.team].meal is some(meal) and meal.has_arrived(own.portion) { own } else { none }
 }
@@ -71,7 +98,10 @@ pub fn Festival.step(edit self, seconds: F32) {
       and identical(@hearths[team].paddles.hand, hearth.paddles.hand)
   }
 
-  // Nor is a pan cut here.
+  // Everyone keeps their seat, through a refill too.
+  claim identical(@crowd, old @crowd)
+
+  // No pan is cut here.
   claim every team, hearth in old @hearths {
     if hearth.meal is none { @hearths[team].meal is none }
   }
@@ -105,7 +135,7 @@ fn Festival.feast(edit self, seconds: F32) {
 // Cuts a pan that's ready, and returns whether there was one. Cutting takes a while, so only one is
 // cut at each call.
 pub fn Festival.cut_a_pan(edit self) -> ignorable Bool {
-  claim @has_teams_of(old self)
+  claim @has_teams_of(old self) and identical(@crowd, old @crowd)
 
   team = @hearths.find_where(
     hearth => hearth.meal is none and hearth.time >= recipe.cooking_seconds

@@ -97,6 +97,7 @@ pub fn Visit.handle(edit self, request: Request) {
   // Nothing that a visitor asks for moves or removes a guest, and sitting and looking change no pan
   // and no team.
   claim @festival.crowd.has_guests_of(old @festival.crowd)
+  claim if request is not :sit | :stand { identical(@festival.crowd, old @festival.crowd) }
   claim if request is :sit | :stand | :tap(_) | :open_nearest | :close {
     identical(@festival.hearths, old @festival.hearths)
   }
