@@ -29,6 +29,7 @@ nav {
 nav > div { display: flex; padding: 0.25rem; border-radius: 2rem; background: var(--glass); pointer-events: auto; }
 nav > :first-child { margin-right: auto; }
 nav button { border: 0; border-radius: 2rem; background: none; box-shadow: none; color: var(--cream); }
+nav .seat { min-width: 8.8em; }
 nav button:disabled { opacity: 0.45; }
 nav button:enabled:hover { background: rgb(255 255 255 / 0.12); }
 nav button:enabled[aria-pressed="true"] { background: var(--gold); color: #241403; }

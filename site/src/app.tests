@@ -464,21 +464,23 @@ test "a visitor who takes a seat is drawn there and marked, until they stand or 
   var watcher = open_festival(address: "/?seed=7")
   (visitor, ring) = seat_near(vec2(-7.5, 15))
   watcher.look_at(vec2(-7.5, 15), 4)
-  expect not sees_visitor(watcher, visitor) and not sees_marker(watcher, visitor.at, 0.55)
+  expect not sees_visitor(watcher, visitor) and not sees_marker(watcher, visitor.at, 0.36)
 
   // Stopping the tour in the same frame leaves the camera where it is.
   watcher.tab.click("Take a seat")
   watcher.tab.click("Tour")
   watcher.wait(200ms)
-  expect sees_visitor(watcher, visitor) and sees_marker(watcher, visitor.at, 0.55)
+  expect sees_visitor(watcher, visitor) and sees_marker(watcher, visitor.at, 0.36)
   watcher.look_at(first_pan, 3)
   expect sees_marker(watcher, ring, 0.15)
 
   watcher.tab.click("Whole yard")
   watcher.settle_on_yard()
   expect sees_marker(watcher, visitor.at, watcher.shot.span * 0.022)
+  buttons = watcher.tab.bounding_boxes(css("nav button"))
   watcher.tab.click("Stand up")
   watcher.wait(200ms)
+  expect watcher.tab.bounding_boxes(css("nav button")) == buttons
   expect not sees_marker(watcher, visitor.at, watcher.shot.span * 0.022)
 
   watcher.tab.click("Take a seat")

@@ -1,4 +1,4 @@
-// The green lines that pick out what belongs to the visitor.
+// The green lines that pick out the visitor, and a piece of a pan.
 import shading { Quad, Rgba, Vec2, abs, rgb }
 import ./festival { Festival }
 import ./night { Night }
@@ -13,7 +13,7 @@ pub data Marker { at: Vec2, radius: F32, width: F32 }
 pub fn all(festival: Festival, night: Night) -> List<Marker> {
   visitor = festival.crowd.visitor() else return []
   span = min(night.view.size.x, night.view.size.y)
-  seat = Marker { at: visitor.at, radius: max(0.55, span * 0.022), width: max(0.025, span * 0.006) }
+  seat = Marker { at: visitor.at, radius: max(0.36, span * 0.022), width: max(0.025, span * 0.006) }
   cut = festival.likely_cut() else return [seat]
   [seat, Marker { at: cut, radius: 0.15, width: max(0.016, span * 0.003) }]
 }

@@ -16,6 +16,7 @@ pub view Toolbar(story: Story, is_touring: Bool, on.new_crowd) {
     </div>
     <div>
       <button
+        class="seat"
         disabled={not story.is_seating_open}
         on.click={input.ask(if story.is_seated { :stand } else { :sit })}
       >
