@@ -48,7 +48,7 @@ nav button:enabled[aria-pressed="true"] { background: var(--gold); color: #24140
 .close-up p { grid-column: 1 / -1; margin: 0; font-size: clamp(0.75rem, 2vmin, 0.9rem); line-height: 1.3; }
 
 /* On a phone, these buttons keep their words for screen readers alone. */
-@media (max-width: 56rem) {
+@media (max-width: 60rem) {
   .terse span { position: absolute; width: 1px; height: 1px; overflow: hidden; clip-path: inset(50%); }
   nav { justify-content: center; }
   nav > :first-child { margin-right: 0; }

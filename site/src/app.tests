@@ -81,7 +81,7 @@ test "the page opens on the whole yard, and shows it however the window is turne
   // The hint about the keys makes the caption as deep as it gets.
   watcher.tab.press_in(css("canvas"), "escape")
   expect watcher.tab.is_visible(css(".keys"))
-  for (width, height) in [(640, 480), (640, 360), (360, 360)] {
+  for (width, height) in [(760, 480), (640, 480), (640, 360), (360, 360)] {
     watcher.resize(width, height)
     watcher.settle_on_yard()
     expect_whole_yard(watcher)

@@ -6,7 +6,7 @@ import ./yard
 const least_span: F32 = 0.7
 
 // In a window that's smaller than this either way, the controls are long enough to hide a wall.
-const roomy_window = vec2(640, 480)
+const roomy_window = vec2(760, 480)
 
 // `span` is how many meters fit across the window's shorter side.
 pub data Camera { center: Vec2, span: F32 }
