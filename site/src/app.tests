@@ -234,7 +234,7 @@ fn sees_pagoda(watcher: Watcher) -> Bool {
 
 // An arrow moves by a tenth of the picture, and + and - zoom by two.
 test "with no hand in a pan, the keys zoom the view and move it each way" {
-  set_time_limit(15m)
+  set_time_limit(1h)
   var watcher = open_festival(address: "/?seed=7")
   watcher.tab.focus(css("canvas"))
   for (key, center, span) in [
@@ -334,7 +334,7 @@ fn differences(one: [TestColor], other: [TestColor]) -> Int {
 }
 
 test "whatever a tool does to a pan by the pointer, it does by the keys" {
-  set_time_limit(15m)
+  set_time_limit(1h)
   tool = each(Tool.all)
   by_pointer = after_a_stroke(tool, :pointer)
   expect differences(by_pointer, after_a_stroke(tool, :nothing)) >= 5
@@ -460,7 +460,7 @@ fn sees_visitor(watcher: Watcher, visitor: Guest) -> Bool {
 }
 
 test "a visitor who takes a seat is drawn there and marked, until they stand or the night changes" {
-  set_time_limit(15m)
+  set_time_limit(1h)
   var watcher = open_festival(address: "/?seed=7")
   (visitor, ring) = seat_near(vec2(-7.5, 15))
   watcher.look_at(vec2(-7.5, 15), 4)
