@@ -13,9 +13,11 @@ const elbow_room: F32 = 0.47
 // A guest's neighbors are those within this distance.
 const earshot: F32 = 2
 
-// A visitor sits at least this far from everyone. Places that are `search_step` apart are tried.
+// A visitor sits at least this far from everyone. Places that are `search_step` apart are tried,
+// and a meter has `rings_in_a_meter` rings of them.
 const visitor_room: F32 = 0.4
-const search_step: F32 = 0.05
+const search_step: F32 = 0.01
+const rings_in_a_meter = 100
 
 // A guest watches the nearest team, and is fed by it. `luck` is a random number from 0 to 1.
 pub data Guest { at: Vec2, size: F32, team: Size, outfit: Outfit, luck: F32 }
@@ -97,21 +99,64 @@ pub fn Crowd.unseat_visitor(edit self) {
   @circles = circles_of(@guests)
 }
 
-// Tries wider and wider rings of places. Every crowd leaves gaps all over the yard.
+// `room` is how far it is to the closest guest.
+data Gap { at: Vec2, room: F32 }
+
+// Of the gaps that are less than a meter farther from `middle` than the nearest, the roomiest.
 fn Crowd.gap_near(self, middle: Vec2) -> Vec2 {
+  // With the closest guests first, it's quick to find one who's in the way.
+  guests = @guests.sorted_by(guest => (guest.at - middle).length())
+  var best = nearest_gap(middle, guests)
+  nearest = (best.at - middle).length()
+  for ring in 1..rings_in_a_meter - 1 {
+    best = roomiest_on_ring(middle, nearest + F32(ring) * search_step, best.room, guests) else best
+  }
+
+  best.at
+}
+
+// Tries wider and wider rings of places. Every crowd leaves gaps all over the yard.
+fn nearest_gap(middle: Vec2, guests: [Guest]) -> Gap {
   var ring = 0
   loop {
-    places = 1 + ring * 6
-    for k in 0..places {
-      at = middle + direction(F32(k) * tau / F32(places)) * (F32(ring) * search_step)
-      if yard.has_room_to_sit(at)
-          and @guests.all(guest => (guest.at - at).length() >= visitor_room) {
-        return at
-      }
+    if roomiest_on_ring(middle, F32(ring) * search_step, visitor_room, guests) is some(gap) {
+      return gap
     }
 
     ring += 1
   }
+}
+
+// It's none if no place on the ring has as much room as `least`.
+fn roomiest_on_ring(middle: Vec2, radius: F32, least: F32, guests: [Guest]) -> Gap? {
+  var best: Gap? = none, along: F32 = 0
+  while along <= radius * tau {
+    at = middle + direction(along / max(radius, search_step)) * radius
+    along += search_step
+    if not yard.has_room_to_sit(at) { continue }
+
+    wanted = best?.room else least
+    room = room_at(at, wanted, guests)
+    if room >= wanted {
+      best = Gap { at, room }
+    } else {
+      // The same guest is in the way for at least this much farther.
+      along += max(wanted - room - search_step, 0)
+    }
+  }
+
+  best
+}
+
+// The distance to the closest guest, or to the first who's closer than `wanted`.
+fn room_at(at: Vec2, wanted: F32, guests: [Guest]) -> F32 {
+  var room = F32.infinity()
+  for guest in guests {
+    room = min(room, (guest.at - at).length())
+    if room < wanted { break }
+  }
+
+  room
 }
 
 pub fn nearest_team(at: Vec2) -> Size {

@@ -151,7 +151,7 @@ spec fn Festival.has_teams_of(self, other: Festival) -> Bool {
 // Each pan is cut for those who are seated, so from the first cut until the refill they stay so.
 pub fn Festival.is_seating_open(self) -> Bool { @hearths.all(hearth => hearth.meal is none) }
 
-// Seats the visitor in the nearest gap, and returns whether it did.
+// Seats the visitor in a gap near this place, and returns whether it did.
 pub fn Festival.sit(edit self, near: Vec2) -> ignorable Bool {
   claim identical(@hearths, old @hearths) and @crowd.has_guests_of(old @crowd)
   claim result
