@@ -453,6 +453,10 @@ fn seat_near(middle: Vec2) -> (Guest, Vec2) {
   (festival.crowd.visitor() else panic("nobody sat"), festival.likely_cut() else panic("no ring"))
 }
 
+fn explains_ring(watcher: Watcher) -> Bool {
+  watcher.tab.is_visible("The ring in your pan marks your portion.")
+}
+
 // The visitor's shirt is white, which the fire makes cream.
 fn sees_visitor(watcher: Watcher, visitor: Guest) -> Bool {
   across = visitor.facing().perpendicular() * 0.2
@@ -465,6 +469,7 @@ test "a visitor who takes a seat is drawn there and marked, until they stand or 
   (visitor, ring) = seat_near(vec2(-7.5, 15))
   watcher.look_at(vec2(-7.5, 15), 4)
   expect not sees_visitor(watcher, visitor) and not sees_marker(watcher, visitor.at, 0.36)
+  expect not explains_ring(watcher)
 
   // Stopping the tour in the same frame leaves the camera where it is.
   watcher.tab.click("Take a seat")
@@ -472,7 +477,7 @@ test "a visitor who takes a seat is drawn there and marked, until they stand or 
   watcher.wait(200ms)
   expect sees_visitor(watcher, visitor) and sees_marker(watcher, visitor.at, 0.36)
   watcher.look_at(first_pan, 3)
-  expect sees_marker(watcher, ring, 0.15)
+  expect sees_marker(watcher, ring, 0.15) and explains_ring(watcher)
 
   watcher.tab.click("Whole yard")
   watcher.settle_on_yard()
@@ -482,6 +487,7 @@ test "a visitor who takes a seat is drawn there and marked, until they stand or 
   watcher.wait(200ms)
   expect watcher.tab.bounding_boxes(css("nav button")) == buttons
   expect not sees_marker(watcher, visitor.at, watcher.shot.span * 0.022)
+  expect not explains_ring(watcher)
 
   watcher.tab.click("Take a seat")
   watcher.wait(200ms)
@@ -578,6 +584,7 @@ test "a visitor sits, seasons their portion, is served, and looks closely in any
   tab.click("Sesame")
   tab.click("Take a seat")
   wait(97s)
+  expect explains_ring(watcher)
 
   // The tour is close over the pan by now. The scribbling goes on through the cut.
   watcher.shot = Camera { center: first_pan, span: 3.3 }

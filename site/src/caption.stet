@@ -24,6 +24,7 @@ pub view Caption(story: Story) {
           "Draw a line across a pan. {story.sesame_left.with_commas()} seeds left."
         }
       </small>
+      if story.has_ring { <small>"The ring in your pan marks your portion."</small> }
       if story.is_cooking() {
         <small class="keys">"Space puts a hand in the pan, or lifts it. The arrows move it."</small>
       }

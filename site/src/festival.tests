@@ -1,6 +1,7 @@
 import shading { vec2 }
 import ./cooking
 import ./hearing
+import ./story { Story }
 
 test "nobody claps while the rice is loose, and everyone does once it's stiff" {
   set_time_limit(15m)
@@ -146,6 +147,9 @@ test "only the visitor's pan has a ring, which goes when they stand or that pan 
   festival.step(100)
   festival.cut_a_pan()
   expect festival.likely_cut() is some(ring) and (ring - vec2(-20, 7)).length() < 1.3
+
+  // The caption says what it is, whichever pan is being watched.
+  expect Story.of(festival, 0).has_ring and Story.of(festival, 1).has_ring
   festival.cut_a_pan()
-  expect festival.likely_cut() is none
+  expect festival.likely_cut() is none and not Story.of(festival, 2).has_ring
 }

@@ -23,6 +23,7 @@ pub data Story {
   people_served: Int,
   is_seated: Bool,
   is_seating_open: Bool,
+  has_ring: Bool,
 }
 
 pub fn Story.of(festival: Festival, team: Size) -> Story {
@@ -35,6 +36,7 @@ pub fn Story.of(festival: Festival, team: Size) -> Story {
     people_served: festival.hearths.sum(people_served_by),
     is_seated: festival.crowd.visitor() is not none,
     is_seating_open: festival.is_seating_open(),
+    has_ring: festival.likely_cut() is not none,
   }
 }
 
