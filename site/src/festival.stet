@@ -13,7 +13,11 @@ import ./yard
 const admiring_seconds: F32 = 8
 const eating_seconds: F32 = 12
 
-// `feasting` is the seconds since the last person was served.
+// A meal goes this many times as fast while the visitor is waiting for fresh pans.
+const hurried_pace: F32 = 8
+
+// `feasting` is the meal's seconds since the last person was served. The festival `is_hurried` from
+// when fresh pans are asked for until they come.
 pub type Festival {
   pub readonly crowd: Crowd,
   pub readonly clapping: Clapping,
@@ -21,6 +25,7 @@ pub type Festival {
   pub readonly time: F64 = 0.0,
   pub readonly feasting: F32 = 0,
   pub readonly batches_eaten: Size = 0,
+  pub readonly is_hurried: Bool = false,
 }
   // Each pan is cut for its own circle.
   claim @hearths.size == @crowd.circles.size
@@ -107,13 +112,14 @@ pub fn Festival.step(edit self, seconds: F32) {
   }
 
   @time += seconds
+  meal_seconds = if @is_hurried { seconds * hurried_pace } else { seconds }
   for team, edit hearth in @hearths {
-    sight = hearth.step(seconds)
+    sight = hearth.step(if hearth.meal is none { seconds } else { meal_seconds })
     if sight == :heave and hearth.is_in_rhythm() { @clapping.start_ring(@crowd, team, @time) }
   }
 
   @clapping.step(@crowd, @time)
-  if @hearths.all(hearth => hearth.has_fed_everyone()) { @feast(seconds) }
+  if @hearths.all(hearth => hearth.has_fed_everyone()) { @feast(meal_seconds) }
 }
 
 fn Festival.feast(edit self, seconds: F32) {
@@ -128,9 +134,13 @@ fn Festival.feast(edit self, seconds: F32) {
   if eaten < 1 { return }
 
   for edit hearth in @hearths { hearth.start_again() }
-  @feasting = 0
+  (@feasting, @is_hurried) = (0, false)
   @batches_eaten += 1
 }
+
+// Brings on the next batch as soon as it can. Every grain has to end up in a portion, and everyone
+// has to get some, so this batch is still cut, offered, shared out and eaten first.
+pub fn Festival.hurry(edit self) { @is_hurried = true }
 
 // Cuts a pan that's ready, and returns whether there was one. Cutting takes a while, so only one is
 // cut at each call.
@@ -138,7 +148,7 @@ pub fn Festival.cut_a_pan(edit self) -> ignorable Bool {
   claim @has_teams_of(old self) and identical(@crowd, old @crowd)
 
   team = @hearths.find_where(
-    hearth => hearth.meal is none and hearth.time >= recipe.cooking_seconds
+    hearth => hearth.meal is none and (@is_hurried or hearth.time >= recipe.cooking_seconds)
   ) else return false
   await @hearths[team].cut(diners.fed_by(team, @crowd))
   true

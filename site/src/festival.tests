@@ -153,3 +153,107 @@ test "only the visitor's pan has a ring, which goes when they stand or that pan 
   festival.cut_a_pan()
   expect festival.likely_cut() is none and not Story.of(festival, 2).has_ring
 }
+
+// Asks for fresh pans, and runs until just before they come, with the page's longest step.
+fn hurry_to_last_bite(edit festival: Festival, black_seeds: [Int]) {
+  (cooked, batch) = (festival.hearths.map(cooking.in_pan), festival.batches_eaten)
+  festival.hurry()
+  while festival.cut_a_pan() {}
+  deadline = festival.time + 10.0
+  while festival.feasting < 19.5 {
+    expect festival.time < deadline and festival.batches_eaten == batch
+    festival.step(0.05)
+    for hearth in festival.hearths {
+      meal = hearth.meal else panic("a pan wasn't cut")
+      expect meal.has_arrived(0) or meal.leaves[1..].all(leaf => leaf.lifted == 0)
+      expect festival.feasting > 0 or meal.leaves.all(leaf => leaf.eaten == 0)
+    }
+  }
+
+  for team, hearth in festival.hearths {
+    meal = hearth.meal else panic("a pan wasn't cut")
+    cooking.expect_swirls_delivered(meal, cooked[team])
+    cooking.expect_fair_shares(meal)
+    expect cooked[team].count(grain => grain.kind == :black_sesame) == black_seeds[team]
+    expect (meal.leaves[0].at - yard.altar(hearth.at)).length() < 0.001
+    expect meal.leaves[1..].all(leaf => leaf.eaten > 0.9)
+    for rank, id in festival.crowd.circles[team] {
+      expect meal.leaves[6 + rank].at == festival.crowd.guests[id].hands()
+    }
+  }
+}
+
+fn expect_fresh_pans(festival: Festival) {
+  expect festival.is_seating_open() and not festival.is_hurried
+  for hearth in festival.hearths {
+    expect hearth.time < 0.2 and hearth.sesame_left == 30_000 and hearth.last_offering is not none
+    expect cooking.in_pan(hearth).all(grain => grain.kind != :black_sesame)
+  }
+}
+
+// The first is a pan that has only just been filled, and the second is in the middle of a ladle.
+test "fresh pans that are asked for during the cooking waste no grain, and leave nobody unfed" {
+  set_time_limit(15m)
+  steps = each(0, 60)
+  var festival = Festival(7)
+  festival.sit(vec2(-7.5, 15))
+  crowd = copy festival.crowd
+  for _ in 0..steps { festival.step(0.05) }
+  festival.scatter_sesame(0, vec2(-0.5, 0), vec2(0.5, 0))
+  hurry_to_last_bite(edit festival, [1608, 0, 0, 0, 0, 0, 0])
+  expect festival.leaf_in_hand() is not none
+
+  for _ in 0..2 { festival.step(0.05) }
+  expect_fresh_pans(festival)
+  expect festival.batches_eaten == 1 and festival.crowd == crowd
+}
+
+test "fresh pans come within ten seconds at any point in the meal, but never before it's served" {
+  set_time_limit(15m)
+  var festival = Festival(7)
+  festival.step(100)
+  festival.cut_a_pan()
+
+  // At first only one pan has been cut. Later the offerings are out, and then the leaves.
+  for time in [100.0, 104.0, 120.0, 136.0, 145.0] {
+    run_until(edit festival, now => now.time >= time)
+    var hurried = copy festival
+    hurried.hurry()
+    while hurried.feasting == 0 {
+      expect hurried.time < time + 7.0 and hurried.batches_eaten == 0
+      hurried.step(0.05)
+      hurried.cut_a_pan()
+    }
+
+    story = Story.of(hurried, 0)
+    expect story.people_served == 2751
+    served = hurried.time
+    while hurried.batches_eaten == 0 { hurried.step(0.05) }
+    expect hurried.time < served + 3.0
+    expect_fresh_pans(hurried)
+  }
+}
+
+test "after fresh pans in mid-heave, the clapping stops, and the new batch is like any other" {
+  set_time_limit(30m)
+  var festival = Festival(7)
+  festival.step(40)
+  run_until(edit festival, now => now.time >= 65.0)
+  expect festival.hearths.all(hearth => hearth.is_in_rhythm())
+  festival.hurry()
+  run_until(edit festival, now => now.batches_eaten == 1)
+  refilled = festival.time
+  for _ in 0..60 {
+    festival.step(0.25)
+    expect festival.hearths.all(hearth => not hearth.is_in_rhythm())
+  }
+
+  expect festival.clapping.clappers.all(guest => guest.last_clap < refilled)
+  festival.step(84)
+  run_until(edit festival, now => not now.is_seating_open())
+  expect festival.time == refilled + 100.0
+
+  // Its meal takes the usual minute.
+  run_until(edit festival, now => now.batches_eaten == 2)
+  expect 158.0 < festival.time - refilled < 164.0
+}
