@@ -22,6 +22,9 @@ const returning_seconds: F32 = 7
 
 // Each batch has another team's turn, unless the visitor is seated.
 pub fn shot(festival: Festival, viewport: Viewport, has_just_sat: Bool) -> Camera {
+  // A hurried meal is too quick to follow, so the tour goes to where the next batch begins.
+  if festival.is_hurried { return whole_yard(viewport) }
+
   own = diners.visitors_leaf(festival.crowd)
   hearth = festival.hearths[own?.team else (festival.batches_eaten * 3 % festival.hearths.size)]
 

@@ -12,7 +12,8 @@ import ./yard
 
 pub type Tool = paddle | sesame
 
-// What the page passes on. Its places run from (0, 0) to (1, 1) across the window.
+// What the page passes on. Its places run from (0, 0) to (1, 1) across the window, and its times
+// are in milliseconds.
 pub type Request =
   | press(at: Vec2, tool: Tool)
   | point(at: Vec2)
@@ -28,6 +29,7 @@ pub type Request =
   | tap(at: Vec2)
   | open_nearest
   | close
+  | fresh_pans(time: F64)
 
 // What the camera is heading for.
 type Aim = tour | yard | pan(team: Size) | nothing
@@ -40,6 +42,9 @@ const lingering_seconds: F32 = 14
 
 // The tour takes this long to go to a visitor who has sat down, and look at them.
 const greeting_seconds: F32 = 6
+
+// Presses of "Fresh pans" that are less than this many milliseconds apart count as one.
+const same_press = 1000.0
 
 // How far an arrow key moves a hand that's in a pan.
 const nudge_meters: F32 = 0.125
@@ -62,6 +67,7 @@ pub type Visit {
   touch: Touch? = none,
   lingering: F32 = 0,
   greeting: F32 = 0,
+  last_asked_for_pans: F64? = none,
 }
   claim if @touch is some(touch) { touch.team < @festival.hearths.size }
   // A hand holds the view still, so the keys never leave one where there's nothing to work on.
@@ -120,7 +126,15 @@ pub fn Visit.handle(edit self, request: Request) {
     :tap(at) => await @tap(@camera.place_under(at, @viewport.aspect()))
     :open_nearest => await @open(picking.nearest(@festival, @camera.center))
     :close => @close_up = none
+    :fresh_pans(time) => @ask_for_fresh_pans(time)
   }
+}
+
+// The refill can come between the two halves of a double click, which mustn't cut the new batch.
+fn Visit.ask_for_fresh_pans(edit self, time: F64) {
+  is_repeat = @last_asked_for_pans is some(last) and time - last < same_press
+  @last_asked_for_pans = time
+  if not is_repeat { @festival.hurry() }
 }
 
 fn Visit.sit(edit self) {
