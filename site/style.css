@@ -47,11 +47,15 @@ nav button:enabled[aria-pressed="true"] { background: var(--gold); color: #24140
 .close-up canvas { width: 100%; height: var(--picture); border-radius: 0.5rem; }
 .close-up p { grid-column: 1 / -1; margin: 0; font-size: clamp(0.75rem, 2vmin, 0.9rem); line-height: 1.3; }
 
-/* On a phone, these buttons keep their words for screen readers alone. */
-@media (max-width: 60rem) {
+/* These buttons keep their words for screen readers alone where the words would take a second row, or hide the south wall. */
+@media (max-width: 63rem), (max-width: 72rem) and (max-height: 45rem) {
   .terse span { position: absolute; width: 1px; height: 1px; overflow: hidden; clip-path: inset(50%); }
-  nav { justify-content: center; }
-  nav > :first-child { margin-right: 0; }
   nav > div { padding: 0.15rem; }
   nav button { padding-inline: 0.5rem; gap: 0.25rem; font-size: 0.8rem; }
+}
+
+/* In a wider window the yard can run behind the buttons, and its south wall shows between them. */
+@media (max-width: 759px) {
+  nav { justify-content: center; }
+  nav > :first-child { margin-right: 0; }
 }

@@ -51,6 +51,22 @@ fn is_wall(color: TestColor) -> Bool { color.r > 70 and color.b > 60 }
 fn expect_whole_yard(watcher: Watcher) {
   for pan in yard.hearths { expect brightness(watcher.colors(pan, 0.9, 6)) > 150 }
   expect_four_walls(watcher)
+  expect_buttons_to_fit(watcher, "header")
+}
+
+fn Watcher.window(self) -> BoundingBox {
+  BoundingBox { x: 0.0, y: 0.0, width: F64(@size.x), height: F64(@size.y) }
+}
+
+// Nothing lies over a button, so each can be pressed.
+fn expect_buttons_to_fit(watcher: Watcher, cover: Str) {
+  buttons = watcher.tab.bounding_boxes(css("nav button"))
+  over = watcher.tab.bounding_box(css(cover))
+  expect buttons.size == 9
+  for k, button in buttons {
+    expect is_inside(button, watcher.window()) and not button.overlaps(over)
+    expect button.width >= 24.0 and not buttons[..k].any(other => other.overlaps(button))
+  }
 }
 
 fn expect_four_walls(watcher: Watcher) {
@@ -72,7 +88,9 @@ test "the page opens on the whole yard, and shows it however the window is turne
   expect_whole_yard(watcher)
 
   watcher.tab.click("Whole yard")
-  for (width, height) in [(390, 800), (360, 640), (768, 1024), (800, 390)] {
+  for (width, height) in [
+    (390, 800), (360, 640), (768, 1024), (1280, 800), (960, 600), (800, 390),
+  ] {
     watcher.resize(width, height)
     watcher.settle_on_yard()
     expect_whole_yard(watcher)
@@ -84,6 +102,24 @@ test "the page opens on the whole yard, and shows it however the window is turne
   for (width, height) in [(760, 480), (640, 480), (640, 360), (360, 360)] {
     watcher.resize(width, height)
     watcher.settle_on_yard()
+    expect_whole_yard(watcher)
+  }
+}
+
+// The line about the ring makes the caption deeper still. The last two are the lowest windows in
+// which the yard runs behind the buttons, without their words and with them.
+test "a seated visitor has every button and the whole yard, in any window" {
+  set_time_limit(1h)
+  var watcher = open_window(360, 360, "/?seed=7")
+  watcher.tab.click("Take a seat")
+  watcher.tab.click("Whole yard")
+  watcher.tab.press_in(css("canvas"), "escape")
+  for (width, height) in [
+    (360, 360), (360, 640), (800, 390), (1280, 800), (960, 600), (760, 480), (1160, 480),
+  ] {
+    watcher.resize(width, height)
+    watcher.settle_on_yard()
+    expect explains_ring(watcher) and watcher.tab.is_visible(css(".keys"))
     expect_whole_yard(watcher)
   }
 }
@@ -525,13 +561,11 @@ fn is_inside(inner: BoundingBox, outer: BoundingBox) -> Bool {
 }
 
 fn expect_close_up_to_fit(watcher: Watcher) {
-  window = BoundingBox { x: 0.0, y: 0.0, width: F64(watcher.size.x), height: F64(watcher.size.y) }
   panel = watcher.tab.bounding_box(css(".close-up"))
   parts = watcher.tab.bounding_boxes(css(".close-up > *"))
-  expect is_inside(panel, window) and parts.size == 6 and parts.all(part => is_inside(part, panel))
-  buttons = watcher.tab.bounding_boxes(css("nav button"))
-  expect buttons.size == 8
-  expect buttons.all(button => is_inside(button, window) and not button.overlaps(panel))
+  expect is_inside(panel, watcher.window())
+  expect parts.size == 6 and parts.all(part => is_inside(part, panel))
+  expect_buttons_to_fit(watcher, ".close-up")
 
   // The leaf comes near each side of its picture, and is 140 pixels across even the narrow way.
   leaf = watcher.tab.bounding_box(css(".leaf"))
@@ -613,7 +647,7 @@ test "a visitor sits, seasons their portion, is served, and looks closely in any
 
   tab.set_gpu_drawing(false)
   expect becomes_true(15s, () => close_up_title(watcher) == "Your leaf")
-  for (width, height) in [(360, 360), (800, 390)] {
+  for (width, height) in [(360, 360), (960, 600), (800, 390)] {
     watcher.resize(width, height)
     watcher.wait(300ms)
     expect_close_up_to_fit(watcher)
@@ -676,4 +710,56 @@ test "a visitor sits, seasons their portion, is served, and looks closely in any
   expect close_up_title(watcher) is none
   watcher.press("enter")
   expect close_up_title(watcher) is none
+}
+
+test "Fresh pans serves a seasoned pan and refills it, and keeps the seat, the view and the rest" {
+  set_time_limit(1h)
+  var watcher = open_festival(address: "/?seed=7")
+  tab = watcher.tab
+  (visitor, ring) = seat_near(vec2(-7.5, 15))
+  watcher.look_at(vec2(-7.5, 15), 4)
+  tab.set_gpu_drawing(false)
+  for button in ["Take a seat", "Tour", "Sesame", "Sound"] { tab.click(button) }
+  watcher.look_at(first_pan + vec2(0, 1.5), 7)
+  tab.set_gpu_drawing(false)
+  watcher.drag(first_pan - vec2(0.5, 0), first_pan + vec2(0.5, 0))
+  for _ in 0..3 {
+    for x in [F32(-0.5), 0.5] { watcher.point_at(first_pan + vec2(x, 0)) }
+  }
+
+  tab.pointer_up()
+  watcher.wait(200ms)
+  expect watcher.colors(first_pan, 0.15, 40).count(is_black) >= 3
+
+  tab.set_gpu_drawing(false)
+  tab.click("Fresh pans")
+  wait(1s)
+  expect watcher.caption() == "Fresh pans are coming, once everyone has had some."
+  expect tab.is_disabled("Stand up") and not explains_ring(watcher)
+  expect becomes_true(7s, () => tab.is_visible("2,752 of 2,752 served"))
+  expect close_up_title(watcher) == "Your leaf"
+
+  // These presses count as one, though the refill comes among them.
+  for _ in 0..7 {
+    tab.click("Fresh pans")
+    wait(500ms)
+  }
+
+  watcher.wait(1s)
+  expect watcher.caption() == "The rice is loose, and each paddle goes its own way."
+  expect tab.is_visible("Draw a line across a pan. 30,000 seeds left.") and explains_ring(watcher)
+  expect tab.is_enabled("Stand up") and close_up_title(watcher) is none
+  expect tab.address() == "/?seed=7"
+  expect ["Sesame", "Sound", "Tour"].map(button => tab.attribute(button, "aria-pressed") == "true")
+    == [true, true, false]
+  expect sees_pan(watcher, first_pan) and not watcher.colors(first_pan, 0.15, 40).any(is_black)
+  expect sees_visitor(watcher, visitor) and sees_marker(watcher, visitor.at, 0.36)
+  expect sees_marker(watcher, ring, 0.15)
+
+  // It works by the keys too, in the smallest window.
+  watcher.resize(360, 360)
+  tab.press_in("Fresh pans", "enter")
+  wait(1s)
+  expect tab.is_disabled("Stand up")
+  expect becomes_true(9s, () => tab.is_enabled("Stand up"))
 }

@@ -11,6 +11,7 @@ pub table Stage | line: Str {
   offering      | "The first portion is carried to the pagoda."
   sharing       | "The rest goes from hand to hand, the farthest first."
   feasting      | "Everyone has some. Soon the pans will be filled again."
+  hurrying      | "Fresh pans are coming, once everyone has had some."
 }
 
 // `strokes` has the angle that each of the watched team's paddles has reached. The people are those
@@ -29,7 +30,7 @@ pub data Story {
 pub fn Story.of(festival: Festival, team: Size) -> Story {
   hearth = festival.hearths[team]
   Story {
-    stage: if festival.feasting > 0 { :feasting } else { stage_of(hearth) },
+    stage: stage_of(hearth, festival),
     strokes: List.filled_by(paddle_count, seat => hearth.paddles.stroke_angle(seat)),
     sesame_left: hearth.sesame_left,
     people: festival.crowd.guests.size + festival.hearths.sum(other => other.outfits.size),
@@ -42,7 +43,9 @@ pub fn Story.of(festival: Festival, team: Size) -> Story {
 
 pub fn Story.is_cooking(self) -> Bool { @stage is :loose | :stiffening | :heaving }
 
-fn stage_of(hearth: Hearth) -> Stage {
+fn stage_of(hearth: Hearth, festival: Festival) -> Stage {
+  if festival.is_hurried { return :hurrying }
+  if festival.feasting > 0 { return :feasting }
   if hearth.meal is some(meal) {
     return if meal.has_arrived(offering) { :sharing } else { :offering }
   }

@@ -36,6 +36,9 @@ pub view Toolbar(story: Story, is_touring: Bool, on.new_crowd) {
       </button>
     </div>
     <div role="group" aria-label="Festival" class="terse">
+      <button on.click={input.ask(:fresh_pans(event.time_stamp))}>
+        <Icon name={icons.cooking_pot}/><span>"Fresh pans"</span>
+      </button>
       <button aria-pressed={sound.is_on} on.click={sound.toggle()}>
         <Icon name={icons.volume_2}/><span>"Sound"</span>
       </button>
