@@ -102,8 +102,14 @@ pub fn Crowd.unseat_visitor(edit self) {
 // `room` is how far it is to the closest guest.
 data Gap { at: Vec2, room: F32 }
 
+spec fn is_clear(at: Vec2, guests: [Guest]) -> Bool {
+  yard.has_room_to_sit(at) and every guest in guests { (guest.at - at).length() >= 0.4 }
+}
+
 // Of the gaps that are less than a meter farther from `middle` than the nearest, the roomiest.
 fn Crowd.gap_near(self, middle: Vec2) -> Vec2 {
+  claim is_clear(result, @guests)
+
   // With the closest guests first, it's quick to find one who's in the way.
   guests = @guests.sorted_by(guest => (guest.at - middle).length())
   var best = nearest_gap(middle, guests)
@@ -117,6 +123,8 @@ fn Crowd.gap_near(self, middle: Vec2) -> Vec2 {
 
 // Tries wider and wider rings of places. Every crowd leaves gaps all over the yard.
 fn nearest_gap(middle: Vec2, guests: [Guest]) -> Gap {
+  claim result.room >= 0.4 and is_clear(result.at, guests)
+
   var ring = 0
   loop {
     if roomiest_on_ring(middle, F32(ring) * search_step, visitor_room, guests) is some(gap) {
@@ -129,6 +137,10 @@ fn nearest_gap(middle: Vec2, guests: [Guest]) -> Gap {
 
 // It's none if no place on the ring has as much room as `least`.
 fn roomiest_on_ring(middle: Vec2, radius: F32, least: F32, guests: [Guest]) -> Gap? {
+  proved require least >= 0.4
+
+  claim if result is some(gap) { gap.room >= 0.4 and is_clear(gap.at, guests) }
+
   var best: Gap? = none, along: F32 = 0
   while along <= radius * tau {
     at = middle + direction(along / max(radius, search_step)) * radius
@@ -150,10 +162,14 @@ fn roomiest_on_ring(middle: Vec2, radius: F32, least: F32, guests: [Guest]) -> G
 
 // The distance to the closest guest, or to the first who's closer than `wanted`.
 fn room_at(at: Vec2, wanted: F32, guests: [Guest]) -> F32 {
+  claim if result >= wanted {
+    every guest in guests { (guest.at - at).length() >= wanted }
+  }
+
   var room = F32.infinity()
   for guest in guests {
-    room = min(room, (guest.at - at).length())
-    if room < wanted { break }
+    distance = (guest.at - at).length()
+    room = if distance >= wanted { min(room, distance) } else { return distance }
   }
 
   room

@@ -111,6 +111,14 @@ pub fn Festival.step(edit self, seconds: F32) {
     if hearth.meal is none { @hearths[team].meal is none }
   }
 
+  // Every pan is refilled at once, or none is. Fresh pans are owed until then, and no longer.
+  claim @goes_on_from(old self) or @is_refill_of(old self)
+
+  // However great the hurry, no rice that's still cooking is thrown out for the next batch.
+  claim if any hearth in old @hearths { hearth.meal is none } {
+    @batches_eaten == old @batches_eaten
+  }
+
   @time += seconds
   meal_seconds = if @is_hurried { seconds * hurried_pace } else { seconds }
   for team, edit hearth in @hearths {
@@ -122,11 +130,26 @@ pub fn Festival.step(edit self, seconds: F32) {
   if @hearths.all(hearth => hearth.has_fed_everyone()) { @feast(meal_seconds) }
 }
 
+spec fn Festival.goes_on_from(self, before: Festival) -> Bool {
+  @batches_eaten == before.batches_eaten
+    and @is_hurried == before.is_hurried
+    and every team, hearth in before.hearths {
+      (@hearths[team].meal is none) == (hearth.meal is none)
+    }
+}
+
+spec fn Festival.is_refill_of(self, before: Festival) -> Bool {
+  @batches_eaten == before.batches_eaten + 1
+    and not @is_hurried
+    and every hearth in @hearths { hearth.is_fresh() }
+}
+
 fn Festival.feast(edit self, seconds: F32) {
   proved require every hearth in @hearths { hearth.has_fed_everyone() }
 
   claim @hearths.size == old @hearths.size
   claim every team, hearth in old @hearths { identical(@hearths[team].paddles, hearth.paddles) }
+  claim @goes_on_from(old self) or @is_refill_of(old self)
 
   @feasting += seconds
   eaten = (@feasting - admiring_seconds) / eating_seconds
@@ -140,12 +163,26 @@ fn Festival.feast(edit self, seconds: F32) {
 
 // Brings on the next batch as soon as it can. Every grain has to end up in a portion, and everyone
 // has to get some, so this batch is still cut, offered, shared out and eaten first.
-pub fn Festival.hurry(edit self) { @is_hurried = true }
+pub fn Festival.hurry(edit self) {
+  claim identical(self, Festival { ..old self, is_hurried: true })
+
+  @is_hurried = true
+}
 
 // Cuts a pan that's ready, and returns whether there was one. Cutting takes a while, so only one is
 // cut at each call.
 pub fn Festival.cut_a_pan(edit self) -> ignorable Bool {
   claim @has_teams_of(old self) and identical(@crowd, old @crowd)
+  claim @is_hurried == old @is_hurried and @batches_eaten == old @batches_eaten
+
+  // Unless fresh pans are owed, each pan gets its 100 seconds. If they are, any is ready to cut.
+  claim every team, hearth in old @hearths {
+    if not @is_hurried and hearth.time < 100 { identical(@hearths[team], hearth) }
+  }
+
+  claim if @is_hurried {
+    result == any hearth in old @hearths { hearth.meal is none }
+  }
 
   team = @hearths.find_where(
     hearth => hearth.meal is none and (@is_hurried or hearth.time >= recipe.cooking_seconds)

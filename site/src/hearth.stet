@@ -143,10 +143,15 @@ pub fn Hearth.eat(edit self, share: F32) {
   if edit @meal is some(meal) { meal.eat(share) }
 }
 
+// The rice has just gone in, and the visitor has all of their sesame for it.
+pub spec fn Hearth.is_fresh(self) -> Bool {
+  @meal is none and @time == 0 and @sesame_left == 30_000
+}
+
 pub fn Hearth.start_again(edit self) {
   proved require @has_fed_everyone()
 
-  claim @meal is none and identical(@paddles, old @paddles)
+  claim @is_fresh() and identical(@paddles, old @paddles)
 
   @last_offering = @meal.take().map(meal => meal.leave_offering())
   @style = @style +% 1

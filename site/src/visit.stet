@@ -108,6 +108,21 @@ pub fn Visit.handle(edit self, request: Request) {
     identical(@festival.hearths, old @festival.hearths)
   }
 
+  // Only "Fresh pans" asks for a batch, and presses less than a second apart count as one.
+  claim @festival.is_hurried
+    == (old @festival.is_hurried
+      or (request is :fresh_pans(time)
+        and not (old @last_asked_for_pans is some(last) and time - last < 1000.0)))
+
+  // That press does nothing else: not to the crowd, a pan, the view, the tour or a hand.
+  claim if request is :fresh_pans(time) {
+    identical(@festival.crowd, old @festival.crowd)
+      and identical(@festival.hearths, old @festival.hearths)
+      and identical(self, Visit { ..old self, festival: @festival, last_asked_for_pans: time })
+  } else {
+    identical(@last_asked_for_pans, old @last_asked_for_pans)
+  }
+
   match request {
     :press(at, tool) => @press(@camera.place_under(at, @viewport.aspect()), tool, :pointer)
     :point(at) => @move_touch(@camera.place_under(at, @viewport.aspect()))
@@ -239,6 +254,10 @@ pub fn Visit.cut_a_pan(edit self) {
 }
 
 fn Visit.step(edit self, seconds: F32) {
+  // Time alone asks for no fresh pans, and those that come move nobody and take no seat.
+  claim if @festival.is_hurried { old @festival.is_hurried }
+  claim identical(@festival.crowd, old @festival.crowd)
+
   had_leaf = @festival.leaf_in_hand() is not none
   @festival.step(seconds)
   if @close_up is some(seen) and @festival.is_cooking(seen.leaf.team) { @close_up = none }
