@@ -36,3 +36,40 @@ Two small bugs, both in the caption. No grain, leaf, guest or seat was lost in a
 - 3,000 teams, each refilled at five points in the cooking: none was in rhythm before 20 seconds, and all were by 52 and at the cut.
 
 The page ran on a software GPU. I didn't try a real GPU, a real phone or the sound.
+
+## 2027-01-08, a second look
+
+I looked where the review above didn't: the tour's close shots, later batches, a real browser's mouse and touch events, and memory. There are two small bugs, both in how the tour shows the offering. No grain, leaf, guest or seat was lost, and no proved rule failed. Cases are on `/?seed=7`, and the second pan is the one that "Next pan" goes to from the first.
+
+### Bugs, worst first
+
+**1. On a phone that's held sideways, the tour can put the offering under the caption, so a seated visitor misses it.**
+- Input: at 640 by 360, take a seat with the middle of the picture 1 meter west and 17 south of the spire, which is in the first pan's back rows. Leave the tour on, and watch from 104 to 111 seconds.
+- Right answer: you see the offering laid on its altar. The seat's ticket asks for that, and README.md says that for the back rows the picture holds both the offering and your leaf.
+- What it did: the head cook, the offering and the altar were behind the dark caption, under the words "The first portion is carried to the pagoda". They were still there when the tour left to follow my leaf.
+- I saw that on the page. In the visit, with the caption's measured size, the offering was never clear of it on its altar for 2 of 10 seats at 640 by 360, and for 3 at 360 by 360. The seat above had 0.7 seconds of it at 800 by 390. At 360 by 640 and 1280 by 800, all ten had about 3 or more.
+- Your own leaf can be hidden too. From 24 meters west and 15 north of the spire, at 640 by 360, it was under the caption for 2.5 of its 6.5 seconds on the way.
+
+**2. The caption says that the rest is being shared while the tour is still following the offering to the pagoda.**
+- Input: at 960 by 600, take a seat 4.5 meters south of the second pan's middle. Leave the tour on, and read the caption from 107 to 112 seconds.
+- Right answer: "The first portion is carried to the pagoda." until it's laid down, at 111.4. That's what the picture shows, and the offering comes first.
+- What it did: from 107.5 it said "The rest goes from hand to hand, the farthest first." The picture was a close shot of the head cook halfway up her aisle with the offering, and no other leaf had left her pan.
+- It needs no seat, and no second pan in the picture, as the first review's bug did. Left alone, the line is 3.9 seconds early in the fourth, fifth and sixth batches, and 1.7 in the seventh. I saw the seated case on the page, and those in the visit and its story.
+
+### For the owner to decide
+
+- **The ring can be under the caption just when you should season it.** README.md says to do that in the last seconds. In the tour's shot of the pan then, I work out that the ring's middle is covered for about a fifth of the first pan's seats at 640 by 360, a tenth at 800 by 390 and a third at 360 by 360. It isn't for any at 360 by 640.
+- **A pinch that starts in a pan drops sesame.** With Sesame chosen, the first finger left 8 seeds, which stay in the marbling. Close up, the pan fills most of the picture.
+- **If the browser never reports that the mouse's button came up, the hand stays in the pan.** Four moves with no button down then spent 9,084 seeds. I left the event out on purpose, so I don't count it as a bug. A context menu that opens during a press, as at Control-click on a Mac, may do the same, but I couldn't try one.
+- **`/index.html` says "There's nothing at this address."** The built site only works at `/`.
+
+### What else I tried, and found right
+
+- The tour through seven batches, left alone at 1280 by 800: it visits all seven pans. Each time the offering is seen on its altar for 3 seconds or more, and guests' leaves up close for 13 or more.
+- 60 crowds: with a steady beat every guest claps, and no guest passes a leaf as far as 2 meters. The same goes for a visitor seated from each of 135 places all over the yard.
+- A mouse that's let go over a button or outside the window, a canceled touch and a long press. A phone at three pixels to the point, turned, and a window shrunk to 1 by 1 and back.
+- Six hurried batches and twelve new nights in the built site, with the sound on: no errors, and neither the page's memory nor the GPU's grew. "Take a seat" from the whole yard takes about 0.2 seconds, and so does each cut.
+- The browser's text at 20 and 24 pixels, in seven windows: every button fits, and a close-up that doesn't fit scrolls.
+- Addresses with another parameter, a fragment, two seeds or leading zeros: the page opens.
+
+The page ran in Chromium on a software GPU, and the touches were emulated. I saw that sounds were started, but didn't hear them.
