@@ -763,3 +763,47 @@ test "Fresh pans serves a seasoned pan and refills it, and keeps the seat, the v
   expect tab.is_disabled("Stand up")
   expect becomes_true(9s, () => tab.is_enabled("Stand up"))
 }
+
+fn says_enter_opens_a_leaf(watcher: Watcher) -> Bool {
+  watcher.tab.has_text(css("header"), "Enter opens the one nearest the middle.")
+}
+
+fn Watcher.tab_to(self, button: Str) {
+  for _ in 0..20 {
+    if not @tab.is_focused(button) { @tab.press("tab") }
+  }
+
+  expect @tab.is_focused(button)
+}
+
+test "Enter opens a leaf after a click on a button, and presses a button that Tab has reached" {
+  set_time_limit(1h)
+  watcher = open_window(800, 500, "/?seed=7")
+  tab = watcher.tab
+  tab.set_frame_rate(4)
+  wait(5s)
+  tab.click("Fresh pans")
+  wait(130s)
+  expect says_enter_opens_a_leaf(watcher)
+  watcher.press("enter")
+  expect close_up_title(watcher) is not none
+  expect watcher.caption() == "The rest goes from hand to hand, the farthest first."
+
+  watcher.press("escape")
+  tab.click("Sound")
+  expect close_up_title(watcher) is none
+  watcher.press("enter")
+  expect close_up_title(watcher) is not none and tab.attribute("Sound", "aria-pressed") == "true"
+
+  watcher.tab_to("Close")
+  expect not says_enter_opens_a_leaf(watcher)
+  watcher.press("enter")
+  expect close_up_title(watcher) is none and says_enter_opens_a_leaf(watcher)
+
+  watcher.tab_to("Fresh pans")
+  expect not says_enter_opens_a_leaf(watcher)
+  expect tab.has_text(css("header"), "Tap a leaf or its holder for a close look.")
+  watcher.press("enter")
+  expect watcher.caption() == "Fresh pans are coming, once everyone has had some."
+  expect close_up_title(watcher) is none
+}
