@@ -807,3 +807,53 @@ test "Enter opens a leaf after a click on a button, and presses a button that Ta
   expect watcher.caption() == "Fresh pans are coming, once everyone has had some."
   expect close_up_title(watcher) is none
 }
+
+type Reach = click | tap | press_and_slide_off | tab_and_click | tab
+
+fn Watcher.reach(self, button: Str, way: Reach) {
+  if way is :tab | :tab_and_click { @tab_to(button) }
+  match way {
+    :click | :tab_and_click => @tab.click(button)
+    :tap => @tab.tap(button)
+    :press_and_slide_off => {
+      @tab.hover(button)
+      @tab.pointer_down()
+      @tab.hover(css("#courtyard"))
+      @tab.pointer_up()
+    }
+    :tab => {}
+  }
+}
+
+fn settings(watcher: Watcher) -> (Text, List<Text>) {
+  (watcher.tab.address(), watcher.tab.texts(css("button[aria-pressed=true]")))
+}
+
+// A hurried meal is the quickest to get to. The seat's button goes first, since a cut disables it.
+test "however a button was reached, Enter opens a leaf just when the caption says that it does" {
+  set_time_limit(1h)
+  way = each(Reach.all)
+  watcher = open_window(480, 360, "/?seed=7")
+  tab = watcher.tab
+  for button in tab.texts(css("nav button")).sorted_by(name => name != "Take a seat") {
+    watcher.reach(button, way)
+    wait(200ms)
+
+    // This cuts the pans, and leaves the focus where it is.
+    tab.fire_event("Fresh pans", "click")
+    expect becomes_true(1s, () => tab.is_disabled(css(".seat")))
+    (is_promised, before) = (says_enter_opens_a_leaf(watcher), settings(watcher))
+    if way != :tab { expect is_promised }
+
+    tab.press("enter")
+    wait(100ms)
+    expect (close_up_title(watcher) is not none) == is_promised
+    if is_promised { expect settings(watcher) == before }
+
+    // If Tab reached the sound's button, Enter has turned it on, and Space turns it off again.
+    if way == :tab and button == "Sound" { expect settings(watcher) != before }
+    for key in ["space", "escape"] { tab.press(key) }
+    wait(100ms)
+    if is_promised or button == "Sound" { expect settings(watcher) == before }
+  }
+}
