@@ -17,6 +17,7 @@ header h1 { margin: 0; font: 1.1rem/1.3 Georgia, serif; letter-spacing: 0.02em; 
 header p { margin: 0; font-size: 0.85rem; line-height: 1.35; }
 header small { display: block; font-size: 0.75rem; color: #b8b2c4; font-variant-numeric: tabular-nums; }
 canvas:not(:focus-visible) ~ header .keys { display: none; }
+main:has(:focus:not(#courtyard)) header .enter { display: none; }
 header svg { flex: none; width: 3rem; }
 .track { fill: transparent; stroke: #6c6884; stroke-width: 0.6; transition: fill 2s; }
 .track.full { fill: var(--cream); }

@@ -95,6 +95,7 @@ view Page(edit seed: Int = 1) at "/" {
     class="dark"
     on.keydown.escape={input.ask(:close)}
     on.keydown.enter={if event.target_is_self and not event.repeat { input.ask(:open_nearest) }}
+    on.mouseup={input.unfocus_button()}
   >
     <Courtyard/>
     if @has_gpu == false {

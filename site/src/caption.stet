@@ -30,7 +30,8 @@ pub view Caption(story: Story) {
       }
       if not story.is_seating_open {
         <small>
-          "Tap a leaf or its holder for a close look. Enter opens the one nearest the middle."
+          "Tap a leaf or its holder for a close look."
+          <span class="enter">" Enter opens the one nearest the middle."</span>
         </small>
         <small>
           "You can {if story.is_seated { "stand up" } else { "sit" }} once the pans are refilled."

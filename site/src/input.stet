@@ -15,6 +15,12 @@ pub fn ask(request: Request) { @requests.push(request) }
 
 pub fn take_requests() -> List<Request> { replace(edit @requests, []) }
 
+// A browser leaves the focus on a button that's been clicked or tapped, where it would take Enter
+// and Space from then on.
+pub fn unfocus_button() {
+  if document.query_selector("button:focus") is some(button) { button.blur() }
+}
+
 fn across(x: F64, y: F64, width: F64, height: F64) -> Vec2 {
   vec2(F32(x / max(width, 1.0)), F32(y / max(height, 1.0)))
 }
