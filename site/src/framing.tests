@@ -41,3 +41,8 @@ pub fn bars(viewport: Viewport) -> List<BoundingBox> {
     BoundingBox { x: 0.0, y: F64(window.y - bottom), width: F64(window.x), height: F64(bottom) },
   ]
 }
+
+// All of a circle is in the window, and none of it is behind the caption or the buttons.
+pub fn is_seen(view: Camera2d, at: Vec2, radius: F32, viewport: Viewport) -> Bool {
+  shows(view, at, radius) and not is_covered(view, at, radius, viewport.size, bars(viewport))
+}

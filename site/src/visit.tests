@@ -481,6 +481,67 @@ test "wherever a visitor sits, however late, the tour shows the offering and fol
   }
 }
 
+// Each has the deepest caption that the page gives it.
+const measured_windows = [
+  Viewport { size: vec2(640, 360), top: 123, bottom: 49 },
+  Viewport { size: vec2(360, 360), top: 176, bottom: 92 },
+  Viewport { size: vec2(800, 390), top: 123, bottom: 49 },
+  Viewport { size: vec2(360, 640), top: 176, bottom: 92 },
+  Viewport { size: vec2(1280, 800), top: 123, bottom: 52 },
+]
+
+// The cooking goes by in one step, and the camera then has as long to get to its shot.
+fn skip_to(edit visit: Visit, time: F32) {
+  seconds = time - visit.festival.hearths[0].time
+  if seconds > 0 { visit.festival.step(seconds) }
+  for _ in 0..(seconds * 20).to_int_clamped(0, 2000) { visit.move_camera(0.05) }
+}
+
+fn seated_at(time: F32, middle: Vec2, viewport: Viewport) -> Visit {
+  var visit = Visit(Festival(7), viewport)
+  skip_to(edit visit, time)
+  _ = sit_at(edit visit, middle)
+  visit
+}
+
+fn sees_leaf(visit: Visit, leaf: LeafId) -> Bool {
+  at = meal_at(visit, leaf.team).leaves[leaf.portion].at
+  framing.is_seen(visit.view(), at, 0.3, visit.viewport)
+}
+
+// This cuts the pans, and watches until the offering has been seen and the visitor has any leaf.
+fn expect_to_see_meal(edit visit: Visit, team: Size) {
+  skip_to(edit visit, 100)
+  for _ in yard.hearths { visit.cut_a_pan() }
+  own = diners.visitors_leaf(visit.festival.crowd)
+  var on_altar = 0.0, on_its_way = 0.0, hidden = 0.0
+  while on_altar < 2.1 or (own is not none and visit.festival.leaf_in_hand() is none) {
+    visit.step(0.05)
+    meal = meal_at(visit, team)
+    expect meal.time < 60
+    if on_altar < 2.1 {
+      expect meal.time < procession.arrival(yard.hearths[team]) + 4
+      is_seen = meal.has_arrived(0) and sees_leaf(visit, LeafId { team, portion: 0 })
+      on_altar = if is_seen { on_altar + 0.05 } else { 0.0 }
+    }
+
+    if own is some(leaf) and meal.serving.places[leaf.portion] == :on_its_way {
+      on_its_way += 0.05
+      if not sees_leaf(visit, leaf) { hidden += 0.05 }
+    }
+  }
+
+  expect hidden <= on_its_way / 10.0
+}
+
+const back_rows = [vec2(-1, 17), vec2(-24, -15)]
+
+test "from the back rows, the offering and the visitor's leaf are clear of the caption" {
+  set_time_limit(15m)
+  var visit = seated_at(10, each(back_rows), each(measured_windows))
+  expect_to_see_meal(edit visit, own_leaf(visit).team)
+}
+
 // The page sends these three for a tap.
 fn tap(edit visit: Visit, place: Vec2) {
   at = (place - visit.view().top_left) / visit.view().size
