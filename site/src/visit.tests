@@ -1,3 +1,4 @@
+import random
 import shading { direction, vec2 }
 import ./cooking
 import ./cooks
@@ -540,6 +541,50 @@ test "from the back rows, the offering and the visitor's leaf are clear of the c
   set_time_limit(15m)
   var visit = seated_at(10, each(back_rows), each(measured_windows))
   expect_to_see_meal(edit visit, own_leaf(visit).team)
+}
+
+// Most are as small as can be in some way, since the controls crowd those the most.
+fn any_window(edit rng: random.Rng) -> Viewport {
+  sides = List.filled_by(2, _ => F32(360 + rng.below([1, 140, 1700][rng.below(3)])))
+  Viewport {
+    size: vec2(sides[0], sides[1]),
+    top: F32(190 - rng.below(130)),
+    bottom: F32(95 - rng.below(50)),
+  }
+}
+
+// A visitor in any crowd and any window, who has just sat down anywhere in it, from any height.
+fn any_seat(time: Int, edit rng: random.Rng) -> Visit {
+  var visit = Visit(Festival(rng.below(1000)), any_window(edit rng))
+  skip_to(edit visit, F32(time))
+  (x, y) = rng.float32_pair()
+  look_at(edit visit, vec2(x * 2 - 1, y * 2 - 1) * yard.reach, span: F32(3 + rng.below(37)))
+  visit.handle(:sit)
+  visit
+}
+
+// A meal is too slow for the 200 runs that parameters would get.
+test "in any window and from any seat, the tour shows the offering and the visitor's leaf" {
+  set_time_limit(30m)
+  var rng = random.new(each(0..60))
+  var visit = any_seat([10, 97, 99][rng.below(3)], edit rng)
+  expect_to_see_meal(edit visit, own_leaf(visit).team)
+}
+
+// The tour goes three pans on with each batch.
+test "in any window, someone who stands sees the offering of each of seven batches" {
+  set_time_limit(30m)
+  var visit = Visit(Festival(7), laptop), rng = random.new(1)
+  for team in [0, 3, 6, 2, 5, 1, 4] {
+    skip_to(edit visit, 90)
+    for viewport in [measured_windows[1], any_window(edit rng)] {
+      var resized = Visit { ..visit, viewport }
+      expect_to_see_meal(edit resized, team)
+    }
+
+    press_fresh_pans(edit visit)
+    _ = watch_refill(edit visit, 10.0)
+  }
 }
 
 // The page sends these three for a tap.
