@@ -16,14 +16,16 @@ pub data Viewport { size: Vec2, top: F32 = 0, bottom: F32 = 0 }
 
 pub fn Viewport.aspect(self) -> F32 { @size.x / @size.y }
 
+// In a tiny window that the controls all but fill, the yard can only go behind them.
+fn Viewport.to_keep_clear(self) -> (F32, F32) {
+  if @top + @bottom > @size.y * 0.8 { (0, 0) } else { (@top, @bottom) }
+}
+
 // The closest view that has all four walls in it, and no pan under the caption or the buttons. The
 // spire is as near the middle as that allows.
 pub fn whole_yard(viewport: Viewport) -> Camera {
   (size, reach) = (viewport.size, yard.reach + 2)
-
-  // In a tiny window that the controls all but fill, the yard can only go behind them.
-  is_filled = viewport.top + viewport.bottom > size.y * 0.8
-  (top, bottom) = if is_filled { (F32(0), F32(0)) } else { (viewport.top, viewport.bottom) }
+  (top, bottom) = viewport.to_keep_clear()
 
   // This far north and south of the spire is kept clear.
   is_roomy = size.x >= roomy_window.x and size.y >= roomy_window.y
@@ -39,6 +41,23 @@ pub fn whole_yard(viewport: Viewport) -> Camera {
     center: vec2(0, hidden_by_buttons - hidden_by_caption),
     span: min(size.x, size.y) * meters_per_pixel,
   }
+}
+
+// This view, slid and widened no more than it takes to show the places, with `margin` meters around
+// each, between the caption and the buttons.
+pub fn Camera.showing(self, places: [Vec2], margin: F32, viewport: Viewport) -> Camera {
+  var low = places[0] - margin, high = places[0] + margin
+  for place in places {
+    (low, high) = (low.min(place - margin), high.max(place + margin))
+  }
+
+  size = viewport.size
+  (top, bottom) = viewport.to_keep_clear()
+  needed = (high - low) / (size - vec2(0, top + bottom))
+  meters_per_pixel = max(@span / min(size.x, size.y), max(needed.x, needed.y))
+  least = high - (size / 2 - vec2(0, bottom)) * meters_per_pixel
+  most = low + (size / 2 - vec2(0, top)) * meters_per_pixel
+  Camera { center: @center.max(least).min(most), span: min(size.x, size.y) * meters_per_pixel }
 }
 
 pub fn Camera.view(self, aspect: F32) -> Camera2d {

@@ -57,3 +57,16 @@ test "a window that the controls fill still has the yard in it" {
   view = whole_yard(viewport).view(2)
   expect yard.hearths.all(pan => framing.shows(view, pan)) and view.size.y < 200
 }
+
+test "a shot slides and widens only as far as it takes to clear the controls" {
+  viewport = Viewport { size: vec2(800, 400), top: 150, bottom: 50 }
+  shot = Camera { center: vec2(0, 0), span: 4 }
+  for (places, wanted) in [
+    ([vec2(0, 0), vec2(3, 1)], shot),
+    ([vec2(0, -1), vec2(4, -1)], Camera { center: vec2(0.5, -1), span: 4 }),
+    ([vec2(0, -1.5), vec2(0, 1.5)], Camera { center: vec2(0, -1), span: 8 }),
+  ] {
+    got = shot.showing(places, 0.5, viewport)
+    expect (got.center - wanted.center).length() < 0.001 and (got.span - wanted.span).abs() < 0.001
+  }
+}

@@ -1,5 +1,5 @@
 // Where the camera goes when it's left to itself. It follows one team's pan from start to finish.
-import shading { vec2 }
+import shading { Vec2, vec2 }
 import ./camera { Camera, Viewport, whole_yard }
 import ./diners
 import ./festival { Festival }
@@ -17,6 +17,14 @@ const circle_span: F32 = 14
 const guests_span: F32 = 2.8
 const passing_span: F32 = 7
 
+// How many meters around a leaf to keep clear of the caption and the buttons, and how far a leaf
+// can get ahead of the camera.
+const leaf_margin: F32 = 1.2
+const lag_meters: F32 = 2.2
+
+// How many pixels a line of the caption takes.
+const caption_line: F32 = 20
+
 // It takes this long to see an offering on its altar, and then get back to the pan.
 const returning_seconds: F32 = 7
 
@@ -29,7 +37,7 @@ pub fn shot(festival: Festival, viewport: Viewport, has_just_sat: Bool) -> Camer
   hearth = festival.hearths[own?.team else (festival.batches_eaten * 3 % festival.hearths.size)]
 
   // The offering doesn't wait for someone who sits down at the last moment.
-  if has_just_sat and (hearth.meal?.time else 0) < 2 and festival.crowd.visitor() is some(visitor) {
+  if has_just_sat and hearth.meal is none and festival.crowd.visitor() is some(visitor) {
     return Camera { center: visitor.at, span: guests_span }
   }
 
@@ -37,7 +45,7 @@ pub fn shot(festival: Festival, viewport: Viewport, has_just_sat: Bool) -> Camer
   close = if own is some(leaf) {
     own_leaf_shot(meal, leaf.portion, festival.feasting, viewport)
   } else {
-    sharing_shot(hearth, meal, festival.feasting)
+    sharing_shot(hearth, meal, festival.feasting, viewport)
   }
 
   close else whole_yard(viewport)
@@ -55,8 +63,8 @@ fn cooking_shot(hearth: Hearth) -> Camera? {
   Camera { center: hearth.at, span }
 }
 
-fn sharing_shot(hearth: Hearth, meal: Meal, feasting: F32) -> Camera? {
-  if meal.share_left() > 0.9 { return Camera { center: meal.leaves[offering].at, span: 5 } }
+fn sharing_shot(hearth: Hearth, meal: Meal, feasting: F32, viewport: Viewport) -> Camera? {
+  if meal.share_left() > 0.9 { return offering_shot(meal, viewport) }
   if meal.share_left() > 0.6 { return Camera { center: hearth.at, span: 10 } }
   if meal.share_left() > 0 or feasting > 15 { return none }
 
@@ -65,23 +73,41 @@ fn sharing_shot(hearth: Hearth, meal: Meal, feasting: F32) -> Camera? {
 }
 
 fn own_leaf_shot(meal: Meal, portion: Size, feasting: F32, viewport: Viewport) -> Camera? {
-  (offered, leaf, hands) =
-    (meal.leaves[offering].at, meal.leaves[portion].at, meal.diners[portion].at)
+  (altar, leaf, hands) =
+    (meal.diners[offering].at, meal.leaves[portion].at, meal.diners[portion].at)
   if meal.share_left() > 0.9 {
-    if meal.wait_for(portion) > returning_seconds { return Camera { center: offered, span: 5 } }
+    if meal.wait_for(portion) > returning_seconds { return offering_shot(meal, viewport) }
 
-    // A leaf for the back rows sets out at once, so it shares the picture with the offering.
-    size = (offered - leaf).abs() * vec2(1.2, 2) + 5
-    aspect = viewport.aspect()
-    return Camera {
-      center: offered.mix(leaf, 0.5),
-      span: max(size.x / max(aspect, 1), size.y * min(aspect, 1)),
-    }
+    // A leaf for the back rows sets out at once, so it shares the picture with the altar. The
+    // caption can gain a line as the offering is laid, which in so wide a shot would cover it.
+    between = Camera { center: altar.mix(leaf, 0.5), span: passing_span }
+    top = if meal.has_arrived(offering) { viewport.top } else { viewport.top + caption_line }
+    places = way_ahead(portion, meal) + [altar]
+    return between.showing(places, leaf_margin, Viewport { ..viewport, top })
   }
 
   if feasting > 15 { return none }
   if meal.has_arrived(portion) { return Camera { center: hands, span: guests_span } }
 
   // The camera lags, so it aims ahead of the leaf.
-  Camera { center: leaf + shapes.no_longer_than(hands - leaf, 1.5), span: passing_span }
+  ahead = Camera { center: leaf + shapes.no_longer_than(hands - leaf, 1.5), span: passing_span }
+  ahead.showing(way_ahead(portion, meal), leaf_margin, viewport)
+}
+
+fn offering_shot(meal: Meal, viewport: Viewport) -> Camera {
+  close = Camera { center: meal.leaves[offering].at, span: 5 }
+  close.showing(way_ahead(offering, meal), leaf_margin, viewport)
+}
+
+// Where a leaf is, and where it may get to before the camera catches up. It zigzags from hand to
+// hand, so that isn't only toward its owner.
+fn way_ahead(portion: Size, meal: Meal) -> List<Vec2> {
+  leaf = meal.leaves[portion].at
+  var places: List<Vec2> = [leaf]
+  for diner in diners.route(meal.diners, portion) {
+    places.push(leaf + shapes.no_longer_than(meal.diners[diner].at - leaf, lag_meters))
+    if meal.holder_of(portion) == diner { break }
+  }
+
+  places
 }

@@ -511,13 +511,17 @@ fn sees_leaf(visit: Visit, leaf: LeafId) -> Bool {
 }
 
 // This cuts the pans, and watches until the offering has been seen and the visitor has any leaf.
+// The caption can gain a line just as the offering is laid, so it's a line short until then.
 fn expect_to_see_meal(edit visit: Visit, team: Size) {
+  deepest = visit.viewport.top
+  visit.viewport.top = deepest - 19
   skip_to(edit visit, 100)
   for _ in yard.hearths { visit.cut_a_pan() }
   own = diners.visitors_leaf(visit.festival.crowd)
   var on_altar = 0.0, on_its_way = 0.0, hidden = 0.0
   while on_altar < 2.1 or (own is not none and visit.festival.leaf_in_hand() is none) {
     visit.step(0.05)
+    if meal_at(visit, team).has_arrived(0) { visit.viewport.top = deepest }
     meal = meal_at(visit, team)
     expect meal.time < 60
     if on_altar < 2.1 {
@@ -540,6 +544,14 @@ const back_rows = [vec2(-1, 17), vec2(-24, -15)]
 test "from the back rows, the offering and the visitor's leaf are clear of the caption" {
   set_time_limit(15m)
   var visit = seated_at(10, each(back_rows), each(measured_windows))
+  expect_to_see_meal(edit visit, own_leaf(visit).team)
+}
+
+// Their leaves set out the wrong way, to get around a pan's cooks or the pond.
+test "the tour keeps up with a leaf that zigzags" {
+  set_time_limit(15m)
+  middle = each(vec2(26.72, 9.81), vec2(5.87, -9.1), vec2(16.38, 17.47))
+  var visit = seated_at(10, middle, each(measured_windows[..2]))
   expect_to_see_meal(edit visit, own_leaf(visit).team)
 }
 
