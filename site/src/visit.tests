@@ -599,6 +599,32 @@ test "in any window, someone who stands sees the offering of each of seven batch
   }
 }
 
+// This watches until the cut is due, and presses the ring. Its line is 17 centimeters out.
+fn expect_to_see_ring(edit visit: Visit, from: F32) {
+  ring = visit.festival.likely_cut() else panic("there's no ring")
+  now = visit.festival.hearths[0].time
+  for second in now.to_int_clamped(0, 100)..100 {
+    for frame in 0..20 {
+      visit.move_camera(0.05)
+      if F32(second) + F32(frame + 1) / 20 < from { continue }
+      expect framing.is_seen(visit.view(), ring, 0.17, visit.viewport)
+      expect visit.camera.span <= working_span
+    }
+
+    visit.festival.step(1)
+  }
+
+  visit.handle(:press((ring - visit.view().top_left) / visit.view().size, :sesame))
+  expect black_seeds_in(visit, own_leaf(visit).team) > 0
+}
+
+test "from the back rows, the ring is clear of the caption and the buttons before the cut" {
+  set_time_limit(15m)
+  var visit = seated_at(10, each(back_rows), each(measured_windows))
+  skip_to(edit visit, 85)
+  expect_to_see_ring(edit visit, 92)
+}
+
 // The page sends these three for a tap.
 fn tap(edit visit: Visit, place: Vec2) {
   at = (place - visit.view().top_left) / visit.view().size
