@@ -625,6 +625,17 @@ test "from the back rows, the ring is clear of the caption and the buttons befor
   expect_to_see_ring(edit visit, 92)
 }
 
+// Half of them sit so late that they're still being greeted when the ring is due. The camera takes
+// four seconds to get there, so one who sits after 88 seconds sees it after 92.
+test "in any window and from any seat, the tour shows the ring from 92 seconds until the cut" {
+  set_time_limit(30m)
+  var rng = random.new(each(0..60))
+  sat = if rng.below(2) == 0 { 10 } else { 80 + rng.below(16) }
+  var visit = any_seat(sat, edit rng)
+  if sat < 85 { skip_to(edit visit, 85) }
+  expect_to_see_ring(edit visit, F32(max(sat + 4, 92)))
+}
+
 // The page sends these three for a tap.
 fn tap(edit visit: Visit, place: Vec2) {
   at = (place - visit.view().top_left) / visit.view().size
