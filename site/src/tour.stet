@@ -17,13 +17,19 @@ const circle_span: F32 = 14
 const guests_span: F32 = 2.8
 const passing_span: F32 = 7
 
-// How many meters around a leaf to keep clear of the caption and the buttons, and how far a leaf
-// can get ahead of the camera.
-const leaf_margin: F32 = 1.2
+// How many meters to keep clear of the caption and the buttons, around the ring's middle and around
+// anything else.
+const ring_margin: F32 = 0.35
+const margin: F32 = 1.2
+
+// How far a leaf can get ahead of the camera.
 const lag_meters: F32 = 2.2
 
 // How many pixels a line of the caption takes.
 const caption_line: F32 = 20
+
+// The camera sets out for the ring at this time, to have it in view by 92 seconds.
+const seasoning_time: F32 = 88
 
 // It takes this long to see an offering on its altar, and then get back to the pan.
 const returning_seconds: F32 = 7
@@ -37,9 +43,12 @@ pub fn shot(festival: Festival, viewport: Viewport, has_just_sat: Bool) -> Camer
   hearth = festival.hearths[own?.team else (festival.batches_eaten * 3 % festival.hearths.size)]
 
   // The offering doesn't wait for someone who sits down at the last moment.
-  if has_just_sat and hearth.meal is none and festival.crowd.visitor() is some(visitor) {
-    return Camera { center: visitor.at, span: guests_span }
+  greeted = if has_just_sat and hearth.meal is none { festival.crowd.visitor()?.at } else { none }
+  if hearth.time >= seasoning_time and festival.likely_cut() is some(ring) {
+    return ring_shot(hearth, ring, greeted, viewport)
   }
+
+  if greeted is some(seat) { return Camera { center: seat, span: guests_span } }
 
   meal = hearth.meal else return cooking_shot(hearth) else whole_yard(viewport)
   close = if own is some(leaf) {
@@ -49,6 +58,14 @@ pub fn shot(festival: Festival, viewport: Viewport, has_just_sat: Bool) -> Camer
   }
 
   close else whole_yard(viewport)
+}
+
+// A visitor who's being greeted shares the picture, unless the ring would be too small to season.
+fn ring_shot(hearth: Hearth, ring: Vec2, greeted: Vec2?, viewport: Viewport) -> Camera {
+  close = Camera { center: hearth.at, span: marbling_span }.showing([ring], ring_margin, viewport)
+  seat = greeted else return close
+  both = close.showing([ring, seat], margin, viewport)
+  if both.span <= circle_span { both } else { close }
 }
 
 // These three give none for the whole yard.
@@ -83,7 +100,7 @@ fn own_leaf_shot(meal: Meal, portion: Size, feasting: F32, viewport: Viewport) -
     between = Camera { center: altar.mix(leaf, 0.5), span: passing_span }
     top = if meal.has_arrived(offering) { viewport.top } else { viewport.top + caption_line }
     places = way_ahead(portion, meal) + [altar]
-    return between.showing(places, leaf_margin, Viewport { ..viewport, top })
+    return between.showing(places, margin, Viewport { ..viewport, top })
   }
 
   if feasting > 15 { return none }
@@ -91,12 +108,12 @@ fn own_leaf_shot(meal: Meal, portion: Size, feasting: F32, viewport: Viewport) -
 
   // The camera lags, so it aims ahead of the leaf.
   ahead = Camera { center: leaf + shapes.no_longer_than(hands - leaf, 1.5), span: passing_span }
-  ahead.showing(way_ahead(portion, meal), leaf_margin, viewport)
+  ahead.showing(way_ahead(portion, meal), margin, viewport)
 }
 
 fn offering_shot(meal: Meal, viewport: Viewport) -> Camera {
   close = Camera { center: meal.leaves[offering].at, span: 5 }
-  close.showing(way_ahead(offering, meal), leaf_margin, viewport)
+  close.showing(way_ahead(offering, meal), margin, viewport)
 }
 
 // Where a leaf is, and where it may get to before the camera catches up. It zigzags from hand to
