@@ -969,3 +969,33 @@ test "an impatient press asks for the same fresh pans, and the tour waits over t
   expect visit.festival.batches_eaten == 1 and visit.festival.is_seating_open()
   expect visit.close_up is none and is_over(visit, yard.hearths[0])
 }
+
+fn story_of(visit: Visit) -> Story { Story.of(visit.festival, visit.watched_team()) }
+
+// The pans are cut a frame apart, as on the page.
+fn expect_caption_to_wait_for_offering(edit visit: Visit, team: Size) {
+  skip_to(edit visit, 100)
+  while visit.festival.is_cooking(team) { play_a_frame(edit visit) }
+  while meal_at(visit, team).time < 14 {
+    is_laid = meal_at(visit, team).has_arrived(0)
+    expect story_of(visit).stage == (if is_laid { :sharing } else { :offering })
+    play_a_frame(edit visit)
+  }
+}
+
+test "by the second pan, the caption tells of the offering until it's laid" {
+  set_time_limit(15m)
+  var visit =
+    seated_at(10, vec2(-20, 11.5), Viewport { size: vec2(960, 600), top: 123, bottom: 49 })
+  expect_caption_to_wait_for_offering(edit visit, 1)
+}
+
+test "in each of seven batches, the caption tells of the tour's offering until it's laid" {
+  set_time_limit(15m)
+  var visit = Visit(Festival(7), laptop)
+  for team in [0, 3, 6, 2, 5, 1, 4] {
+    expect_caption_to_wait_for_offering(edit visit, team)
+    press_fresh_pans(edit visit)
+    _ = watch_refill(edit visit, 10.0)
+  }
+}
