@@ -223,6 +223,25 @@ test "a line of black sesame falls where it's drawn, and the paddles carry it of
   expect line.count(at => is_black(watcher.color(at))) <= 4
 }
 
+test "with two pans in the picture, the caption counts the seeds of the one that's drawn in" {
+  set_time_limit(15m)
+  var watcher = open_festival(address: "/?seed=7")
+  watcher.tab.click("Sesame")
+  watcher.look_at(first_pan + vec2(6.5, 0), 14)
+  watcher.tab.set_gpu_drawing(false)
+  for lines in 1..=10 {
+    watcher.drag(vec2(6.5, 10.5), vec2(8.5, 10.5))
+    watcher.tab.pointer_up()
+    wait(100ms)
+    if lines == 1 { expect watcher.tab.has_text(css("header"), "across a pan. 26,7") }
+  }
+
+  expect watcher.tab.is_visible("Draw a line across a pan. 0 seeds left.")
+  watcher.drag(first_pan + vec2(3, 0), first_pan + vec2(9.5, 0))
+  wait(100ms)
+  expect watcher.tab.is_visible("Draw a line across a pan. 30,000 seeds left.")
+}
+
 test "a held blade follows the pointer, and is marked until it's let go" {
   set_time_limit(15m)
   var watcher = open_festival()

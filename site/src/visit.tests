@@ -614,7 +614,7 @@ fn expect_to_see_ring(edit visit: Visit, from: F32) {
     visit.festival.step(1)
   }
 
-  visit.handle(:press((ring - visit.view().top_left) / visit.view().size, :sesame))
+  visit.handle(:press(in_window(visit, ring), :sesame))
   expect black_seeds_in(visit, own_leaf(visit).team) > 0
 }
 
@@ -638,7 +638,7 @@ test "in any window and from any seat, the tour shows the ring from 92 seconds u
 
 // The page sends these three for a tap.
 fn tap(edit visit: Visit, place: Vec2) {
-  at = (place - visit.view().top_left) / visit.view().size
+  at = in_window(visit, place)
   for request in [Request.press(at, :paddle), :tap(at), :release] { visit.handle(request) }
 }
 
@@ -998,4 +998,52 @@ test "in each of seven batches, the caption tells of the tour's offering until i
     press_fresh_pans(edit visit)
     _ = watch_refill(edit visit, 10.0)
   }
+}
+
+const east_pan = yard.hearths[6]
+
+// Both of the south pans are in the picture, and the first is nearer its middle.
+fn between_two_pans() -> Visit {
+  var visit = Visit(Festival(7), Viewport { size: vec2(800, 500), top: 106, bottom: 49 })
+  visit.step(35)
+  watch_until(edit visit, 50.0)
+  look_at(edit visit, yard.hearths[0] + vec2(6.5, 0), span: 14)
+  visit
+}
+
+fn in_window(visit: Visit, place: Vec2) -> Vec2 {
+  (place - visit.view().top_left) / visit.view().size
+}
+
+test "the caption counts down the seeds of the pan that they're scattered in" {
+  set_time_limit(15m)
+  var visit = between_two_pans()
+  for lines in 1..=13 {
+    visit.handle(:press(in_window(visit, east_pan - vec2(1, 0)), :sesame))
+    visit.handle(:point(in_window(visit, east_pan + vec2(1, 0))))
+    expect (story_of(visit).sesame_left - max(30_000 - lines * 3216, 0)).abs() <= lines
+    visit.handle(:release)
+  }
+
+  watch_until(edit visit, 70.0)
+  expect story_of(visit).sesame_left == 0
+  visit.handle(:drag_view(in_window(visit, yard.hearths[0]), vec2(0.5, 0.5), 1))
+  expect story_of(visit).sesame_left == 30_000
+}
+
+test "the caption and the dial tell of the team that's being stirred out of rhythm" {
+  set_time_limit(15m)
+  var visit = between_two_pans(), seconds_out = 0.0
+  visit.handle(:press(in_window(visit, east_pan + vec2(0.7, 0)), :paddle))
+  way: F32 = if visit.festival.hearths[6].paddles.current().spin > 0 { -1 } else { 1 }
+  for frame in 0..300 {
+    visit.handle(:point(in_window(visit, east_pan + direction(way * F32(frame) * 0.15) * 0.7)))
+    visit.step(0.05)
+    (first, east) = (visit.festival.hearths[0], visit.festival.hearths[6])
+    expect story_of(visit).strokes == [0, 1, 2, 3].map(seat => east.paddles.stroke_angle(seat))
+    expect (story_of(visit).stage == :heaving) == east.is_in_rhythm() and first.is_in_rhythm()
+    if not east.is_in_rhythm() { seconds_out += 0.05 }
+  }
+
+  expect seconds_out > 5.0
 }
