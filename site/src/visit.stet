@@ -86,6 +86,9 @@ pub fn Visit.view(self) -> Camera2d { @camera.view(@viewport.aspect()) }
 pub fn Visit.is_touring(self) -> Bool { @aim == :tour }
 
 pub fn Visit.watched_team(self) -> Size {
+  // It's never another pan than the one that the visitor's hand is in.
+  claim if @touch is some(touch) { result == touch.team }
+
   if @aim is :pan(team) { team } else { crowd.nearest_team(@camera.center) }
 }
 

@@ -1047,3 +1047,72 @@ test "the caption and the dial tell of the team that's being stirred out of rhyt
 
   expect seconds_out > 5.0
 }
+
+type Step =
+  | press_pan(is_east: Bool)
+  | space
+  | lift
+  | arrow
+  | zoom_in
+  | look_between
+  | next_pan
+  | tour
+  | whole_yard
+  | sit
+  | wait(is_long: Bool)
+
+fn take_step(edit visit: Visit, step: Step) {
+  match step {
+    :press_pan(is_east) => {
+      pan = if is_east { east_pan } else { yard.hearths[0] }
+      visit.handle(:press(in_window(visit, pan), :sesame))
+    }
+    :space => visit.handle(:toggle_touch(:sesame))
+    :lift => visit.handle(:release)
+    :arrow => press_arrow(edit visit)
+    :zoom_in => visit.handle(:drag_view(vec2(0.5, 0.5), vec2(0.5, 0.5), 1.2))
+    :look_between => {
+      visit.handle(:release)
+      visit.handle(:drag_view(vec2(0.5, 0.5), vec2(0.5, 0.5), visit.camera.span / 14))
+      visit.handle(:drag_view(in_window(visit, vec2(-1, 10.5)), vec2(0.5, 0.5), 1))
+    }
+    :next_pan => visit.handle(:show_next_pan)
+    :tour => visit.handle(:toggle_tour)
+    :whole_yard => visit.handle(:show_yard)
+    :sit => visit.handle(:sit)
+    :wait(is_long) => for _ in 0..(if is_long { 200 } else { 5 }) { visit.move_camera(0.1) }
+  }
+}
+
+// Where the camera would end up if the visitor did nothing more. The tour is over its pan by then.
+fn pan_being_shown(visit: Visit) -> Size {
+  if visit.aim is :yard | :nothing { return crowd.nearest_team(visit.camera.center) }
+  var later = Visit { ..visit, touch: none }
+  for _ in 0..3 { settle(edit later) }
+  crowd.nearest_team(later.camera.center)
+}
+
+// The pan that's being worked in is found by where the seeds fall.
+test "whatever a visitor does, the caption tells of the pan that they work in or are shown" (
+  steps: List<Step>,
+) {
+  set_time_limit(15m)
+  var visit = Visit(Festival(7), laptop), worked_in: (Size, Camera)? = none
+  visit.festival.step(10)
+  look_at(edit visit, vec2(-1, 10.5), span: 14)
+  for step in steps {
+    seeds = visit.festival.hearths.map(hearth => hearth.sesame_left)
+    take_step(edit visit, step)
+    for team, hearth in visit.festival.hearths {
+      if hearth.sesame_left < seeds[team] { worked_in = (team, visit.camera) }
+    }
+
+    // A view that has moved by less than a pixel hasn't moved.
+    if worked_in is some((_, then)) {
+      moved = (visit.camera.center - then.center).length() + (visit.camera.span - then.span).abs()
+      if moved * 800 / then.span >= 1 { worked_in = none }
+    }
+
+    expect visit.watched_team() == (worked_in?.0 else pan_being_shown(visit))
+  }
+}
