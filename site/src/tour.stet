@@ -35,12 +35,15 @@ const seasoning_time: F32 = 88
 const returning_seconds: F32 = 7
 
 // Each batch has another team's turn, unless the visitor is seated.
+pub fn followed_team(festival: Festival) -> Size {
+  festival.crowd.visitor()?.team else (festival.batches_eaten * 3 % festival.hearths.size)
+}
+
 pub fn shot(festival: Festival, viewport: Viewport, has_just_sat: Bool) -> Camera {
   // A hurried meal is too quick to follow, so the tour goes to where the next batch begins.
   if festival.is_hurried { return whole_yard(viewport) }
 
-  own = diners.visitors_leaf(festival.crowd)
-  hearth = festival.hearths[own?.team else (festival.batches_eaten * 3 % festival.hearths.size)]
+  hearth = festival.hearths[followed_team(festival)]
 
   // The offering doesn't wait for someone who sits down at the last moment.
   greeted = if has_just_sat and hearth.meal is none { festival.crowd.visitor()?.at } else { none }
@@ -51,7 +54,7 @@ pub fn shot(festival: Festival, viewport: Viewport, has_just_sat: Bool) -> Camer
   if greeted is some(seat) { return Camera { center: seat, span: guests_span } }
 
   meal = hearth.meal else return cooking_shot(hearth) else whole_yard(viewport)
-  close = if own is some(leaf) {
+  close = if diners.visitors_leaf(festival.crowd) is some(leaf) {
     own_leaf_shot(meal, leaf.portion, festival.feasting, viewport)
   } else {
     sharing_shot(hearth, meal, festival.feasting, viewport)

@@ -57,6 +57,9 @@ type Device = pointer | keys
 // A press that began on this team's pan. `at` is where it is now, from the pan's middle.
 data Touch { team: Size, tool: Tool, device: Device, at: Vec2 }
 
+// The pan that a hand is in or was last in, and the view at the time.
+data Workplace { team: Size, camera: Camera }
+
 pub type Visit {
   pub readonly festival: Festival,
   pub readonly close_up: CloseUp? = none,
@@ -65,11 +68,13 @@ pub type Visit {
   leader: Camera,
   aim: Aim = :tour,
   touch: Touch? = none,
+  workplace: Workplace? = none,
   lingering: F32 = 0,
   greeting: F32 = 0,
   last_asked_for_pans: F64? = none,
 }
   claim if @touch is some(touch) { touch.team < @festival.hearths.size }
+  claim if @touch is some(touch) { @workplace?.team == touch.team }
   // A hand holds the view still, so the keys never leave one where there's nothing to work on.
   claim if @touch is some(touch) and touch.device == :keys { @festival.is_cooking(touch.team) }
   // No close-up outlasts the refill.
@@ -85,10 +90,17 @@ pub fn Visit.view(self) -> Camera2d { @camera.view(@viewport.aspect()) }
 
 pub fn Visit.is_touring(self) -> Bool { @aim == :tour }
 
+// The team that the caption, the dial and the sound tell of.
 pub fn Visit.watched_team(self) -> Size {
   // It's never another pan than the one that the visitor's hand is in.
   claim if @touch is some(touch) { result == touch.team }
 
+  if @workplace is some(workplace) { return workplace.team }
+  if @is_touring() { tour.followed_team(@festival) } else { @team_at_middle() }
+}
+
+// A pan that the camera is flying to counts as being there already.
+fn Visit.team_at_middle(self) -> Size {
   if @aim is :pan(team) { team } else { crowd.nearest_team(@camera.center) }
 }
 
@@ -138,7 +150,7 @@ pub fn Visit.handle(edit self, request: Request) {
       @close_up = none
       @head_for(:yard)
     }
-    :show_next_pan => @head_for(:pan((@watched_team() + 1) % yard.hearths.size))
+    :show_next_pan => @head_for(:pan((@team_at_middle() + 1) % yard.hearths.size))
     :sit => @sit()
     :stand => @festival.stand()
     :tap(at) => await @tap(@camera.place_under(at, @viewport.aspect()))
@@ -188,6 +200,16 @@ fn Visit.drag_view(edit self, from: Vec2, to: Vec2, scale: F32) {
   @aim = :nothing
   @camera.drag(from, to, scale, @viewport)
   @leader = @camera
+  @forget_workplace_if_moved()
+}
+
+// A camera that's heading somewhere never quite stops, so less than a pixel doesn't count.
+fn Visit.forget_workplace_if_moved(edit self) {
+  proved require @touch is none
+
+  then = @workplace?.camera else return
+  meters = (@camera.center - then.center).length() + (@camera.span - then.span).abs()
+  if meters >= then.span / min(@viewport.size.x, @viewport.size.y) { @workplace = none }
 }
 
 // A press on a paddle's handle, just outside the rim, counts as one on the pan.
@@ -205,6 +227,7 @@ fn Visit.press(edit self, place: Vec2, tool: Tool, device: Device) {
   }
 
   if not @festival.is_cooking(team) { return }
+  @workplace = Workplace { team, camera: @camera }
   @touch = Touch { team, tool, device, at: place - yard.hearths[team] }
   @move_touch(place)
 }
@@ -225,7 +248,7 @@ fn Visit.toggle_touch(edit self, tool: Tool) {
   if @touch is not none {
     @release()
   } else if pan_under(@camera.center) is none {
-    @head_for(:pan(@watched_team()))
+    @head_for(:pan(@team_at_middle()))
   } else {
     @press(@camera.center, tool, :keys)
   }
@@ -284,4 +307,5 @@ fn Visit.move_camera(edit self, seconds: F32) {
   // The camera follows a leader that follows the goal, so it starts as gently as it stops.
   @leader.approach(goal, shapes.easing(1.5, seconds))
   @camera.follow(@leader, shapes.easing(2, seconds))
+  @forget_workplace_if_moved()
 }

@@ -1092,7 +1092,6 @@ fn pan_being_shown(visit: Visit) -> Size {
   crowd.nearest_team(later.camera.center)
 }
 
-// The pan that's being worked in is found by where the seeds fall.
 test "whatever a visitor does, the caption tells of the pan that they work in or are shown" (
   steps: List<Step>,
 ) {
@@ -1101,11 +1100,8 @@ test "whatever a visitor does, the caption tells of the pan that they work in or
   visit.festival.step(10)
   look_at(edit visit, vec2(-1, 10.5), span: 14)
   for step in steps {
-    seeds = visit.festival.hearths.map(hearth => hearth.sesame_left)
     take_step(edit visit, step)
-    for team, hearth in visit.festival.hearths {
-      if hearth.sesame_left < seeds[team] { worked_in = (team, visit.camera) }
-    }
+    if visit.touch is some(touch) { worked_in = (touch.team, visit.camera) }
 
     // A view that has moved by less than a pixel hasn't moved.
     if worked_in is some((_, then)) {
