@@ -1112,3 +1112,12 @@ test "whatever a visitor does, the caption tells of the pan that they work in or
     expect visit.watched_team() == (worked_in?.0 else pan_being_shown(visit))
   }
 }
+
+test "the caption says that the rice is loose from the very frame of the refill" {
+  set_time_limit(15m)
+  var visit = Visit(Festival(7), laptop)
+  visit.step(25)
+  press_fresh_pans(edit visit)
+  _ = watch_refill(edit visit, 10.0)
+  expect story_of(visit).stage == :loose
+}
