@@ -44,6 +44,9 @@ pub fn Story.of(festival: Festival, team: Size) -> Story {
 pub fn Story.is_cooking(self) -> Bool { @stage is :loose | :stiffening | :heaving }
 
 fn stage_of(hearth: Hearth, festival: Festival) -> Stage {
+  // It's this batch's rice that's told of, and that doesn't stiffen in its first 8 seconds.
+  claim if hearth.time <= 8 { result != :stiffening }
+
   if festival.is_hurried { return :hurrying }
   if festival.feasting > 0 { return :feasting }
   if hearth.meal is some(meal) {
