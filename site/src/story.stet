@@ -1,6 +1,7 @@
 // What the page says about the festival.
 import ./festival { Festival }
 import ./hearth { Hearth }
+import ./recipe
 import ./rhythm { paddle_count }
 import ./serving { offering }
 
@@ -54,7 +55,7 @@ fn stage_of(hearth: Hearth, festival: Festival) -> Stage {
   }
 
   if hearth.is_in_rhythm() { return :heaving }
-  if hearth.paddles.stiffness() > 0.2 { :stiffening } else { :loose }
+  if recipe.stiffness(hearth.time) > 0.2 { :stiffening } else { :loose }
 }
 
 fn people_served_by(hearth: Hearth) -> Int {
