@@ -4,9 +4,10 @@ import ./camera { Camera }
 import ./crowd { Guest }
 import ./festival { Festival }
 import ./framing
-import ./visit { Tool }
-import ./watching { Watcher, open_festival, open_window, whole_yard }
+import ./visit { Tool, Visit }
+import ./watching { Watcher, open_festival, open_window, viewport_of, whole_yard }
 import ./yard
+import ./diners
 
 with test_tabs
 
@@ -233,7 +234,9 @@ test "with two pans in the picture, the caption counts the seeds of the one that
     watcher.drag(vec2(6.5, 10.5), vec2(8.5, 10.5))
     watcher.tab.pointer_up()
     wait(100ms)
-    if lines == 1 { expect watcher.tab.has_text(css("header"), "across a pan. 26,7") }
+    if lines == 1 {
+      expect watcher.tab.has_text(css("header"), "across a pan. 26,7")
+    }
   }
 
   expect watcher.tab.is_visible("Draw a line across a pan. 0 seeds left.")
@@ -729,6 +732,63 @@ test "a visitor sits, seasons their portion, is served, and looks closely in any
   expect close_up_title(watcher) is none
   watcher.press("enter")
   expect close_up_title(watcher) is none
+}
+
+// The twin is a visit that keeps time with the page, to tell the watcher where the tour has got to.
+fn watch_with(edit twin: Visit, edit watcher: Watcher, seconds: Int) {
+  for _ in 0..seconds * 4 {
+    twin.viewport = viewport_of(watcher.tab, watcher.size)
+    wait(250ms)
+    twin.pass_time(0.25)
+    twin.cut_a_pan()
+  }
+
+  view = twin.view()
+  watcher.shot = Camera { center: view.top_left + view.size / 2, span: view.size.y }
+}
+
+fn is_uncovered(watcher: Watcher, at: Vec2, radius: F32) -> Bool {
+  view = watcher.shot.view(watcher.size.x / watcher.size.y)
+  controls = watcher.tab.bounding_boxes(css("header, nav > div"))
+  framing.shows(view, at, radius)
+    and not framing.is_covered(view, at, radius, watcher.size, controls)
+}
+
+test "on a sideways phone, the tour shows a far corner's ring, offering and leaf" {
+  set_time_limit(1h)
+  var watcher = open_window(640, 360, "/?seed=7")
+  (tab, corner) = (watcher.tab, vec2(-24, -15))
+  tab.click("Whole yard")
+  watcher.look_at(corner, 10)
+  tab.set_gpu_drawing(false)
+  tab.click("Take a seat")
+
+  var festival = Festival(7)
+  festival.sit(corner)
+  ring = festival.likely_cut() else panic("there's no ring")
+  own = diners.visitors_leaf(festival.crowd) else panic("nobody sat")
+  var twin = Visit(festival, viewport_of(tab, watcher.size))
+  tab.set_frame_rate(4)
+  wait(87s)
+  twin.pass_time(87.0)
+  watch_with(edit twin, edit watcher, 4)
+  tab.set_gpu_drawing(true)
+  watch_with(edit twin, edit watcher, 1)
+  expect sees_marker(watcher, ring, 0.15) and is_uncovered(watcher, ring, 0.17)
+
+  tab.set_gpu_drawing(false)
+  watch_with(edit twin, edit watcher, 19)
+  expect watcher.caption() == "The first portion is carried to the pagoda."
+  tab.set_gpu_drawing(true)
+  for _ in 0..3 {
+    watch_with(edit twin, edit watcher, 1)
+    expect watcher.caption() == "The rest goes from hand to hand, the farthest first."
+    meal = twin.festival.hearths[own.team].meal else panic("the pan wasn't cut")
+    for leaf in [meal.leaves[0], meal.leaves[own.portion]] {
+      expect is_uncovered(watcher, leaf.at, 0.3)
+      expect watcher.colors(leaf.at, 0.25, 20).any(is_rice)
+    }
+  }
 }
 
 test "Fresh pans serves a seasoned pan and refills it, and keeps the seat, the view and the rest" {

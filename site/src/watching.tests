@@ -22,13 +22,13 @@ pub fn open_window(width: Int, height: Int, address: Str) -> Watcher {
   Watcher { tab, size, shot: whole_yard(tab, size) }
 }
 
-pub fn whole_yard(tab: BrowserTab, size: Vec2) -> Camera {
+pub fn viewport_of(tab: BrowserTab, size: Vec2) -> Viewport {
   (caption, buttons) = (tab.bounding_box(css("header")), tab.bounding_box(css("nav")))
-  camera.whole_yard(Viewport {
-    size,
-    top: F32(caption.y + caption.height),
-    bottom: size.y - F32(buttons.y),
-  })
+  Viewport { size, top: F32(caption.y + caption.height), bottom: size.y - F32(buttons.y) }
+}
+
+pub fn whole_yard(tab: BrowserTab, size: Vec2) -> Camera {
+  camera.whole_yard(viewport_of(tab, size))
 }
 
 // The tour is stopped, so that the camera stays where the test puts it.
