@@ -9,10 +9,125 @@ import ./procession
 import ./story { Story }
 
 const square = Viewport { size: vec2(800, 800) }
+const laptop = Viewport { size: vec2(1280, 800), top: 106, bottom: 52 }
+
+// Passing time. Stirring the grains is slow, so choose the cheapest that will do:
+// - `settle_camera` moves the camera, and nothing else.
+// - `skip_cooking_to` jumps ahead in the cooking, for a test that doesn't care where grains lie.
+// - Those named `play_` run everything a frame at a time, as the page does. Only they cut pans.
+
+fn settle_camera(edit visit: Visit) {
+  for _ in 0..100 { visit.move_camera(0.1) }
+}
+
+// `time` is counted from when this batch's rice went in. The cooking goes by in one step, and the
+// camera then has as long to get to its shot.
+fn skip_cooking_to(edit visit: Visit, time: F32) {
+  seconds = time - visit.festival.hearths[0].time
+  if seconds > 0 { visit.festival.step(seconds) }
+  for _ in 0..(seconds * 20).to_int_clamped(0, 2000) { visit.move_camera(0.05) }
+}
+
+// A leaf changes hands at most once a frame, so a hurried meal needs the short ones.
+const long_frame: F32 = 0.25
+const short_frame: F32 = 1.0 / 32.0
+
+fn play_frame(edit visit: Visit, seconds: F32) {
+  visit.step(seconds)
+  visit.cut_a_pan()
+}
+
+// `time` is counted from the start of the night.
+fn play_until(edit visit: Visit, time: F64) {
+  while visit.festival.time < time { play_frame(edit visit, long_frame) }
+}
+
+// Returns the time of the refill, which has to come `within` so many seconds.
+fn play_to_refill(edit visit: Visit, within: F64) -> F64 {
+  (deadline, batch) = (visit.festival.time + within, visit.festival.batches_eaten)
+  while visit.festival.batches_eaten == batch {
+    expect visit.festival.time < deadline
+    play_frame(edit visit, short_frame)
+  }
+
+  visit.festival.time
+}
+
+// Visits to start from.
 
 // A square window whose middle is the first pan's, and which is 10 meters across.
 fn visit_first_pan() -> Visit {
   Visit { ..Visit(Festival(1), square), camera: Camera { center: yard.hearths[0], span: 10 } }
+}
+
+// It's been left alone until `time`, which is 90 seconds or more. Those go by in one step.
+fn left_alone_until(time: F64) -> Visit {
+  var visit = Visit(Festival(7), laptop)
+  visit.step(90)
+  play_until(edit visit, time)
+  visit
+}
+
+fn seated_at(time: F32, middle: Vec2, viewport: Viewport) -> Visit {
+  var visit = Visit(Festival(7), viewport)
+  skip_cooking_to(edit visit, time)
+  _ = sit_at(edit visit, middle)
+  visit
+}
+
+// What a visitor does.
+
+fn in_window(visit: Visit, place: Vec2) -> Vec2 {
+  (place - visit.view().top_left) / visit.view().size
+}
+
+fn look_at(edit visit: Visit, center: Vec2, span: F32 = 10) {
+  visit.handle(:drag_view(vec2(0.5, 0.5), vec2(0.5, 0.5), 1))
+  (visit.camera, visit.leader) = (Camera { center, span }, Camera { center, span })
+}
+
+// The page sends both of these for the right arrow.
+fn press_arrow(edit visit: Visit) {
+  visit.handle(:nudge_touch(vec2(1, 0)))
+  visit.handle(:drag_view(vec2(0.6, 0.5), vec2(0.5, 0.5), 1))
+}
+
+fn sit_at(edit visit: Visit, middle: Vec2) -> Guest {
+  look_at(edit visit, middle)
+  visit.handle(:sit)
+  visit.festival.crowd.visitor() else panic("nobody sat down")
+}
+
+fn press_fresh_pans(edit visit: Visit) { visit.handle(:fresh_pans(visit.festival.time * 1000.0)) }
+
+// What has come of it.
+
+fn is_over(visit: Visit, at: Vec2) -> Bool { (visit.camera.center - at).length() < 0.05 }
+
+fn moves_view(edit visit: Visit, act: fn(edit Visit)) -> Bool {
+  before = visit.camera.center
+  act(edit visit)
+  visit.camera.center != before
+}
+
+fn meal_at(visit: Visit, team: Size) -> read Meal {
+  visit.festival.hearths[team].meal else panic("the pan wasn't cut")
+}
+
+fn own_leaf(visit: Visit) -> LeafId {
+  diners.visitors_leaf(visit.festival.crowd) else panic("the visitor isn't seated")
+}
+
+fn seen(visit: Visit) -> read CloseUp { visit.close_up else panic("no close-up is open") }
+
+fn black_seeds_in(visit: Visit, team: Size) -> Int {
+  cooking.in_pan(visit.festival.hearths[team]).count(grain => grain.kind == :black_sesame)
+}
+
+fn expect_served(visit: Visit, people: Int, leaves: List<Int>) {
+  story = Story.of(visit.festival, 0)
+  expect story.people == people and story.people_served == people
+  expect List.filled_by(7, team => Int(meal_at(visit, team).leaves.size)) == leaves
 }
 
 test "a drag that starts in a pan stirs it, and leaves the view alone" {
@@ -35,8 +150,7 @@ fn stir_until(edit visit: Visit, is_time: fn(Festival) -> Bool) {
   while not is_time(visit.festival) {
     expect visit.festival.time < 200.0
     visit.handle(:point(direction(F32(visit.festival.time)) * 0.07 + 0.5))
-    visit.step(0.25)
-    visit.cut_a_pan()
+    play_frame(edit visit, long_frame)
   }
 }
 
@@ -129,41 +243,35 @@ test "a slow frame stirs the rice just as five quick ones do, and an empty one d
   expect cooking.in_pan(slow.festival.hearths[0]) == cooking.in_pan(quick.festival.hearths[0])
 }
 
-fn settle(edit visit: Visit) {
-  for _ in 0..100 { visit.move_camera(0.1) }
-}
-
-fn is_over(visit: Visit, at: Vec2) -> Bool { (visit.camera.center - at).length() < 0.05 }
-
 test "a press on a distant pan flies to it, and the buttons fly on from there" {
   var visit = Visit(Festival(1), square)
   visit.handle(:press(vec2(0.5, 0.5) + vec2(20, -7) / 60, :sesame))
-  settle(edit visit)
+  settle_camera(edit visit)
   expect is_over(visit, vec2(20, -7)) and visit.camera.span < 6
   expect visit.festival.hearths[4].sesame_left == 30_000
 
   visit.handle(:show_next_pan)
-  settle(edit visit)
+  settle_camera(edit visit)
   expect is_over(visit, vec2(20, 7))
 
   visit.handle(:show_yard)
-  settle(edit visit)
+  settle_camera(edit visit)
   expect is_over(visit, vec2(0, 0)) and visit.camera.span > 59
 }
 
 test "the tour swoops to a pan, waits for a visitor's hand, and stops if they move the view" {
   var visit = Visit(Festival(1), square)
   for _ in 0..18 { visit.step(0.25) }
-  settle(edit visit)
+  settle_camera(edit visit)
   expect is_over(visit, yard.hearths[0])
 
   visit.camera.span = 10
   visit.handle(:press(vec2(0.5, 0.5), :paddle))
-  settle(edit visit)
+  settle_camera(edit visit)
   visit.handle(:release)
-  settle(edit visit)
+  settle_camera(edit visit)
   expect visit.camera.span == 10
-  settle(edit visit)
+  settle_camera(edit visit)
   expect visit.camera.span < 7 and visit.is_touring()
 
   visit.handle(:drag_view(vec2(0.5, 0.5), vec2(0.5, 0.5), 2))
@@ -180,7 +288,7 @@ test "the opening, the button, the tour and zooming right out all show the whole
   for way in WideView.all {
     if way != :opening {
       visit.head_for(:pan(1))
-      settle(edit visit)
+      settle_camera(edit visit)
     }
 
     match way {
@@ -192,7 +300,7 @@ test "the opening, the button, the tour and zooming right out all show the whole
       }
     }
 
-    if way != :opening { settle(edit visit) }
+    if way != :opening { settle_camera(edit visit) }
     framing.expect_whole_yard(visit.view(), viewport.size, framing.bars(viewport))
   }
 }
@@ -200,38 +308,10 @@ test "the opening, the button, the tour and zooming right out all show the whole
 test "on an upright phone, a press on a pan by the west wall flies to it from the whole yard" {
   var visit = Visit(Festival(7), Viewport { size: vec2(390, 800), top: 126, bottom: 49 })
   visit.handle(:show_yard)
-  settle(edit visit)
+  settle_camera(edit visit)
   visit.handle(:press(vec2(65, 445) / vec2(390, 800), :paddle))
-  settle(edit visit)
+  settle_camera(edit visit)
   expect is_over(visit, vec2(-20, 7)) and visit.camera.span < 6
-}
-
-// Runs the festival as the page does, at four frames a second.
-fn watch_until(edit visit: Visit, time: F64) {
-  while visit.festival.time < time {
-    visit.step(0.25)
-    visit.cut_a_pan()
-  }
-}
-
-// The grains don't matter to the camera, so most of the cooking can go by in one step.
-fn visit_at(time: F64) -> Visit {
-  var visit = Visit(Festival(7), Viewport { size: vec2(1280, 800), top: 106, bottom: 52 })
-  visit.step(90)
-  watch_until(edit visit, time)
-  visit
-}
-
-// The page sends both of these for the right arrow.
-fn press_arrow(edit visit: Visit) {
-  visit.handle(:nudge_touch(vec2(1, 0)))
-  visit.handle(:drag_view(vec2(0.6, 0.5), vec2(0.5, 0.5), 1))
-}
-
-fn moves_view(edit visit: Visit, act: fn(edit Visit)) -> Bool {
-  before = visit.camera.center
-  act(edit visit)
-  visit.camera.center != before
 }
 
 fn shows_first_offering(visit: Visit) -> Bool {
@@ -243,22 +323,22 @@ fn shows_first_offering(visit: Visit) -> Bool {
 
 test "a hand that Space put in a pan is lifted at the cut, and the tour goes on to the offering" {
   set_time_limit(15m)
-  var visit = visit_at(95.0)
+  var visit = left_alone_until(95.0)
   visit.handle(:toggle_touch(:paddle))
-  watch_until(edit visit, 99.75)
+  play_until(edit visit, 99.75)
   expect visit.festival.hearths[0].paddles.hand is not none
 
-  watch_until(edit visit, 108.0)
+  play_until(edit visit, 108.0)
   expect visit.is_touring() and shows_first_offering(visit)
 
-  watch_until(edit visit, 170.0)
+  play_until(edit visit, 170.0)
   expect visit.festival.batches_eaten == 1 and cooks_stirring(edit visit) == 4
   expect moves_view(edit visit, press_arrow) and cooks_stirring(edit visit) == 4
 }
 
 test "over a cut pan, an arrow moves the view after Space, and so does a drag with either tool" {
   set_time_limit(15m)
-  var visit = visit_at(120.0)
+  var visit = left_alone_until(120.0)
   visit.handle(:toggle_tour)
   for tool in Tool.all {
     visit.camera = Camera { center: yard.hearths[0], span: 5.4 }
@@ -277,12 +357,12 @@ test "over a cut pan, an arrow moves the view after Space, and so does a drag wi
 // The last pan is cut some frames after the first.
 test "a hand that the keys put in the last pan stays until that pan is cut" {
   set_time_limit(15m)
-  var visit = visit_at(99.5)
+  var visit = left_alone_until(99.5)
   visit.camera = Camera { center: yard.hearths[6], span: 5.4 }
   visit.handle(:toggle_touch(:sesame))
-  watch_until(edit visit, 100.5)
+  play_until(edit visit, 100.5)
   expect not visit.festival.is_cooking(0) and not moves_view(edit visit, press_arrow)
-  watch_until(edit visit, 102.0)
+  play_until(edit visit, 102.0)
   expect moves_view(edit visit, press_arrow)
 }
 
@@ -291,38 +371,38 @@ type NearMiss = lifted_before | space_after | tap_after
 test "a hand that just misses the cut doesn't keep the tour from the offering" {
   set_time_limit(15m)
   near_miss = each(NearMiss.all)
-  var visit = visit_at(99.0)
-  if near_miss != :lifted_before { watch_until(edit visit, 100.0) }
+  var visit = left_alone_until(99.0)
+  if near_miss != :lifted_before { play_until(edit visit, 100.0) }
   visit.handle(
     if near_miss == :space_after { :toggle_touch(:paddle) } else { :press(vec2(0.5, 0.5), :paddle) }
   )
 
-  watch_until(edit visit, visit.festival.time + 0.25)
+  play_frame(edit visit, long_frame)
   visit.handle(:release)
-  watch_until(edit visit, 108.0)
+  play_until(edit visit, 108.0)
   expect visit.is_touring() and shows_first_offering(visit)
 }
 
 test "the tour waits for a pointer that's held through the cut, and lingers once it's let go" {
   set_time_limit(15m)
-  var visit = visit_at(99.0)
+  var visit = left_alone_until(99.0)
   visit.handle(:press(vec2(0.5, 0.5), :paddle))
   held = visit.camera
-  watch_until(edit visit, 105.0)
+  play_until(edit visit, 105.0)
   visit.handle(:release)
-  watch_until(edit visit, 118.0)
+  play_until(edit visit, 118.0)
   expect visit.camera == held
-  watch_until(edit visit, 121.0)
+  play_until(edit visit, 121.0)
   expect visit.camera != held and visit.is_touring()
 }
 
 test "a press on a distant pan flies to it even when it's been cut" {
   set_time_limit(15m)
-  var visit = visit_at(102.0)
+  var visit = left_alone_until(102.0)
   visit.camera = Camera { center: vec2(0, 0), span: 40 }
   visit.handle(:press(vec2(0.5, 0.5) + vec2(20, -7) / vec2(64, 40), :paddle))
   visit.handle(:release)
-  settle(edit visit)
+  settle_camera(edit visit)
   expect is_over(visit, vec2(20, -7)) and visit.camera.span < 6
 }
 
@@ -375,41 +455,20 @@ fn guests_seen_with_leaves(visit: Visit) -> Int {
 
 test "left alone, the tour shows the offering and then the leaves up close, and goes to another pan" {
   set_time_limit(15m)
-  var visit = visit_at(107.0)
+  var visit = left_alone_until(107.0)
   expect visit.view().size.y < 6 and shows_first_offering(visit)
 
   // In between it shows the leaves setting out, and then their spread across the yard.
-  watch_until(edit visit, 116.0)
+  play_until(edit visit, 116.0)
   expect 6 < visit.view().size.y < 12 and (visit.camera.center - yard.hearths[0]).length() < 1
-  watch_until(edit visit, 130.0)
+  play_until(edit visit, 130.0)
   framing.expect_whole_yard(visit.view(), visit.viewport.size, framing.bars(visit.viewport))
 
-  watch_until(edit visit, 150.0)
+  play_until(edit visit, 150.0)
   expect visit.view().size.y < 4 and guests_seen_with_leaves(visit) >= 5
 
-  watch_until(edit visit, 175.0)
+  play_until(edit visit, 175.0)
   expect visit.view().size.y < 8 and (visit.camera.center - vec2(-7.5, -10.5)).length() < 1
-}
-
-const laptop = Viewport { size: vec2(1280, 800), top: 106, bottom: 52 }
-
-fn look_at(edit visit: Visit, center: Vec2, span: F32 = 10) {
-  visit.handle(:drag_view(vec2(0.5, 0.5), vec2(0.5, 0.5), 1))
-  (visit.camera, visit.leader) = (Camera { center, span }, Camera { center, span })
-}
-
-fn sit_at(edit visit: Visit, middle: Vec2) -> Guest {
-  look_at(edit visit, middle)
-  visit.handle(:sit)
-  visit.festival.crowd.visitor() else panic("nobody sat down")
-}
-
-fn meal_at(visit: Visit, team: Size) -> read Meal {
-  visit.festival.hearths[team].meal else panic("the pan wasn't cut")
-}
-
-fn own_leaf(visit: Visit) -> LeafId {
-  diners.visitors_leaf(visit.festival.crowd) else panic("the visitor isn't seated")
 }
 
 test "sitting turns the tour on, which shows the visitor and then keeps to their pan" {
@@ -418,17 +477,17 @@ test "sitting turns the tour on, which shows the visitor and then keeps to their
   visit.step(40)
   visitor = sit_at(edit visit, vec2(-20, 12))
   expect visit.is_touring()
-  watch_until(edit visit, 45.0)
+  play_until(edit visit, 45.0)
   expect (visit.camera.center - visitor.at).length() < 0.2 and visit.view().size.y < 4
 
-  watch_until(edit visit, 57.0)
+  play_until(edit visit, 57.0)
   expect is_over(visit, vec2(-20, 7)) and 13 < visit.view().size.y < 15
-  watch_until(edit visit, 70.0)
+  play_until(edit visit, 70.0)
   framing.expect_whole_yard(visit.view(), laptop.size, framing.bars(laptop))
 
   // Once they stand, it goes back to the pan whose turn it is.
   visit.handle(:stand)
-  watch_until(edit visit, 87.0)
+  play_until(edit visit, 87.0)
   expect is_over(visit, yard.hearths[0])
   _ = sit_at(edit visit, vec2(-20, 12))
   press_arrow(edit visit)
@@ -474,7 +533,7 @@ test "wherever a visitor sits, however late, the tour shows the offering and fol
   var seated = Visit(Festival(7), laptop)
   seated.step(if is_late { 99.5 } else { 90 })
   _ = sit_at(edit seated, middle)
-  watch_until(edit seated, 102.0)
+  play_until(edit seated, 102.0)
   for size in [vec2(1280, 800), vec2(360, 640), vec2(360, 360)] {
     var visit = copy seated
     visit.viewport.size = size
@@ -491,20 +550,6 @@ const measured_windows = [
   Viewport { size: vec2(1280, 800), top: 123, bottom: 52 },
 ]
 
-// The cooking goes by in one step, and the camera then has as long to get to its shot.
-fn skip_to(edit visit: Visit, time: F32) {
-  seconds = time - visit.festival.hearths[0].time
-  if seconds > 0 { visit.festival.step(seconds) }
-  for _ in 0..(seconds * 20).to_int_clamped(0, 2000) { visit.move_camera(0.05) }
-}
-
-fn seated_at(time: F32, middle: Vec2, viewport: Viewport) -> Visit {
-  var visit = Visit(Festival(7), viewport)
-  skip_to(edit visit, time)
-  _ = sit_at(edit visit, middle)
-  visit
-}
-
 fn sees_leaf(visit: Visit, leaf: LeafId) -> Bool {
   at = meal_at(visit, leaf.team).leaves[leaf.portion].at
   framing.is_seen(visit.view(), at, 0.3, visit.viewport)
@@ -515,7 +560,7 @@ fn sees_leaf(visit: Visit, leaf: LeafId) -> Bool {
 fn expect_to_see_meal(edit visit: Visit, team: Size) {
   deepest = visit.viewport.top
   visit.viewport.top = deepest - 19
-  skip_to(edit visit, 100)
+  skip_cooking_to(edit visit, 100)
   for _ in yard.hearths { visit.cut_a_pan() }
   own = diners.visitors_leaf(visit.festival.crowd)
   var on_altar = 0.0, on_its_way = 0.0, hidden = 0.0
@@ -568,7 +613,7 @@ fn any_window(edit rng: random.Rng) -> Viewport {
 // A visitor in any crowd and any window, who has just sat down anywhere in it, from any height.
 fn any_seat(time: Int, edit rng: random.Rng) -> Visit {
   var visit = Visit(Festival(rng.below(1000)), any_window(edit rng))
-  skip_to(edit visit, F32(time))
+  skip_cooking_to(edit visit, F32(time))
   (x, y) = rng.float32_pair()
   look_at(edit visit, vec2(x * 2 - 1, y * 2 - 1) * yard.reach, span: F32(3 + rng.below(37)))
   visit.handle(:sit)
@@ -588,14 +633,14 @@ test "in any window, someone who stands sees the offering of each of seven batch
   set_time_limit(30m)
   var visit = Visit(Festival(7), laptop), rng = random.new(1)
   for team in [0, 3, 6, 2, 5, 1, 4] {
-    skip_to(edit visit, 90)
+    skip_cooking_to(edit visit, 90)
     for viewport in [measured_windows[1], any_window(edit rng)] {
       var resized = Visit { ..visit, viewport }
       expect_to_see_meal(edit resized, team)
     }
 
     press_fresh_pans(edit visit)
-    _ = watch_refill(edit visit, 10.0)
+    _ = play_to_refill(edit visit, 10.0)
   }
 }
 
@@ -621,7 +666,7 @@ fn expect_to_see_ring(edit visit: Visit, from: F32) {
 test "from the back rows, the ring is clear of the caption and the buttons before the cut" {
   set_time_limit(15m)
   var visit = seated_at(10, each(back_rows), each(measured_windows))
-  skip_to(edit visit, 85)
+  skip_cooking_to(edit visit, 85)
   expect_to_see_ring(edit visit, 92)
 }
 
@@ -632,7 +677,7 @@ test "in any window and from any seat, the tour shows the ring from 92 seconds u
   var rng = random.new(each(0..60))
   sat = if rng.below(2) == 0 { 10 } else { 80 + rng.below(16) }
   var visit = any_seat(sat, edit rng)
-  if sat < 85 { skip_to(edit visit, 85) }
+  if sat < 85 { skip_cooking_to(edit visit, 85) }
   expect_to_see_ring(edit visit, F32(max(sat + 4, 92)))
 }
 
@@ -647,14 +692,6 @@ fn leaf_tapped(edit visit: Visit, place: Vec2) -> LeafId? {
   look_at(edit visit, place + vec2(1, 2))
   tap(edit visit, place)
   visit.close_up?.leaf
-}
-
-fn seen(visit: Visit) -> read CloseUp { visit.close_up else panic("no close-up is open") }
-
-fn expect_served(visit: Visit, people: Int, leaves: List<Int>) {
-  story = Story.of(visit.festival, 0)
-  expect story.people == people and story.people_served == people
-  expect List.filled_by(7, team => Int(meal_at(visit, team).leaves.size)) == leaves
 }
 
 // Whoever is farther from the pan has their leaf sent out first, and the cooks come last.
@@ -674,11 +711,11 @@ fn expect_in_turn(visit: Visit, visitor: Guest, own: LeafId) {
 test "a visitor who sits south of the first pan is served in their turn, and sees their leaf" {
   set_time_limit(30m)
   var visit = Visit(Festival(7), laptop)
-  watch_until(edit visit, 20.0)
+  play_until(edit visit, 20.0)
   visitor = sit_at(edit visit, vec2(-7.5, 15))
   expect (visitor.at - vec2(-7.5, 15)).length() < 2 and visit.is_touring()
   (own, ring) = (own_leaf(visit), visit.festival.likely_cut() else panic("there's no ring"))
-  watch_until(edit visit, 102.0)
+  play_until(edit visit, 102.0)
   var followed = copy visit
   expect_tour_to_follow_leaf(edit followed)
 
@@ -697,11 +734,11 @@ test "a visitor who sits south of the first pan is served in their turn, and see
 
   // The tour waits for the close-up, which doesn't come back once it's been closed.
   held = visit.camera
-  watch_until(edit visit, 148.0)
+  play_until(edit visit, 148.0)
   expect visit.camera == held and visit.is_touring()
   expect_served(visit, 2752, [329, 380, 382, 427, 543, 355, 343])
   visit.handle(:close)
-  watch_until(edit visit, 152.0)
+  play_until(edit visit, 152.0)
   expect visit.close_up is none and visit.camera.span < 4
   expect framing.shows(visit.view(), visitor.hands(), 1)
 }
@@ -717,11 +754,11 @@ test "a visitor who moves to the second pan is fed by it in each batch, with or 
   visitor = sit_at(edit visit, vec2(-20, 12))
   for batch in 0..2 {
     start = visit.festival.time - F64(visit.festival.hearths[1].time)
-    watch_until(edit visit, start + 99.0)
+    play_until(edit visit, start + 99.0)
     expect (visit.camera.center - vec2(-20, 7)).length() < 0.5
     expect visit.festival.likely_cut() is some(ring) and (ring - vec2(-20, 7)).length() < 1.3
 
-    watch_until(edit visit, start + 110.0)
+    play_until(edit visit, start + 110.0)
     visit.handle(:stand)
     if batch == 1 { visit.handle(:toggle_tour) }
     while visit.festival.feasting == 0 { visit.step(0.25) }
@@ -737,7 +774,7 @@ test "a visitor who moves to the second pan is fed by it in each batch, with or 
 
 test "someone who stands can look closely at the offering, and at a leaf that's being eaten" {
   set_time_limit(30m)
-  var visit = visit_at(110.0)
+  var visit = left_alone_until(110.0)
   visit.handle(:sit)
   expect visit.festival.crowd.visitor() is none
 
@@ -778,12 +815,12 @@ test "someone who stands can look closely at the offering, and at a leaf that's 
 test "a tap finds a leaf or whoever has it, but only once it has left its pan" {
   set_time_limit(30m)
   (pan, offering) = (yard.hearths[0], LeafId { team: 0, portion: 0 })
-  var visit = visit_at(99.0)
+  var visit = left_alone_until(99.0)
   visit.handle(:open_nearest)
   expect visit.close_up is none
 
   // The head cook is halfway up the aisle, and nobody else has a leaf.
-  watch_until(edit visit, 104.5)
+  play_until(edit visit, 104.5)
   expect leaf_tapped(edit visit, procession.bearer(pan, meal_at(visit, 0).time).at) == offering
   guests = visit.festival.crowd.circles[0].map(id => visit.festival.crowd.guests[id])
   expect leaf_tapped(edit visit, pan + vec2(0.5, 0.5)) is none
@@ -814,50 +851,27 @@ test "a tap finds a leaf or whoever has it, but only once it has left its pan" {
 
 test "a pointer that's held still through the cut opens nothing when it's let go" {
   set_time_limit(15m)
-  var visit = visit_at(99.5)
+  var visit = left_alone_until(99.5)
   look_at(edit visit, yard.hearths[0])
   visit.handle(:press(vec2(0.5, 0.5), :sesame))
-  watch_until(edit visit, 100.25)
+  play_until(edit visit, 100.25)
   for request in [Request.tap(vec2(0.5, 0.5)), :release] { visit.handle(request) }
   expect visit.close_up is none
   tap(edit visit, yard.hearths[0])
   expect seen(visit).label.owner == :pagoda
 }
 
-fn press_fresh_pans(edit visit: Visit) { visit.handle(:fresh_pans(visit.festival.time * 1000.0)) }
-
-// A leaf changes hands at most once a step, so a hurried meal needs steps as short as the page's.
-fn play_a_frame(edit visit: Visit) {
-  visit.pass_time(1.0 / 32.0)
-  visit.cut_a_pan()
-}
-
-// Returns the time of the refill.
-fn watch_refill(edit visit: Visit, within: F64) -> F64 {
-  (deadline, batch) = (visit.festival.time + within, visit.festival.batches_eaten)
-  while visit.festival.batches_eaten == batch {
-    expect visit.festival.time < deadline
-    play_a_frame(edit visit)
-  }
-
-  visit.festival.time
-}
-
-fn black_seeds_in(visit: Visit, team: Size) -> Int {
-  cooking.in_pan(visit.festival.hearths[team]).count(grain => grain.kind == :black_sesame)
-}
-
 test "fresh pans at 152 seconds have loose rice and all the sesame, and the tour goes on to them" {
   set_time_limit(15m)
-  var visit = visit_at(90.0)
+  var visit = left_alone_until(90.0)
   visit.festival.scatter_sesame(0, vec2(-0.5, 0), vec2(0.5, 0))
-  watch_until(edit visit, 152.0)
+  play_until(edit visit, 152.0)
   expect black_seeds_in(visit, 0) == 1608
   var left_alone = copy visit
 
   press_fresh_pans(edit visit)
-  refilled = watch_refill(edit visit, 2.5)
-  watch_until(edit visit, refilled + 0.5)
+  refilled = play_to_refill(edit visit, 2.5)
+  play_until(edit visit, refilled + 0.5)
   expect black_seeds_in(visit, 0) == 0
   for team, hearth in visit.festival.hearths {
     story = Story.of(visit.festival, team)
@@ -865,10 +879,10 @@ test "fresh pans at 152 seconds have loose rice and all the sesame, and the tour
     expect hearth.time == 0.5
   }
 
-  watch_until(edit visit, refilled + 14.0)
-  by_itself = watch_refill(edit left_alone, 12.0)
+  play_until(edit visit, refilled + 14.0)
+  by_itself = play_to_refill(edit left_alone, 12.0)
   expect by_itself > 158.0
-  watch_until(edit left_alone, by_itself + 14.0)
+  play_until(edit left_alone, by_itself + 14.0)
   expect is_over(left_alone, yard.hearths[3]) and is_over(visit, yard.hearths[3])
   expect visit.is_touring() and visit.view().size.y < 8
 }
@@ -880,34 +894,34 @@ test "fresh pans close a seated visitor's close-up, and feed them in the same se
   visitor = sit_at(edit visit, vec2(-7.5, 15))
   ring = visit.festival.likely_cut() else panic("there's no ring")
   visit.step(70)
-  watch_until(edit visit, 152.0)
+  play_until(edit visit, 152.0)
   expect seen(visit).label.owner == :visitor
 
   press_fresh_pans(edit visit)
-  refilled = watch_refill(edit visit, 3.0)
+  refilled = play_to_refill(edit visit, 3.0)
   expect visit.close_up is none and visit.festival.crowd.visitor() == visitor
   expect visit.festival.likely_cut() == ring and (ring - yard.hearths[0]).length() < 1.3
-  watch_until(edit visit, refilled + 14.0)
+  play_until(edit visit, refilled + 14.0)
   expect visit.is_touring() and is_over(visit, yard.hearths[0])
 
   visit.step(85)
-  watch_until(edit visit, refilled + 99.75)
+  play_until(edit visit, refilled + 99.75)
   expect visit.festival.is_seating_open()
-  watch_until(edit visit, refilled + 100.0)
+  play_until(edit visit, refilled + 100.0)
   expect meal_at(visit, 0).leaves.size == 329
-  while visit.festival.feasting == 0 { watch_until(edit visit, visit.festival.time + 0.25) }
+  while visit.festival.feasting == 0 { play_frame(edit visit, long_frame) }
   expect meal_at(visit, 0).leaves.count(leaf => leaf.at == visitor.hands()) == 1
   expect seen(visit).label.owner == :visitor
 }
 
 test "with the tour off, fresh pans move neither the view nor a guest" {
   set_time_limit(15m)
-  var visit = visit_at(140.0)
+  var visit = left_alone_until(140.0)
   look_at(edit visit, yard.pond_center)
   (camera, crowd) = (visit.camera, copy visit.festival.crowd)
-  watch_until(edit visit, 152.0)
+  play_until(edit visit, 152.0)
   press_fresh_pans(edit visit)
-  watch_until(edit visit, 160.0)
+  play_until(edit visit, 160.0)
   expect visit.festival.batches_eaten == 1 and visit.festival.hearths[0].time > 5
   expect visit.camera == camera and not visit.is_touring() and visit.festival.crowd == crowd
 }
@@ -924,48 +938,51 @@ fn expect_same_night(one: Visit, other: Visit) {
 // The run of presses goes on past the refill, which comes about a second after the first.
 test "presses of Fresh pans that are less than a second apart count as one" {
   set_time_limit(15m)
-  var once = visit_at(152.0)
+  var once = left_alone_until(152.0)
   press_fresh_pans(edit once)
   var twice = copy once, often = copy once
-  watch_until(edit once, 157.0)
+  play_until(edit once, 157.0)
 
-  watch_until(edit twice, 152.5)
+  play_until(edit twice, 152.5)
   press_fresh_pans(edit twice)
-  watch_until(edit twice, 157.0)
+  play_until(edit twice, 157.0)
   expect_same_night(once, twice)
 
   for k in 1..=4 {
-    watch_until(edit often, 152.0 + F64(k))
+    play_until(edit often, 152.0 + F64(k))
     often.handle(:fresh_pans(152_000.0 + F64(k) * 999.0))
   }
 
-  watch_until(edit often, 157.0)
+  play_until(edit often, 157.0)
   expect_same_night(once, often)
 
   // A whole second after the last, a press is a new one.
   often.handle(:fresh_pans(152_000.0 + 4.0 * 999.0 + 1000.0))
-  _ = watch_refill(edit often, 10.0)
+  _ = play_to_refill(edit often, 10.0)
   expect often.festival.batches_eaten == 2
 }
 
 test "an impatient press asks for the same fresh pans, and the tour waits over the whole yard" {
   set_time_limit(15m)
-  var visit = visit_at(92.0)
+  var visit = left_alone_until(92.0)
   _ = sit_at(edit visit, vec2(-7.5, 15))
   visit.handle(:press(vec2(0.5, 0.05), :sesame))
-  watch_until(edit visit, 93.0)
+  play_until(edit visit, 93.0)
   visit.handle(:release)
   expect black_seeds_in(visit, 0) > 0
   press_fresh_pans(edit visit)
-  watch_until(edit visit, 96.0)
+  play_until(edit visit, 96.0)
   expect visit.camera.span > 20 and not visit.festival.is_seating_open()
   press_fresh_pans(edit visit)
 
   // The visitor is served like anyone else.
-  while visit.close_up is none and visit.festival.time < 103.0 { play_a_frame(edit visit) }
+  while visit.close_up is none and visit.festival.time < 103.0 {
+    play_frame(edit visit, short_frame)
+  }
+
   expect seen(visit).label.owner == :visitor and visit.festival.batches_eaten == 0
-  refilled = watch_refill(edit visit, 6.0)
-  watch_until(edit visit, refilled + 12.0)
+  refilled = play_to_refill(edit visit, 6.0)
+  play_until(edit visit, refilled + 12.0)
   expect visit.festival.batches_eaten == 1 and visit.festival.is_seating_open()
   expect visit.close_up is none and is_over(visit, yard.hearths[0])
 }
@@ -974,12 +991,12 @@ fn story_of(visit: Visit) -> Story { Story.of(visit.festival, visit.watched_team
 
 // The pans are cut a frame apart, as on the page.
 fn expect_caption_to_wait_for_offering(edit visit: Visit, team: Size) {
-  skip_to(edit visit, 100)
-  while visit.festival.is_cooking(team) { play_a_frame(edit visit) }
+  skip_cooking_to(edit visit, 100)
+  while visit.festival.is_cooking(team) { play_frame(edit visit, short_frame) }
   while meal_at(visit, team).time < 14 {
     is_laid = meal_at(visit, team).has_arrived(0)
     expect story_of(visit).stage == (if is_laid { :sharing } else { :offering })
-    play_a_frame(edit visit)
+    play_frame(edit visit, short_frame)
   }
 }
 
@@ -996,7 +1013,7 @@ test "in each of seven batches, the caption tells of the tour's offering until i
   for team in [0, 3, 6, 2, 5, 1, 4] {
     expect_caption_to_wait_for_offering(edit visit, team)
     press_fresh_pans(edit visit)
-    _ = watch_refill(edit visit, 10.0)
+    _ = play_to_refill(edit visit, 10.0)
   }
 }
 
@@ -1006,13 +1023,9 @@ const east_pan = yard.hearths[6]
 fn between_two_pans() -> Visit {
   var visit = Visit(Festival(7), Viewport { size: vec2(800, 500), top: 106, bottom: 49 })
   visit.step(35)
-  watch_until(edit visit, 50.0)
+  play_until(edit visit, 50.0)
   look_at(edit visit, yard.hearths[0] + vec2(6.5, 0), span: 14)
   visit
-}
-
-fn in_window(visit: Visit, place: Vec2) -> Vec2 {
-  (place - visit.view().top_left) / visit.view().size
 }
 
 test "the caption counts down the seeds of the pan that they're scattered in" {
@@ -1025,7 +1038,7 @@ test "the caption counts down the seeds of the pan that they're scattered in" {
     visit.handle(:release)
   }
 
-  watch_until(edit visit, 70.0)
+  play_until(edit visit, 70.0)
   expect story_of(visit).sesame_left == 0
   visit.handle(:drag_view(in_window(visit, yard.hearths[0]), vec2(0.5, 0.5), 1))
   expect story_of(visit).sesame_left == 30_000
@@ -1088,7 +1101,7 @@ fn take_step(edit visit: Visit, step: Step) {
 fn pan_being_shown(visit: Visit) -> Size {
   if visit.aim is :yard | :nothing { return crowd.nearest_team(visit.camera.center) }
   var later = Visit { ..visit, touch: none }
-  for _ in 0..3 { settle(edit later) }
+  for _ in 0..3 { settle_camera(edit later) }
   crowd.nearest_team(later.camera.center)
 }
 
@@ -1118,6 +1131,6 @@ test "the caption says that the rice is loose from the very frame of the refill"
   var visit = Visit(Festival(7), laptop)
   visit.step(25)
   press_fresh_pans(edit visit)
-  _ = watch_refill(edit visit, 10.0)
+  _ = play_to_refill(edit visit, 10.0)
   expect story_of(visit).stage == :loose
 }
