@@ -10,7 +10,7 @@ import ./shapes
 import ./tour
 import ./yard
 
-part visit/hand
+part visit/flight, visit/hand, visit/watched_pan
 
 pub type Tool = paddle | sesame
 
@@ -32,9 +32,6 @@ pub type Request =
   | open_nearest
   | close
   | fresh_pans(time: F64)
-
-// What the camera is heading for.
-type Aim = tour | yard | pan(team: Size) | nothing
 
 // After a visitor has touched a pan, the tour waits this long for them to see what comes of it.
 const lingering_seconds: F32 = 14
@@ -74,23 +71,7 @@ pub fn Visit.new(take festival: Festival, viewport: Viewport) -> Visit {
   Visit { festival, viewport, camera: whole_yard(viewport), leader: whole_yard(viewport) }
 }
 
-pub fn Visit.view(self) -> Camera2d { @camera.view(@viewport.aspect()) }
-
 pub fn Visit.is_touring(self) -> Bool { @aim == :tour }
-
-// The team that the caption, the dial and the sound tell of.
-pub fn Visit.watched_team(self) -> Size {
-  // It's never another pan than the one that the visitor's hand is in.
-  claim if @touch is some(touch) { result == touch.team }
-
-  if @workplace is some(workplace) { return workplace.team }
-  if @is_touring() { tour.followed_team(@festival) } else { @team_at_middle() }
-}
-
-// A pan that the camera is flying to counts as being there already.
-fn Visit.team_at_middle(self) -> Size {
-  if @aim is :pan(team) { team } else { crowd.nearest_team(@camera.center) }
-}
 
 pub fn Visit.handle(edit self, request: Request) {
   // No hand goes into a cut pan, so one that's there has been held since before the cut.
@@ -181,25 +162,6 @@ fn Visit.open(edit self, chosen: LeafId?) {
   @close_up = await CloseUp.of(leaf, meal, @festival.crowd)
 }
 
-fn Visit.head_for(edit self, aim: Aim) { (@aim, @lingering) = (aim, 0) }
-
-fn Visit.drag_view(edit self, from: Vec2, to: Vec2, scale: F32) {
-  if @touch is not none { return }
-  @aim = :nothing
-  @camera.drag(from, to, scale, @viewport)
-  @leader = @camera
-  @forget_workplace_if_moved()
-}
-
-// A camera that's heading somewhere never quite stops, so less than a pixel doesn't count.
-fn Visit.forget_workplace_if_moved(edit self) {
-  proved require @touch is none
-
-  then = @workplace?.camera else return
-  meters = (@camera.center - then.center).length() + (@camera.span - then.span).abs()
-  if meters >= then.span / min(@viewport.size.x, @viewport.size.y) { @workplace = none }
-}
-
 pub fn Visit.pass_time(edit self, seconds: F64) {
   steps = (seconds / longest_step).ceil().to_int_clamped(0, 9)
   for _ in 0..steps { await @step(F32(seconds) / F32(steps)) }
@@ -215,23 +177,4 @@ fn Visit.step(edit self, seconds: F32) {
   if @close_up is some(seen) and @festival.is_cooking(seen.leaf.team) { @close_up = none }
   if not had_leaf { await @open(@festival.leaf_in_hand()) }
   @move_camera(seconds)
-}
-
-// The ground never moves under a hand that's at work.
-fn Visit.move_camera(edit self, seconds: F32) {
-  @lingering = if @touch is none { max(@lingering - seconds, 0) } else { lingering_seconds }
-  @greeting = max(@greeting - seconds, 0)
-  if @lingering > 0 { return }
-  goal = match @aim {
-    :tour if @close_up is not none => return
-    :tour => tour.shot(@festival, @viewport, @greeting > 0)
-    :yard => whole_yard(@viewport)
-    :pan(team) => Camera { center: yard.hearths[team], span: 5.4 }
-    :nothing => return
-  }
-
-  // The camera follows a leader that follows the goal, so it starts as gently as it stops.
-  @leader.approach(goal, shapes.easing(1.5, seconds))
-  @camera.follow(@leader, shapes.easing(2, seconds))
-  @forget_workplace_if_moved()
 }

@@ -138,22 +138,6 @@ test "a slow frame stirs the rice just as five quick ones do, and an empty one d
   expect cooking.in_pan(slow.festival.hearths[0]) == cooking.in_pan(quick.festival.hearths[0])
 }
 
-test "a press on a distant pan flies to it, and the buttons fly on from there" {
-  var visit = Visit(Festival(1), square)
-  visit.handle(:press(vec2(0.5, 0.5) + vec2(20, -7) / 60, :sesame))
-  settle_camera(edit visit)
-  expect is_over(visit, vec2(20, -7)) and visit.camera.span < 6
-  expect visit.festival.hearths[4].sesame_left == 30_000
-
-  visit.handle(:show_next_pan)
-  settle_camera(edit visit)
-  expect is_over(visit, vec2(20, 7))
-
-  visit.handle(:show_yard)
-  settle_camera(edit visit)
-  expect is_over(visit, vec2(0, 0)) and visit.camera.span > 59
-}
-
 test "the tour swoops to a pan, waits for a visitor's hand, and stops if they move the view" {
   var visit = Visit(Festival(1), square)
   for _ in 0..18 { visit.step(0.25) }
@@ -171,42 +155,6 @@ test "the tour swoops to a pan, waits for a visitor's hand, and stops if they mo
 
   visit.handle(:drag_view(vec2(0.5, 0.5), vec2(0.5, 0.5), 2))
   expect not visit.is_touring()
-}
-
-type WideView = opening | button | tour | zoomed_out
-
-test "the opening, the button, the tour and zooming right out all show the whole yard" {
-  set_time_limit(5m)
-  (width, height, top) = each((390, 800, 160), (800, 390, 106), (360, 360, 160))
-  viewport = Viewport { size: vec2(F32(width), F32(height)), top: F32(top), bottom: 50 }
-  var visit = Visit(Festival(7), viewport)
-  for way in WideView.all {
-    if way != :opening {
-      visit.head_for(:pan(1))
-      settle_camera(edit visit)
-    }
-
-    match way {
-      :opening => {}
-      :button => visit.handle(:show_yard)
-      :tour => visit.handle(:toggle_tour)
-      :zoomed_out => for _ in 0..30 {
-        visit.handle(:drag_view(vec2(0.3, 0.4), vec2(0.3, 0.4), 0.9))
-      }
-    }
-
-    if way != :opening { settle_camera(edit visit) }
-    framing.expect_whole_yard(visit.view(), viewport.size, framing.bars(viewport))
-  }
-}
-
-test "on an upright phone, a press on a pan by the west wall flies to it from the whole yard" {
-  var visit = Visit(Festival(7), Viewport { size: vec2(390, 800), top: 126, bottom: 49 })
-  visit.handle(:show_yard)
-  settle_camera(edit visit)
-  visit.handle(:press(vec2(65, 445) / vec2(390, 800), :paddle))
-  settle_camera(edit visit)
-  expect is_over(visit, vec2(-20, 7)) and visit.camera.span < 6
 }
 
 fn shows_first_offering(visit: Visit) -> Bool {
@@ -244,16 +192,6 @@ test "the tour waits for a pointer that's held through the cut, and lingers once
   expect visit.camera == held
   play_until(edit visit, 121.0)
   expect visit.camera != held and visit.is_touring()
-}
-
-test "a press on a distant pan flies to it even when it's been cut" {
-  set_time_limit(15m)
-  var visit = left_alone_until(102.0)
-  visit.camera = Camera { center: vec2(0, 0), span: 40 }
-  visit.handle(:press(vec2(0.5, 0.5) + vec2(20, -7) / vec2(64, 40), :paddle))
-  visit.handle(:release)
-  settle_camera(edit visit)
-  expect is_over(visit, vec2(20, -7)) and visit.camera.span < 6
 }
 
 // How many guests are in the picture with their own leaf in their hands, and food still on it.
@@ -797,152 +735,4 @@ test "an impatient press asks for the same fresh pans, and the tour waits over t
   play_until(edit visit, refilled + 12.0)
   expect visit.festival.batches_eaten == 1 and visit.festival.is_seating_open()
   expect visit.close_up is none and is_over(visit, yard.hearths[0])
-}
-
-fn story_of(visit: Visit) -> Story { Story.of(visit.festival, visit.watched_team()) }
-
-// The pans are cut a frame apart, as on the page.
-fn expect_caption_to_wait_for_offering(edit visit: Visit, team: Size) {
-  skip_cooking_to(edit visit, 100)
-  while visit.festival.is_cooking(team) { play_frame(edit visit, short_frame) }
-  while meal_at(visit, team).time < 14 {
-    is_laid = meal_at(visit, team).has_arrived(0)
-    expect story_of(visit).stage == (if is_laid { :sharing } else { :offering })
-    play_frame(edit visit, short_frame)
-  }
-}
-
-test "by the second pan, the caption tells of the offering until it's laid" {
-  set_time_limit(15m)
-  var visit =
-    seated_at(10, vec2(-20, 11.5), Viewport { size: vec2(960, 600), top: 123, bottom: 49 })
-  expect_caption_to_wait_for_offering(edit visit, 1)
-}
-
-test "in each of seven batches, the caption tells of the tour's offering until it's laid" {
-  set_time_limit(15m)
-  var visit = Visit(Festival(7), laptop)
-  for team in [0, 3, 6, 2, 5, 1, 4] {
-    expect_caption_to_wait_for_offering(edit visit, team)
-    press_fresh_pans(edit visit)
-    _ = play_to_refill(edit visit, 10.0)
-  }
-}
-
-const east_pan = yard.hearths[6]
-
-// Both of the south pans are in the picture, and the first is nearer its middle.
-fn between_two_pans() -> Visit {
-  var visit = Visit(Festival(7), Viewport { size: vec2(800, 500), top: 106, bottom: 49 })
-  visit.step(35)
-  play_until(edit visit, 50.0)
-  look_at(edit visit, yard.hearths[0] + vec2(6.5, 0), span: 14)
-  visit
-}
-
-test "the caption counts down the seeds of the pan that they're scattered in" {
-  set_time_limit(15m)
-  var visit = between_two_pans()
-  for lines in 1..=13 {
-    visit.handle(:press(in_window(visit, east_pan - vec2(1, 0)), :sesame))
-    visit.handle(:point(in_window(visit, east_pan + vec2(1, 0))))
-    expect (story_of(visit).sesame_left - max(30_000 - lines * 3216, 0)).abs() <= lines
-    visit.handle(:release)
-  }
-
-  play_until(edit visit, 70.0)
-  expect story_of(visit).sesame_left == 0
-  visit.handle(:drag_view(in_window(visit, yard.hearths[0]), vec2(0.5, 0.5), 1))
-  expect story_of(visit).sesame_left == 30_000
-}
-
-test "the caption and the dial tell of the team that's being stirred out of rhythm" {
-  set_time_limit(15m)
-  var visit = between_two_pans(), seconds_out = 0.0
-  visit.handle(:press(in_window(visit, east_pan + vec2(0.7, 0)), :paddle))
-  way: F32 = if visit.festival.hearths[6].paddles.current().spin > 0 { -1 } else { 1 }
-  for frame in 0..300 {
-    visit.handle(:point(in_window(visit, east_pan + direction(way * F32(frame) * 0.15) * 0.7)))
-    visit.step(0.05)
-    (first, east) = (visit.festival.hearths[0], visit.festival.hearths[6])
-    expect story_of(visit).strokes == [0, 1, 2, 3].map(seat => east.paddles.stroke_angle(seat))
-    expect (story_of(visit).stage == :heaving) == east.is_in_rhythm() and first.is_in_rhythm()
-    if not east.is_in_rhythm() { seconds_out += 0.05 }
-  }
-
-  expect seconds_out > 5.0
-}
-
-type Step =
-  | press_pan(is_east: Bool)
-  | space
-  | lift
-  | arrow
-  | zoom_in
-  | look_between
-  | next_pan
-  | tour
-  | whole_yard
-  | sit
-  | wait(is_long: Bool)
-
-fn take_step(edit visit: Visit, step: Step) {
-  match step {
-    :press_pan(is_east) => {
-      pan = if is_east { east_pan } else { yard.hearths[0] }
-      visit.handle(:press(in_window(visit, pan), :sesame))
-    }
-    :space => visit.handle(:toggle_touch(:sesame))
-    :lift => visit.handle(:release)
-    :arrow => press_arrow(edit visit)
-    :zoom_in => visit.handle(:drag_view(vec2(0.5, 0.5), vec2(0.5, 0.5), 1.2))
-    :look_between => {
-      visit.handle(:release)
-      visit.handle(:drag_view(vec2(0.5, 0.5), vec2(0.5, 0.5), visit.camera.span / 14))
-      visit.handle(:drag_view(in_window(visit, vec2(-1, 10.5)), vec2(0.5, 0.5), 1))
-    }
-    :next_pan => visit.handle(:show_next_pan)
-    :tour => visit.handle(:toggle_tour)
-    :whole_yard => visit.handle(:show_yard)
-    :sit => visit.handle(:sit)
-    :wait(is_long) => for _ in 0..(if is_long { 200 } else { 5 }) { visit.move_camera(0.1) }
-  }
-}
-
-// Where the camera would end up if the visitor did nothing more. The tour is over its pan by then.
-fn pan_being_shown(visit: Visit) -> Size {
-  if visit.aim is :yard | :nothing { return crowd.nearest_team(visit.camera.center) }
-  var later = Visit { ..visit, touch: none }
-  for _ in 0..3 { settle_camera(edit later) }
-  crowd.nearest_team(later.camera.center)
-}
-
-test "whatever a visitor does, the caption tells of the pan that they work in or are shown" (
-  steps: List<Step>,
-) {
-  set_time_limit(15m)
-  var visit = Visit(Festival(7), laptop), worked_in: (Size, Camera)? = none
-  visit.festival.step(10)
-  look_at(edit visit, vec2(-1, 10.5), span: 14)
-  for step in steps {
-    take_step(edit visit, step)
-    if visit.touch is some(touch) { worked_in = (touch.team, visit.camera) }
-
-    // A view that has moved by less than a pixel hasn't moved.
-    if worked_in is some((_, then)) {
-      moved = (visit.camera.center - then.center).length() + (visit.camera.span - then.span).abs()
-      if moved * 800 / then.span >= 1 { worked_in = none }
-    }
-
-    expect visit.watched_team() == (worked_in?.0 else pan_being_shown(visit))
-  }
-}
-
-test "the caption says that the rice is loose from the very frame of the refill" {
-  set_time_limit(15m)
-  var visit = Visit(Festival(7), laptop)
-  visit.step(25)
-  press_fresh_pans(edit visit)
-  _ = play_to_refill(edit visit, 10.0)
-  expect story_of(visit).stage == :loose
 }
