@@ -10,7 +10,7 @@ import ./shapes
 import ./tour
 import ./yard
 
-part visit/flight, visit/hand, visit/watched_pan
+part visit/close_look, visit/flight, visit/fresh_pans, visit/hand, visit/seat, visit/watched_pan
 
 pub type Tool = paddle | sesame
 
@@ -38,9 +38,6 @@ const lingering_seconds: F32 = 14
 
 // The tour takes this long to go to a visitor who has sat down, and look at them.
 const greeting_seconds: F32 = 6
-
-// Presses of "Fresh pans" that are less than this many milliseconds apart count as one.
-const same_press = 1000.0
 
 // A longer step would carry grains across the eddies, where they should go around them.
 const longest_step = 0.05
@@ -127,39 +124,6 @@ pub fn Visit.handle(edit self, request: Request) {
     :close => @close_up = none
     :fresh_pans(time) => @ask_for_fresh_pans(time)
   }
-}
-
-// The refill can come between the two halves of a double click, which mustn't cut the new batch.
-fn Visit.ask_for_fresh_pans(edit self, time: F64) {
-  is_repeat = @last_asked_for_pans is some(last) and time - last < same_press
-  @last_asked_for_pans = time
-  if not is_repeat { @festival.hurry() }
-}
-
-fn Visit.sit(edit self) {
-  if not @festival.sit(@camera.center) { return }
-  @head_for(:tour)
-  @greeting = greeting_seconds
-}
-
-// A hand that's been at work in a pan isn't tapping, even if it kept still through the cut.
-fn Visit.tap(edit self, place: Vec2) {
-  if @touch is none { await @open(picking.under(@festival, place)) }
-}
-
-fn Visit.open(edit self, chosen: LeafId?) {
-  proved require if chosen is some(leaf) { @festival.has_sent_out(leaf) }
-
-  claim if chosen is some(leaf) {
-    @close_up is some(seen)
-      and seen.leaf == leaf
-      and @festival.hearths[leaf.team].meal is some(meal)
-      and seen.is_true_to(meal)
-  }
-
-  leaf = chosen else return
-  meal = @festival.hearths[leaf.team].meal else panic("the leaf's pan hasn't been cut")
-  @close_up = await CloseUp.of(leaf, meal, @festival.crowd)
 }
 
 pub fn Visit.pass_time(edit self, seconds: F64) {

@@ -1,7 +1,6 @@
 import random
-import shading { direction, vec2 }
+import shading { vec2 }
 import ./cooking
-import ./cooks
 import ./crowd { Guest }
 import ./framing
 import ./meal { Meal }
@@ -429,310 +428,4 @@ test "in any window and from any seat, the tour shows the ring from 92 seconds u
   var visit = any_seat(sat, edit rng)
   if sat < 85 { skip_cooking_to(edit visit, 85) }
   expect_to_see_ring(edit visit, F32(max(sat + 4, 92)))
-}
-
-// The page sends these three for a tap.
-fn tap(edit visit: Visit, place: Vec2) {
-  at = in_window(visit, place)
-  for request in [Request.press(at, :paddle), :tap(at), :release] { visit.handle(request) }
-}
-
-fn leaf_tapped(edit visit: Visit, place: Vec2) -> LeafId? {
-  visit.handle(:close)
-  look_at(edit visit, place + vec2(1, 2))
-  tap(edit visit, place)
-  visit.close_up?.leaf
-}
-
-// Whoever is farther from the pan has their leaf sent out first, and the cooks come last.
-fn expect_in_turn(visit: Visit, visitor: Guest, own: LeafId) {
-  meal = meal_at(visit, own.team)
-  has_left = meal.leaves[own.portion].lifted > 0
-  for rank, id in visit.festival.crowd.circles[own.team] {
-    beyond =
-      visit.festival.crowd.guests[id].distance_from(own.team) - visitor.distance_from(own.team)
-    if beyond > 0 and has_left { expect meal.leaves[6 + rank].lifted > 0 }
-    if beyond < 0 and not has_left { expect meal.leaves[6 + rank].lifted == 0 }
-  }
-
-  expect has_left or meal.leaves[1..6].all(leaf => leaf.lifted == 0)
-}
-
-test "a visitor who sits south of the first pan is served in their turn, and sees their leaf" {
-  set_time_limit(30m)
-  var visit = Visit(Festival(7), laptop)
-  play_until(edit visit, 20.0)
-  visitor = sit_at(edit visit, vec2(-7.5, 15))
-  expect (visitor.at - vec2(-7.5, 15)).length() < 2 and visit.is_touring()
-  (own, ring) = (own_leaf(visit), visit.festival.likely_cut() else panic("there's no ring"))
-  play_until(edit visit, 102.0)
-  var followed = copy visit
-  expect_tour_to_follow_leaf(edit followed)
-
-  while meal_at(visit, 0).leaves[own.portion].at != visitor.hands() {
-    expect visit.close_up is none and visit.festival.time < 150.0
-    expect_in_turn(visit, visitor, own)
-    visit.pass_time(0.05)
-    if not meal_at(visit, 0).has_arrived(own.portion) { expect visit.festival.feasting == 0 }
-  }
-
-  label = seen(visit).label
-  expect label.owner == :visitor and label.rice is 109 | 110
-  expect label.black_sesame == 0 and label.seasoned == 0 and label.leaves == 329
-  middle = (seen(visit).piece.low + seen(visit).piece.high) / 2
-  expect (yard.hearths[0] + direction(middle.y) * middle.x - ring).length() < 0.15
-
-  // The tour waits for the close-up, which doesn't come back once it's been closed.
-  held = visit.camera
-  play_until(edit visit, 148.0)
-  expect visit.camera == held and visit.is_touring()
-  expect_served(visit, 2752, [329, 380, 382, 427, 543, 355, 343])
-  visit.handle(:close)
-  play_until(edit visit, 152.0)
-  expect visit.close_up is none and visit.camera.span < 4
-  expect framing.shows(visit.view(), visitor.hands(), 1)
-}
-
-test "a visitor who moves to the second pan is fed by it in each batch, with or without the tour" {
-  set_time_limit(30m)
-  var visit = Visit(Festival(7), laptop)
-  visit.step(20)
-  _ = sit_at(edit visit, vec2(-7.5, 15))
-  visit.step(30)
-  visit.handle(:stand)
-  visit.step(40)
-  visitor = sit_at(edit visit, vec2(-20, 12))
-  for batch in 0..2 {
-    start = visit.festival.time - F64(visit.festival.hearths[1].time)
-    play_until(edit visit, start + 99.0)
-    expect (visit.camera.center - vec2(-20, 7)).length() < 0.5
-    expect visit.festival.likely_cut() is some(ring) and (ring - vec2(-20, 7)).length() < 1.3
-
-    play_until(edit visit, start + 110.0)
-    visit.handle(:stand)
-    if batch == 1 { visit.handle(:toggle_tour) }
-    while visit.festival.feasting == 0 { visit.step(0.25) }
-    expect_served(visit, 2752, [328, 381, 382, 427, 543, 355, 343])
-    expect meal_at(visit, 1).leaves.count(leaf => leaf.at == visitor.hands()) == 1
-    expect seen(visit).label.owner == :visitor and seen(visit).label.rice is 94 | 95
-
-    while visit.festival.feasting > 0 { visit.step(0.25) }
-    expect visit.close_up is none and visit.festival.crowd.visitor() == visitor
-    visit.step(90)
-  }
-}
-
-test "someone who stands can look closely at the offering, and at a leaf that's being eaten" {
-  set_time_limit(30m)
-  var visit = left_alone_until(110.0)
-  visit.handle(:sit)
-  expect visit.festival.crowd.visitor() is none
-
-  tap(edit visit, yard.altar(yard.hearths[0]))
-  expect seen(visit).label.owner == :pagoda and seen(visit).label.rice == 110
-  expect seen(visit).leaf.team == 0 and seen(visit).piece.distance_to(vec2(0, 0)) < 0
-  expect moves_view(edit visit, press_arrow) and visit.close_up is not none
-  visit.handle(:show_next_pan)
-  expect visit.close_up is not none
-  visit.handle(:show_yard)
-  expect visit.close_up is none
-
-  while meal_at(visit, 0).leaves[1].eaten < 0.5 { visit.step(0.25) }
-  expect_served(visit, 2751, [328, 380, 382, 427, 543, 355, 343])
-  guest = visit.festival.crowd.guests[visit.festival.crowd.circles[0][50]]
-  portion = meal_at(visit, 0).morsels.items().filter(morsel => morsel.portion == 56)
-  expect leaf_tapped(edit visit, guest.at) == LeafId { team: 0, portion: 56 }
-  expect seen(visit).morsels.items() == portion and seen(visit).label.owner == :neighbor
-
-  // A tap on nobody leaves it open, and a new one takes its place.
-  tap(edit visit, yard.pond_center)
-  expect seen(visit).leaf.portion == 56
-  tap(edit visit, yard.altar(yard.hearths[4]))
-  expect seen(visit).leaf == LeafId { team: 4, portion: 0 }
-  look_at(edit visit, guest.hands())
-  visit.handle(:open_nearest)
-  expect seen(visit).morsels.items() == portion
-
-  // The offering stays on its altar, but its pan has gone.
-  while visit.festival.feasting > 0 { visit.step(0.25) }
-  expect visit.close_up is none
-  visit.handle(:open_nearest)
-  expect visit.close_up is none and leaf_tapped(edit visit, yard.altar(yard.hearths[0])) is none
-  visit.handle(:sit)
-  expect visit.festival.crowd.visitor() is not none
-}
-
-test "a tap finds a leaf or whoever has it, but only once it has left its pan" {
-  set_time_limit(30m)
-  (pan, offering) = (yard.hearths[0], LeafId { team: 0, portion: 0 })
-  var visit = left_alone_until(99.0)
-  visit.handle(:open_nearest)
-  expect visit.close_up is none
-
-  // The head cook is halfway up the aisle, and nobody else has a leaf.
-  play_until(edit visit, 104.5)
-  expect leaf_tapped(edit visit, procession.bearer(pan, meal_at(visit, 0).time).at) == offering
-  guests = visit.festival.crowd.circles[0].map(id => visit.festival.crowd.guests[id])
-  expect leaf_tapped(edit visit, pan + vec2(0.5, 0.5)) is none
-  expect leaf_tapped(edit visit, guests[0].at) is none
-  look_at(edit visit, pan)
-  visit.handle(:open_nearest)
-  expect seen(visit).leaf == offering
-
-  // The first leaf is on its way to a stirrer, who is reaching for it.
-  while meal_at(visit, 0).leaves[327].lifted == 0 { visit.step(0.05) }
-  stirrer = diners.route(meal_at(visit, 0).diners, 327).last() else panic("there's no route")
-  for place in [pan + yard.stance(pan, stirrer - 1) * 2.45, meal_at(visit, 0).leaves[327].at] {
-    expect leaf_tapped(edit visit, place) == LeafId { team: 0, portion: 327 }
-  }
-
-  while visit.festival.feasting == 0 { visit.step(0.25) }
-  for rank, guest in guests {
-    for place in [guest.at, guest.hands()] {
-      expect picking.under(visit.festival, place) == LeafId { team: 0, portion: 6 + rank }
-    }
-  }
-
-  for portion, cook in cooks.figures(visit.festival.hearths[0], 0) {
-    expect leaf_tapped(edit visit, cook.at) == LeafId { team: 0, portion: 1 + portion }
-    expect seen(visit).label.owner == :cook
-  }
-}
-
-test "a pointer that's held still through the cut opens nothing when it's let go" {
-  set_time_limit(15m)
-  var visit = left_alone_until(99.5)
-  look_at(edit visit, yard.hearths[0])
-  visit.handle(:press(vec2(0.5, 0.5), :sesame))
-  play_until(edit visit, 100.25)
-  for request in [Request.tap(vec2(0.5, 0.5)), :release] { visit.handle(request) }
-  expect visit.close_up is none
-  tap(edit visit, yard.hearths[0])
-  expect seen(visit).label.owner == :pagoda
-}
-
-test "fresh pans at 152 seconds have loose rice and all the sesame, and the tour goes on to them" {
-  set_time_limit(15m)
-  var visit = left_alone_until(90.0)
-  visit.festival.scatter_sesame(0, vec2(-0.5, 0), vec2(0.5, 0))
-  play_until(edit visit, 152.0)
-  expect black_seeds_in(visit, 0) == 1608
-  var left_alone = copy visit
-
-  press_fresh_pans(edit visit)
-  refilled = play_to_refill(edit visit, 2.5)
-  play_until(edit visit, refilled + 0.5)
-  expect black_seeds_in(visit, 0) == 0
-  for team, hearth in visit.festival.hearths {
-    story = Story.of(visit.festival, team)
-    expect story.stage == :loose and story.is_seating_open and story.sesame_left == 30_000
-    expect hearth.time == 0.5
-  }
-
-  play_until(edit visit, refilled + 14.0)
-  by_itself = play_to_refill(edit left_alone, 12.0)
-  expect by_itself > 158.0
-  play_until(edit left_alone, by_itself + 14.0)
-  expect is_over(left_alone, yard.hearths[3]) and is_over(visit, yard.hearths[3])
-  expect visit.is_touring() and visit.view().size.y < 8
-}
-
-test "fresh pans close a seated visitor's close-up, and feed them in the same seat" {
-  set_time_limit(15m)
-  var visit = Visit(Festival(7), laptop)
-  visit.step(20)
-  visitor = sit_at(edit visit, vec2(-7.5, 15))
-  ring = visit.festival.likely_cut() else panic("there's no ring")
-  visit.step(70)
-  play_until(edit visit, 152.0)
-  expect seen(visit).label.owner == :visitor
-
-  press_fresh_pans(edit visit)
-  refilled = play_to_refill(edit visit, 3.0)
-  expect visit.close_up is none and visit.festival.crowd.visitor() == visitor
-  expect visit.festival.likely_cut() == ring and (ring - yard.hearths[0]).length() < 1.3
-  play_until(edit visit, refilled + 14.0)
-  expect visit.is_touring() and is_over(visit, yard.hearths[0])
-
-  visit.step(85)
-  play_until(edit visit, refilled + 99.75)
-  expect visit.festival.is_seating_open()
-  play_until(edit visit, refilled + 100.0)
-  expect meal_at(visit, 0).leaves.size == 329
-  while visit.festival.feasting == 0 { play_frame(edit visit, long_frame) }
-  expect meal_at(visit, 0).leaves.count(leaf => leaf.at == visitor.hands()) == 1
-  expect seen(visit).label.owner == :visitor
-}
-
-test "with the tour off, fresh pans move neither the view nor a guest" {
-  set_time_limit(15m)
-  var visit = left_alone_until(140.0)
-  look_at(edit visit, yard.pond_center)
-  (camera, crowd) = (visit.camera, copy visit.festival.crowd)
-  play_until(edit visit, 152.0)
-  press_fresh_pans(edit visit)
-  play_until(edit visit, 160.0)
-  expect visit.festival.batches_eaten == 1 and visit.festival.hearths[0].time > 5
-  expect visit.camera == camera and not visit.is_touring() and visit.festival.crowd == crowd
-}
-
-fn expect_same_night(one: Visit, other: Visit) {
-  expect one.camera == other.camera and one.festival.batches_eaten == other.festival.batches_eaten
-  for team, hearth in one.festival.hearths {
-    twin = other.festival.hearths[team]
-    expect hearth.meal is none and twin.meal is none and hearth.time == twin.time
-    expect hearth.paddles == twin.paddles and cooking.in_pan(hearth) == cooking.in_pan(twin)
-  }
-}
-
-// The run of presses goes on past the refill, which comes about a second after the first.
-test "presses of Fresh pans that are less than a second apart count as one" {
-  set_time_limit(15m)
-  var once = left_alone_until(152.0)
-  press_fresh_pans(edit once)
-  var twice = copy once, often = copy once
-  play_until(edit once, 157.0)
-
-  play_until(edit twice, 152.5)
-  press_fresh_pans(edit twice)
-  play_until(edit twice, 157.0)
-  expect_same_night(once, twice)
-
-  for k in 1..=4 {
-    play_until(edit often, 152.0 + F64(k))
-    often.handle(:fresh_pans(152_000.0 + F64(k) * 999.0))
-  }
-
-  play_until(edit often, 157.0)
-  expect_same_night(once, often)
-
-  // A whole second after the last, a press is a new one.
-  often.handle(:fresh_pans(152_000.0 + 4.0 * 999.0 + 1000.0))
-  _ = play_to_refill(edit often, 10.0)
-  expect often.festival.batches_eaten == 2
-}
-
-test "an impatient press asks for the same fresh pans, and the tour waits over the whole yard" {
-  set_time_limit(15m)
-  var visit = left_alone_until(92.0)
-  _ = sit_at(edit visit, vec2(-7.5, 15))
-  visit.handle(:press(vec2(0.5, 0.05), :sesame))
-  play_until(edit visit, 93.0)
-  visit.handle(:release)
-  expect black_seeds_in(visit, 0) > 0
-  press_fresh_pans(edit visit)
-  play_until(edit visit, 96.0)
-  expect visit.camera.span > 20 and not visit.festival.is_seating_open()
-  press_fresh_pans(edit visit)
-
-  // The visitor is served like anyone else.
-  while visit.close_up is none and visit.festival.time < 103.0 {
-    play_frame(edit visit, short_frame)
-  }
-
-  expect seen(visit).label.owner == :visitor and visit.festival.batches_eaten == 0
-  refilled = play_to_refill(edit visit, 6.0)
-  play_until(edit visit, refilled + 12.0)
-  expect visit.festival.batches_eaten == 1 and visit.festival.is_seating_open()
-  expect visit.close_up is none and is_over(visit, yard.hearths[0])
 }
