@@ -10,7 +10,8 @@ import ./shapes
 import ./tour
 import ./yard
 
-part visit/close_look, visit/flight, visit/fresh_pans, visit/hand, visit/seat, visit/watched_pan
+part visit/close_look, visit/flight, visit/fresh_pans, visit/hand, visit/seat
+part visit/touring, visit/watched_pan
 
 pub type Tool = paddle | sesame
 
@@ -32,12 +33,6 @@ pub type Request =
   | open_nearest
   | close
   | fresh_pans(time: F64)
-
-// After a visitor has touched a pan, the tour waits this long for them to see what comes of it.
-const lingering_seconds: F32 = 14
-
-// The tour takes this long to go to a visitor who has sat down, and look at them.
-const greeting_seconds: F32 = 6
 
 // A longer step would carry grains across the eddies, where they should go around them.
 const longest_step = 0.05
