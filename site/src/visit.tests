@@ -134,26 +134,6 @@ fn shows_first_offering(visit: Visit) -> Bool {
     and framing.shows(visit.view(), offered, 0.3)
 }
 
-// The offering has to be clear of the window's edges for a second, and the leaf all of the way.
-fn expect_tour_to_follow_leaf(edit visit: Visit) {
-  own = own_leaf(visit)
-  var seconds_on_altar = 0.0
-  while visit.festival.is_cooking(own.team)
-      or not meal_at(visit, own.team).has_arrived(own.portion) {
-    expect visit.festival.time < 160.0
-    visit.pass_time(0.25)
-    meal = visit.festival.hearths[own.team].meal else continue
-    if meal.has_arrived(0) and framing.shows(visit.view(), meal.leaves[0].at, 1) {
-      seconds_on_altar += 0.25
-    }
-
-    leaf = meal.leaves[own.portion]
-    if leaf.lifted > 0 { expect framing.shows(visit.view(), leaf.at, 1) }
-  }
-
-  expect seconds_on_altar >= 1.0 and visit.view().size.y < 17 and visit.is_touring()
-}
-
 test "a slow frame stirs the rice just as five quick ones do, and an empty one does nothing" {
   var slow = visit_first_pan(), quick = visit_first_pan()
   slow.pass_time(0.25)

@@ -24,9 +24,6 @@ test "a visitor who sits south of the first pan is served in their turn, and see
   expect (visitor.at - vec2(-7.5, 15)).length() < 2 and visit.is_touring()
   (own, ring) = (own_leaf(visit), visit.festival.likely_cut() else panic("there's no ring"))
   play_until(edit visit, 102.0)
-  var followed = copy visit
-  expect_tour_to_follow_leaf(edit followed)
-
   while meal_at(visit, 0).leaves[own.portion].at != visitor.hands() {
     expect visit.close_up is none and visit.festival.time < 150.0
     expect_in_turn(visit, visitor, own)

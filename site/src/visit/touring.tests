@@ -1,6 +1,7 @@
 import random
 import shading { vec2 }
 import ../framing
+import ../meal { Leaf }
 import ../procession
 
 // Where the tour goes, and when.
@@ -178,40 +179,60 @@ test "in any window and from any seat, the tour shows the ring from 92 seconds u
   expect_to_see_ring(edit visit, F32(max(sat + 4, 92)))
 }
 
-// It shows the offering, and follows a seated visitor's leaf.
+// It's at least a meter inside the window's edges, though the caption or a button may hide it.
+fn is_in_picture(visit: Visit, leaf: Leaf) -> Bool { framing.shows(visit.view(), leaf.at, 1) }
 
-fn sees_leaf(visit: Visit, leaf: LeafId) -> Bool {
-  at = meal_at(visit, leaf.team).leaves[leaf.portion].at
-  framing.is_seen(visit.view(), at, 0.3, visit.viewport)
+fn is_clear(visit: Visit, leaf: Leaf) -> Bool {
+  framing.is_seen(visit.view(), leaf.at, 0.3, visit.viewport)
 }
 
 // This cuts the pans, and watches until the offering has been seen and the visitor has any leaf.
-// The caption can gain a line just as the offering is laid, so it's a line short until then.
-fn expect_to_see_meal(edit visit: Visit, team: Size) {
+// The caption can gain a line just as the offering is laid, so until then it's `growth` pixels
+// short.
+fn expect_to_see_meal(edit visit: Visit, team: Size, growth: F32 = 19) {
   deepest = visit.viewport.top
-  visit.viewport.top = deepest - 19
+  visit.viewport.top = deepest - growth
   skip_cooking_to(edit visit, 100)
   for _ in yard.hearths { visit.cut_a_pan() }
   own = diners.visitors_leaf(visit.festival.crowd)
-  var on_altar = 0.0, on_its_way = 0.0, hidden = 0.0
-  while on_altar < 2.1 or (own is not none and visit.festival.leaf_in_hand() is none) {
+  var offering_clear = 0.0, offering_in_picture = 0.0, on_its_way = 0.0, hidden = 0.0
+  while offering_clear < 2.1 or (own is not none and visit.festival.leaf_in_hand() is none) {
     visit.step(0.05)
-    if meal_at(visit, team).has_arrived(0) { visit.viewport.top = deepest }
+    is_laid = meal_at(visit, team).has_arrived(0)
+    if is_laid { visit.viewport.top = deepest }
     meal = meal_at(visit, team)
     expect meal.time < 60
-    if on_altar < 2.1 {
+    if is_laid and is_in_picture(visit, meal.leaves[0]) { offering_in_picture += 0.05 }
+    if offering_clear < 2.1 {
       expect meal.time < procession.arrival(yard.hearths[team]) + 4
-      is_seen = meal.has_arrived(0) and sees_leaf(visit, LeafId { team, portion: 0 })
-      on_altar = if is_seen { on_altar + 0.05 } else { 0.0 }
+      offering_clear = if is_laid and is_clear(visit, meal.leaves[0]) {
+        offering_clear + 0.05
+      } else {
+        0.0
+      }
     }
 
-    if own is some(leaf) and meal.serving.places[leaf.portion] == :on_its_way {
+    portion = own?.portion else continue
+    if meal.leaves[portion].lifted > 0 { expect is_in_picture(visit, meal.leaves[portion]) }
+    if meal.serving.places[portion] == :on_its_way {
       on_its_way += 0.05
-      if not sees_leaf(visit, leaf) { hidden += 0.05 }
+      if not is_clear(visit, meal.leaves[portion]) { hidden += 0.05 }
     }
   }
 
-  expect hidden <= on_its_way / 10.0
+  expect offering_in_picture >= 1.0 and hidden <= on_its_way / 10.0 and visit.is_touring()
+}
+
+// The tour has to end up near the visitor too, in the first batch.
+fn expect_to_see_meal_closely(edit visit: Visit) {
+  expect_to_see_meal(edit visit, own_leaf(visit).team, growth: 0)
+  expect visit.view().size.y < 17 and visit.festival.time < 160.0
+}
+
+test "from south of the first pan, the tour shows the offering and follows the visitor's leaf" {
+  set_time_limit(15m)
+  var visit = seated_at(20, vec2(-7.5, 15), laptop)
+  expect_to_see_meal_closely(edit visit)
 }
 
 // The seats run from the front row to the very last, by pans near the pagoda and far from it.
@@ -237,7 +258,7 @@ test "wherever a visitor sits, however late, the tour shows the offering and fol
   for size in [vec2(1280, 800), vec2(360, 640), vec2(360, 360)] {
     var visit = copy seated
     visit.viewport.size = size
-    expect_tour_to_follow_leaf(edit visit)
+    expect_to_see_meal_closely(edit visit)
   }
 }
 
