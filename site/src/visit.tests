@@ -7,6 +7,7 @@ import ./story { Story }
 
 const square = Viewport { size: vec2(800, 800) }
 const laptop = Viewport { size: vec2(1280, 800), top: 106, bottom: 52 }
+const small_window = Viewport { size: vec2(800, 500), top: 106, bottom: 49 }
 
 // Passing time. Stirring the grains is slow, so choose the cheapest that will do:
 // - `settle_camera` moves the camera, and nothing else.

@@ -36,6 +36,22 @@ test "on an upright phone, a press on a pan by the west wall flies to it from th
   expect is_over(visit, vec2(-20, 7)) and visit.camera.span < 6
 }
 
+test "Next pan goes around all seven, and the visitor can zoom in until 0.7 meters fill the picture" {
+  var visit = Visit(Festival(7), small_window)
+  skip_cooking_to(edit visit, 12)
+  for pan in [
+    vec2(-20, 7), vec2(-20, -7), vec2(-7.5, -10.5), vec2(20, -7), vec2(20, 7), vec2(7.5, 10.5),
+    vec2(-7.5, 10.5),
+  ] {
+    visit.handle(:show_next_pan)
+    settle_camera(edit visit)
+    expect is_over(visit, pan)
+  }
+
+  for _ in 0..20 { visit.handle(:drag_view(vec2(0.5, 0.5), vec2(0.5, 0.5), 2)) }
+  expect visit.view().size.y == 0.7
+}
+
 type WideView = opening | button | tour | zoomed_out
 
 test "the opening, the button, the tour and zooming right out all show the whole yard" {

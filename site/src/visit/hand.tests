@@ -40,6 +40,29 @@ test "a drag that starts in the crowd moves the view, and scatters nothing" {
   expect visit.festival.hearths[0].sesame_left == 30_000
 }
 
+test "a drag takes a paddle from within two meters of a pan's middle, and otherwise moves the view" {
+  (meters_east, takes_paddle) = each((F32(1.95), true), (F32(2.05), false))
+  var visit = Visit(Festival(7), small_window)
+  look_at(edit visit, yard.hearths[0], span: 10)
+  from = in_window(visit, yard.hearths[0] + vec2(meters_east, 0))
+  visit.handle(:press(from, :paddle))
+  visit.handle(:point(vec2(0.5, 0.5)))
+  visit.handle(:drag_view(from, vec2(0.5, 0.5), 1))
+  expect (visit.festival.hearths[0].paddles.hand is not none) == takes_paddle
+  expect is_over(visit, yard.hearths[0] + vec2(if takes_paddle { 0 } else { meters_east }, 0))
+}
+
+test "a press works in a pan if the picture is under 16 meters high, and otherwise flies to it" {
+  (span, seeds, span_after) = each((F32(15.9), 8, F32(15.9)), (F32(16.1), 0, F32(5.4)))
+  var visit = Visit(Festival(7), small_window)
+  look_at(edit visit, yard.hearths[0], span: span)
+  visit.handle(:press(vec2(0.5, 0.5), :sesame))
+  visit.handle(:release)
+  settle_camera(edit visit)
+  expect black_seeds_in(visit, 0) == seeds
+  expect is_over(visit, yard.hearths[0]) and (visit.view().size.y - span_after).abs() < 0.01
+}
+
 test "a visitor's sesame runs out, and every seed of it is in the pan" {
   var visit = visit_first_pan()
   visit.handle(:press(vec2(0.5, 0.5), :sesame))

@@ -4,6 +4,24 @@ import ../framing
 import ../meal { Leaf }
 import ../procession
 
+// Each row is a second of the cooking, and how many meters the picture has around the first pan.
+const cooking_shots: [(Int, F32?); _] = [
+  (3, none), (16, 6.6), (28, 3.3), (47, 6.6), (57, 14), (74, none), (86, 6.6), (98, 3.3),
+]
+
+test "left alone, the tour shows the first pan from near and far, and twice the whole yard" {
+  set_time_limit(15m)
+  var visit = Visit(Festival(7), small_window)
+  for (second, height) in cooking_shots {
+    play_until(edit visit, F64(second))
+    if height is some(meters) {
+      expect is_over(visit, vec2(-7.5, 10.5)) and (visit.view().size.y - meters).abs() < 0.1
+    } else {
+      framing.expect_whole_yard(visit.view(), small_window.size, framing.bars(small_window))
+    }
+  }
+}
+
 // Where the tour goes, and when.
 
 // How many guests are in the picture with their own leaf in their hands, and food still on it.

@@ -9,7 +9,7 @@ const east_pan = yard.hearths[6]
 
 // Both of the south pans are in the picture, and the first is nearer its middle.
 fn between_two_pans() -> Visit {
-  var visit = Visit(Festival(7), Viewport { size: vec2(800, 500), top: 106, bottom: 49 })
+  var visit = Visit(Festival(7), small_window)
   visit.step(35)
   play_until(edit visit, 50.0)
   look_at(edit visit, yard.hearths[0] + vec2(6.5, 0), span: 14)
