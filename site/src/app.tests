@@ -71,8 +71,7 @@ fn expect_buttons_to_fit(watcher: Watcher, cover: Str) {
 }
 
 fn expect_four_walls(watcher: Watcher) {
-  view = watcher.shot.view(watcher.size.x / watcher.size.y)
-  controls = watcher.tab.bounding_boxes(css("header, nav > div"))
+  (view, controls) = (watcher.view(), watcher.controls())
   framing.expect_whole_yard(view, watcher.size, controls)
   for middle in [vec2(28.3, 0), vec2(-28.3, 0), vec2(0, 17.8), vec2(0, -17.8)] {
     along = if middle.x == 0 { vec2(5, 0) } else { vec2(0, 2.5) }
@@ -747,13 +746,6 @@ fn watch_with(edit twin: Visit, edit watcher: Watcher, seconds: Int) {
   watcher.shot = Camera { center: view.top_left + view.size / 2, span: view.size.y }
 }
 
-fn is_uncovered(watcher: Watcher, at: Vec2, radius: F32) -> Bool {
-  view = watcher.shot.view(watcher.size.x / watcher.size.y)
-  controls = watcher.tab.bounding_boxes(css("header, nav > div"))
-  framing.shows(view, at, radius)
-    and not framing.is_covered(view, at, radius, watcher.size, controls)
-}
-
 test "on a sideways phone, the tour shows a far corner's ring, offering and leaf" {
   set_time_limit(1h)
   var watcher = open_window(640, 360, "/?seed=7")
@@ -774,7 +766,7 @@ test "on a sideways phone, the tour shows a far corner's ring, offering and leaf
   watch_with(edit twin, edit watcher, 4)
   tab.set_gpu_drawing(true)
   watch_with(edit twin, edit watcher, 1)
-  expect sees_marker(watcher, ring, 0.15) and is_uncovered(watcher, ring, 0.17)
+  expect sees_marker(watcher, ring, 0.15) and watcher.has_clear_view_of(ring, 0.17)
 
   tab.set_gpu_drawing(false)
   watch_with(edit twin, edit watcher, 19)
@@ -785,7 +777,7 @@ test "on a sideways phone, the tour shows a far corner's ring, offering and leaf
     expect watcher.caption() == "The rest goes from hand to hand, the farthest first."
     meal = twin.festival.hearths[own.team].meal else panic("the pan wasn't cut")
     for leaf in [meal.leaves[0], meal.leaves[own.portion]] {
-      expect is_uncovered(watcher, leaf.at, 0.3)
+      expect watcher.has_clear_view_of(leaf.at, 0.3)
       expect watcher.colors(leaf.at, 0.25, 20).any(is_rice)
     }
   }

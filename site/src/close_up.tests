@@ -27,7 +27,7 @@ test "sesame that's scribbled in the ring is on the visitor's leaf, and the clos
     _ = hearth.step(0.05)
   }
 
-  cooked = cooking.in_pan(hearth)
+  cooked = cooking.in_pan(hearth.batch)
   meal = cut(cooked, festival)
   var on_leaves = List.filled(329, List<Morsel>())
   for morsel in meal.morsels.items() { on_leaves[morsel.portion].push(morsel) }
@@ -56,7 +56,7 @@ test "sesame that's scribbled in the ring is on the visitor's leaf, and the clos
 test "the outline has a leaf's grains inside it, and all the others outside" {
   set_time_limit(5m)
   festival = seated_festival()
-  meal = cut(cooking.in_pan(festival.hearths[0]), festival)
+  meal = cut(cooking.in_pan(festival.hearths[0].batch), festival)
   for portion in [0, 1, 2, 100, 200, 328] {
     seen = CloseUp.of(LeafId { team: 0, portion }, meal, festival.crowd)
     expect seen.label.seasoned == 0 and seen.reach < 0.13

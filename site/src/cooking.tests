@@ -1,6 +1,6 @@
 // Helpers for tests that cook a pan, and look at what's on its leaves.
 import shading { Vec2, vec2 }
-import ./grains { Grain }
+import ./grains { Batch, Grain }
 import ./hearth { Hearth }
 import ./meal { Meal }
 import ./portions
@@ -10,7 +10,7 @@ pub fn cook_until(edit hearth: Hearth, time: F32) {
   while hearth.time < time { _ = hearth.step(0.05) }
 }
 
-pub fn in_pan(hearth: Hearth) -> List<Grain> { hearth.batch.grains.items()[..hearth.batch.count] }
+pub fn in_pan(batch: Batch) -> List<Grain> { batch.grains.items()[..batch.count] }
 
 pub fn grains_of(meal: Meal) -> List<Grain> { meal.morsels.items().map(morsel => morsel.grain) }
 

@@ -1,6 +1,6 @@
 import ./shapes
 
-fn crowd_of(seed: Int) -> Crowd {
+pub fn crowd_of(seed: Int) -> Crowd {
   var rng = random.new(seed)
   Crowd(edit rng)
 }

@@ -1,9 +1,8 @@
-import random
 import shading { vec2 }
+import ./crowd { crowd_of }
 
 test "every leaf goes through a stirrer's hands, and then from neighbor to neighbor" {
-  var rng = random.new(each(1, 2, 3))
-  crowd = Crowd(edit rng)
+  crowd = crowd_of(each(1, 2, 3))
   for team, circle in crowd.circles {
     diners = fed_by(team, crowd)
     for rank, id in circle {
@@ -19,8 +18,7 @@ test "every leaf goes through a stirrer's hands, and then from neighbor to neigh
 
 // The sixth pan is at (20, 7), so the pagoda lies along (-0.944, -0.330) from it.
 test "the offering is for the altar, and each cook's portion is for where they stand" {
-  var rng = random.new(1)
-  diners = fed_by(5, Crowd(edit rng))
+  diners = fed_by(5, crowd_of(1))
   places = [
     vec2(3.92, 1.37), vec2(19.13, 5.2), vec2(21.8, 6.13), vec2(20.87, 8.8), vec2(18.2, 7.87),
     vec2(18.11, 6.34),

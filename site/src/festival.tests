@@ -51,7 +51,7 @@ fn expect_everyone_served(festival: Festival, black_seeds: [Int]) {
   for team, hearth in festival.hearths {
     meal = hearth.meal else panic("a pan wasn't cut")
     grains = cooking.grains_of(meal)
-    expect grains == cooking.in_pan(hearth)
+    expect grains == cooking.in_pan(hearth.batch)
     expect grains.count(grain => grain.kind == :black_sesame) == black_seeds[team]
 
     // That's the rice, every ladle, and from five to eight petals.
@@ -116,7 +116,7 @@ test "a seated visitor claps along, and changes no guest, no clap and no stroke"
   expect joined.clapping.clappers[..gathered] == alone.clapping.clappers
   expect joined.clapping.clappers[gathered].last_clap > 57.0
   expect joined.hearths.map(hearth => hearth.paddles) == alone.hearths.map(hearth => hearth.paddles)
-  expect cooking.in_pan(joined.hearths[0]) == cooking.in_pan(alone.hearths[0])
+  expect cooking.in_pan(joined.hearths[0].batch) == cooking.in_pan(alone.hearths[0].batch)
 }
 
 test "from the first cut, even while the visitor's own pan cooks, nobody sits or stands" {
@@ -156,7 +156,8 @@ test "only the visitor's pan has a ring, which goes when they stand or that pan 
 
 // Asks for fresh pans, and runs until just before they come, with the page's longest step.
 fn hurry_to_last_bite(edit festival: Festival, black_seeds: [Int]) {
-  (cooked, batch) = (festival.hearths.map(cooking.in_pan), festival.batches_eaten)
+  (cooked, batch) =
+    (festival.hearths.map(hearth => cooking.in_pan(hearth.batch)), festival.batches_eaten)
   festival.hurry()
   while festival.cut_a_pan() {}
   deadline = festival.time + 10.0
@@ -187,7 +188,7 @@ fn expect_fresh_pans(festival: Festival) {
   expect festival.is_seating_open() and not festival.is_hurried
   for hearth in festival.hearths {
     expect hearth.time < 0.2 and hearth.sesame_left == 30_000 and hearth.last_offering is not none
-    expect cooking.in_pan(hearth).all(grain => grain.kind != :black_sesame)
+    expect cooking.in_pan(hearth.batch).all(grain => grain.kind != :black_sesame)
   }
 }
 

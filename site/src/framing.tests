@@ -43,6 +43,12 @@ pub fn bars(viewport: Viewport) -> List<BoundingBox> {
 }
 
 // All of a circle is in the window, and none of it is behind the caption or the buttons.
-pub fn is_seen(view: Camera2d, at: Vec2, radius: F32, viewport: Viewport) -> Bool {
-  shows(view, at, radius) and not is_covered(view, at, radius, viewport.size, bars(viewport))
+pub fn is_seen(
+  view: Camera2d,
+  at: Vec2,
+  radius: F32,
+  window: Vec2,
+  controls: [BoundingBox],
+) -> Bool {
+  shows(view, at, radius) and not is_covered(view, at, radius, window, controls)
 }

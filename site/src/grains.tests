@@ -1,5 +1,6 @@
 import random as generators
 import shading { vec2 }
+import ./cooking { in_pan }
 import ./paddles { Paddles }
 
 fn stir_for(edit batch: Batch, stiffness: F32, seconds: Int) {
@@ -10,8 +11,6 @@ fn stir_for(edit batch: Batch, stiffness: F32, seconds: Int) {
     batch.stir(paddles.current(), 0.05)
   }
 }
-
-fn in_pan(batch: Batch) -> List<Grain> { batch.grains.items()[..batch.count] }
 
 test "stirring moves the rice, and neither spills it, heaps it nor leaves holes" {
   set_time_limit(3m)

@@ -4,7 +4,7 @@ import ./festival { Festival }
 import ./grains { Ingredient }
 
 fn expect_shared_out(take hearth: Hearth, take diners: List<Diner>) {
-  cooked = in_pan(hearth)
+  cooked = in_pan(hearth.batch)
   hearth.cut(diners)
   for _ in 0..1000 { _ = hearth.step(0.05) }
   expect hearth.has_fed_everyone()
@@ -38,7 +38,7 @@ test "the fullest pan is cooked and shared out, with every grain of each kind" {
   while hearth.sesame_left > 0 { hearth.scatter_sesame(vec2(-2, 0.3), vec2(1.2, -0.2)) }
   cook_until(edit hearth, 100)
 
-  cooked = in_pan(hearth)
+  cooked = in_pan(hearth.batch)
   expect cooked.size == 82_326
   expect Ingredient.all.map(kind => cooked.count(grain => grain.kind == kind))
     == [36_000, 8 * 36 + 3 * 130, 8 * 36 + 3 * 160, 8 * 260 + 4 * 3200, 30_000]
@@ -57,7 +57,9 @@ test "whisking a pan leaves no hole in its rice, and each portion still fits on 
   }
 
   // This circle is a hundredth of the pan.
-  expect 270 < in_pan(hearth).count(grain => grain.is_rice() and grain.at.length() < 0.13) < 450
+  expect 270
+    < in_pan(hearth.batch).count(grain => grain.is_rice() and grain.at.length() < 0.13)
+    < 450
   expect_shared_out(hearth, diners.fed_by(0, festival.crowd))
 }
 

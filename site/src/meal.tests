@@ -1,7 +1,7 @@
 import random
 import shading { vec2 }
 import ./cooking { expect_clean_cuts, expect_fair_shares, expect_swirls_delivered, grains_of }
-import ./crowd { Crowd }
+import ./crowd { crowd_of }
 import ./grains { Batch, Trail }
 import ./hearth { Hearth }
 import ./recipe
@@ -19,12 +19,11 @@ fn marbled_grains() -> List<Grain> {
   cooking.cook_until(edit pan, 80)
   pan.scatter_sesame(vec2(-1, -0.2), vec2(1, 0.3))
   cooking.cook_until(edit pan, 100)
-  cooking.in_pan(pan)
+  cooking.in_pan(pan.batch)
 }
 
 fn meal_for(team: Size, cooked: [Grain]) -> Meal {
-  var rng = random.new(1)
-  Meal(yard.hearths[team], cooked, diners.fed_by(team, Crowd(edit rng)))
+  Meal(yard.hearths[team], cooked, diners.fed_by(team, crowd_of(1)))
 }
 
 test "a pan is cut into fair, whole pieces, and no grain is lost, moved or buried" {

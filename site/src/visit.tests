@@ -119,7 +119,7 @@ fn own_leaf(visit: Visit) -> LeafId {
 fn seen(visit: Visit) -> read CloseUp { visit.close_up else panic("no close-up is open") }
 
 fn black_seeds_in(visit: Visit, team: Size) -> Int {
-  cooking.in_pan(visit.festival.hearths[team]).count(grain => grain.kind == :black_sesame)
+  cooking.in_pan(visit.festival.hearths[team].batch).count(grain => grain.kind == :black_sesame)
 }
 
 fn expect_served(visit: Visit, people: Int, leaves: List<Int>) {
@@ -140,5 +140,6 @@ test "a slow frame stirs the rice just as five quick ones do, and an empty one d
   slow.pass_time(0.25)
   slow.pass_time(0.0)
   for _ in 0..5 { quick.step(0.05) }
-  expect cooking.in_pan(slow.festival.hearths[0]) == cooking.in_pan(quick.festival.hearths[0])
+  expect cooking.in_pan(slow.festival.hearths[0].batch)
+    == cooking.in_pan(quick.festival.hearths[0].batch)
 }

@@ -1,7 +1,8 @@
 // Helpers for tests that open the page on a GPU, and look at what it draws.
-import shading { Vec2, direction, sqrt, vec2 }
-import test_tabs { BrowserTab, TestColor, css, open_blank_tab, wait }
+import shading { Camera2d, Vec2, direction, sqrt, vec2 }
+import test_tabs { BoundingBox, BrowserTab, TestColor, css, open_blank_tab, wait }
 import ./camera { Camera, Viewport }
+import ./framing
 
 // `shot` is where the test believes that the camera is.
 pub data Watcher { tab: BrowserTab, size: Vec2, shot: Camera }
@@ -120,3 +121,12 @@ pub fn Watcher.colors(self, center: Vec2, radius: F32, count: Size = 60) -> List
 }
 
 pub fn Watcher.caption(self) -> Text { @tab.texts(css("header p"))[0] }
+
+pub fn Watcher.view(self) -> Camera2d { @shot.view(@size.x / @size.y) }
+
+// What the caption and the buttons cover.
+pub fn Watcher.controls(self) -> List<BoundingBox> { @tab.bounding_boxes(css("header, nav > div")) }
+
+pub fn Watcher.has_clear_view_of(self, at: Vec2, radius: F32) -> Bool {
+  framing.is_seen(@view(), at, radius, @size, @controls())
+}

@@ -72,7 +72,8 @@ fn expect_same_night(one: Visit, other: Visit) {
   for team, hearth in one.festival.hearths {
     twin = other.festival.hearths[team]
     expect hearth.meal is none and twin.meal is none and hearth.time == twin.time
-    expect hearth.paddles == twin.paddles and cooking.in_pan(hearth) == cooking.in_pan(twin)
+    expect hearth.paddles == twin.paddles
+      and cooking.in_pan(hearth.batch) == cooking.in_pan(twin.batch)
   }
 }
 

@@ -71,8 +71,7 @@ test "a visitor's sesame runs out, and every seed of it is in the pan" {
   }
 
   hearth = visit.festival.hearths[0]
-  seeds =
-    hearth.batch.grains.items()[..hearth.batch.count].filter(grain => grain.kind == :black_sesame)
+  seeds = cooking.in_pan(hearth.batch).filter(grain => grain.kind == :black_sesame)
   expect hearth.sesame_left == 0 and seeds.size == 30_000
   expect seeds.all(seed => seed.at.length() < yard.pan_radius)
 }
@@ -82,7 +81,8 @@ test "a quick stroke of sesame, from beyond one rim to beyond the other, leaves 
   var visit = visit_first_pan()
   visit.handle(:press(vec2(0.35, 0.55), :sesame))
   visit.handle(:point(vec2(0.65, 0.55)))
-  seeds = cooking.in_pan(visit.festival.hearths[0]).filter(grain => grain.kind == :black_sesame)
+  seeds =
+    cooking.in_pan(visit.festival.hearths[0].batch).filter(grain => grain.kind == :black_sesame)
   expect 3840 <= seeds.size <= 3850
   expect seeds.all(seed => (seed.at.y - 0.5).abs() < 0.04)
   expect seeds.any(seed => seed.at.x < -1.15) and seeds.any(seed => seed.at.x > 1.15)
@@ -116,7 +116,7 @@ test "a held paddle is put down when the pan is cut, and taken up again once it'
 
   stir_until(edit visit, now => now.hearths[0].meal is not none)
   (team, cooked) =
-    (visit.festival.hearths[0].paddles.team, cooking.in_pan(visit.festival.hearths[0]))
+    (visit.festival.hearths[0].paddles.team, cooking.in_pan(visit.festival.hearths[0].batch))
   stir_until(edit visit, now => now.feasting > 0)
   served = visit.festival.hearths[0]
   meal = served.meal else panic("the pan wasn't cut")

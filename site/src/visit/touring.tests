@@ -1,7 +1,6 @@
 import random
 import shading { vec2 }
 import ../framing
-import ../meal { Leaf }
 import ../procession
 
 // Each row is a second of the cooking, and how many meters the picture has around the first pan.
@@ -158,6 +157,10 @@ fn any_seat(time: Int, edit rng: random.Rng) -> Visit {
   visit
 }
 
+fn is_seen(visit: Visit, at: Vec2, radius: F32) -> Bool {
+  framing.is_seen(visit.view(), at, radius, visit.viewport.size, framing.bars(visit.viewport))
+}
+
 // It shows a seated visitor's ring in time to season it.
 
 // This watches until the cut is due, and presses the ring. Its line is 17 centimeters out.
@@ -168,7 +171,7 @@ fn expect_to_see_ring(edit visit: Visit, from: F32) {
     for frame in 0..20 {
       visit.move_camera(0.05)
       if F32(second) + F32(frame + 1) / 20 < from { continue }
-      expect framing.is_seen(visit.view(), ring, 0.17, visit.viewport)
+      expect is_seen(visit, ring, 0.17)
       expect visit.camera.span <= working_span
     }
 
@@ -198,11 +201,7 @@ test "in any window and from any seat, the tour shows the ring from 92 seconds u
 }
 
 // It's at least a meter inside the window's edges, though the caption or a button may hide it.
-fn is_in_picture(visit: Visit, leaf: Leaf) -> Bool { framing.shows(visit.view(), leaf.at, 1) }
-
-fn is_clear(visit: Visit, leaf: Leaf) -> Bool {
-  framing.is_seen(visit.view(), leaf.at, 0.3, visit.viewport)
-}
+fn is_in_picture(visit: Visit, at: Vec2) -> Bool { framing.shows(visit.view(), at, 1) }
 
 // This cuts the pans, and watches until the offering has been seen and the visitor has any leaf.
 // The caption can gain a line just as the offering is laid, so until then it's `growth` pixels
@@ -213,28 +212,28 @@ fn expect_to_see_meal(edit visit: Visit, team: Size, growth: F32 = 19) {
   skip_cooking_to(edit visit, 100)
   for _ in yard.hearths { visit.cut_a_pan() }
   own = diners.visitors_leaf(visit.festival.crowd)
-  var offering_clear = 0.0, offering_in_picture = 0.0, on_its_way = 0.0, hidden = 0.0
-  while offering_clear < 2.1 or (own is not none and visit.festival.leaf_in_hand() is none) {
+  var offering_seen = 0.0, offering_in_picture = 0.0, on_its_way = 0.0, hidden = 0.0
+  while offering_seen < 2.1 or (own is not none and visit.festival.leaf_in_hand() is none) {
     visit.step(0.05)
     is_laid = meal_at(visit, team).has_arrived(0)
     if is_laid { visit.viewport.top = deepest }
     meal = meal_at(visit, team)
     expect meal.time < 60
-    if is_laid and is_in_picture(visit, meal.leaves[0]) { offering_in_picture += 0.05 }
-    if offering_clear < 2.1 {
+    if is_laid and is_in_picture(visit, meal.leaves[0].at) { offering_in_picture += 0.05 }
+    if offering_seen < 2.1 {
       expect meal.time < procession.arrival(yard.hearths[team]) + 4
-      offering_clear = if is_laid and is_clear(visit, meal.leaves[0]) {
-        offering_clear + 0.05
+      offering_seen = if is_laid and is_seen(visit, meal.leaves[0].at, 0.3) {
+        offering_seen + 0.05
       } else {
         0.0
       }
     }
 
     portion = own?.portion else continue
-    if meal.leaves[portion].lifted > 0 { expect is_in_picture(visit, meal.leaves[portion]) }
+    if meal.leaves[portion].lifted > 0 { expect is_in_picture(visit, meal.leaves[portion].at) }
     if meal.serving.places[portion] == :on_its_way {
       on_its_way += 0.05
-      if not is_clear(visit, meal.leaves[portion]) { hidden += 0.05 }
+      if not is_seen(visit, meal.leaves[portion].at, 0.3) { hidden += 0.05 }
     }
   }
 
