@@ -5,7 +5,7 @@ import ./crowd { Guest }
 import ./festival { Festival }
 import ./framing
 import ./visit { Tool, Visit }
-import ./watching { Watcher, open_festival, open_window, viewport_of, whole_yard }
+import ./watching { Reach, Watcher, open_festival, open_window, viewport_of, whole_yard }
 import ./yard
 import ./diners
 
@@ -55,10 +55,6 @@ fn expect_whole_yard(watcher: Watcher) {
   expect_buttons_to_fit(watcher, "header")
 }
 
-fn Watcher.window(self) -> BoundingBox {
-  BoundingBox { x: 0.0, y: 0.0, width: F64(@size.x), height: F64(@size.y) }
-}
-
 // Nothing lies over a button, so each can be pressed.
 fn expect_buttons_to_fit(watcher: Watcher, cover: Str) {
   buttons = watcher.tab.bounding_boxes(css("nav button"))
@@ -84,7 +80,7 @@ fn expect_four_walls(watcher: Watcher) {
 test "the page opens on the whole yard, and shows it however the window is turned or sized" {
   set_time_limit(1h)
   var watcher = open_window(800, 390, "/?seed=7")
-  watcher.wait(200ms)
+  watcher.wait_and_draw(200ms)
   expect_whole_yard(watcher)
 
   watcher.tab.click("Whole yard")
@@ -135,7 +131,7 @@ test "from close by, a pan shows rice, ginger oil, coconut, sesame and peanuts, 
   expect before.count(sesame => 55 < sesame.r < 100 and sesame.g < 42 and sesame.b < 15) >= 2
   expect before.count(peanut => peanut.r > 100 and peanut.r > peanut.g * 2 + 5) >= 2
 
-  watcher.wait(2s)
+  watcher.wait_and_draw(2s)
   after = watcher.colors(first_pan, 1.2, 200)
   expect List.filled_by(200, k => (after[k].b - before[k].b).abs()).count(change => change > 50)
     >= 50
@@ -198,7 +194,6 @@ test "the guests that the address's seed gathers are drawn where they sit, in th
 test "the address of another night names the crowd that's shown, so it can be shared" {
   set_time_limit(15m)
   var watcher = open_festival()
-  watcher.tab.set_gpu_drawing(false)
   watcher.tab.click("Another night")
   watcher.tab.click("Whole yard")
   seed = watcher.tab.address().strip_prefix("/?seed=")?.to_int() else panic("there's no seed")
@@ -219,7 +214,7 @@ test "a line of black sesame falls where it's drawn, and the paddles carry it of
   watcher.tab.pointer_up()
   expect watcher.colors(first_pan + vec2(0, 0.1), 0.12, 20).count(is_black) >= 3
   expect watcher.tab.texts(css("small"))[0].starts_with("Draw a line across a pan. 28,2")
-  watcher.wait(5s)
+  watcher.wait_and_draw(5s)
   expect line.count(at => is_black(watcher.color(at))) <= 4
 }
 
@@ -228,7 +223,6 @@ test "with two pans in the picture, the caption counts the seeds of the one that
   var watcher = open_festival(address: "/?seed=7")
   watcher.tab.click("Sesame")
   watcher.look_at(first_pan + vec2(6.5, 0), 14)
-  watcher.tab.set_gpu_drawing(false)
   for lines in 1..=10 {
     watcher.drag(vec2(6.5, 10.5), vec2(8.5, 10.5))
     watcher.tab.pointer_up()
@@ -249,12 +243,12 @@ test "a held blade follows the pointer, and is marked until it's let go" {
   var watcher = open_festival()
   watcher.look_at(first_pan, 3)
   watcher.drag(first_pan + vec2(-0.7, 0), first_pan + vec2(-0.3, 0.3))
-  watcher.wait(1s)
+  watcher.wait_and_draw(1s)
   ring = watcher.color(first_pan + vec2(-0.5, 0.3))
   expect ring.b > 200 and ring.r < 130
 
   watcher.tab.pointer_up()
-  watcher.wait(200ms)
+  watcher.wait_and_draw(200ms)
   plain = watcher.color(first_pan + vec2(-0.5, 0.3))
   expect plain.r >= plain.b
 }
@@ -262,7 +256,6 @@ test "a held blade follows the pointer, and is marked until it's let go" {
 test "with only a keyboard, a visitor flies to a pan and draws a line of sesame" {
   set_time_limit(15m)
   watcher = open_festival(300)
-  watcher.tab.set_gpu_drawing(false)
   watcher.tab.press_in("Sesame", "enter")
   expect not watcher.tab.is_visible(css(".keys"))
   for _ in 0..2 { watcher.tab.press("shift+tab") }
@@ -306,12 +299,12 @@ test "with no hand in a pan, the keys zoom the view and move it each way" {
     watcher.shot = Camera { center, span }
     expect not sees_pagoda(watcher)
     watcher.tab.press(key)
-    watcher.wait(200ms)
+    watcher.wait_and_draw(200ms)
     expect sees_pagoda(watcher)
   }
 
   for key in ["+", "right", "right", "0"] { watcher.tab.press(key) }
-  watcher.wait(200ms)
+  watcher.wait_and_draw(200ms)
   watcher.shot = whole_yard(watcher.tab, watcher.size)
   expect_whole_yard(watcher)
 }
@@ -333,19 +326,19 @@ test "a second finger lets go of the first one's paddle, and spreading the two z
   var watcher = open_festival(address: "/?seed=7")
   watcher.look_at(first_pan, 4.5)
   watcher.tab.finger_down(css("canvas"), 340.0, 250.0, finger: 1)
-  watcher.wait(1s)
+  watcher.wait_and_draw(1s)
   held = first_pan - vec2(0.54, 0)
   expect sees_held_blade(watcher, held)
 
   watcher.tab.finger_down(css("canvas"), 460.0, 250.0, finger: 2)
-  watcher.wait(200ms)
+  watcher.wait_and_draw(200ms)
   expect not sees_held_blade(watcher, held)
 
   watcher.shot.span = 3
   expect not sees_pan(watcher, first_pan)
   watcher.tab.finger_move(css("canvas"), 310.0, 250.0, finger: 1)
   watcher.tab.finger_move(css("canvas"), 490.0, 250.0, finger: 2)
-  watcher.wait(200ms)
+  watcher.wait_and_draw(200ms)
   expect sees_pan(watcher, first_pan)
 }
 
@@ -355,13 +348,12 @@ test "on an upright phone, a tap flies to a west pan, and pinching right out sho
   watcher.tab.tap("Whole yard")
   watcher.tab.finger_down(css("canvas"), 65.0, 445.0)
   watcher.tab.finger_up()
-  watcher.wait(8s)
+  watcher.wait_and_draw(8s)
   watcher.shot = Camera { center: vec2(-20, 7), span: 5.4 }
   expect sees_pan(watcher, vec2(-20, 7))
 
-  watcher.tab.set_gpu_drawing(false)
   for _ in 0..3 { watcher.pinch(150.0, 50.0) }
-  watcher.wait(200ms)
+  watcher.wait_and_draw(200ms)
   watcher.shot = whole_yard(watcher.tab, watcher.size)
   expect_whole_yard(watcher)
 }
@@ -380,7 +372,7 @@ fn after_a_stroke(tool: Tool, device: Device) -> List<TestColor> {
     :nothing => {}
   }
 
-  watcher.wait(300ms)
+  watcher.wait_and_draw(300ms)
   colors = watcher.colors(first_pan + vec2(0.25, 0), 0.35, 100)
   watcher.tab.close()
   colors
@@ -410,17 +402,17 @@ test "a pan is cooked to the crowd's clapping, offered, shared out and eaten" {
   scattered = watcher.tab.bounding_boxes(css("header .paddle"))
   expect not scattered.all(dot => dot.overlaps(scattered[0]))
 
-  watcher.wait(21s)
+  watcher.wait_and_draw(21s)
   expect watcher.caption() == "The rice stiffens. Every push drags on the other paddles."
   watcher.tab.click("Sound")
-  watcher.wait(34s)
+  watcher.wait_and_draw(34s)
   expect watcher.caption() == "They heave as one, and the crowd takes up the beat."
   dots = watcher.tab.bounding_boxes(css("header .paddle"))
   expect dots.size == 4 and dots.all(dot => dot.overlaps(dots[0]))
 
   // As the rings go by, a patch of the crowd lights up and goes dark again.
   patch = List.filled_by(6, _ => {
-    watcher.wait(300ms)
+    watcher.wait_and_draw(300ms)
     brightness(watcher.colors(vec2(-7.5, 4.5), 0.4, 8))
   })
 
@@ -431,18 +423,18 @@ test "a pan is cooked to the crowd's clapping, offered, shared out and eaten" {
   expect not is_rice(watcher.color(altar))
   watcher.tab.press_in(css("canvas"), "escape")
   expect watcher.tab.is_visible(css(".keys"))
-  watcher.wait(44s)
+  watcher.wait_and_draw(44s)
   expect watcher.caption() == "The first portion is carried to the pagoda."
   expect watcher.tab.is_visible("0 of 2,810 served") and not watcher.tab.is_visible(css(".keys"))
 
-  watcher.wait(6s)
+  watcher.wait_and_draw(6s)
   expect watcher.tab.is_disabled("Take a seat")
   expect watcher.tab.is_visible("You can sit once the pans are refilled.")
   expect watcher.caption() == "The rest goes from hand to hand, the farthest first."
   expect watcher.colors(altar, 0.1, 8).any(is_rice) and watcher.colors(altar, 0.25, 20).any(is_leaf)
   expect watcher.colors(first_pan, 0.8, 10).count(is_rice) >= 5
 
-  watcher.wait(36s)
+  watcher.wait_and_draw(36s)
   expect watcher.caption() == "Everyone has some. Soon the pans will be filled again."
   expect watcher.tab.is_visible("2,810 of 2,810 served")
   expect watcher.colors(first_pan, 1.2, 10).count(is_rice) == 0
@@ -452,7 +444,7 @@ test "a pan is cooked to the crowd's clapping, offered, shared out and eaten" {
     expect in_hands.any(is_rice) and in_hands.any(is_leaf)
   }
 
-  watcher.wait(22s)
+  watcher.wait_and_draw(22s)
   expect not guests.any(
     guest => watcher.colors(guest.at + guest.facing() * 0.3, 0.22, 5).any(is_leaf)
   )
@@ -468,7 +460,7 @@ test "another night has another crowd, and an address of its own" {
   before = watcher.colors(vec2(12, 0), 2, 20)
   expect watcher.tab.attribute("Tour", "aria-pressed") == "false"
   watcher.tab.click("Another night")
-  watcher.wait(300ms)
+  watcher.wait_and_draw(300ms)
   expect watcher.tab.address().starts_with("/?seed=")
   expect watcher.tab.attribute("Tour", "aria-pressed") == "true"
   after = watcher.colors(vec2(12, 0), 2, 20)
@@ -479,7 +471,7 @@ test "the festival begins again if the GPU is lost and comes back" {
   set_time_limit(15m)
   watcher = open_festival(300)
   watcher.tab.lose_gpu(missing_for: 1s)
-  watcher.wait(3s)
+  watcher.wait_and_draw(3s)
   expect watcher.colors(first_pan, 1.2, 10).count(is_rice) >= 5
 }
 
@@ -488,7 +480,7 @@ test "the sound is off until it's asked for, and the festival goes on while it p
   watcher = open_festival(300)
   expect watcher.tab.attribute("Sound", "aria-pressed") == "false"
   watcher.tab.click("Sound")
-  watcher.wait(2s)
+  watcher.wait_and_draw(2s)
   expect watcher.tab.attribute("Sound", "aria-pressed") == "true"
   expect watcher.tab.count(css("header .paddle")) == 4
 }
@@ -531,7 +523,7 @@ test "a visitor who takes a seat is drawn there and marked, until they stand or 
   // Stopping the tour in the same frame leaves the camera where it is.
   watcher.tab.click("Take a seat")
   watcher.tab.click("Tour")
-  watcher.wait(200ms)
+  watcher.wait_and_draw(200ms)
   expect sees_visitor(watcher, visitor) and sees_marker(watcher, visitor.at, 0.36)
   watcher.look_at(first_pan, 3)
   expect sees_marker(watcher, ring, 0.15) and explains_ring(watcher)
@@ -541,22 +533,22 @@ test "a visitor who takes a seat is drawn there and marked, until they stand or 
   expect sees_marker(watcher, visitor.at, watcher.shot.span * 0.022)
   buttons = watcher.tab.bounding_boxes(css("nav button"))
   watcher.tab.click("Stand up")
-  watcher.wait(200ms)
+  watcher.wait_and_draw(200ms)
   expect watcher.tab.bounding_boxes(css("nav button")) == buttons
   expect not sees_marker(watcher, visitor.at, watcher.shot.span * 0.022)
   expect not explains_ring(watcher)
 
   watcher.tab.click("Take a seat")
-  watcher.wait(200ms)
+  watcher.wait_and_draw(200ms)
   expect watcher.tab.is_visible("Stand up")
     and watcher.tab.attribute("Tour", "aria-pressed") == "true"
   watcher.tab.click("Another night")
-  watcher.wait(300ms)
+  watcher.wait_and_draw(300ms)
   expect watcher.tab.is_visible("Take a seat")
 
   watcher.tab.click("Take a seat")
   watcher.tab.click("Another night")
-  watcher.wait(300ms)
+  watcher.wait_and_draw(300ms)
   expect watcher.tab.is_visible("Take a seat")
 }
 
@@ -597,7 +589,6 @@ fn expect_close_up_to_fit(watcher: Watcher) {
 }
 
 fn expect_whole_yard_to_close_it(edit watcher: Watcher) {
-  watcher.tab.set_gpu_drawing(false)
   watcher.tab.click("Whole yard")
   watcher.settle_on_yard()
   expect close_up_title(watcher) is none
@@ -614,20 +605,6 @@ fn expect_outline_around(watcher: Watcher, place: Vec2) {
   }
 }
 
-fn Watcher.tap(self, place: Vec2) {
-  @tab.set_gpu_drawing(false)
-  @point_at(place)
-  @tab.pointer_down()
-  @tab.pointer_up()
-  wait(300ms)
-}
-
-fn Watcher.press(self, key: Str) {
-  @tab.set_gpu_drawing(false)
-  @tab.press(key)
-  wait(300ms)
-}
-
 // As above, cooking takes minutes, so one test follows it all.
 test "a visitor sits, seasons their portion, is served, and looks closely in any window" {
   set_time_limit(2h)
@@ -635,7 +612,6 @@ test "a visitor sits, seasons their portion, is served, and looks closely in any
   tab = watcher.tab
   (visitor, ring) = seat_near(vec2(-7.5, 15))
   watcher.look_at(vec2(-7.5, 15), 4)
-  tab.set_gpu_drawing(false)
   tab.click("Sesame")
   tab.click("Take a seat")
   wait(97s)
@@ -661,16 +637,15 @@ test "a visitor sits, seasons their portion, is served, and looks closely in any
   for (width, height) in [(1280, 800), (360, 360), (360, 640)] {
     watcher.resize(width, height)
     tab.press_in(css("#courtyard"), "enter")
-    watcher.wait(400ms)
+    watcher.wait_and_draw(400ms)
     expect_close_up_to_fit(watcher)
     expect_whole_yard_to_close_it(edit watcher)
   }
 
-  tab.set_gpu_drawing(false)
   expect becomes_true(15s, () => close_up_title(watcher) == "Your leaf")
   for (width, height) in [(360, 360), (960, 600), (800, 390)] {
     watcher.resize(width, height)
-    watcher.wait(300ms)
+    watcher.wait_and_draw(300ms)
     expect_close_up_to_fit(watcher)
   }
 
@@ -689,13 +664,12 @@ test "a visitor sits, seasons their portion, is served, and looks closely in any
 
   watcher.look_at(yard.altar(first_pan), 4)
   watcher.tap(yard.altar(first_pan))
-  watcher.wait(200ms)
+  watcher.wait_and_draw(200ms)
   expect close_up_title(watcher) == "The pagoda's leaf" and portion_colors(watcher).any(is_rice)
   expect tab.texts(css(".close-up p"))[0].starts_with("110 grains of rice, ")
   expect_outline_around(watcher, vec2(0, 0))
 
   // A click on the words leaves nothing with the focus.
-  tab.set_gpu_drawing(false)
   tab.click(css(".close-up h2"))
   watcher.press("escape")
   expect close_up_title(watcher) is none and not tab.is_focused(css("#courtyard"))
@@ -708,7 +682,6 @@ test "a visitor sits, seasons their portion, is served, and looks closely in any
   expect becomes_true(15s, () => tab.is_visible("2,752 of 2,752 served"))
   wait(12s)
   watcher.look_at(visitor.hands(), 4)
-  tab.set_gpu_drawing(false)
   watcher.drag(visitor.at, visitor.at + vec2(1, 0))
   watcher.point_at(visitor.at)
   tab.pointer_up()
@@ -718,9 +691,8 @@ test "a visitor sits, seasons their portion, is served, and looks closely in any
 
   // The leaf is half eaten by now.
   watcher.tap(visitor.at)
-  watcher.wait(200ms)
+  watcher.wait_and_draw(200ms)
   expect tab.texts(css(".close-up p")) == words and portion_colors(watcher) == grains
-  tab.set_gpu_drawing(false)
   tab.click("Close")
   wait(300ms)
   expect close_up_title(watcher) is none and tab.is_focused(css("#courtyard"))
@@ -734,10 +706,10 @@ test "a visitor sits, seasons their portion, is served, and looks closely in any
 }
 
 // The twin is a visit that keeps time with the page, to tell the watcher where the tour has got to.
-fn watch_with(edit twin: Visit, edit watcher: Watcher, seconds: Int) {
+fn watch_with(edit twin: Visit, edit watcher: Watcher, seconds: Int, is_drawn: Bool = false) {
   for _ in 0..seconds * 4 {
     twin.viewport = viewport_of(watcher.tab, watcher.size)
-    wait(250ms)
+    if is_drawn { watcher.draw_for(250ms) } else { wait(250ms) }
     twin.pass_time(0.25)
     twin.cut_a_pan()
   }
@@ -752,7 +724,6 @@ test "on a sideways phone, the tour shows a far corner's ring, offering and leaf
   (tab, corner) = (watcher.tab, vec2(-24, -15))
   tab.click("Whole yard")
   watcher.look_at(corner, 10)
-  tab.set_gpu_drawing(false)
   tab.click("Take a seat")
 
   var festival = Festival(7)
@@ -764,16 +735,13 @@ test "on a sideways phone, the tour shows a far corner's ring, offering and leaf
   wait(87s)
   twin.pass_time(87.0)
   watch_with(edit twin, edit watcher, 4)
-  tab.set_gpu_drawing(true)
-  watch_with(edit twin, edit watcher, 1)
+  watch_with(edit twin, edit watcher, 1, is_drawn: true)
   expect sees_marker(watcher, ring, 0.15) and watcher.has_clear_view_of(ring, 0.17)
 
-  tab.set_gpu_drawing(false)
   watch_with(edit twin, edit watcher, 19)
   expect watcher.caption() == "The first portion is carried to the pagoda."
-  tab.set_gpu_drawing(true)
   for _ in 0..3 {
-    watch_with(edit twin, edit watcher, 1)
+    watch_with(edit twin, edit watcher, 1, is_drawn: true)
     expect watcher.caption() == "The rest goes from hand to hand, the farthest first."
     meal = twin.festival.hearths[own.team].meal else panic("the pan wasn't cut")
     for leaf in [meal.leaves[0], meal.leaves[own.portion]] {
@@ -789,20 +757,17 @@ test "Fresh pans serves a seasoned pan and refills it, and keeps the seat, the v
   tab = watcher.tab
   (visitor, ring) = seat_near(vec2(-7.5, 15))
   watcher.look_at(vec2(-7.5, 15), 4)
-  tab.set_gpu_drawing(false)
   for button in ["Take a seat", "Tour", "Sesame", "Sound"] { tab.click(button) }
   watcher.look_at(first_pan + vec2(0, 1.5), 7)
-  tab.set_gpu_drawing(false)
   watcher.drag(first_pan - vec2(0.5, 0), first_pan + vec2(0.5, 0))
   for _ in 0..3 {
     for x in [F32(-0.5), 0.5] { watcher.point_at(first_pan + vec2(x, 0)) }
   }
 
   tab.pointer_up()
-  watcher.wait(200ms)
+  watcher.wait_and_draw(200ms)
   expect watcher.colors(first_pan, 0.15, 40).count(is_black) >= 3
 
-  tab.set_gpu_drawing(false)
   tab.click("Fresh pans")
   wait(1s)
   expect watcher.caption() == "Fresh pans are coming, once everyone has had some."
@@ -816,7 +781,7 @@ test "Fresh pans serves a seasoned pan and refills it, and keeps the seat, the v
     wait(500ms)
   }
 
-  watcher.wait(1s)
+  watcher.wait_and_draw(1s)
   expect watcher.caption() == "The rice is loose, and each paddle goes its own way."
   expect tab.is_visible("Draw a line across a pan. 30,000 seeds left.") and explains_ring(watcher)
   expect tab.is_enabled("Stand up") and close_up_title(watcher) is none
@@ -837,14 +802,6 @@ test "Fresh pans serves a seasoned pan and refills it, and keeps the seat, the v
 
 fn says_enter_opens_a_leaf(watcher: Watcher) -> Bool {
   watcher.tab.has_text(css("header"), "Enter opens the one nearest the middle.")
-}
-
-fn Watcher.tab_to(self, button: Str) {
-  for _ in 0..20 {
-    if not @tab.is_focused(button) { @tab.press("tab") }
-  }
-
-  expect @tab.is_focused(button)
 }
 
 test "Enter opens a leaf after a click on a button, and presses a button that Tab has reached" {
@@ -877,23 +834,6 @@ test "Enter opens a leaf after a click on a button, and presses a button that Ta
   watcher.press("enter")
   expect watcher.caption() == "Fresh pans are coming, once everyone has had some."
   expect close_up_title(watcher) is none
-}
-
-type Reach = click | tap | press_and_slide_off | tab_and_click | tab
-
-fn Watcher.reach(self, button: Str, way: Reach) {
-  if way is :tab | :tab_and_click { @tab_to(button) }
-  match way {
-    :click | :tab_and_click => @tab.click(button)
-    :tap => @tab.tap(button)
-    :press_and_slide_off => {
-      @tab.hover(button)
-      @tab.pointer_down()
-      @tab.hover(css("#courtyard"))
-      @tab.pointer_up()
-    }
-    :tab => {}
-  }
 }
 
 fn settings(watcher: Watcher) -> (Text, List<Text>) {

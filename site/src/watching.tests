@@ -1,4 +1,8 @@
 // Helpers for tests that open the page on a GPU, and look at what it draws.
+//
+// Drawing in software is slow, so it's off except in `draw_for`. The page runs all the same. A test
+// that reads its words can pass time with a plain `wait`, and one that reads colors calls
+// `wait_and_draw` first.
 import shading { Camera2d, Vec2, direction, sqrt, vec2 }
 import test_tabs { BoundingBox, BrowserTab, TestColor, css, open_blank_tab, wait }
 import ./camera { Camera, Viewport }
@@ -36,33 +40,35 @@ pub fn whole_yard(tab: BrowserTab, size: Vec2) -> Camera {
 pub fn open_festival(height: Int = 500, address: Str = "/") -> Watcher {
   watcher = open_window(height * 8 / 5, height, address)
   watcher.tab.click("Whole yard")
-  watcher.wait(200ms)
+  watcher.wait_and_draw(200ms)
   watcher
+}
+
+pub fn Watcher.draw_for(self, time: Duration) {
+  @tab.set_gpu_drawing(true)
+  wait(time)
+  @tab.set_gpu_drawing(false)
+}
+
+// Only the last two frames of the wait are drawn.
+pub fn Watcher.wait_and_draw(self, time: Duration) {
+  wait(time - 200ms)
+  @draw_for(200ms)
 }
 
 // Waits for a camera that's heading for the whole yard to get there.
 pub fn Watcher.settle_on_yard(edit self) {
-  @wait(7s)
+  @wait_and_draw(7s)
   @shot = whole_yard(@tab, @size)
 }
 
 pub fn Watcher.resize(edit self, width: Int, height: Int) {
-  @tab.set_gpu_drawing(false)
   @tab.resize(width, height)
   @size = vec2(F32(width), F32(height))
 }
 
-// Drawing in software is slow, so only the last two frames of the wait are drawn.
-pub fn Watcher.wait(self, time: Duration) {
-  @tab.set_gpu_drawing(false)
-  wait(time - 200ms)
-  @tab.set_gpu_drawing(true)
-  wait(200ms)
-}
-
 // Zooms out, drags the ground and zooms in again, as a person would.
 pub fn Watcher.look_at(edit self, center: Vec2, span: F32) {
-  @tab.set_gpu_drawing(false)
   @zoom_to(distant_span)
   @point_at(@shot.center)
   @tab.pointer_down()
@@ -71,7 +77,7 @@ pub fn Watcher.look_at(edit self, center: Vec2, span: F32) {
   @tab.pointer_up()
   @shot.center = center
   @zoom_to(span)
-  @wait(200ms)
+  @wait_and_draw(200ms)
 }
 
 // One turn of the wheel counts for 30 pixels at most, and each pixel zooms by one percent.
@@ -107,6 +113,44 @@ pub fn Watcher.pinch(self, from: F64, to: F64) {
   for finger in [1, 2] { @tab.finger_up(finger: finger) }
 }
 
+pub fn Watcher.tap(self, place: Vec2) {
+  @point_at(place)
+  @tab.pointer_down()
+  @tab.pointer_up()
+  wait(300ms)
+}
+
+pub fn Watcher.press(self, key: Str) {
+  @tab.press(key)
+  wait(300ms)
+}
+
+pub fn Watcher.tab_to(self, button: Str) {
+  for _ in 0..20 {
+    if not @tab.is_focused(button) { @tab.press("tab") }
+  }
+
+  expect @tab.is_focused(button)
+}
+
+// The ways that a button can come by the focus.
+pub type Reach = click | tap | press_and_slide_off | tab_and_click | tab
+
+pub fn Watcher.reach(self, button: Str, way: Reach) {
+  if way is :tab | :tab_and_click { @tab_to(button) }
+  match way {
+    :click | :tab_and_click => @tab.click(button)
+    :tap => @tab.tap(button)
+    :press_and_slide_off => {
+      @tab.hover(button)
+      @tab.pointer_down()
+      @tab.hover(css("#courtyard"))
+      @tab.pointer_up()
+    }
+    :tab => {}
+  }
+}
+
 // The color that was last drawn for a place in the yard.
 pub fn Watcher.color(self, at: Vec2) -> TestColor {
   @tab.color_at(css("#courtyard"), F64(@pixel_of(at).x), F64(@pixel_of(at).y))
@@ -121,6 +165,10 @@ pub fn Watcher.colors(self, center: Vec2, radius: F32, count: Size = 60) -> List
 }
 
 pub fn Watcher.caption(self) -> Text { @tab.texts(css("header p"))[0] }
+
+pub fn Watcher.window(self) -> BoundingBox {
+  BoundingBox { x: 0.0, y: 0.0, width: F64(@size.x), height: F64(@size.y) }
+}
 
 pub fn Watcher.view(self) -> Camera2d { @shot.view(@size.x / @size.y) }
 
