@@ -552,8 +552,6 @@ test "a visitor who takes a seat is drawn there and marked, until they stand or 
   expect watcher.tab.is_visible("Take a seat")
 }
 
-fn close_up_title(watcher: Watcher) -> Text? { watcher.tab.texts(css(".close-up h2")).first() }
-
 // The places are in pixels from the middle of one of a close-up's pictures.
 fn colors_in(watcher: Watcher, picture: Str, places: [Vec2]) -> List<TestColor> {
   box = watcher.tab.bounding_box(css(picture))
@@ -591,7 +589,7 @@ fn expect_close_up_to_fit(watcher: Watcher) {
 fn expect_whole_yard_to_close_it(edit watcher: Watcher) {
   watcher.tab.click("Whole yard")
   watcher.settle_on_yard()
-  expect close_up_title(watcher) is none
+  expect watcher.close_up_title() is none
   expect_four_walls(watcher)
 }
 
@@ -605,19 +603,15 @@ fn expect_outline_around(watcher: Watcher, place: Vec2) {
   }
 }
 
-// As above, cooking takes minutes, so one test follows it all.
-test "a visitor sits, seasons their portion, is served, and looks closely in any window" {
-  set_time_limit(2h)
-  var watcher = open_festival(address: "/?seed=7")
-  tab = watcher.tab
-  (visitor, ring) = seat_near(vec2(-7.5, 15))
+// The scribbling goes on through the cut.
+fn sit_and_season(edit watcher: Watcher, ring: Vec2) {
   watcher.look_at(vec2(-7.5, 15), 4)
-  tab.click("Sesame")
-  tab.click("Take a seat")
+  watcher.tab.click("Sesame")
+  watcher.tab.click("Take a seat")
   wait(97s)
   expect explains_ring(watcher)
 
-  // The tour is close over the pan by now. The scribbling goes on through the cut.
+  // The tour is close over the pan by now.
   watcher.shot = Camera { center: first_pan, span: 3.3 }
   watcher.drag(ring, ring)
   for k in 0..40 {
@@ -625,24 +619,35 @@ test "a visitor sits, seasons their portion, is served, and looks closely in any
     wait(100ms)
   }
 
-  tab.pointer_up()
-  expect tab.is_disabled("Stand up") and close_up_title(watcher) is none
-  expect tab.texts(css("small")) == [
+  watcher.tab.pointer_up()
+  expect watcher.tab.is_disabled("Stand up") and watcher.close_up_title() is none
+  expect watcher.tab.texts(css("small")) == [
     "0 of 2,752 served",
     "Tap a leaf or its holder for a close look. Enter opens the one nearest the middle.",
     "You can stand up once the pans are refilled.",
   ]
+}
 
-  // The widest is first, since the offering's arrival adds a line to a narrow window's caption.
+// The widest is first, since the offering's arrival adds a line to a narrow window's caption.
+fn open_nearest_leaf_in_three_windows(edit watcher: Watcher) {
   for (width, height) in [(1280, 800), (360, 360), (360, 640)] {
     watcher.resize(width, height)
-    tab.press_in(css("#courtyard"), "enter")
+    watcher.tab.press_in(css("#courtyard"), "enter")
     watcher.wait_and_draw(400ms)
     expect_close_up_to_fit(watcher)
     expect_whole_yard_to_close_it(edit watcher)
   }
+}
 
-  expect becomes_true(15s, () => close_up_title(watcher) == "Your leaf")
+// What a close-up says and shows of a portion.
+data Portion { words: List<Text>, colors: List<TestColor> }
+
+fn portion_shown(watcher: Watcher) -> Portion {
+  Portion { words: watcher.tab.texts(css(".close-up p")), colors: portion_colors(watcher) }
+}
+
+fn receive_own_leaf(edit watcher: Watcher, ring: Vec2) -> Portion {
+  expect becomes_true(15s, () => watcher.close_up_title() == "Your leaf")
   for (width, height) in [(360, 360), (960, 600), (800, 390)] {
     watcher.resize(width, height)
     watcher.wait_and_draw(300ms)
@@ -650,59 +655,91 @@ test "a visitor sits, seasons their portion, is served, and looks closely in any
   }
 
   expect_outline_around(watcher, ring - first_pan)
-  (words, grains) = (tab.texts(css(".close-up p")), portion_colors(watcher))
-  expect words[0].starts_with("109 grains of rice, ")
-    or words[0].starts_with("110 grains of rice, ")
-  expect not words[0].ends_with(" 0 black sesame.") and grains.any(is_black)
-  expect words[1].ends_with(" of this pan's 329 leaves have your sesame.")
+  own = portion_shown(watcher)
+  expect own.words[0].starts_with("109 grains of rice, ")
+    or own.words[0].starts_with("110 grains of rice, ")
+  expect not own.words[0].ends_with(" 0 black sesame.") and own.colors.any(is_black)
+  expect own.words[1].ends_with(" of this pan's 329 leaves have your sesame.")
   expect_whole_yard_to_close_it(edit watcher)
+  own
+}
 
-  // Enter presses a button that has the focus, and does nothing else.
-  tab.focus("Paddle")
+// It presses the button, and does nothing else.
+fn press_enter_on_a_button(watcher: Watcher) {
+  watcher.tab.focus("Paddle")
   watcher.press("enter")
-  expect tab.attribute("Paddle", "aria-pressed") == "true" and close_up_title(watcher) is none
+  expect watcher.tab.attribute("Paddle", "aria-pressed") == "true"
+    and watcher.close_up_title() is none
+}
 
+fn tap_the_offering(edit watcher: Watcher) {
   watcher.look_at(yard.altar(first_pan), 4)
   watcher.tap(yard.altar(first_pan))
   watcher.wait_and_draw(200ms)
-  expect close_up_title(watcher) == "The pagoda's leaf" and portion_colors(watcher).any(is_rice)
-  expect tab.texts(css(".close-up p"))[0].starts_with("110 grains of rice, ")
+  expect watcher.close_up_title() == "The pagoda's leaf" and portion_colors(watcher).any(is_rice)
+  expect watcher.tab.texts(css(".close-up p"))[0].starts_with("110 grains of rice, ")
   expect_outline_around(watcher, vec2(0, 0))
+}
 
+fn close_and_open_it_by_keys(watcher: Watcher) {
   // A click on the words leaves nothing with the focus.
-  tab.click(css(".close-up h2"))
+  watcher.tab.click(css(".close-up h2"))
   watcher.press("escape")
-  expect close_up_title(watcher) is none and not tab.is_focused(css("#courtyard"))
+  expect watcher.close_up_title() is none and not watcher.tab.is_focused(css("#courtyard"))
   watcher.press("enter")
-  expect close_up_title(watcher) == "The pagoda's leaf"
-  tab.focus("Sound")
+  expect watcher.close_up_title() == "The pagoda's leaf"
+  watcher.tab.focus("Sound")
   watcher.press("escape")
-  expect close_up_title(watcher) is none
+  expect watcher.close_up_title() is none
+}
 
-  expect becomes_true(15s, () => tab.is_visible("2,752 of 2,752 served"))
-  wait(12s)
+// Neither is a tap, so neither opens their leaf.
+fn drag_and_pinch_over_the_visitor(edit watcher: Watcher, visitor: Guest) {
   watcher.look_at(visitor.hands(), 4)
   watcher.drag(visitor.at, visitor.at + vec2(1, 0))
   watcher.point_at(visitor.at)
-  tab.pointer_up()
+  watcher.tab.pointer_up()
   watcher.pinch(20.0, 20.0)
   wait(300ms)
-  expect close_up_title(watcher) is none
+  expect watcher.close_up_title() is none
+}
 
-  // The leaf is half eaten by now.
+// It's half eaten by now, but its close-up is as it was.
+fn reopen_own_leaf(watcher: Watcher, visitor: Guest, own: Portion) {
   watcher.tap(visitor.at)
   watcher.wait_and_draw(200ms)
-  expect tab.texts(css(".close-up p")) == words and portion_colors(watcher) == grains
-  tab.click("Close")
+  expect portion_shown(watcher) == own
+  watcher.tab.click("Close")
   wait(300ms)
-  expect close_up_title(watcher) is none and tab.is_focused(css("#courtyard"))
+  expect watcher.close_up_title() is none and watcher.tab.is_focused(css("#courtyard"))
   watcher.press("enter")
-  expect close_up_title(watcher) == "Your leaf"
+  expect watcher.close_up_title() == "Your leaf"
+}
 
-  expect becomes_true(10s, () => tab.is_enabled("Stand up"))
-  expect close_up_title(watcher) is none
+fn expect_refill_to_close_it(watcher: Watcher) {
+  expect becomes_true(10s, () => watcher.tab.is_enabled("Stand up"))
+  expect watcher.close_up_title() is none
   watcher.press("enter")
-  expect close_up_title(watcher) is none
+  expect watcher.close_up_title() is none
+}
+
+// As above, cooking takes minutes, so one test follows it all. Each stage goes on from the last.
+test "a visitor sits, seasons their portion, is served, and looks closely in any window" {
+  set_time_limit(2h)
+  var watcher = open_festival(address: "/?seed=7")
+  (visitor, ring) = seat_near(vec2(-7.5, 15))
+  sit_and_season(edit watcher, ring)
+  open_nearest_leaf_in_three_windows(edit watcher)
+  own = receive_own_leaf(edit watcher, ring)
+  press_enter_on_a_button(watcher)
+  tap_the_offering(edit watcher)
+  close_and_open_it_by_keys(watcher)
+
+  expect becomes_true(15s, () => watcher.tab.is_visible("2,752 of 2,752 served"))
+  wait(12s)
+  drag_and_pinch_over_the_visitor(edit watcher, visitor)
+  reopen_own_leaf(watcher, visitor, own)
+  expect_refill_to_close_it(watcher)
 }
 
 // The twin is a visit that keeps time with the page, to tell the watcher where the tour has got to.
@@ -773,7 +810,7 @@ test "Fresh pans serves a seasoned pan and refills it, and keeps the seat, the v
   expect watcher.caption() == "Fresh pans are coming, once everyone has had some."
   expect tab.is_disabled("Stand up") and not explains_ring(watcher)
   expect becomes_true(7s, () => tab.is_visible("2,752 of 2,752 served"))
-  expect close_up_title(watcher) == "Your leaf"
+  expect watcher.close_up_title() == "Your leaf"
 
   // These presses count as one, though the refill comes among them.
   for _ in 0..7 {
@@ -784,7 +821,7 @@ test "Fresh pans serves a seasoned pan and refills it, and keeps the seat, the v
   watcher.wait_and_draw(1s)
   expect watcher.caption() == "The rice is loose, and each paddle goes its own way."
   expect tab.is_visible("Draw a line across a pan. 30,000 seeds left.") and explains_ring(watcher)
-  expect tab.is_enabled("Stand up") and close_up_title(watcher) is none
+  expect tab.is_enabled("Stand up") and watcher.close_up_title() is none
   expect tab.address() == "/?seed=7"
   expect ["Sesame", "Sound", "Tour"].map(button => tab.attribute(button, "aria-pressed") == "true")
     == [true, true, false]
@@ -814,26 +851,26 @@ test "Enter opens a leaf after a click on a button, and presses a button that Ta
   wait(130s)
   expect says_enter_opens_a_leaf(watcher)
   watcher.press("enter")
-  expect close_up_title(watcher) is not none
+  expect watcher.close_up_title() is not none
   expect watcher.caption() == "The rest goes from hand to hand, the farthest first."
 
   watcher.press("escape")
   tab.click("Sound")
-  expect close_up_title(watcher) is none
+  expect watcher.close_up_title() is none
   watcher.press("enter")
-  expect close_up_title(watcher) is not none and tab.attribute("Sound", "aria-pressed") == "true"
+  expect watcher.close_up_title() is not none and tab.attribute("Sound", "aria-pressed") == "true"
 
   watcher.tab_to("Close")
   expect not says_enter_opens_a_leaf(watcher)
   watcher.press("enter")
-  expect close_up_title(watcher) is none and says_enter_opens_a_leaf(watcher)
+  expect watcher.close_up_title() is none and says_enter_opens_a_leaf(watcher)
 
   watcher.tab_to("Fresh pans")
   expect not says_enter_opens_a_leaf(watcher)
   expect tab.has_text(css("header"), "Tap a leaf or its holder for a close look.")
   watcher.press("enter")
   expect watcher.caption() == "Fresh pans are coming, once everyone has had some."
-  expect close_up_title(watcher) is none
+  expect watcher.close_up_title() is none
 }
 
 fn settings(watcher: Watcher) -> (Text, List<Text>) {
@@ -858,7 +895,7 @@ test "however a button was reached, Enter opens a leaf just when the caption say
 
     tab.press("enter")
     wait(100ms)
-    expect (close_up_title(watcher) is not none) == is_promised
+    expect (watcher.close_up_title() is not none) == is_promised
     if is_promised { expect settings(watcher) == before }
 
     // If Tab reached the sound's button, Enter has turned it on, and Space turns it off again.

@@ -178,3 +178,5 @@ pub fn Watcher.controls(self) -> List<BoundingBox> { @tab.bounding_boxes(css("he
 pub fn Watcher.has_clear_view_of(self, at: Vec2, radius: F32) -> Bool {
   framing.is_seen(@view(), at, radius, @size, @controls())
 }
+
+pub fn Watcher.close_up_title(self) -> Text? { @tab.texts(css(".close-up h2")).first() }
