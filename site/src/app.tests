@@ -120,6 +120,19 @@ test "a seated visitor has every button and the whole yard, in any window" {
   }
 }
 
+test "for a visitor who prefers reduced motion, the view stays on the whole yard until they ask" {
+  set_time_limit(15m)
+  watcher = open_window(800, 500, "/?seed=7", reduces_motion: true)
+  watcher.wait_and_draw(22s)
+  expect watcher.tab.attribute("Tour", "aria-pressed") == "false"
+  expect watcher.caption() == "The rice stiffens. Every push drags on the other paddles."
+  expect_whole_yard(watcher)
+
+  watcher.tab.click("Tour")
+  wait(200ms)
+  expect watcher.tab.attribute("Tour", "aria-pressed") == "true"
+}
+
 test "from close by, a pan shows rice, ginger oil, coconut, sesame and peanuts, and they move" {
   set_time_limit(15m)
   var watcher = open_festival()
@@ -200,6 +213,15 @@ test "the address of another night names the crowd that's shown, so it can be sh
   expect_crowd_of(seed, edit watcher)
 }
 
+test "a seed that isn't a number gathers the same crowd as no seed" {
+  set_time_limit(15m)
+  watcher = open_window(800, 500, "/?seed=abc")
+  wait(1s)
+  watcher.tab.click("Fresh pans")
+  wait(1s)
+  expect watcher.tab.is_visible("0 of 2,810 served")
+}
+
 fn is_black(color: TestColor) -> Bool { color.r < 70 and color.r < color.b + 20 }
 
 test "a line of black sesame falls where it's drawn, and the paddles carry it off" {
@@ -216,6 +238,20 @@ test "a line of black sesame falls where it's drawn, and the paddles carry it of
   expect watcher.tab.texts(css("small"))[0].starts_with("Draw a line across a pan. 28,2")
   watcher.wait_and_draw(5s)
   expect line.count(at => is_black(watcher.color(at))) <= 4
+}
+
+test "a right click on a pan drops no sesame, and a left click drops 8 seeds" {
+  set_time_limit(15m)
+  tab = open_window(800, 500, "/?seed=7").tab
+  tab.click("Sesame")
+  wait(12s)
+  tab.right_click(css("#courtyard"))
+  wait(200ms)
+  expect tab.is_visible("Draw a line across a pan. 30,000 seeds left.")
+
+  tab.click(css("#courtyard"))
+  wait(200ms)
+  expect tab.is_visible("Draw a line across a pan. 29,992 seeds left.")
 }
 
 test "with two pans in the picture, the caption counts the seeds of the one that's drawn in" {
@@ -473,6 +509,35 @@ test "the festival begins again if the GPU is lost and comes back" {
   watcher.tab.lose_gpu(missing_for: 1s)
   watcher.wait_and_draw(3s)
   expect watcher.colors(first_pan, 1.2, 10).count(is_rice) >= 5
+}
+
+test "a lost GPU takes the seat and the stiffened rice with it, and leaves the address" {
+  set_time_limit(15m)
+  watcher = open_window(800, 500, "/?seed=7")
+  wait(2s)
+  watcher.tab.click("Take a seat")
+  wait(23s)
+  expect watcher.tab.is_visible("Stand up") and explains_ring(watcher)
+  expect watcher.caption() == "The rice stiffens. Every push drags on the other paddles."
+
+  watcher.tab.lose_gpu(missing_for: 1s)
+  wait(4s)
+  expect watcher.tab.is_visible("Take a seat") and not explains_ring(watcher)
+  expect watcher.caption() == "The rice is loose, and each paddle goes its own way."
+  expect watcher.tab.address() == "/?seed=7"
+}
+
+test "the festival waits while its tab is hidden" {
+  set_time_limit(15m)
+  watcher = open_window(800, 500, "/?seed=7")
+  wait(5s)
+  watcher.tab.hide()
+  wait(2m)
+  watcher.tab.show()
+  wait(1s)
+  expect watcher.caption() == "The rice is loose, and each paddle goes its own way."
+  wait(16s)
+  expect watcher.caption() == "The rice stiffens. Every push drags on the other paddles."
 }
 
 test "the sound is off until it's asked for, and the festival goes on while it plays" {

@@ -14,12 +14,13 @@ pub data Watcher { tab: BrowserTab, size: Vec2, shot: Camera }
 // Any window can be zoomed out this far.
 const distant_span: F32 = 39
 
-// The page as it opens, with the tour on.
-pub fn open_window(width: Int, height: Int, address: Str) -> Watcher {
+// The page as it opens.
+pub fn open_window(width: Int, height: Int, address: Str, reduces_motion: Bool = false) -> Watcher {
   tab = open_blank_tab()
   tab.add_gpu()
   tab.resize(width, height)
   tab.set_frame_rate(10)
+  tab.set_reduced_motion(reduces_motion)
   tab.visit(address)
   tab.set_gpu_drawing(false)
   tab.hover("Whole yard")
