@@ -44,16 +44,14 @@ pub type Visit {
   camera: Camera,
   leader: Camera,
   aim: Aim = :tour,
-  touch: Touch? = none,
-  workplace: Workplace? = none,
+  hand: HandState = :away,
   lingering: F32 = 0,
   greeting: F32 = 0,
   last_asked_for_pans: F64? = none,
 }
-  claim if @touch is some(touch) { touch.team < @festival.hearths.size }
-  claim if @touch is some(touch) { @workplace?.team == touch.team }
+  claim if @hand is :in_pan(touch) { touch.team < @festival.hearths.size }
   // A hand holds the view still, so the keys never leave one where there's nothing to work on.
-  claim if @touch is some(touch) and touch.device == :keys { @festival.is_cooking(touch.team) }
+  claim if @hand is :in_pan(touch) and touch.device == :keys { @festival.is_cooking(touch.team) }
   // No close-up outlasts the refill.
   claim if @close_up is some(seen) {
     seen.leaf.team < @festival.hearths.size and not @festival.is_cooking(seen.leaf.team)
@@ -67,13 +65,13 @@ pub fn Visit.is_touring(self) -> Bool { @aim == :tour }
 
 pub fn Visit.handle(edit self, request: Request) {
   // No hand goes into a cut pan, so one that's there has been held since before the cut.
-  claim if @touch is some(touch) and not @festival.is_cooking(touch.team) {
-    request is not :press(_, _) and (old @touch)?.team == touch.team
+  claim if @hand is :in_pan(touch) and not @festival.is_cooking(touch.team) {
+    request is not :press(_, _) and old @hand is :in_pan(before) and before.team == touch.team
   }
 
   // Only a press counts as a pointer's, so the keys' hand can't pass for one at the cut.
-  claim if @touch?.device == Device.pointer {
-    request is :press(_, _) or (old @touch)?.device == Device.pointer
+  claim if @hand is :in_pan(touch) and touch.device == :pointer {
+    request is :press(_, _) or (old @hand is :in_pan(before) and before.device == :pointer)
   }
 
   // Nothing that a visitor asks for moves or removes a guest, and sitting and looking change no pan

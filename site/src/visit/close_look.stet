@@ -3,7 +3,7 @@ part of visit
 
 // A hand that's been at work in a pan isn't tapping, even if it kept still through the cut.
 fn Visit.tap(edit self, place: Vec2) {
-  if @touch is none { await @open(picking.under(@festival, place)) }
+  if not @has_hand_in_pan() { await @open(picking.under(@festival, place)) }
 }
 
 fn Visit.open(edit self, chosen: LeafId?) {

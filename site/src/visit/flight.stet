@@ -14,16 +14,16 @@ fn Visit.team_at_middle(self) -> Size {
 fn Visit.head_for(edit self, aim: Aim) { (@aim, @lingering) = (aim, 0) }
 
 fn Visit.drag_view(edit self, from: Vec2, to: Vec2, scale: F32) {
-  if @touch is not none { return }
+  if @has_hand_in_pan() { return }
   @aim = :nothing
   @camera.drag(from, to, scale, @viewport)
   @leader = @camera
-  @forget_workplace_if_moved()
+  @forget_last_pan_if_moved()
 }
 
 // The ground never moves under a hand that's at work.
 fn Visit.move_camera(edit self, seconds: F32) {
-  @lingering = if @touch is none { max(@lingering - seconds, 0) } else { lingering_seconds }
+  @lingering = if @has_hand_in_pan() { lingering_seconds } else { max(@lingering - seconds, 0) }
   @greeting = max(@greeting - seconds, 0)
   if @lingering > 0 { return }
   goal = match @aim {
@@ -37,5 +37,5 @@ fn Visit.move_camera(edit self, seconds: F32) {
   // The camera follows a leader that follows the goal, so it starts as gently as it stops.
   @leader.approach(goal, shapes.easing(1.5, seconds))
   @camera.follow(@leader, shapes.easing(2, seconds))
-  @forget_workplace_if_moved()
+  @forget_last_pan_if_moved()
 }

@@ -129,7 +129,7 @@ fn take_step(edit visit: Visit, step: Step) {
 // Where the camera would end up if the visitor did nothing more. The tour is over its pan by then.
 fn pan_being_shown(visit: Visit) -> Size {
   if visit.aim is :yard | :nothing { return crowd.nearest_team(visit.camera.center) }
-  var later = Visit { ..visit, touch: none }
+  var later = Visit { ..visit, hand: :away }
   for _ in 0..3 { settle_camera(edit later) }
   crowd.nearest_team(later.camera.center)
 }
@@ -143,7 +143,7 @@ test "whatever a visitor does, the caption tells of the pan that they work in or
   look_at(edit visit, vec2(-1, 10.5), span: 14)
   for step in steps {
     take_step(edit visit, step)
-    if visit.touch is some(touch) { worked_in = (touch.team, visit.camera) }
+    if visit.hand is :in_pan(touch) { worked_in = (touch.team, visit.camera) }
 
     // A view that has moved by less than a pixel hasn't moved.
     if worked_in is some((_, then)) {
