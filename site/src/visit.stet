@@ -1,4 +1,5 @@
-// A visitor at the festival: where they're looking, and what they're doing.
+// A visitor at the festival. This file takes their requests and passes the time. Each thing that
+// they can do is a part in visit/, with its tests beside it.
 import shading { Camera2d, Vec2 }
 import ./camera { Camera, Viewport, whole_yard }
 import ./close_up { CloseUp }
@@ -41,13 +42,10 @@ pub type Visit {
   pub readonly festival: Festival,
   pub readonly close_up: CloseUp? = none,
   pub viewport: Viewport,
-  camera: Camera,
-  leader: Camera,
-  aim: Aim = :tour,
+  flight: Flight,
   hand: HandState = :away,
-  lingering: F32 = 0,
-  greeting: F32 = 0,
-  last_asked_for_pans: F64? = none,
+  waits: Waits = Waits {},
+  fresh_pans: Presses = Presses {},
 }
   claim if @hand is :in_pan(touch) { touch.team < @festival.hearths.size }
   // A hand holds the view still, so the keys never leave one where there's nothing to work on.
@@ -58,10 +56,8 @@ pub type Visit {
   }
 
 pub fn Visit.new(take festival: Festival, viewport: Viewport) -> Visit {
-  Visit { festival, viewport, camera: whole_yard(viewport), leader: whole_yard(viewport) }
+  Visit { festival, viewport, flight: Flight.from(whole_yard(viewport)) }
 }
-
-pub fn Visit.is_touring(self) -> Bool { @aim == :tour }
 
 pub fn Visit.handle(edit self, request: Request) {
   // No hand goes into a cut pan, so one that's there has been held since before the cut.
@@ -86,20 +82,24 @@ pub fn Visit.handle(edit self, request: Request) {
   claim @festival.is_hurried
     == (old @festival.is_hurried
       or (request is :fresh_pans(time)
-        and not (old @last_asked_for_pans is some(last) and time - last < 1000.0)))
+        and not (old @fresh_pans.last is some(last) and time - last < 1000.0)))
 
   // That press does nothing else: not to the crowd, a pan, the view, the tour or a hand.
   claim if request is :fresh_pans(time) {
     identical(@festival.crowd, old @festival.crowd)
       and identical(@festival.hearths, old @festival.hearths)
-      and identical(self, Visit { ..old self, festival: @festival, last_asked_for_pans: time })
+      and identical(self, Visit {
+        ..old self,
+        festival: @festival,
+        fresh_pans: Presses { last: time },
+      })
   } else {
-    identical(@last_asked_for_pans, old @last_asked_for_pans)
+    identical(@fresh_pans, old @fresh_pans)
   }
 
   match request {
-    :press(at, tool) => @press(@camera.place_under(at, @viewport.aspect()), tool, :pointer)
-    :point(at) => @move_touch(@camera.place_under(at, @viewport.aspect()))
+    :press(at, tool) => @press(@place_under(at), tool, :pointer)
+    :point(at) => @move_touch(@place_under(at))
     :release => @release()
     :toggle_touch(tool) => @toggle_touch(tool)
     :nudge_touch(direction) => @nudge_touch(direction)
@@ -109,13 +109,13 @@ pub fn Visit.handle(edit self, request: Request) {
       @close_up = none
       @head_for(:yard)
     }
-    :show_next_pan => @head_for(:pan((@team_at_middle() + 1) % yard.hearths.size))
+    :show_next_pan => @head_for(:pan((@flight.team_at_middle() + 1) % yard.hearths.size))
     :sit => @sit()
     :stand => @festival.stand()
-    :tap(at) => await @tap(@camera.place_under(at, @viewport.aspect()))
-    :open_nearest => await @open(picking.nearest(@festival, @camera.center))
+    :tap(at) => await @tap(@place_under(at))
+    :open_nearest => await @open(picking.nearest(@festival, @flight.camera.center))
     :close => @close_up = none
-    :fresh_pans(time) => @ask_for_fresh_pans(time)
+    :fresh_pans(time) => if @fresh_pans.add(time) { @festival.hurry() }
   }
 }
 

@@ -55,7 +55,9 @@ fn play_to_refill(edit visit: Visit, within: F64) -> F64 {
 
 // A square window whose middle is the first pan's, and which is 10 meters across.
 fn visit_first_pan() -> Visit {
-  Visit { ..Visit(Festival(1), square), camera: Camera { center: yard.hearths[0], span: 10 } }
+  var visit = Visit(Festival(1), square)
+  visit.flight.camera = Camera { center: yard.hearths[0], span: 10 }
+  visit
 }
 
 // It's been left alone until `time`, which is 90 seconds or more. Those go by in one step.
@@ -81,7 +83,7 @@ fn in_window(visit: Visit, place: Vec2) -> Vec2 {
 
 fn look_at(edit visit: Visit, center: Vec2, span: F32 = 10) {
   visit.handle(:drag_view(vec2(0.5, 0.5), vec2(0.5, 0.5), 1))
-  (visit.camera, visit.leader) = (Camera { center, span }, Camera { center, span })
+  (visit.flight.camera, visit.flight.leader) = (Camera { center, span }, Camera { center, span })
 }
 
 // The page sends both of these for the right arrow.
@@ -100,12 +102,12 @@ fn press_fresh_pans(edit visit: Visit) { visit.handle(:fresh_pans(visit.festival
 
 // What has come of it.
 
-fn is_over(visit: Visit, at: Vec2) -> Bool { (visit.camera.center - at).length() < 0.05 }
+fn is_over(visit: Visit, at: Vec2) -> Bool { (visit.flight.camera.center - at).length() < 0.05 }
 
 fn moves_view(edit visit: Visit, act: fn(edit Visit)) -> Bool {
-  before = visit.camera.center
+  before = visit.flight.camera.center
   act(edit visit)
-  visit.camera.center != before
+  visit.flight.camera.center != before
 }
 
 fn meal_at(visit: Visit, team: Size) -> read Meal {

@@ -5,7 +5,7 @@ test "a press on a distant pan flies to it, and the buttons fly on from there" {
   var visit = Visit(Festival(1), square)
   visit.handle(:press(vec2(0.5, 0.5) + vec2(20, -7) / 60, :sesame))
   settle_camera(edit visit)
-  expect is_over(visit, vec2(20, -7)) and visit.camera.span < 6
+  expect is_over(visit, vec2(20, -7)) and visit.flight.camera.span < 6
   expect visit.festival.hearths[4].sesame_left == 30_000
 
   visit.handle(:show_next_pan)
@@ -14,17 +14,17 @@ test "a press on a distant pan flies to it, and the buttons fly on from there" {
 
   visit.handle(:show_yard)
   settle_camera(edit visit)
-  expect is_over(visit, vec2(0, 0)) and visit.camera.span > 59
+  expect is_over(visit, vec2(0, 0)) and visit.flight.camera.span > 59
 }
 
 test "a press on a distant pan flies to it even when it's been cut" {
   set_time_limit(15m)
   var visit = left_alone_until(102.0)
-  visit.camera = Camera { center: vec2(0, 0), span: 40 }
+  visit.flight.camera = Camera { center: vec2(0, 0), span: 40 }
   visit.handle(:press(vec2(0.5, 0.5) + vec2(20, -7) / vec2(64, 40), :paddle))
   visit.handle(:release)
   settle_camera(edit visit)
-  expect is_over(visit, vec2(20, -7)) and visit.camera.span < 6
+  expect is_over(visit, vec2(20, -7)) and visit.flight.camera.span < 6
 }
 
 test "on an upright phone, a press on a pan by the west wall flies to it from the whole yard" {
@@ -33,7 +33,7 @@ test "on an upright phone, a press on a pan by the west wall flies to it from th
   settle_camera(edit visit)
   visit.handle(:press(vec2(65, 445) / vec2(390, 800), :paddle))
   settle_camera(edit visit)
-  expect is_over(visit, vec2(-20, 7)) and visit.camera.span < 6
+  expect is_over(visit, vec2(-20, 7)) and visit.flight.camera.span < 6
 }
 
 test "Next pan goes around all seven, and the visitor can zoom in until 0.7 meters fill the picture" {

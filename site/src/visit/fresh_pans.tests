@@ -59,16 +59,17 @@ test "with the tour off, fresh pans move neither the view nor a guest" {
   set_time_limit(15m)
   var visit = left_alone_until(140.0)
   look_at(edit visit, yard.pond_center)
-  (camera, crowd) = (visit.camera, copy visit.festival.crowd)
+  (camera, crowd) = (visit.flight.camera, copy visit.festival.crowd)
   play_until(edit visit, 152.0)
   press_fresh_pans(edit visit)
   play_until(edit visit, 160.0)
   expect visit.festival.batches_eaten == 1 and visit.festival.hearths[0].time > 5
-  expect visit.camera == camera and not visit.is_touring() and visit.festival.crowd == crowd
+  expect visit.flight.camera == camera and not visit.is_touring() and visit.festival.crowd == crowd
 }
 
 fn expect_same_night(one: Visit, other: Visit) {
-  expect one.camera == other.camera and one.festival.batches_eaten == other.festival.batches_eaten
+  expect one.flight.camera == other.flight.camera
+    and one.festival.batches_eaten == other.festival.batches_eaten
   for team, hearth in one.festival.hearths {
     twin = other.festival.hearths[team]
     expect hearth.meal is none and twin.meal is none and hearth.time == twin.time
@@ -114,7 +115,7 @@ test "an impatient press asks for the same fresh pans, and the tour waits over t
   expect black_seeds_in(visit, 0) > 0
   press_fresh_pans(edit visit)
   play_until(edit visit, 96.0)
-  expect visit.camera.span > 20 and not visit.festival.is_seating_open()
+  expect visit.flight.camera.span > 20 and not visit.festival.is_seating_open()
   press_fresh_pans(edit visit)
 
   // The visitor is served like anyone else.

@@ -27,7 +27,7 @@ fn pan_under(place: Vec2) -> Size? {
 fn Visit.press(edit self, place: Vec2, tool: Tool, device: Device) {
   @release()
   team = pan_under(place) else return
-  if @camera.span > working_span {
+  if @flight.camera.span > working_span {
     @head_for(:pan(team))
     return
   }
@@ -52,10 +52,10 @@ fn Visit.move_touch(edit self, place: Vec2) {
 fn Visit.toggle_touch(edit self, tool: Tool) {
   if @has_hand_in_pan() {
     @release()
-  } else if pan_under(@camera.center) is none {
-    @head_for(:pan(@team_at_middle()))
+  } else if pan_under(@flight.camera.center) is none {
+    @head_for(:pan(@flight.team_at_middle()))
   } else {
-    @press(@camera.center, tool, :keys)
+    @press(@flight.camera.center, tool, :keys)
   }
 }
 
@@ -68,7 +68,7 @@ fn Visit.nudge_touch(edit self, direction: Vec2) {
 
 fn Visit.release(edit self) {
   :in_pan(touch) = @hand else return
-  @hand = :lifted(touch.team, @camera)
+  @hand = :lifted(touch.team, @flight.camera)
   @festival.let_go(touch.team)
 }
 
@@ -79,10 +79,10 @@ pub fn Visit.cut_a_pan(edit self) {
   // only in a cooking pan has to hold even then, and no claim of Festival's covers a call that's
   // stopped. So the hand is lifted for the wait, and put back if it may stay.
   before = @hand
-  if before is :in_pan(touch) { @hand = :lifted(touch.team, @camera) }
+  if before is :in_pan(touch) { @hand = :lifted(touch.team, @flight.camera) }
 
   // The offering sets out at once, so the tour doesn't linger for a hand that has gone.
-  if await @festival.cut_a_pan() { @lingering = 0 }
+  if await @festival.cut_a_pan() { @waits.lingering = 0 }
 
   :in_pan(touch) = before else return
   if touch.device == :pointer or @festival.is_cooking(touch.team) { @hand = :in_pan(touch) }

@@ -12,7 +12,7 @@ test "a drag that starts in a pan stirs it, and leaves the view alone" {
   paddles = visit.festival.hearths[0].paddles
   expect paddles.hand is some(hand)
     and (paddles.blades[hand.seat].at - vec2(0, 1.14)).length() < 0.02
-  expect visit.camera.center == yard.hearths[0]
+  expect visit.flight.camera.center == yard.hearths[0]
 
   visit.handle(:release)
   expect visit.festival.hearths[0].paddles.hand is none
@@ -36,7 +36,7 @@ test "a drag that starts in the crowd moves the view, and scatters nothing" {
   visit.handle(:press(vec2(0.9, 0.5), :sesame))
   visit.handle(:point(vec2(0.5, 0.5)))
   visit.handle(:drag_view(vec2(0.9, 0.5), vec2(0.5, 0.5), 1))
-  expect (visit.camera.center - vec2(-3.5, 10.5)).length() < 0.001
+  expect (visit.flight.camera.center - vec2(-3.5, 10.5)).length() < 0.001
   expect visit.festival.hearths[0].sesame_left == 30_000
 }
 
@@ -153,11 +153,11 @@ test "over a cut pan, an arrow moves the view after Space, and so does a drag wi
   var visit = left_alone_until(120.0)
   visit.handle(:toggle_tour)
   for tool in Tool.all {
-    visit.camera = Camera { center: yard.hearths[0], span: 5.4 }
+    visit.flight.camera = Camera { center: yard.hearths[0], span: 5.4 }
     visit.handle(:toggle_touch(tool))
     expect moves_view(edit visit, press_arrow)
 
-    visit.camera = Camera { center: yard.hearths[0], span: 5.4 }
+    visit.flight.camera = Camera { center: yard.hearths[0], span: 5.4 }
     visit.handle(:press(vec2(0.5, 0.5), tool))
     visit.handle(:point(vec2(0.5, 0.6)))
     visit.handle(:drag_view(vec2(0.5, 0.5), vec2(0.5, 0.6), 1))
@@ -170,7 +170,7 @@ test "over a cut pan, an arrow moves the view after Space, and so does a drag wi
 test "a hand that the keys put in the last pan stays until that pan is cut" {
   set_time_limit(15m)
   var visit = left_alone_until(99.5)
-  visit.camera = Camera { center: yard.hearths[6], span: 5.4 }
+  visit.flight.camera = Camera { center: yard.hearths[6], span: 5.4 }
   visit.handle(:toggle_touch(:sesame))
   play_until(edit visit, 100.5)
   expect not visit.festival.is_cooking(0) and not moves_view(edit visit, press_arrow)
@@ -186,7 +186,7 @@ type Acts = List<Act> where it.size <= 4
 fn act_and_check(edit visit: Visit, edit hand: Device?, acts: [Act], is_cut: Bool) {
   for done in 0..=acts.size {
     expect moves_view(edit visit, press_arrow) == (hand is none)
-    visit.camera = Camera { center: yard.hearths[0], span: 5.4 }
+    visit.flight.camera = Camera { center: yard.hearths[0], span: 5.4 }
     match acts.get(done) else return {
       :space(tool) => {
         visit.handle(:toggle_touch(tool))

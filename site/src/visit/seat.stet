@@ -2,7 +2,7 @@
 part of visit
 
 fn Visit.sit(edit self) {
-  if not @festival.sit(@camera.center) { return }
+  if not @festival.sit(@flight.camera.center) { return }
   @head_for(:tour)
-  @greeting = greeting_seconds
+  @waits.greeting = greeting_seconds
 }

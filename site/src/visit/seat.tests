@@ -38,13 +38,13 @@ test "a visitor who sits south of the first pan is served in their turn, and see
   expect (yard.hearths[0] + direction(middle.y) * middle.x - ring).length() < 0.15
 
   // The tour waits for the close-up, which doesn't come back once it's been closed.
-  held = visit.camera
+  held = visit.flight.camera
   play_until(edit visit, 148.0)
-  expect visit.camera == held and visit.is_touring()
+  expect visit.flight.camera == held and visit.is_touring()
   expect_served(visit, 2752, [329, 380, 382, 427, 543, 355, 343])
   visit.handle(:close)
   play_until(edit visit, 152.0)
-  expect visit.close_up is none and visit.camera.span < 4
+  expect visit.close_up is none and visit.flight.camera.span < 4
   expect framing.shows(visit.view(), visitor.hands(), 1)
 }
 
@@ -60,7 +60,7 @@ test "a visitor who moves to the second pan is fed by it in each batch, with or 
   for batch in 0..2 {
     start = visit.festival.time - F64(visit.festival.hearths[1].time)
     play_until(edit visit, start + 99.0)
-    expect (visit.camera.center - vec2(-20, 7)).length() < 0.5
+    expect (visit.flight.camera.center - vec2(-20, 7)).length() < 0.5
     expect visit.festival.likely_cut() is some(ring) and (ring - vec2(-20, 7)).length() < 1.3
 
     play_until(edit visit, start + 110.0)

@@ -39,7 +39,8 @@ test "left alone, the tour shows the offering and then the leaves up close, and 
 
   // In between it shows the leaves setting out, and then their spread across the yard.
   play_until(edit visit, 116.0)
-  expect 6 < visit.view().size.y < 12 and (visit.camera.center - yard.hearths[0]).length() < 1
+  expect 6 < visit.view().size.y < 12
+    and (visit.flight.camera.center - yard.hearths[0]).length() < 1
   play_until(edit visit, 130.0)
   framing.expect_whole_yard(visit.view(), visit.viewport.size, framing.bars(visit.viewport))
 
@@ -47,7 +48,7 @@ test "left alone, the tour shows the offering and then the leaves up close, and 
   expect visit.view().size.y < 4 and guests_seen_with_leaves(visit) >= 5
 
   play_until(edit visit, 175.0)
-  expect visit.view().size.y < 8 and (visit.camera.center - vec2(-7.5, -10.5)).length() < 1
+  expect visit.view().size.y < 8 and (visit.flight.camera.center - vec2(-7.5, -10.5)).length() < 1
 }
 
 test "sitting turns the tour on, which shows the visitor and then keeps to their pan" {
@@ -57,7 +58,7 @@ test "sitting turns the tour on, which shows the visitor and then keeps to their
   visitor = sit_at(edit visit, vec2(-20, 12))
   expect visit.is_touring()
   play_until(edit visit, 45.0)
-  expect (visit.camera.center - visitor.at).length() < 0.2 and visit.view().size.y < 4
+  expect (visit.flight.camera.center - visitor.at).length() < 0.2 and visit.view().size.y < 4
 
   play_until(edit visit, 57.0)
   expect is_over(visit, vec2(-20, 7)) and 13 < visit.view().size.y < 15
@@ -81,14 +82,14 @@ test "the tour swoops to a pan, waits for a visitor's hand, and stops if they mo
   settle_camera(edit visit)
   expect is_over(visit, yard.hearths[0])
 
-  visit.camera.span = 10
+  visit.flight.camera.span = 10
   visit.handle(:press(vec2(0.5, 0.5), :paddle))
   settle_camera(edit visit)
   visit.handle(:release)
   settle_camera(edit visit)
-  expect visit.camera.span == 10
+  expect visit.flight.camera.span == 10
   settle_camera(edit visit)
-  expect visit.camera.span < 7 and visit.is_touring()
+  expect visit.flight.camera.span < 7 and visit.is_touring()
 
   visit.handle(:drag_view(vec2(0.5, 0.5), vec2(0.5, 0.5), 2))
   expect not visit.is_touring()
@@ -115,13 +116,13 @@ test "the tour waits for a pointer that's held through the cut, and lingers once
   set_time_limit(15m)
   var visit = left_alone_until(99.0)
   visit.handle(:press(vec2(0.5, 0.5), :paddle))
-  held = visit.camera
+  held = visit.flight.camera
   play_until(edit visit, 105.0)
   visit.handle(:release)
   play_until(edit visit, 118.0)
-  expect visit.camera == held
+  expect visit.flight.camera == held
   play_until(edit visit, 121.0)
-  expect visit.camera != held and visit.is_touring()
+  expect visit.flight.camera != held and visit.is_touring()
 }
 
 // Windows and seats to watch it from.
@@ -172,7 +173,7 @@ fn expect_to_see_ring(edit visit: Visit, from: F32) {
       visit.move_camera(0.05)
       if F32(second) + F32(frame + 1) / 20 < from { continue }
       expect is_seen(visit, ring, 0.17)
-      expect visit.camera.span <= working_span
+      expect visit.flight.camera.span <= working_span
     }
 
     visit.festival.step(1)

@@ -8,7 +8,7 @@ pub fn Visit.watched_team(self) -> Size {
   match @hand {
     :in_pan(touch) => touch.team
     :lifted(team, _) => team
-    :away => if @is_touring() { tour.followed_team(@festival) } else { @team_at_middle() }
+    :away => if @is_touring() { tour.followed_team(@festival) } else { @flight.team_at_middle() }
   }
 }
 
@@ -18,6 +18,6 @@ fn Visit.forget_last_pan_if_moved(edit self) {
   proved require @hand is not :in_pan(_)
 
   :lifted(_, then) = @hand else return
-  meters = (@camera.center - then.center).length() + (@camera.span - then.span).abs()
+  meters = (@flight.camera.center - then.center).length() + (@flight.camera.span - then.span).abs()
   if meters >= then.span / min(@viewport.size.x, @viewport.size.y) { @hand = :away }
 }

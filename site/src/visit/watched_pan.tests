@@ -115,7 +115,7 @@ fn take_step(edit visit: Visit, step: Step) {
     :zoom_in => visit.handle(:drag_view(vec2(0.5, 0.5), vec2(0.5, 0.5), 1.2))
     :look_between => {
       visit.handle(:release)
-      visit.handle(:drag_view(vec2(0.5, 0.5), vec2(0.5, 0.5), visit.camera.span / 14))
+      visit.handle(:drag_view(vec2(0.5, 0.5), vec2(0.5, 0.5), visit.flight.camera.span / 14))
       visit.handle(:drag_view(in_window(visit, vec2(-1, 10.5)), vec2(0.5, 0.5), 1))
     }
     :next_pan => visit.handle(:show_next_pan)
@@ -128,10 +128,10 @@ fn take_step(edit visit: Visit, step: Step) {
 
 // Where the camera would end up if the visitor did nothing more. The tour is over its pan by then.
 fn pan_being_shown(visit: Visit) -> Size {
-  if visit.aim is :yard | :nothing { return crowd.nearest_team(visit.camera.center) }
+  if visit.flight.aim is :yard | :nothing { return crowd.nearest_team(visit.flight.camera.center) }
   var later = Visit { ..visit, hand: :away }
   for _ in 0..3 { settle_camera(edit later) }
-  crowd.nearest_team(later.camera.center)
+  crowd.nearest_team(later.flight.camera.center)
 }
 
 test "whatever a visitor does, the caption tells of the pan that they work in or are shown" (
@@ -143,11 +143,12 @@ test "whatever a visitor does, the caption tells of the pan that they work in or
   look_at(edit visit, vec2(-1, 10.5), span: 14)
   for step in steps {
     take_step(edit visit, step)
-    if visit.hand is :in_pan(touch) { worked_in = (touch.team, visit.camera) }
+    if visit.hand is :in_pan(touch) { worked_in = (touch.team, visit.flight.camera) }
 
     // A view that has moved by less than a pixel hasn't moved.
     if worked_in is some((_, then)) {
-      moved = (visit.camera.center - then.center).length() + (visit.camera.span - then.span).abs()
+      moved = (visit.flight.camera.center - then.center).length()
+        + (visit.flight.camera.span - then.span).abs()
       if moved * 800 / then.span >= 1 { worked_in = none }
     }
 
