@@ -164,8 +164,8 @@ test "five cooks stand around a pan, and their paddles reach over its rim" {
   toward_pagoda = first_pan.normalize_or_zero() * -1
   expect watcher.colors(first_pan + toward_pagoda * 2.4, 0.35, 20).count(is_cook) >= 3
   expect watcher.colors(first_pan - toward_pagoda * 2.4, 0.35, 20).count(is_cook) == 0
-  for seat in 0..4 {
-    stance = toward_pagoda.rotate(direction(0.785 + F32(seat) * 1.571))
+  for paddle_id in 0..4 {
+    stance = toward_pagoda.rotate(direction(0.785 + F32(paddle_id) * 1.571))
     expect watcher.colors(first_pan + stance * 2.35, 0.35, 20).count(is_cook) >= 3
     rim = List.filled_by(
       30,

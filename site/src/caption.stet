@@ -7,7 +7,7 @@ pub view Caption(story: Story) {
   <header>
     <svg viewBox="-12 -12 24 24" role="img" aria-label="How far each paddle is through its stroke">
       <circle class="track" class.full={not story.is_cooking()} r="9"/>
-      for seat, angle in story.strokes if story.is_cooking() key seat {
+      for paddle_id, angle in story.strokes if story.is_cooking() key paddle_id {
         at = direction(angle) * 9
         <circle class="paddle" cx={F64(at.x)} cy={F64(at.y)} r="2.2"/>
       }

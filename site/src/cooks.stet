@@ -6,7 +6,7 @@ import ./hearth { Hearth }
 import ./manners
 import ./procession
 import ./recipe { Addition }
-import ./rhythm { Seat, paddle_count }
+import ./rhythm { PaddleId, paddle_count }
 import ./serving { offering }
 import ./shapes { angle_of }
 import ./utensils { Utensil }
@@ -16,13 +16,13 @@ const cook_size: F32 = 1.35
 
 // The four stirrers, and then the head cook.
 pub fn figures(hearth: Hearth, time: F32) -> List<Figure> {
-  working =
-    List.filled_by(paddle_count, seat => stirrer(hearth, seat, time)) + [head_cook(hearth, time)]
+  working = List.filled_by(paddle_count, paddle_id => stirrer(hearth, paddle_id, time))
+    + [head_cook(hearth, time)]
   List.filled_by(working.size, k => at_rest(working[k], diners.first_stirrer + k, hearth, time))
 }
 
 pub fn utensils_of(hearth: Hearth) -> List<Utensil> {
-  in_use = List.filled_by(paddle_count, seat => paddle(hearth, seat)) + [ladle(hearth)]
+  in_use = List.filled_by(paddle_count, paddle_id => paddle(hearth, paddle_id)) + [ladle(hearth)]
   in_use.map(tool => put_down(tool, hearth))
 }
 
@@ -68,8 +68,8 @@ fn put_down(tool: Utensil, hearth: Hearth) -> Utensil {
 }
 
 // A paddle is worked as a lever, so the end of its handle swings against its blade.
-fn paddle(hearth: Hearth, seat: Seat) -> Utensil {
-  (blade, stance) = (hearth.paddles.blades[seat], hearth.paddles.stance(seat))
+fn paddle(hearth: Hearth, paddle_id: PaddleId) -> Utensil {
+  (blade, stance) = (hearth.paddles.blades[paddle_id], hearth.paddles.stance(paddle_id))
   from_stance = shapes.seen_facing(blade.at, stance)
   end = vec2(1.72 + max(from_stance.x, 0) * 0.32, from_stance.y * -0.22).rotate(stance)
   Utensil {
@@ -78,29 +78,29 @@ fn paddle(hearth: Hearth, seat: Seat) -> Utensil {
     end: hearth.at + end,
     load: rgb(0.4, 0.33, 0.22),
     fullness: min(blade.depth, 1),
-    is_held: hearth.paddles.hand?.seat == seat,
+    is_held: hearth.paddles.hand?.paddle_id == paddle_id,
   }
 }
 
 // The stiffer the rice, the wider a cook's stance, and the more of their weight goes into a push.
-fn stirrer(hearth: Hearth, seat: Seat, time: F32) -> Figure {
-  (stance, stiffness) = (hearth.paddles.stance(seat), hearth.paddles.stiffness())
-  tool = paddle(hearth, seat)
-  push = sin(hearth.paddles.stroke_angle(seat))
+fn stirrer(hearth: Hearth, paddle_id: PaddleId, time: F32) -> Figure {
+  (stance, stiffness) = (hearth.paddles.stance(paddle_id), hearth.paddles.stiffness())
+  tool = paddle(hearth, paddle_id)
+  push = sin(hearth.paddles.stroke_angle(paddle_id))
   distance = 2.5 + ((tool.end - hearth.at).length() - 1.9) * 0.6
   body = Figure {
     at: hearth.at + stance * distance,
     facing: stance * -1,
     size: cook_size,
-    outfit: hearth.outfits[seat],
+    outfit: hearth.outfits[paddle_id],
   }
 
   right_hand = body.own(tool.end)
   left_hand = body.own(tool.end + (tool.tip - tool.end).normalize_or_zero() * 0.24)
 
   // Now and then they share a joke with the next cook along.
-  joke = smoothstep(0.6, 0.9, sin(time * 0.55 + F32(seat / 2) * 2.5 + hearth.at.x))
-  neighbor: F32 = if seat % 2 == 0 { -0.8 } else { 0.8 }
+  joke = smoothstep(0.6, 0.9, sin(time * 0.55 + F32(paddle_id / 2) * 2.5 + hearth.at.x))
+  neighbor: F32 = if paddle_id % 2 == 0 { -0.8 } else { 0.8 }
   pose = Pose {
     chest: right_hand * vec2(1, 0.8) - vec2(0.29 - push * stiffness * 0.06, 0),
     left_hand,

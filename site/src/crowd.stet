@@ -5,7 +5,7 @@ import shading { Vec2, direction, noise, vec2 }
 import ./outfit { Outfit }
 import ./yard
 
-const seat_tries = 40_000
+const sitting_tries = 40_000
 
 // People sit about this far apart, for each unit of their size.
 const elbow_room: F32 = 0.47
@@ -44,20 +44,20 @@ pub type Crowd {
   }
 
 pub fn Crowd.new(edit rng: random.Rng) -> Crowd {
-  seats = find_seats(edit rng)
+  sitters = find_sitters(edit rng)
   var guests = List<Guest>()
-  for seat in seats.taken {
+  for sitter in sitters.all {
     (luck, _) = rng.float32_pair()
     guests.push(Guest {
-      at: seat.at,
-      size: seat.size,
-      team: nearest_team(seat.at),
+      at: sitter.at,
+      size: sitter.size,
+      team: nearest_team(sitter.at),
       outfit: outfit.for_guest(edit rng),
       luck,
     })
   }
 
-  neighbors = seats.taken.map(seat => seats.near(seat.at, earshot))
+  neighbors = sitters.all.map(sitter => sitters.near(sitter.at, earshot))
   Crowd { gathered: guests.size, circles: circles_of(guests), guests, neighbors }
 }
 
@@ -210,23 +210,24 @@ pub fn Guest.facing(self) -> Vec2 { (yard.hearths[@team] - @at).normalize_or_zer
 // Where a guest holds a leaf.
 pub fn Guest.hands(self) -> Vec2 { @at + @facing() * (@size * 0.27) }
 
-data Seat { at: Vec2, size: F32 }
+// Someone who has found room to sit, and is about to be made a Guest.
+data Sitter { at: Vec2, size: F32 }
 
-// `squares` lists the seats in each square meter, so that those near a place are quick to find.
-type Seats { taken: List<Seat> = [], squares: Map<Int, List<Size>> = Map() }
+// `squares` lists the sitters in each square meter, so that those near a place are quick to find.
+type Sitters { all: List<Sitter> = [], squares: Map<Int, List<Size>> = Map() }
 
 fn square_of(at: Vec2) -> Int {
   at.x.floor().to_int_clamped(-99, 99) * 1000 + at.y.floor().to_int_clamped(-99, 99)
 }
 
-fn Seats.near(self, at: Vec2, distance: F32) -> List<Size> {
+fn Sitters.near(self, at: Vec2, distance: F32) -> List<Size> {
   (middle, reach) = (square_of(at), distance.ceil().to_int_clamped(0, 9))
   var found = List<Size>()
   for x in -reach..=reach {
     for y in -reach..=reach {
       square = @squares.get(middle + x * 1000 + y) else continue
       for id in square {
-        if (@taken[id].at - at).length() < distance { found.push(id) }
+        if (@all[id].at - at).length() < distance { found.push(id) }
       }
     }
   }
@@ -236,22 +237,22 @@ fn Seats.near(self, at: Vec2, distance: F32) -> List<Size> {
 
 // Each person tries a place at random, and sits if there's room. Children come last, and fit in the
 // gaps. Some parts of the yard are more popular than others, and which ones depends on the night.
-fn find_seats(edit rng: random.Rng) -> Seats {
+fn find_sitters(edit rng: random.Rng) -> Sitters {
   tonight = F32(rng.below(1000))
-  var seats = Seats {}
-  for attempt in 0..seat_tries {
+  var sitters = Sitters {}
+  for attempt in 0..sitting_tries {
     (x, y) = rng.float32_pair()
     at = vec2(x * 2 - 1, y * 2 - 1) * yard.reach
-    size = F32(rng.float()) * 0.16 + (if attempt > seat_tries * 93 / 100 { 0.78 } else { 1.1 })
+    size = F32(rng.float()) * 0.16 + (if attempt > sitting_tries * 93 / 100 { 0.78 } else { 1.1 })
     room = elbow_room * (0.9 + noise(at * 0.16 + tonight) * 0.22)
-    is_crowded = seats.near(at, 0.8).any(id => {
-      (seats.taken[id].at - at).length() < room * (size + seats.taken[id].size) / 2
+    is_crowded = sitters.near(at, 0.8).any(id => {
+      (sitters.all[id].at - at).length() < room * (size + sitters.all[id].size) / 2
     })
 
     if is_crowded or not yard.has_room_to_sit(at) { continue }
-    seats.squares.get_or_insert(square_of(at), []).push(seats.taken.size)
-    seats.taken.push(Seat { at, size })
+    sitters.squares.get_or_insert(square_of(at), []).push(sitters.all.size)
+    sitters.all.push(Sitter { at, size })
   }
 
-  seats
+  sitters
 }

@@ -1,7 +1,7 @@
 // Who each of a pan's portions is for, and whose hands it passes through on the way.
 import shading { Vec2 }
 import ./crowd { Crowd }
-import ./rhythm { Seat, paddle_count }
+import ./rhythm { PaddleId, paddle_count }
 import ./serving { offering }
 import ./yard
 
@@ -53,8 +53,8 @@ pub fn fed_by(team: Size, crowd: Crowd) -> List<Diner> {
   spec pan = yard.hearths[team]
   claim include_circle(result, team, crowd)
   claim identical(result[offering].at, yard.altar(pan))
-  claim every seat in 0..paddle_count {
-    identical(result[first_stirrer + seat].at, stirrer_hands(pan, seat))
+  claim every paddle_id in 0..paddle_count {
+    identical(result[first_stirrer + paddle_id].at, stirrer_hands(pan, paddle_id))
   }
 
   claim identical(result[head_cook].at, head_cook_hands(pan))
@@ -67,14 +67,19 @@ pub fn fed_by(team: Size, crowd: Crowd) -> List<Diner> {
 
   hearth = yard.hearths[team]
   var diners: List<Diner> = [Diner { at: yard.altar(hearth) }]
-  diners += List.filled_by(paddle_count, seat => Diner { at: stirrer_hands(hearth, seat) })
+  diners += List.filled_by(paddle_count, paddle_id => Diner {
+    at: stirrer_hands(hearth, paddle_id),
+  })
+
   diners.push(Diner { at: head_cook_hands(hearth) })
   diners += crowd.circles[team].map(id => Diner { at: crowd.guests[id].hands() })
   choose_passers(edit diners)
   diners
 }
 
-fn stirrer_hands(hearth: Vec2, seat: Seat) -> Vec2 { hearth + yard.stance(hearth, seat) * 2 }
+fn stirrer_hands(hearth: Vec2, paddle_id: PaddleId) -> Vec2 {
+  hearth + yard.stance(hearth, paddle_id) * 2
+}
 
 fn head_cook_hands(hearth: Vec2) -> Vec2 { hearth - hearth.normalize_or_zero() * 2 }
 

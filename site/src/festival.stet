@@ -103,7 +103,7 @@ pub fn Festival.step(edit self, seconds: F32) {
       and identical(@hearths[team].paddles.hand, hearth.paddles.hand)
   }
 
-  // Everyone keeps their seat, through a refill too.
+  // Everyone stays where they sit, through a refill too.
   claim identical(@crowd, old @crowd)
 
   // No pan is cut here.

@@ -4,7 +4,7 @@ import random
 import shading { Vec2, cos, direction, mix, sin, smoothstep }
 import ./current { Blade, Current }
 import ./rhythm {
-  Hands, Seat, Sight, Stiffness, Team, paddle_count, stiffest, ticks_per_second, top_speed,
+  Hands, PaddleId, Sight, Stiffness, Team, paddle_count, stiffest, ticks_per_second, top_speed,
 }
 import ./shapes
 import ./yard { pan_radius }
@@ -12,8 +12,8 @@ import ./yard { pan_radius }
 // A Speed of this much turns the rice by a radian a second.
 const speed_per_radian: F32 = 3600
 
-// A visitor's hand, which is on this seat's paddle and is steering its blade toward `goal`.
-pub data Hand { seat: Seat, goal: Vec2 }
+// A visitor's hand, which is on this paddle and is steering its blade toward `goal`.
+pub data Hand { paddle_id: PaddleId, goal: Vec2 }
 
 pub type Paddles {
   pub readonly team: Team,
@@ -25,28 +25,31 @@ pub type Paddles {
 
 pub fn Paddles.new(hearth: Vec2, edit rng: random.Rng) -> Paddles {
   var paddles = Paddles { team: Team.new(edit rng), hearth }
-  for seat in 0..paddle_count { paddles.blades[seat].at = paddles.place_in_stroke(seat) }
+  for paddle_id in 0..paddle_count {
+    paddles.blades[paddle_id].at = paddles.place_in_stroke(paddle_id)
+  }
+
   paddles
 }
 
-pub fn Paddles.stance(self, seat: Seat) -> Vec2 { yard.stance(@hearth, seat) }
+pub fn Paddles.stance(self, paddle_id: PaddleId) -> Vec2 { yard.stance(@hearth, paddle_id) }
 
 // How far a stroke has come, as an angle.
-pub fn Paddles.stroke_angle(self, seat: Seat) -> F32 {
-  F32(@team.paddles[seat].phase) / F32(rhythm.stroke) * tau
+pub fn Paddles.stroke_angle(self, paddle_id: PaddleId) -> F32 {
+  F32(@team.paddles[paddle_id].phase) / F32(rhythm.stroke) * tau
 }
 
 // A blade is pushed along near the rim, and pulled back through the middle.
-fn Paddles.place_in_stroke(self, seat: Seat) -> Vec2 {
-  angle = @stroke_angle(seat)
-  @stance(seat).rotate(direction(cos(angle) * -0.55)) * (0.68 + sin(angle) * 0.42)
+fn Paddles.place_in_stroke(self, paddle_id: PaddleId) -> Vec2 {
+  angle = @stroke_angle(paddle_id)
+  @stance(paddle_id).rotate(direction(cos(angle) * -0.55)) * (0.68 + sin(angle) * 0.42)
 }
 
 // A cook's blade heads for the same place however far the other cooks' strokes have come.
-pub proof fn a_blade_follows_its_own_stroke(one: Paddles, other: Paddles, seat: Seat) {
+pub proof fn a_blade_follows_its_own_stroke(one: Paddles, other: Paddles, paddle_id: PaddleId) {
   require identical(one.hearth, other.hearth)
-  require one.team.paddles[seat].phase == other.team.paddles[seat].phase
-  claim identical(one.place_in_stroke(seat), other.place_in_stroke(seat))
+  require one.team.paddles[paddle_id].phase == other.team.paddles[paddle_id].phase
+  claim identical(one.place_in_stroke(paddle_id), other.place_in_stroke(paddle_id))
 }
 
 pub fn Paddles.stiffness(self) -> F32 { F32(@team.rice.stiffness) / F32(stiffest) }
@@ -62,15 +65,15 @@ pub fn Paddles.current(self) -> Current {
 pub fn Paddles.steer(edit self, toward: Vec2) {
   claim @team == old @team
 
-  var nearest: Seat = 0
-  for seat in 1..paddle_count {
-    if (@blades[seat].at - toward).length() < (@blades[nearest].at - toward).length() {
-      nearest = seat
+  var nearest: PaddleId = 0
+  for paddle_id in 1..paddle_count {
+    if (@blades[paddle_id].at - toward).length() < (@blades[nearest].at - toward).length() {
+      nearest = paddle_id
     }
   }
 
   @hand = Hand {
-    seat: @hand?.seat else nearest,
+    paddle_id: @hand?.paddle_id else nearest,
     goal: shapes.no_longer_than(toward, pan_radius - 0.16),
   }
 }
@@ -84,8 +87,8 @@ pub fn Paddles.let_go(edit self) {
 fn Paddles.hands(self) -> Hands {
   var hands: Hands = [none; paddle_count]
   if @hand is some(hand) {
-    turning = @blades[hand.seat].at.cross(@blades[hand.seat].velocity)
-    hands[hand.seat] = (turning * speed_per_radian).to_int_clamped(-top_speed, top_speed)
+    turning = @blades[hand.paddle_id].at.cross(@blades[hand.paddle_id].velocity)
+    hands[hand.paddle_id] = (turning * speed_per_radian).to_int_clamped(-top_speed, top_speed)
   }
 
   hands
@@ -111,26 +114,28 @@ pub fn Paddles.stir(edit self, stiffness: F32, seconds: F32) -> Sight {
 
   // No unseen hand guides a paddle. A cook only gives way to a visitor who's holding theirs.
   claim identical(@hand, old @hand)
-  claim every seat, paddle in @team.paddles { (paddle.hand is not none) == (@hand?.seat == seat) }
+  claim every paddle_id, paddle in @team.paddles {
+    (paddle.hand is not none) == (@hand?.paddle_id == paddle_id)
+  }
 
   due = @ticks_due(seconds)
   ticks = whole_ticks(due)
   @unspent_ticks = due - F32(ticks)
   seen = @team.stir(whole_stiffness(stiffness), @hands(), ticks)
-  for seat in 0..paddle_count { @move_blade(seat, seconds) }
+  for paddle_id in 0..paddle_count { @move_blade(paddle_id, seconds) }
 
   seen
 }
 
-fn Paddles.move_blade(edit self, seat: Seat, seconds: F32) {
-  if @hand is some(hand) and hand.seat == seat {
+fn Paddles.move_blade(edit self, paddle_id: PaddleId, seconds: F32) {
+  if @hand is some(hand) and hand.paddle_id == paddle_id {
     // A visitor feels the rice too. It makes the blade lag, and carries it around as the team
     // heaves.
     goal = hand.goal.rotate(direction(F32(@team.rice.speed) / speed_per_radian * 0.3))
-    @blades[seat] = chase(@blades[seat], goal, mix(14, 4, @stiffness()), 1.8, seconds)
+    @blades[paddle_id] = chase(@blades[paddle_id], goal, mix(14, 4, @stiffness()), 1.8, seconds)
   } else {
-    depth = mix(0.4, 1, smoothstep(-0.4, 0.4, sin(@stroke_angle(seat))))
-    @blades[seat] = chase(@blades[seat], @place_in_stroke(seat), 16, depth, seconds)
+    depth = mix(0.4, 1, smoothstep(-0.4, 0.4, sin(@stroke_angle(paddle_id))))
+    @blades[paddle_id] = chase(@blades[paddle_id], @place_in_stroke(paddle_id), 16, depth, seconds)
   }
 }
 

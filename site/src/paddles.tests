@@ -21,12 +21,14 @@ test "a team takes 250 ticks a second, and ends up the same at any frame rate" (
 }
 
 test "a visitor takes the nearest paddle, keeps it wherever they steer, and gives it back" {
-  seat: Seat = each(0..paddle_count)
+  paddle_id: PaddleId = each(0..paddle_count)
   var paddles = paddles_of(1)
-  paddles.steer(paddles.blades[seat].at)
-  paddles.steer(paddles.blades[(seat + 2) % paddle_count].at)
+  paddles.steer(paddles.blades[paddle_id].at)
+  paddles.steer(paddles.blades[(paddle_id + 2) % paddle_count].at)
   _ = paddles.stir(1, 0.05)
-  for other, paddle in paddles.team.paddles { expect (paddle.hand is not none) == (other == seat) }
+  for other, paddle in paddles.team.paddles {
+    expect (paddle.hand is not none) == (other == paddle_id)
+  }
 
   paddles.let_go()
   _ = paddles.stir(1, 0.05)
@@ -35,13 +37,13 @@ test "a visitor takes the nearest paddle, keeps it wherever they steer, and give
 
 // A team has half a minute to fall into step. Then for another, a visitor swings their blade along
 // the rim, this far ahead of the next cook's stroke.
-fn heaves_with_visitor(seed: Int, seat: Seat, lead: F32) -> Int {
+fn heaves_with_visitor(seed: Int, paddle_id: PaddleId, lead: F32) -> Int {
   var paddles = paddles_of(seed), heaves = 0
   for _ in 0..600 { _ = paddles.stir(1, 0.05) }
-  paddles.steer(paddles.blades[seat].at)
+  paddles.steer(paddles.blades[paddle_id].at)
   for _ in 0..600 {
-    angle = paddles.stroke_angle((seat + 1) % paddle_count) + lead
-    paddles.steer(paddles.stance(seat).rotate(direction(cos(angle) * -0.8)) * 0.9)
+    angle = paddles.stroke_angle((paddle_id + 1) % paddle_count) + lead
+    paddles.steer(paddles.stance(paddle_id).rotate(direction(cos(angle) * -0.8)) * 0.9)
     if paddles.stir(1, 0.05) == :heave { heaves += 1 }
   }
 
@@ -51,10 +53,10 @@ fn heaves_with_visitor(seed: Int, seat: Seat, lead: F32) -> Int {
 // Left alone, the team would heave 15 or 16 times.
 test "a pointer that moves with a team keeps its beat, and one that moves against it breaks it" (
   seed: u16,
-  seat: Seat,
+  paddle_id: PaddleId,
 ) {
-  expect heaves_with_visitor(seed, seat, 0) >= 13
-  expect heaves_with_visitor(seed, seat, tau / 2) <= 5
+  expect heaves_with_visitor(seed, paddle_id, 0) >= 13
+  expect heaves_with_visitor(seed, paddle_id, tau / 2) <= 5
 }
 
 type Move = steer(x: i8, y: i8) | let_go | stay
@@ -92,15 +94,15 @@ fn gap(one: F32, other: F32) -> F32 { (one - other - ((one - other) / 100).round
 test "each blade that a cook works is where that cook's own stroke has reached" (
   seed: u16,
   stiffness: Stiffness,
-  held: Seat?,
+  held: PaddleId?,
 ) {
   var paddles = paddles_of(seed)
-  if held is some(seat) { paddles.steer(paddles.blades[seat].at) }
+  if held is some(paddle_id) { paddles.steer(paddles.blades[paddle_id].at) }
   for _ in 0..200 {
     _ = paddles.stir(F32(stiffness) / 1000, 0.05)
-    for seat, paddle in paddles.team.paddles {
-      if seat == held { continue }
-      seen = sweep_of(paddles.blades[seat].at, paddles.stance(seat))
+    for paddle_id, paddle in paddles.team.paddles {
+      if paddle_id == held { continue }
+      seen = sweep_of(paddles.blades[paddle_id].at, paddles.stance(paddle_id))
       expect gap(seen, F32(paddle.phase) / 10_000) < 5
     }
   }
@@ -110,7 +112,7 @@ fn sweeps_drawn(hearth: Hearth) -> List<F32> {
   drawn = cooks.utensils_of(hearth)
   List.filled_by(
     paddle_count,
-    seat => sweep_of(drawn[seat].tip - hearth.at, hearth.paddles.stance(seat)),
+    paddle_id => sweep_of(drawn[paddle_id].tip - hearth.at, hearth.paddles.stance(paddle_id)),
   )
 }
 
@@ -120,8 +122,8 @@ test "the blades are drawn apart in loose rice, as the dial's dots are, and toge
   for _ in 0..100 { festival.step(0.05) }
   var hearth = copy festival.hearths[0]
   (dots, loose) = (Story.of(festival, 0).strokes, sweeps_drawn(hearth))
-  for seat, reached in [F32(28), 57, 27, 11] {
-    expect gap(dots[seat] / tau * 100, reached) < 1 and gap(loose[seat], reached) < 5
+  for paddle_id, reached in [F32(28), 57, 27, 11] {
+    expect gap(dots[paddle_id] / tau * 100, reached) < 1 and gap(loose[paddle_id], reached) < 5
   }
 
   expect gap(loose[1], loose[3]) > 40

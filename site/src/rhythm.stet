@@ -23,7 +23,8 @@ const strength = 250
 const rice_mass = 180
 const coasting_ticks = 200
 
-pub type Seat = Int where 0 <= it < paddle_count
+// Which of a team's paddles, and so which of its stirrers.
+pub type PaddleId = Int where 0 <= it < paddle_count
 pub type Phase = Int where 0 <= it < stroke
 pub type Stiffness = Int where 0 <= it <= stiffest
 
@@ -88,7 +89,10 @@ pub type Team { pub readonly paddles: [Paddle; paddle_count], pub readonly rice:
 pub type Sight = nothing | dig | heave
 
 fn Team.tick(edit self) -> Sight {
-  claim every seat in 0..paddle_count { @paddles[seat] == (old @paddles)[seat].moved(old @rice) }
+  claim every paddle_id in 0..paddle_count {
+    @paddles[paddle_id] == (old @paddles)[paddle_id].moved(old @rice)
+  }
+
   claim @rice.stiffness == old @rice.stiffness
 
   // It takes all four cooks to heave, so a visitor can't stand in for one who's out of step.
@@ -135,12 +139,13 @@ pub type Hands = [Speed?; paddle_count]
 // Works the rice for a while, and returns the most that an onlooker saw meanwhile.
 pub fn Team.stir(edit self, stiffness: Stiffness, hands: Hands, ticks: Size) -> Sight {
   claim self == after_ticks(about_to_stir(old self, stiffness, hands), ticks)
-  claim every seat in 0..paddle_count {
-    @paddles[seat].pace == (old @paddles)[seat].pace and @paddles[seat].hand == hands[seat]
+  claim every paddle_id in 0..paddle_count {
+    @paddles[paddle_id].pace == (old @paddles)[paddle_id].pace
+      and @paddles[paddle_id].hand == hands[paddle_id]
   }
 
   @rice.stiffness = stiffness
-  for seat in 0..paddle_count { @paddles[seat].hand = hands[seat] }
+  for paddle_id in 0..paddle_count { @paddles[paddle_id].hand = hands[paddle_id] }
 
   var seen = Sight.nothing
   for done in 0..ticks {
@@ -172,21 +177,23 @@ pub spec fn after_ticks(team: Team, ticks: Int) -> Team {
 
 // However long they stir loose rice, each cook is just where their own pace would take them. That
 // holds for one whose paddle a visitor has, too.
-pub proof fn loose_rice_brings_nobody_into_step(team: Team, seat: Seat, ticks: Size) {
+pub proof fn loose_rice_brings_nobody_into_step(team: Team, paddle_id: PaddleId, ticks: Size) {
   require team.rice.stiffness == 0
 
-  spec paddle = team.paddles[seat]
+  spec paddle = team.paddles[paddle_id]
   claim after_ticks(team, ticks).rice.stiffness == 0
-  claim after_ticks(team, ticks).paddles[seat]
+  claim after_ticks(team, ticks).paddles[paddle_id]
     == Paddle { ..paddle, phase: (paddle.phase + ticks * paddle.pace).floor_mod(stroke) }
 
-  if ticks > 0 { loose_rice_brings_nobody_into_step(team, seat, ticks - 1) }
+  if ticks > 0 {
+    loose_rice_brings_nobody_into_step(team, paddle_id, ticks - 1)
+  }
 }
 
 // Put a paddle in two teams whose rice is alike, and it moves alike, whatever its teammates do.
-pub proof fn only_the_rice_is_felt(one: Team, other: Team, seat: Seat) {
-  require one.rice == other.rice and one.paddles[seat] == other.paddles[seat]
-  claim after_a_tick(one).paddles[seat] == after_a_tick(other).paddles[seat]
+pub proof fn only_the_rice_is_felt(one: Team, other: Team, paddle_id: PaddleId) {
+  require one.rice == other.rice and one.paddles[paddle_id] == other.paddles[paddle_id]
+  claim after_a_tick(one).paddles[paddle_id] == after_a_tick(other).paddles[paddle_id]
 }
 
 spec fn after_a_tick(team: Team) -> Team {
@@ -198,8 +205,11 @@ spec fn after_a_tick(team: Team) -> Team {
 // Four cooks whose paces are too far apart for them to stay in step by luck.
 pub fn Team.new(edit rng: random.Rng) -> Team {
   var paddles = [Paddle { phase: 0, pace: 0 }; paddle_count]
-  for seat in 0..paddle_count {
-    paddles[seat] = Paddle { phase: rng.below(stroke), pace: 2700 + seat * 200 + rng.below(60) }
+  for paddle_id in 0..paddle_count {
+    paddles[paddle_id] = Paddle {
+      phase: rng.below(stroke),
+      pace: 2700 + paddle_id * 200 + rng.below(60),
+    }
   }
 
   rng.shuffle(edit paddles)

@@ -32,7 +32,7 @@ pub fn Story.of(festival: Festival, team: Size) -> Story {
   hearth = festival.hearths[team]
   Story {
     stage: stage_of(hearth, festival),
-    strokes: List.filled_by(paddle_count, seat => hearth.paddles.stroke_angle(seat)),
+    strokes: List.filled_by(paddle_count, paddle_id => hearth.paddles.stroke_angle(paddle_id)),
     sesame_left: hearth.sesame_left,
     people: festival.crowd.guests.size + festival.hearths.sum(other => other.outfits.size),
     people_served: festival.hearths.sum(people_served_by),

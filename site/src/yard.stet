@@ -1,7 +1,7 @@
 // The plan of the courtyard. Places are in meters from the pagoda's spire, with y running south.
 import math { tau }
 import shading { Vec2, direction, vec2 }
-import ./rhythm { Seat, paddle_count }
+import ./rhythm { PaddleId, paddle_count }
 import ./shapes
 
 // From the spire to the east wall, and to the south one.
@@ -47,8 +47,9 @@ pub fn distance_to_aisle(at: Vec2) -> F32 {
 
 // The direction from a pan's middle to where one of its stirrers stands. They leave a gap on the
 // pagoda's side for the head cook.
-pub fn stance(hearth: Vec2, seat: Seat) -> Vec2 {
-  hearth.normalize_or_zero().rotate(direction((F32(seat) + 0.5) * tau / F32(paddle_count))) * -1
+pub fn stance(hearth: Vec2, paddle_id: PaddleId) -> Vec2 {
+  hearth.normalize_or_zero().rotate(direction((F32(paddle_id) + 0.5) * tau / F32(paddle_count)))
+    * -1
 }
 
 // Where a hearth's offering is laid, on the edge of the terrace.

@@ -11,7 +11,7 @@ test "a drag that starts in a pan stirs it, and leaves the view alone" {
   for _ in 0..10 { visit.step(0.1) }
   paddles = visit.festival.hearths[0].paddles
   expect paddles.hand is some(hand)
-    and (paddles.blades[hand.seat].at - vec2(0, 1.14)).length() < 0.02
+    and (paddles.blades[hand.paddle_id].at - vec2(0, 1.14)).length() < 0.02
   expect visit.flight.camera.center == yard.hearths[0]
 
   visit.handle(:release)
@@ -104,7 +104,9 @@ fn cooks_stirring(edit visit: Visit) -> Int {
   before = visit.festival.hearths[0].paddles.team.paddles
   visit.step(0.05)
   after = visit.festival.hearths[0].paddles.team.paddles
-  [0, 1, 2, 3].count(seat => after[seat].phase != before[seat].phase and after[seat].hand is none)
+  [0, 1, 2, 3].count(
+    paddle_id => after[paddle_id].phase != before[paddle_id].phase and after[paddle_id].hand is none
+  )
 }
 
 test "a held paddle is put down when the pan is cut, and taken up again once it's refilled" {

@@ -41,7 +41,8 @@ test "the caption and the dial tell of the team that's being stirred out of rhyt
     visit.handle(:point(in_window(visit, east_pan + direction(way * F32(frame) * 0.15) * 0.7)))
     visit.step(0.05)
     (first, east) = (visit.festival.hearths[0], visit.festival.hearths[6])
-    expect story_of(visit).strokes == [0, 1, 2, 3].map(seat => east.paddles.stroke_angle(seat))
+    expect story_of(visit).strokes
+      == [0, 1, 2, 3].map(paddle_id => east.paddles.stroke_angle(paddle_id))
     expect (story_of(visit).stage == :heaving) == east.is_in_rhythm() and first.is_in_rhythm()
     if not east.is_in_rhythm() { seconds_out += 0.05 }
   }
