@@ -35,7 +35,7 @@ test "the yard has a moon in its pond, a gold pagoda, candles and palms" {
 test "every pan has rice in it, and a fire under it" {
   set_time_limit(15m)
   watcher = open_festival()
-  for pan in yard.hearths {
+  for pan in yard.pans {
     // About a third of a fresh pan is under its dressing.
     expect watcher.colors(pan, 1.2, 20).count(is_rice) >= 10
     around = List.filled_by(12, k => watcher.color(pan + direction(F32(k)) * 1.52))
@@ -50,7 +50,7 @@ fn is_wall(color: TestColor) -> Bool { color.r > 70 and color.b > 60 }
 // The colors show that the camera is where the watcher believes. From this far, a pan's rice and
 // oil blur into one bright spot. A palm may hide some of a wall.
 fn expect_whole_yard(watcher: Watcher) {
-  for pan in yard.hearths { expect brightness(watcher.colors(pan, 0.9, 6)) > 150 }
+  for pan in yard.pans { expect brightness(watcher.colors(pan, 0.9, 6)) > 150 }
   expect_four_walls(watcher)
   expect_buttons_to_fit(watcher, "header")
 }
@@ -564,7 +564,10 @@ fn sees_marker(watcher: Watcher, at: Vec2, radius: F32) -> Bool {
 fn seat_near(middle: Vec2) -> (Guest, Vec2) {
   var festival = Festival(7)
   festival.sit(middle)
-  (festival.crowd.visitor() else panic("nobody sat"), festival.likely_cut() else panic("no ring"))
+  (
+    festival.crowd.visitor() else panic("nobody sat"),
+    festival.visitors_ring() else panic("no ring"),
+  )
 }
 
 fn explains_ring(watcher: Watcher) -> Bool {
@@ -830,7 +833,7 @@ test "on a sideways phone, the tour shows a far corner's ring, offering and leaf
 
   var festival = Festival(7)
   festival.sit(corner)
-  ring = festival.likely_cut() else panic("there's no ring")
+  ring = festival.visitors_ring() else panic("there's no ring")
   own = diners.visitors_leaf(festival.crowd) else panic("nobody sat")
   var twin = Visit(festival, viewport_of(tab, watcher.size))
   tab.set_frame_rate(4)

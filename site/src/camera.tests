@@ -55,7 +55,7 @@ test "in any window, the whole yard has four walls, and no pan under the caption
 test "a window that the controls fill still has the yard in it" {
   viewport = Viewport { size: vec2(300, 150), top: 160, bottom: 90 }
   view = whole_yard(viewport).view(2)
-  expect yard.hearths.all(pan => framing.shows(view, pan)) and view.size.y < 200
+  expect yard.pans.all(pan => framing.shows(view, pan)) and view.size.y < 200
 }
 
 test "a shot slides and widens only as far as it takes to clear the controls" {

@@ -16,7 +16,7 @@ fn cut(cooked: [Grain], festival: Festival) -> Meal {
 test "sesame that's scribbled in the ring is on the visitor's leaf, and the close-ups add up" {
   set_time_limit(30m)
   festival = seated_festival()
-  ring = (festival.likely_cut() else panic("there's no ring")) - festival.hearths[0].at
+  ring = (festival.visitors_ring() else panic("there's no ring")) - festival.hearths[0].at
   var hearth = copy festival.hearths[0]
   cooking.cook_until(edit hearth, 98)
   var hand = ring

@@ -38,7 +38,7 @@ pub type Crowd {
       and every team, circle in @circles { circle.has(id) == (team == guest.team) }
   }
   // Every circle has a pan. It lists nobody twice, and nobody who didn't come.
-  claim @circles.size == yard.hearths.size
+  claim @circles.size == yard.pans.size
   claim every circle in @circles {
     circle.all_distinct(id => id) and every id in circle { id < @guests.size }
   }
@@ -176,18 +176,18 @@ fn room_at(at: Vec2, wanted: F32, guests: [Guest]) -> F32 {
 }
 
 pub fn nearest_team(at: Vec2) -> Size {
-  claim result < yard.hearths.size
+  claim result < yard.pans.size
 
   var nearest = 0
-  for team, hearth in yard.hearths {
-    if (at - hearth).length() < (at - yard.hearths[nearest]).length() { nearest = team }
+  for team, pan in yard.pans {
+    if (at - pan).length() < (at - yard.pans[nearest]).length() { nearest = team }
   }
 
   nearest
 }
 
 fn circles_of(guests: [Guest]) -> List<List<Size>> {
-  List.filled_by(yard.hearths.size, team => circle_of(team, guests))
+  List.filled_by(yard.pans.size, team => circle_of(team, guests))
 }
 
 fn circle_of(team: Size, guests: [Guest]) -> List<Size> {
@@ -203,9 +203,9 @@ fn circle_of(team: Size, guests: [Guest]) -> List<Size> {
   circle
 }
 
-pub fn Guest.distance_from(self, team: Size) -> F32 { (@at - yard.hearths[team]).length() }
+pub fn Guest.distance_from(self, team: Size) -> F32 { (@at - yard.pans[team]).length() }
 
-pub fn Guest.facing(self) -> Vec2 { (yard.hearths[@team] - @at).normalize_or_zero() }
+pub fn Guest.facing(self) -> Vec2 { (yard.pans[@team] - @at).normalize_or_zero() }
 
 // Where a guest holds a leaf.
 pub fn Guest.hands(self) -> Vec2 { @at + @facing() * (@size * 0.27) }

@@ -48,8 +48,8 @@ fn is_gap(at: Vec2, guests: [Guest]) -> Bool {
   shapes.distance_to_box(at, vec2(28, 17.5), 6) < -0.5
     and (at - vec2(7.5, -11)).length() > 3.8999
     and at.length() > 5.3999
-    and yard.hearths.all(pan => (at - pan).length() > 3.2)
-    and yard.hearths.all(pan => shapes.from_line(at, vec2(0, 0), pan).length() > 0.6099)
+    and yard.pans.all(pan => (at - pan).length() > 3.2)
+    and yard.pans.all(pan => shapes.from_line(at, vec2(0, 0), pan).length() > 0.6099)
     and guests.all(guest => (guest.at - at).length() >= 0.4)
 }
 
@@ -92,7 +92,7 @@ fn expect_seated_near(middle: Vec2, before: Crowd) {
   expect is_gap(visitor.at, before.guests)
   expect_roomiest(visitor.at, middle, before)
 
-  expect yard.hearths.all(pan => (visitor.at - pan).length() >= visitor.distance_from(visitor.team))
+  expect yard.pans.all(pan => (visitor.at - pan).length() >= visitor.distance_from(visitor.team))
   distances = crowd.circles[visitor.team].map(id => crowd.guests[id].distance_from(visitor.team))
   expect distances.is_sorted() and distances.size == before.circles[visitor.team].size + 1
 

@@ -50,14 +50,13 @@ pub spec fn include_circle(diners: [Diner], team: Size, crowd: Crowd) -> Bool {
 }
 
 pub fn fed_by(team: Size, crowd: Crowd) -> List<Diner> {
-  spec pan = yard.hearths[team]
   claim include_circle(result, team, crowd)
-  claim identical(result[offering].at, yard.altar(pan))
+  claim identical(result[offering].at, yard.altar(yard.pans[team]))
   claim every paddle_id in 0..paddle_count {
-    identical(result[first_stirrer + paddle_id].at, stirrer_hands(pan, paddle_id))
+    identical(result[first_stirrer + paddle_id].at, stirrer_hands(yard.pans[team], paddle_id))
   }
 
-  claim identical(result[head_cook].at, head_cook_hands(pan))
+  claim identical(result[head_cook].at, head_cook_hands(yard.pans[team]))
   claim pass_outward(result)
 
   // No guest of this team goes without.
@@ -65,23 +64,19 @@ pub fn fed_by(team: Size, crowd: Crowd) -> List<Diner> {
     guest.team != team or any diner in result[first_guest..] { identical(diner.at, guest.hands()) }
   }
 
-  hearth = yard.hearths[team]
-  var diners: List<Diner> = [Diner { at: yard.altar(hearth) }]
-  diners += List.filled_by(paddle_count, paddle_id => Diner {
-    at: stirrer_hands(hearth, paddle_id),
-  })
+  pan = yard.pans[team]
+  var diners: List<Diner> = [Diner { at: yard.altar(pan) }]
+  diners += List.filled_by(paddle_count, paddle_id => Diner { at: stirrer_hands(pan, paddle_id) })
 
-  diners.push(Diner { at: head_cook_hands(hearth) })
+  diners.push(Diner { at: head_cook_hands(pan) })
   diners += crowd.circles[team].map(id => Diner { at: crowd.guests[id].hands() })
   choose_passers(edit diners)
   diners
 }
 
-fn stirrer_hands(hearth: Vec2, paddle_id: PaddleId) -> Vec2 {
-  hearth + yard.stance(hearth, paddle_id) * 2
-}
+fn stirrer_hands(pan: Vec2, paddle_id: PaddleId) -> Vec2 { pan + yard.stance(pan, paddle_id) * 2 }
 
-fn head_cook_hands(hearth: Vec2) -> Vec2 { hearth - hearth.normalize_or_zero() * 2 }
+fn head_cook_hands(pan: Vec2) -> Vec2 { pan + yard.toward_pagoda(pan) * 2 }
 
 // A guest is passed their leaf by a stirrer, or by someone who sits nearer to the pan. A reach
 // costs the square of its length, so a leaf goes by many short ones.

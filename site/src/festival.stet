@@ -64,7 +64,7 @@ pub proof fn nobody_gets_two(festival: Festival, id: Size, team: Size) {
 
 pub fn Festival.new(seed: Int) -> Festival {
   var rng = random.new(seed)
-  hearths = List.filled_by(yard.hearths.size, team => Hearth(team, edit rng))
+  hearths = List.filled_by(yard.pans.size, team => Hearth(team, edit rng))
   crowd = Crowd(edit rng)
   Festival { clapping: Clapping(crowd), crowd, hearths }
 }
@@ -224,12 +224,13 @@ pub fn Festival.stand(edit self) {
   @clapping.recount(@crowd)
 }
 
-// About where in the yard the visitor's portion will be cut, while their pan is cooking.
-pub fn Festival.likely_cut(self) -> Vec2? {
+// The middle of the ring that shows about where the visitor's portion will be cut, while their pan
+// is cooking.
+pub fn Festival.visitors_ring(self) -> Vec2? {
   own = try diners.visitors_leaf(@crowd)
   if not @is_cooking(own.team) { return none }
   count = first_guest + @crowd.circles[own.team].size
-  yard.hearths[own.team] + portions.likely_middle(own.portion, count) * yard.pan_radius
+  yard.pans[own.team] + portions.likely_middle(own.portion, count) * yard.pan_radius
 }
 
 // What a visitor can do at a team's pan. Places are measured from its middle.

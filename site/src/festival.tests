@@ -137,21 +137,21 @@ test "from the first cut, even while the visitor's own pan cooks, nobody sits or
 test "only the visitor's pan has a ring, which goes when they stand or that pan is cut" {
   set_time_limit(5m)
   var festival = Festival(7)
-  expect festival.likely_cut() is none
+  expect festival.visitors_ring() is none
   festival.sit(vec2(-7.5, 15))
-  expect festival.likely_cut() is some(ring) and (ring - vec2(-7.5, 10.5)).length() < 1.3
+  expect festival.visitors_ring() is some(ring) and (ring - vec2(-7.5, 10.5)).length() < 1.3
   festival.stand()
-  expect festival.likely_cut() is none
+  expect festival.visitors_ring() is none
 
   festival.sit(vec2(-20, 12))
   festival.step(100)
   festival.cut_a_pan()
-  expect festival.likely_cut() is some(ring) and (ring - vec2(-20, 7)).length() < 1.3
+  expect festival.visitors_ring() is some(ring) and (ring - vec2(-20, 7)).length() < 1.3
 
   // The caption says what it is, whichever pan is being watched.
   expect Story.of(festival, 0).has_ring and Story.of(festival, 1).has_ring
   festival.cut_a_pan()
-  expect festival.likely_cut() is none and not Story.of(festival, 2).has_ring
+  expect festival.visitors_ring() is none and not Story.of(festival, 2).has_ring
 }
 
 // Asks for fresh pans, and runs until just before they come, with the page's longest step.

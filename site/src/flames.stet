@@ -88,9 +88,9 @@ pub fn candles() -> List<Glint> {
     places.push(at)
   }
 
-  for hearth in yard.hearths {
-    outward = hearth.normalize_or_zero()
-    for meters in 6..(hearth.length() - 2.5).to_int_clamped(0, 99) {
+  for pan in yard.pans {
+    outward = pan.normalize_or_zero()
+    for meters in 6..(pan.length() - 2.5).to_int_clamped(0, 99) {
       side = yard.aisle_half_width * (if meters % 2 == 0 { 0.9 } else { -0.9 })
       places.push(vec2(F32(meters), side).rotate(outward))
     }

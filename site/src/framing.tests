@@ -30,7 +30,7 @@ pub fn is_covered(
 
 pub fn expect_whole_yard(view: Camera2d, window: Vec2, controls: [BoundingBox]) {
   expect shows(view, walls) and shows(view, walls * -1)
-  for pan in yard.hearths { expect not is_covered(view, pan, rim, window, controls) }
+  for pan in yard.pans { expect not is_covered(view, pan, rim, window, controls) }
 }
 
 // A caption and buttons that run right across the window.

@@ -41,10 +41,10 @@ fn pave(edit paint: Paint) {
   paint.stain(rgb(0.02, 0.015, 0.02), paint.inside(to_joint - 0.006) * 0.7)
   paint.stain(rgb(0.2, 0.17, 0.15) * wear, paint.inside(yard.distance_to_aisle(at)) * 0.7)
 
-  // Each hearth is a bed of sand and ash.
-  var to_hearth: F32 = 100
-  for hearth in yard.hearths { to_hearth = min(to_hearth, (at - hearth).length()) }
-  paint.stain(rgb(0.05, 0.026, 0.016) * wear, smoothstep(3.2, 2.8, to_hearth + wear * 0.5))
+  // Each fire has a bed of sand and ash.
+  var to_pan: F32 = 100
+  for pan in yard.pans { to_pan = min(to_pan, (at - pan).length()) }
+  paint.stain(rgb(0.05, 0.026, 0.016) * wear, smoothstep(3.2, 2.8, to_pan + wear * 0.5))
 
   // The moon throws the pagoda's shadow across the yard.
   paint.shadow(shapes.from_line(at, Vec2.zero(), toward_moon * -5).length() - 2, 1)

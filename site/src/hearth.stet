@@ -40,7 +40,7 @@ pub type Hearth {
 pub fn Hearth.new(team: Size, edit rng: random.Rng) -> Hearth {
   claim result.meal is none
 
-  (at, style) = (yard.hearths[team], u16.wrap(rng.next()))
+  (at, style) = (yard.pans[team], u16.wrap(rng.next()))
   stirrers = List.filled_by(paddle_count, _ => outfit.for_cook(team, edit rng))
   Hearth {
     at,
@@ -51,8 +51,7 @@ pub fn Hearth.new(team: Size, edit rng: random.Rng) -> Hearth {
   }
 }
 
-// The head cook stands on this side of the pan.
-pub fn Hearth.toward_pagoda(self) -> Vec2 { @at.normalize_or_zero() * -1 }
+pub fn Hearth.toward_pagoda(self) -> Vec2 { yard.toward_pagoda(@at) }
 
 pub fn Hearth.ladle(self) -> Ladle? { recipe.ladle(@time, @toward_pagoda(), @style) }
 

@@ -14,8 +14,8 @@ pub fn all(festival: Festival, night: Night) -> List<Marker> {
   visitor = festival.crowd.visitor() else return []
   span = min(night.view.size.x, night.view.size.y)
   seat = Marker { at: visitor.at, radius: max(0.36, span * 0.022), width: max(0.025, span * 0.006) }
-  cut = festival.likely_cut() else return [seat]
-  [seat, Marker { at: cut, radius: 0.15, width: max(0.016, span * 0.003) }]
+  ring = festival.visitors_ring() else return [seat]
+  [seat, Marker { at: ring, radius: 0.15, width: max(0.016, span * 0.003) }]
 }
 
 pub fn Marker.quad(self) -> Quad { Quad.square(@at, @radius + @width * 2) }

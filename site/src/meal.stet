@@ -41,7 +41,7 @@ pub type Meal {
   pub readonly time: F32 = 0,
   passing: List<Passing> = [],
   offered: List<Morsel>,
-  hearth: Vec2,
+  pan: Vec2,
 }
   claim pass_outward(@diners)
   claim @leaves.size == @diners.size and @serving.places.size == @diners.size
@@ -65,7 +65,7 @@ pub type Meal {
   // A portion lies where it was cut until it's sent out.
   claim every portion, leaf in @leaves {
     if @serving.places[portion] == :in_pan {
-      leaf.lifted == 0 and identical(leaf.at, @hearth + leaf.origin)
+      leaf.lifted == 0 and identical(leaf.at, @pan + leaf.origin)
     }
   }
 
@@ -82,7 +82,7 @@ pub spec fn Meal.is_cut_like(self, other: Meal) -> Bool {
 
 pub data Offering { morsels: gpu.Buffer<Morsel>, leaf: Leaf }
 
-pub fn Meal.new(hearth: Vec2, cooked: [Grain], take diners: List<Diner>) -> Meal {
+pub fn Meal.new(pan: Vec2, cooked: [Grain], take diners: List<Diner>) -> Meal {
   proved require pass_outward(diners)
 
   // Every grain is kept as it was, and is on the leaf that the cut chose for it.
@@ -115,7 +115,7 @@ pub fn Meal.new(hearth: Vec2, cooked: [Grain], take diners: List<Diner>) -> Meal
     // The leaf goes under the rice, which would hang off it if a streak of sesame had a say.
     rice = pieces[portion].filter(spot => spot.is_rice)
     origin = middle_of(rice.map(spot => cooked[spot.id].at))
-    Leaf { origin, at: hearth + origin, facing: (hearth - diners[portion].at).normalize_or_zero() }
+    Leaf { origin, at: pan + origin, facing: (pan - diners[portion].at).normalize_or_zero() }
   })
 
   Meal {
@@ -125,7 +125,7 @@ pub fn Meal.new(hearth: Vec2, cooked: [Grain], take diners: List<Diner>) -> Meal
     serving: Serving(u16(diners.size - 1)),
     offered: morsels.filter(morsel => morsel.portion == offering),
     diners,
-    hearth,
+    pan,
   }
 }
 
@@ -225,7 +225,7 @@ pub fn Meal.step(edit self, seconds: F32) {
   if not @has_arrived(offering) { @carry_offering() }
 
   // Those who sit farthest away are served first, and the cooks last.
-  share_due = (@time - procession.arrival(@hearth)) / serving_seconds
+  share_due = (@time - procession.arrival(@pan)) / serving_seconds
   while 1 - @share_left() < share_due and @serving.send_next() is some(portion) {
     @passing.push(Passing {
       portion,
@@ -242,11 +242,9 @@ pub fn Meal.step(edit self, seconds: F32) {
 fn Meal.carry_offering(edit self) {
   edit leaf = @leaves[offering]
   leaf.lifted = smoothstep(0, 1, @time)
-  leaf.at = (@hearth + leaf.origin).mix(
-    procession.bearer(@hearth, @time).hands(),
-    smoothstep(0.5, 2, @time),
-  )
-  if @time >= procession.arrival(@hearth) { @serving.deliver(offering) }
+  leaf.at =
+    (@pan + leaf.origin).mix(procession.bearer(@pan, @time).hands(), smoothstep(0.5, 2, @time))
+  if @time >= procession.arrival(@pan) { @serving.deliver(offering) }
 }
 
 fn Meal.pass_along(edit self, k: Size, seconds: F32) {

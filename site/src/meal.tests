@@ -7,23 +7,20 @@ import ./hearth { Hearth }
 import ./recipe
 import ./yard
 
-fn fresh_grains() -> List<Grain> {
-  batch = recipe.fresh_batch(1)
-  batch.grains.items()[..batch.count]
-}
+fn fresh_grains() -> List<Grain> { cooking.in_pan(recipe.fresh_batch(1)) }
 
 // A pan that's been cooked to the end, with a line of black sesame folded into it.
 fn marbled_grains() -> List<Grain> {
   var rng = random.new(1)
-  var pan = Hearth(0, edit rng)
-  cooking.cook_until(edit pan, 80)
-  pan.scatter_sesame(vec2(-1, -0.2), vec2(1, 0.3))
-  cooking.cook_until(edit pan, 100)
-  cooking.in_pan(pan.batch)
+  var hearth = Hearth(0, edit rng)
+  cooking.cook_until(edit hearth, 80)
+  hearth.scatter_sesame(vec2(-1, -0.2), vec2(1, 0.3))
+  cooking.cook_until(edit hearth, 100)
+  cooking.in_pan(hearth.batch)
 }
 
 fn meal_for(team: Size, cooked: [Grain]) -> Meal {
-  Meal(yard.hearths[team], cooked, diners.fed_by(team, crowd_of(1)))
+  Meal(yard.pans[team], cooked, diners.fed_by(team, crowd_of(1)))
 }
 
 test "a pan is cut into fair, whole pieces, and no grain is lost, moved or buried" {
@@ -34,7 +31,7 @@ test "a pan is cut into fair, whole pieces, and no grain is lost, moved or burie
       expect grains_of(meal) == cooked
       for morsel in meal.morsels.items() {
         drawn = meal.leaves[morsel.portion].place_of(morsel.grain)
-        expect (drawn - yard.hearths[team] - morsel.grain.at).length() < 0.0001
+        expect (drawn - yard.pans[team] - morsel.grain.at).length() < 0.0001
       }
 
       expect_fair_shares(meal)
@@ -46,7 +43,7 @@ test "a pan is cut into fair, whole pieces, and no grain is lost, moved or burie
 
 test "nothing else leaves the pan until the offering is on its altar" {
   var meal = meal_for(4, fresh_grains())
-  while (meal.leaves[offering].at - yard.altar(yard.hearths[4])).length() > 0.001 {
+  while (meal.leaves[offering].at - yard.altar(yard.pans[4])).length() > 0.001 {
     expect meal.leaves.count(leaf => leaf.lifted > 0) <= 1 and meal.time < 15
     meal.step(0.05)
   }

@@ -19,12 +19,12 @@ pub type Paddles {
   pub readonly team: Team,
   pub readonly blades: [Blade; paddle_count] = [Blade { at: Vec2.zero() }; paddle_count],
   pub readonly hand: Hand? = none,
-  hearth: Vec2,
+  pan: Vec2,
   unspent_ticks: F32 = 0,
 }
 
-pub fn Paddles.new(hearth: Vec2, edit rng: random.Rng) -> Paddles {
-  var paddles = Paddles { team: Team.new(edit rng), hearth }
+pub fn Paddles.new(pan: Vec2, edit rng: random.Rng) -> Paddles {
+  var paddles = Paddles { team: Team.new(edit rng), pan }
   for paddle_id in 0..paddle_count {
     paddles.blades[paddle_id].at = paddles.place_in_stroke(paddle_id)
   }
@@ -32,7 +32,7 @@ pub fn Paddles.new(hearth: Vec2, edit rng: random.Rng) -> Paddles {
   paddles
 }
 
-pub fn Paddles.stance(self, paddle_id: PaddleId) -> Vec2 { yard.stance(@hearth, paddle_id) }
+pub fn Paddles.stance(self, paddle_id: PaddleId) -> Vec2 { yard.stance(@pan, paddle_id) }
 
 // How far a stroke has come, as an angle.
 pub fn Paddles.stroke_angle(self, paddle_id: PaddleId) -> F32 {
@@ -47,7 +47,7 @@ fn Paddles.place_in_stroke(self, paddle_id: PaddleId) -> Vec2 {
 
 // A cook's blade heads for the same place however far the other cooks' strokes have come.
 pub proof fn a_blade_follows_its_own_stroke(one: Paddles, other: Paddles, paddle_id: PaddleId) {
-  require identical(one.hearth, other.hearth)
+  require identical(one.pan, other.pan)
   require one.team.paddles[paddle_id].phase == other.team.paddles[paddle_id].phase
   claim identical(one.place_in_stroke(paddle_id), other.place_in_stroke(paddle_id))
 }

@@ -32,8 +32,8 @@ fn paint_terrace(edit paint: Paint) {
   paint.lay(abs(radius - yard.terrace_radius) - 0.09, lacquer)
 
   // Each team has a lacquer tray for its offering.
-  for hearth in yard.hearths {
-    from_tray = (paint.at - yard.altar(hearth)).length()
+  for pan in yard.pans {
+    from_tray = (paint.at - yard.altar(pan)).length()
     paint.lay(from_tray - 0.4, gold)
     paint.lay(from_tray - 0.36, lacquer)
   }

@@ -48,7 +48,7 @@ fn best(festival: Festival, miss: fn(LeafId, Meal) -> F32?) -> LeafId? {
 
 // Where the cook or the guest who's to get this portion is.
 fn place_of(portion: Size, team: Size, meal: Meal, festival: Festival) -> Vec2 {
-  pan = yard.hearths[team]
+  pan = yard.pans[team]
   if portion < head_cook {
     return pan + yard.stance(pan, portion - first_stirrer) * yard.cook_distance
   }

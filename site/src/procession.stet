@@ -16,23 +16,21 @@ pub data Bearer { at: Vec2, facing: Vec2, bow: F32 }
 
 pub fn Bearer.hands(self) -> Vec2 { @at + @facing * held_out }
 
-fn walk_length(hearth: Vec2) -> F32 {
-  (yard.altar(hearth) - hearth).length() - cook_distance - held_out
-}
+fn walk_length(pan: Vec2) -> F32 { (yard.altar(pan) - pan).length() - cook_distance - held_out }
 
 // When the offering is laid down.
-pub fn arrival(hearth: Vec2) -> F32 { setting_out + walk_length(hearth) / walking_speed }
+pub fn arrival(pan: Vec2) -> F32 { setting_out + walk_length(pan) / walking_speed }
 
-pub fn bearer(hearth: Vec2, time: F32) -> Bearer {
-  side = hearth.normalize_or_zero() * -1
-  arrived = arrival(hearth)
+pub fn bearer(pan: Vec2, time: F32) -> Bearer {
+  side = yard.toward_pagoda(pan)
+  arrived = arrival(pan)
   leaving = arrived + bow_seconds
   home = leaving + arrived - setting_out
   progress = smoothstep(setting_out, arrived, time) - smoothstep(leaving, home, time)
   half_turns = smoothstep(setting_out - 1.2, setting_out, time)
     + smoothstep(leaving - 0.8, leaving + 0.2, time)
   Bearer {
-    at: hearth + side * (cook_distance + progress * walk_length(hearth)),
+    at: pan + side * (cook_distance + progress * walk_length(pan)),
     facing: side.rotate(direction((1 + half_turns) * pi)),
     bow: smoothstep(arrived, arrived + 0.7, time) * smoothstep(leaving - 0.7, leaving - 1.4, time),
   }

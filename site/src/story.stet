@@ -38,7 +38,7 @@ pub fn Story.of(festival: Festival, team: Size) -> Story {
     people_served: festival.hearths.sum(people_served_by),
     is_seated: festival.crowd.visitor() is not none,
     is_seating_open: festival.is_seating_open(),
-    has_ring: festival.likely_cut() is not none,
+    has_ring: festival.visitors_ring() is not none,
   }
 }
 

@@ -85,7 +85,7 @@ pub fn shot(festival: Festival, viewport: Viewport, has_just_sat: Bool) -> Camer
 
   // The offering doesn't wait for someone who sits down at the last moment.
   greeted = if has_just_sat and hearth.meal is none { festival.crowd.visitor()?.at } else { none }
-  if hearth.time >= seasoning_time and festival.likely_cut() is some(ring) {
+  if hearth.time >= seasoning_time and festival.visitors_ring() is some(ring) {
     return ring_shot(hearth, ring, greeted, viewport)
   }
 

@@ -109,7 +109,7 @@ pub fn Visit.handle(edit self, request: Request) {
       @close_up = none
       @head_for(:yard)
     }
-    :show_next_pan => @head_for(:pan((@flight.team_at_middle() + 1) % yard.hearths.size))
+    :show_next_pan => @head_for(:pan((@flight.team_at_middle() + 1) % yard.pans.size))
     :sit => @sit()
     :stand => @festival.stand()
     :tap(at) => await @tap(@place_under(at))

@@ -56,7 +56,7 @@ fn play_to_refill(edit visit: Visit, within: F64) -> F64 {
 // A square window whose middle is the first pan's, and which is 10 meters across.
 fn visit_first_pan() -> Visit {
   var visit = Visit(Festival(1), square)
-  visit.flight.camera = Camera { center: yard.hearths[0], span: 10 }
+  visit.flight.camera = Camera { center: yard.pans[0], span: 10 }
   visit
 }
 
@@ -133,7 +133,7 @@ fn expect_served(visit: Visit, people: Int, leaves: List<Int>) {
 fn shows_first_offering(visit: Visit) -> Bool {
   meal = visit.festival.hearths[0].meal else return false
   offered = meal.leaves[0].at
-  (offered - yard.altar(yard.hearths[0])).length() < 0.001
+  (offered - yard.altar(yard.pans[0])).length() < 0.001
     and framing.shows(visit.view(), offered, 0.3)
 }
 

@@ -20,7 +20,8 @@ pub const cook_distance: F32 = 2.45
 
 pub const aisle_half_width: F32 = 0.36
 
-pub const hearths: [Vec2; 7] = [
+// The middle of each team's pan. A `pan` is such a place, and a Hearth is all that goes on there.
+pub const pans: [Vec2; 7] = [
   vec2(-7.5, 10.5),
   vec2(-20, 7),
   vec2(-20, -7),
@@ -31,34 +32,36 @@ pub const hearths: [Vec2; 7] = [
 ]
 
 // How far north or south of the spire any rice lies.
-pub const pans_reach: F32 = (hearths.map(hearth => hearth.y.abs()).max() else 0) + pan_radius
+pub const pans_reach: F32 = (pans.map(pan => pan.y.abs()).max() else 0) + pan_radius
 
 pub fn distance_beyond_wall(at: Vec2) -> F32 { shapes.distance_to_box(at, reach, 6) }
 
-// An aisle leads from each hearth to the pagoda, for the offering to be carried along.
+// An aisle leads from each pan to the pagoda, for the offering to be carried along.
 pub fn distance_to_aisle(at: Vec2) -> F32 {
   var nearest: F32 = 100
-  for hearth in hearths {
-    nearest = min(nearest, shapes.from_line(at, Vec2.zero(), hearth).length())
+  for pan in pans {
+    nearest = min(nearest, shapes.from_line(at, Vec2.zero(), pan).length())
   }
 
   nearest - aisle_half_width
 }
 
+// The direction from a pan's middle to the pagoda, which is the head cook's side.
+pub fn toward_pagoda(pan: Vec2) -> Vec2 { pan.normalize_or_zero() * -1 }
+
 // The direction from a pan's middle to where one of its stirrers stands. They leave a gap on the
 // pagoda's side for the head cook.
-pub fn stance(hearth: Vec2, paddle_id: PaddleId) -> Vec2 {
-  hearth.normalize_or_zero().rotate(direction((F32(paddle_id) + 0.5) * tau / F32(paddle_count)))
-    * -1
+pub fn stance(pan: Vec2, paddle_id: PaddleId) -> Vec2 {
+  toward_pagoda(pan).rotate(direction((F32(paddle_id) + 0.5) * tau / F32(paddle_count)))
 }
 
-// Where a hearth's offering is laid, on the edge of the terrace.
-pub fn altar(hearth: Vec2) -> Vec2 { hearth.normalize_or_zero() * (terrace_radius - 0.55) }
+// Where a pan's offering is laid, on the edge of the terrace.
+pub fn altar(pan: Vec2) -> Vec2 { pan.normalize_or_zero() * (terrace_radius - 0.55) }
 
 pub fn has_room_to_sit(at: Vec2) -> Bool {
   distance_beyond_wall(at) < -0.5
     and at.length() > terrace_radius + 0.7
     and (at - pond_center).length() > pond_radius + 0.6
     and distance_to_aisle(at) > 0.25
-    and hearths.all(hearth => (at - hearth).length() > clearing_radius)
+    and pans.all(pan => (at - pan).length() > clearing_radius)
 }

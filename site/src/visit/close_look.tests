@@ -21,7 +21,7 @@ test "someone who stands can look closely at the offering, and at a leaf that's 
   visit.handle(:sit)
   expect visit.festival.crowd.visitor() is none
 
-  tap(edit visit, yard.altar(yard.hearths[0]))
+  tap(edit visit, yard.altar(yard.pans[0]))
   expect seen(visit).label.owner == :pagoda and seen(visit).label.rice == 110
   expect seen(visit).leaf.team == 0 and seen(visit).piece.distance_to(vec2(0, 0)) < 0
   expect moves_view(edit visit, press_arrow) and visit.close_up is not none
@@ -40,7 +40,7 @@ test "someone who stands can look closely at the offering, and at a leaf that's 
   // A tap on nobody leaves it open, and a new one takes its place.
   tap(edit visit, yard.pond_center)
   expect seen(visit).leaf.portion == 56
-  tap(edit visit, yard.altar(yard.hearths[4]))
+  tap(edit visit, yard.altar(yard.pans[4]))
   expect seen(visit).leaf == LeafId { team: 4, portion: 0 }
   look_at(edit visit, guest.hands())
   visit.handle(:open_nearest)
@@ -50,14 +50,14 @@ test "someone who stands can look closely at the offering, and at a leaf that's 
   while visit.festival.feasting > 0 { visit.step(0.25) }
   expect visit.close_up is none
   visit.handle(:open_nearest)
-  expect visit.close_up is none and leaf_tapped(edit visit, yard.altar(yard.hearths[0])) is none
+  expect visit.close_up is none and leaf_tapped(edit visit, yard.altar(yard.pans[0])) is none
   visit.handle(:sit)
   expect visit.festival.crowd.visitor() is not none
 }
 
 test "a tap finds a leaf or whoever has it, but only once it has left its pan" {
   set_time_limit(30m)
-  (pan, offering) = (yard.hearths[0], LeafId { team: 0, portion: 0 })
+  (pan, offering) = (yard.pans[0], LeafId { team: 0, portion: 0 })
   var visit = left_alone_until(99.0)
   visit.handle(:open_nearest)
   expect visit.close_up is none
@@ -95,11 +95,11 @@ test "a tap finds a leaf or whoever has it, but only once it has left its pan" {
 test "a pointer that's held still through the cut opens nothing when it's let go" {
   set_time_limit(15m)
   var visit = left_alone_until(99.5)
-  look_at(edit visit, yard.hearths[0])
+  look_at(edit visit, yard.pans[0])
   visit.handle(:press(vec2(0.5, 0.5), :sesame))
   play_until(edit visit, 100.25)
   for request in [Request.tap(vec2(0.5, 0.5)), :release] { visit.handle(request) }
   expect visit.close_up is none
-  tap(edit visit, yard.hearths[0])
+  tap(edit visit, yard.pans[0])
   expect seen(visit).label.owner == :pagoda
 }

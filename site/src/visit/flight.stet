@@ -49,7 +49,7 @@ fn Visit.move_camera(edit self, seconds: F32) {
   goal = match @flight.aim {
     :tour => @tour_shot() else return
     :yard => whole_yard(@viewport)
-    :pan(team) => Camera { center: yard.hearths[team], span: pan_span }
+    :pan(team) => Camera { center: yard.pans[team], span: pan_span }
     :nothing => return
   }
 

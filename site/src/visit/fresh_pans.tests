@@ -24,7 +24,7 @@ test "fresh pans at 152 seconds have loose rice and all the sesame, and the tour
   by_itself = play_to_refill(edit left_alone, 12.0)
   expect by_itself > 158.0
   play_until(edit left_alone, by_itself + 14.0)
-  expect is_over(left_alone, yard.hearths[3]) and is_over(visit, yard.hearths[3])
+  expect is_over(left_alone, yard.pans[3]) and is_over(visit, yard.pans[3])
   expect visit.is_touring() and visit.view().size.y < 8
 }
 
@@ -33,7 +33,7 @@ test "fresh pans close a seated visitor's close-up, and feed them in the same se
   var visit = Visit(Festival(7), laptop)
   visit.step(20)
   visitor = sit_at(edit visit, vec2(-7.5, 15))
-  ring = visit.festival.likely_cut() else panic("there's no ring")
+  ring = visit.festival.visitors_ring() else panic("there's no ring")
   visit.step(70)
   play_until(edit visit, 152.0)
   expect seen(visit).label.owner == :visitor
@@ -41,9 +41,9 @@ test "fresh pans close a seated visitor's close-up, and feed them in the same se
   press_fresh_pans(edit visit)
   refilled = play_to_refill(edit visit, 3.0)
   expect visit.close_up is none and visit.festival.crowd.visitor() == visitor
-  expect visit.festival.likely_cut() == ring and (ring - yard.hearths[0]).length() < 1.3
+  expect visit.festival.visitors_ring() == ring and (ring - yard.pans[0]).length() < 1.3
   play_until(edit visit, refilled + 14.0)
-  expect visit.is_touring() and is_over(visit, yard.hearths[0])
+  expect visit.is_touring() and is_over(visit, yard.pans[0])
 
   visit.step(85)
   play_until(edit visit, refilled + 99.75)
@@ -127,5 +127,5 @@ test "an impatient press asks for the same fresh pans, and the tour waits over t
   refilled = play_to_refill(edit visit, 6.0)
   play_until(edit visit, refilled + 12.0)
   expect visit.festival.batches_eaten == 1 and visit.festival.is_seating_open()
-  expect visit.close_up is none and is_over(visit, yard.hearths[0])
+  expect visit.close_up is none and is_over(visit, yard.pans[0])
 }

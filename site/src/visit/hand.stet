@@ -21,7 +21,7 @@ fn Visit.has_hand_in_pan(self) -> Bool { @hand is :in_pan(_) }
 // A press on a paddle's handle, just outside the rim, counts as one on the pan.
 fn pan_under(place: Vec2) -> Size? {
   team = crowd.nearest_team(place)
-  if (place - yard.hearths[team]).length() > yard.pan_radius + 0.7 { none } else { team }
+  if (place - yard.pans[team]).length() > yard.pan_radius + 0.7 { none } else { team }
 }
 
 fn Visit.press(edit self, place: Vec2, tool: Tool, device: Device) {
@@ -33,13 +33,13 @@ fn Visit.press(edit self, place: Vec2, tool: Tool, device: Device) {
   }
 
   if not @festival.is_cooking(team) { return }
-  @hand = :in_pan(Touch { team, tool, device, at: place - yard.hearths[team] })
+  @hand = :in_pan(Touch { team, tool, device, at: place - yard.pans[team] })
   @move_touch(place)
 }
 
 fn Visit.move_touch(edit self, place: Vec2) {
   :in_pan(touch) = @hand else return
-  at = place - yard.hearths[touch.team]
+  at = place - yard.pans[touch.team]
   match touch.tool {
     :paddle => @festival.lend_a_hand(touch.team, at)
     :sesame => @festival.scatter_sesame(touch.team, touch.at, at)
@@ -63,7 +63,7 @@ fn Visit.toggle_touch(edit self, tool: Tool) {
 fn Visit.nudge_touch(edit self, direction: Vec2) {
   :in_pan(touch) = @hand else return
   at = shapes.no_longer_than(touch.at + direction * nudge_meters, yard.pan_radius)
-  @move_touch(yard.hearths[touch.team] + at)
+  @move_touch(yard.pans[touch.team] + at)
 }
 
 fn Visit.release(edit self) {

@@ -12,7 +12,7 @@ test "a drag that starts in a pan stirs it, and leaves the view alone" {
   paddles = visit.festival.hearths[0].paddles
   expect paddles.hand is some(hand)
     and (paddles.blades[hand.paddle_id].at - vec2(0, 1.14)).length() < 0.02
-  expect visit.flight.camera.center == yard.hearths[0]
+  expect visit.flight.camera.center == yard.pans[0]
 
   visit.handle(:release)
   expect visit.festival.hearths[0].paddles.hand is none
@@ -43,24 +43,24 @@ test "a drag that starts in the crowd moves the view, and scatters nothing" {
 test "a drag takes a paddle from within two meters of a pan's middle, and otherwise moves the view" {
   (meters_east, takes_paddle) = each((F32(1.95), true), (F32(2.05), false))
   var visit = Visit(Festival(7), small_window)
-  look_at(edit visit, yard.hearths[0], span: 10)
-  from = in_window(visit, yard.hearths[0] + vec2(meters_east, 0))
+  look_at(edit visit, yard.pans[0], span: 10)
+  from = in_window(visit, yard.pans[0] + vec2(meters_east, 0))
   visit.handle(:press(from, :paddle))
   visit.handle(:point(vec2(0.5, 0.5)))
   visit.handle(:drag_view(from, vec2(0.5, 0.5), 1))
   expect (visit.festival.hearths[0].paddles.hand is not none) == takes_paddle
-  expect is_over(visit, yard.hearths[0] + vec2(if takes_paddle { 0 } else { meters_east }, 0))
+  expect is_over(visit, yard.pans[0] + vec2(if takes_paddle { 0 } else { meters_east }, 0))
 }
 
 test "a press works in a pan if the picture is under 16 meters high, and otherwise flies to it" {
   (span, seeds, span_after) = each((F32(15.9), 8, F32(15.9)), (F32(16.1), 0, F32(5.4)))
   var visit = Visit(Festival(7), small_window)
-  look_at(edit visit, yard.hearths[0], span: span)
+  look_at(edit visit, yard.pans[0], span: span)
   visit.handle(:press(vec2(0.5, 0.5), :sesame))
   visit.handle(:release)
   settle_camera(edit visit)
   expect black_seeds_in(visit, 0) == seeds
-  expect is_over(visit, yard.hearths[0]) and (visit.view().size.y - span_after).abs() < 0.01
+  expect is_over(visit, yard.pans[0]) and (visit.view().size.y - span_after).abs() < 0.01
 }
 
 test "a visitor's sesame runs out, and every seed of it is in the pan" {
@@ -155,16 +155,16 @@ test "over a cut pan, an arrow moves the view after Space, and so does a drag wi
   var visit = left_alone_until(120.0)
   visit.handle(:toggle_tour)
   for tool in Tool.all {
-    visit.flight.camera = Camera { center: yard.hearths[0], span: 5.4 }
+    visit.flight.camera = Camera { center: yard.pans[0], span: 5.4 }
     visit.handle(:toggle_touch(tool))
     expect moves_view(edit visit, press_arrow)
 
-    visit.flight.camera = Camera { center: yard.hearths[0], span: 5.4 }
+    visit.flight.camera = Camera { center: yard.pans[0], span: 5.4 }
     visit.handle(:press(vec2(0.5, 0.5), tool))
     visit.handle(:point(vec2(0.5, 0.6)))
     visit.handle(:drag_view(vec2(0.5, 0.5), vec2(0.5, 0.6), 1))
     visit.handle(:release)
-    expect is_over(visit, yard.hearths[0] - vec2(0, 0.54))
+    expect is_over(visit, yard.pans[0] - vec2(0, 0.54))
   }
 }
 
@@ -172,7 +172,7 @@ test "over a cut pan, an arrow moves the view after Space, and so does a drag wi
 test "a hand that the keys put in the last pan stays until that pan is cut" {
   set_time_limit(15m)
   var visit = left_alone_until(99.5)
-  visit.flight.camera = Camera { center: yard.hearths[6], span: 5.4 }
+  visit.flight.camera = Camera { center: yard.pans[6], span: 5.4 }
   visit.handle(:toggle_touch(:sesame))
   play_until(edit visit, 100.5)
   expect not visit.festival.is_cooking(0) and not moves_view(edit visit, press_arrow)
@@ -188,7 +188,7 @@ type Acts = List<Act> where it.size <= 4
 fn act_and_check(edit visit: Visit, edit hand: Device?, acts: [Act], is_cut: Bool) {
   for done in 0..=acts.size {
     expect moves_view(edit visit, press_arrow) == (hand is none)
-    visit.flight.camera = Camera { center: yard.hearths[0], span: 5.4 }
+    visit.flight.camera = Camera { center: yard.pans[0], span: 5.4 }
     match acts.get(done) else return {
       :space(tool) => {
         visit.handle(:toggle_touch(tool))

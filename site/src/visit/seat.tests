@@ -22,7 +22,7 @@ test "a visitor who sits south of the first pan is served in their turn, and see
   play_until(edit visit, 20.0)
   visitor = sit_at(edit visit, vec2(-7.5, 15))
   expect (visitor.at - vec2(-7.5, 15)).length() < 2 and visit.is_touring()
-  (own, ring) = (own_leaf(visit), visit.festival.likely_cut() else panic("there's no ring"))
+  (own, ring) = (own_leaf(visit), visit.festival.visitors_ring() else panic("there's no ring"))
   play_until(edit visit, 102.0)
   while meal_at(visit, 0).leaves[own.portion].at != visitor.hands() {
     expect visit.close_up is none and visit.festival.time < 150.0
@@ -35,7 +35,7 @@ test "a visitor who sits south of the first pan is served in their turn, and see
   expect label.owner == :visitor and label.rice is 109 | 110
   expect label.black_sesame == 0 and label.seasoned == 0 and label.leaves == 329
   middle = (seen(visit).piece.low + seen(visit).piece.high) / 2
-  expect (yard.hearths[0] + direction(middle.y) * middle.x - ring).length() < 0.15
+  expect (yard.pans[0] + direction(middle.y) * middle.x - ring).length() < 0.15
 
   // The tour waits for the close-up, which doesn't come back once it's been closed.
   held = visit.flight.camera
@@ -61,7 +61,7 @@ test "a visitor who moves to the second pan is fed by it in each batch, with or 
     start = visit.festival.time - F64(visit.festival.hearths[1].time)
     play_until(edit visit, start + 99.0)
     expect (visit.flight.camera.center - vec2(-20, 7)).length() < 0.5
-    expect visit.festival.likely_cut() is some(ring) and (ring - vec2(-20, 7)).length() < 1.3
+    expect visit.festival.visitors_ring() is some(ring) and (ring - vec2(-20, 7)).length() < 1.3
 
     play_until(edit visit, start + 110.0)
     visit.handle(:stand)

@@ -39,8 +39,7 @@ test "left alone, the tour shows the offering and then the leaves up close, and 
 
   // In between it shows the leaves setting out, and then their spread across the yard.
   play_until(edit visit, 116.0)
-  expect 6 < visit.view().size.y < 12
-    and (visit.flight.camera.center - yard.hearths[0]).length() < 1
+  expect 6 < visit.view().size.y < 12 and (visit.flight.camera.center - yard.pans[0]).length() < 1
   play_until(edit visit, 130.0)
   framing.expect_whole_yard(visit.view(), visit.viewport.size, framing.bars(visit.viewport))
 
@@ -68,7 +67,7 @@ test "sitting turns the tour on, which shows the visitor and then keeps to their
   // Once they stand, it goes back to the pan whose turn it is.
   visit.handle(:stand)
   play_until(edit visit, 87.0)
-  expect is_over(visit, yard.hearths[0])
+  expect is_over(visit, yard.pans[0])
   _ = sit_at(edit visit, vec2(-20, 12))
   press_arrow(edit visit)
   expect not visit.is_touring()
@@ -80,7 +79,7 @@ test "the tour swoops to a pan, waits for a visitor's hand, and stops if they mo
   var visit = Visit(Festival(1), square)
   for _ in 0..18 { visit.step(0.25) }
   settle_camera(edit visit)
-  expect is_over(visit, yard.hearths[0])
+  expect is_over(visit, yard.pans[0])
 
   visit.flight.camera.span = 10
   visit.handle(:press(vec2(0.5, 0.5), :paddle))
@@ -166,7 +165,7 @@ fn is_seen(visit: Visit, at: Vec2, radius: F32) -> Bool {
 
 // This watches until the cut is due, and presses the ring. Its line is 17 centimeters out.
 fn expect_to_see_ring(edit visit: Visit, from: F32) {
-  ring = visit.festival.likely_cut() else panic("there's no ring")
+  ring = visit.festival.visitors_ring() else panic("there's no ring")
   now = visit.festival.hearths[0].time
   for second in now.to_int_clamped(0, 100)..100 {
     for frame in 0..20 {
@@ -211,7 +210,7 @@ fn expect_to_see_meal(edit visit: Visit, team: Size, growth: F32 = 19) {
   deepest = visit.viewport.top
   visit.viewport.top = deepest - growth
   skip_cooking_to(edit visit, 100)
-  for _ in yard.hearths { visit.cut_a_pan() }
+  for _ in yard.pans { visit.cut_a_pan() }
   own = diners.visitors_leaf(visit.festival.crowd)
   var offering_seen = 0.0, offering_in_picture = 0.0, on_its_way = 0.0, hidden = 0.0
   while offering_seen < 2.1 or (own is not none and visit.festival.leaf_in_hand() is none) {
@@ -222,7 +221,7 @@ fn expect_to_see_meal(edit visit: Visit, team: Size, growth: F32 = 19) {
     expect meal.time < 60
     if is_laid and is_in_picture(visit, meal.leaves[0].at) { offering_in_picture += 0.05 }
     if offering_seen < 2.1 {
-      expect meal.time < procession.arrival(yard.hearths[team]) + 4
+      expect meal.time < procession.arrival(yard.pans[team]) + 4
       offering_seen = if is_laid and is_seen(visit, meal.leaves[0].at, 0.3) {
         offering_seen + 0.05
       } else {

@@ -5,14 +5,14 @@ fn story_of(visit: Visit) -> Story { Story.of(visit.festival, visit.watched_team
 
 // The pan that a hand is in.
 
-const east_pan = yard.hearths[6]
+const east_pan = yard.pans[6]
 
 // Both of the south pans are in the picture, and the first is nearer its middle.
 fn between_two_pans() -> Visit {
   var visit = Visit(Festival(7), small_window)
   visit.step(35)
   play_until(edit visit, 50.0)
-  look_at(edit visit, yard.hearths[0] + vec2(6.5, 0), span: 14)
+  look_at(edit visit, yard.pans[0] + vec2(6.5, 0), span: 14)
   visit
 }
 
@@ -28,7 +28,7 @@ test "the caption counts down the seeds of the pan that they're scattered in" {
 
   play_until(edit visit, 70.0)
   expect story_of(visit).sesame_left == 0
-  visit.handle(:drag_view(in_window(visit, yard.hearths[0]), vec2(0.5, 0.5), 1))
+  visit.handle(:drag_view(in_window(visit, yard.pans[0]), vec2(0.5, 0.5), 1))
   expect story_of(visit).sesame_left == 30_000
 }
 
@@ -107,7 +107,7 @@ type Step =
 fn take_step(edit visit: Visit, step: Step) {
   match step {
     :press_pan(is_east) => {
-      pan = if is_east { east_pan } else { yard.hearths[0] }
+      pan = if is_east { east_pan } else { yard.pans[0] }
       visit.handle(:press(in_window(visit, pan), :sesame))
     }
     :space => visit.handle(:toggle_touch(:sesame))
