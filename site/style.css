@@ -16,6 +16,7 @@ header {
 header h1 { margin: 0; font: 1.1rem/1.3 Georgia, serif; letter-spacing: 0.02em; color: var(--gold); }
 header p { margin: 0; font-size: 0.85rem; line-height: 1.35; }
 header small { display: block; font-size: 0.75rem; color: #b8b2c4; font-variant-numeric: tabular-nums; }
+/* A hint about a key shows only while the key does what it says. src/enter.stet has the rule for Enter. */
 canvas:not(:focus-visible) ~ header .keys { display: none; }
 main:has(:focus:not(#courtyard)) header .enter { display: none; }
 header svg { flex: none; width: 3rem; }

@@ -7,6 +7,7 @@ import shading { vec2 }
 import ./camera { Viewport }
 import ./caption { Caption }
 import ./close_up { Label }
+import ./enter
 import ./festival { Festival }
 import ./hearing
 import ./input { Courtyard }
@@ -90,12 +91,12 @@ view Page(edit seed: Int = 1) at "/" {
     await play(canvas, @seed)
   }
 
-  // Escape works wherever the focus is, and Enter wherever it isn't meant for a button.
+  // This element hears a key wherever the focus is.
   <main
     class="dark"
     on.keydown.escape={input.ask(:close)}
-    on.keydown.enter={if event.target_is_self and not event.repeat { input.ask(:open_nearest) }}
-    on.mouseup={input.unfocus_button()}
+    on.keydown.enter={enter.open_nearest_leaf(event)}
+    on.mouseup={enter.unfocus_button()}
   >
     <Courtyard/>
     if @has_gpu == false {

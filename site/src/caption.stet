@@ -1,5 +1,6 @@
 // The title, a line about what's happening, and a dial that shows the paddles falling into step.
 import shading { direction }
+import ./enter { EnterHint }
 import ./input
 import ./story { Story }
 
@@ -31,7 +32,7 @@ pub view Caption(story: Story) {
       if not story.is_seating_open {
         <small>
           "Tap a leaf or its holder for a close look."
-          <span class="enter">" Enter opens the one nearest the middle."</span>
+          <EnterHint/>
         </small>
         <small>
           "You can {if story.is_seated { "stand up" } else { "sit" }} once the pans are refilled."

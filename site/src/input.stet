@@ -1,4 +1,5 @@
 // The canvas, which turns the pointer and the keys into requests for the next frame to handle.
+// Enter is in enter.stet.
 import browser
 import shading { Vec2, vec2 }
 import extra/gestures { Motion }
@@ -14,12 +15,6 @@ pub fn choose(chosen: Tool) { @tool = chosen }
 pub fn ask(request: Request) { @requests.push(request) }
 
 pub fn take_requests() -> List<Request> { replace(edit @requests, []) }
-
-// A browser leaves the focus on a button that's been clicked or tapped, where it would take Enter
-// and Space from then on.
-pub fn unfocus_button() {
-  if document.query_selector("button:focus") is some(button) { button.blur() }
-}
 
 fn across(x: F64, y: F64, width: F64, height: F64) -> Vec2 {
   vec2(F32(x / max(width, 1.0)), F32(y / max(height, 1.0)))
@@ -64,7 +59,6 @@ pub view Courtyard() {
     tabindex="0"
     on.keydown={press_key(event)}
     on.keydown.space.prevent={if not event.repeat { ask(:toggle_touch(@tool)) }}
-    on.keydown.enter={if not event.repeat { ask(:open_nearest) }}
     on.keydown.escape={ask(:release)}
     on.blur={ask(:release)}
     on.pointerdown={press(event)}
