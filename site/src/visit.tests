@@ -1,3 +1,4 @@
+// Helpers for the tests in visit/, which has a file for each thing that a visitor can do.
 import shading { vec2 }
 import ./cooking
 import ./crowd { Guest }
@@ -12,7 +13,8 @@ const small_window = Viewport { size: vec2(800, 500), top: 106, bottom: 49 }
 // Passing time. Stirring the grains is slow, so choose the cheapest that will do:
 // - `settle_camera` moves the camera, and nothing else.
 // - `skip_cooking_to` jumps ahead in the cooking, for a test that doesn't care where grains lie.
-// - Those named `play_` run everything a frame at a time, as the page does. Only they cut pans.
+// - Those named `play_` run everything a frame at a time, as the page does. Only they cut pans, so
+//   a test that needs no cut can call `step` by itself.
 
 fn settle_camera(edit visit: Visit) {
   for _ in 0..100 { visit.move_camera(0.1) }

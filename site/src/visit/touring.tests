@@ -3,6 +3,8 @@ import shading { vec2 }
 import ../framing
 import ../procession
 
+// Where the tour goes, and when.
+
 // Each row is a second of the cooking, and how many meters the picture has around the first pan.
 const cooking_shots: [(Int, F32?); _] = [
   (3, none), (16, 6.6), (28, 3.3), (47, 6.6), (57, 14), (74, none), (86, 6.6), (98, 3.3),
@@ -20,8 +22,6 @@ test "left alone, the tour shows the first pan from near and far, and twice the 
     }
   }
 }
-
-// Where the tour goes, and when.
 
 // How many guests are in the picture with their own leaf in their hands, and food still on it.
 fn guests_seen_with_leaves(visit: Visit) -> Int {
@@ -199,6 +199,8 @@ test "in any window and from any seat, the tour shows the ring from 92 seconds u
   if sat < 85 { skip_cooking_to(edit visit, 85) }
   expect_to_see_ring(edit visit, F32(max(sat + 4, 92)))
 }
+
+// It shows the offering, and follows a seated visitor's leaf.
 
 // It's at least a meter inside the window's edges, though the caption or a button may hide it.
 fn is_in_picture(visit: Visit, at: Vec2) -> Bool { framing.shows(visit.view(), at, 1) }
