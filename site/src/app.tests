@@ -234,6 +234,7 @@ test "a line of black sesame falls where it's drawn, and the paddles carry it of
 
   watcher.drag(line[0], line[11])
   watcher.tab.pointer_up()
+  watcher.wait_and_draw(200ms)
   expect watcher.colors(first_pan + vec2(0, 0.1), 0.12, 20).count(is_black) >= 3
   expect watcher.tab.texts(css("small"))[0].starts_with("Draw a line across a pan. 28,2")
   watcher.wait_and_draw(5s)
