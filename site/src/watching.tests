@@ -2,7 +2,7 @@
 //
 // Drawing in software is slow, so it's off except in `draw_for`. The page runs all the same. A test
 // that reads its words can pass time with a plain `wait`, and one that reads colors calls
-// `wait_and_draw` first.
+// `wait_and_draw` first. A screenshot is black unless you turn the drawing on for it.
 import shading { Camera2d, Vec2, direction, sqrt, vec2 }
 import test_tabs { BoundingBox, BrowserTab, TestColor, css, open_blank_tab, wait }
 import ./camera { Camera, Viewport }
